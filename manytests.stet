@@ -1,0 +1,3 @@
+// Decides which of many hypotheses to reject while controlling false discoveries.
+
+pub module
