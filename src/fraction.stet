@@ -1,6 +1,7 @@
 // Exact fractions of any size. They're never negative, since they stand for probabilities and
 // shares.
 import big { Nat }
+import decimal
 
 // A fraction is kept in lowest terms, so == compares values.
 pub type Fraction { pub readonly numerator: Nat, pub readonly denominator: Nat }
@@ -94,6 +95,53 @@ pub fn Fraction.div(self, divisor: Fraction) -> Fraction {
 pub fn Fraction.to_float(self) -> F64 {
   @numerator.to_integer().divide_to_float(@denominator.to_integer()) else F64.infinity()
 }
+
+// Why some text or a float can't be read as a fraction. Each case holds what was given.
+pub type BadNumber = not_a_number(Text) | negative(Text) | too_many_digits(Text)
+
+pub BadNumber is Shown {
+  fn text(self) -> LogLine {
+    match self {
+      :not_a_number(given) => "{given} isn't a number such as 0.05, 5e-8 or 1/20"
+      :negative(given) => "{given} is negative"
+      :too_many_digits(given) => "{given} has more digits, written out, than max_digits allows"
+    }
+  }
+}
+
+// Reads "0.05", "5e-8" or "1/20" exactly, with any spaces around it.
+//
+// Text as short as "1e-999999999" would fill the memory, so a number may have only max_digits
+// digits, and its exponent may move the point only that far.
+pub fn Fraction.parse(text: Str, max_digits: Size = big.max_decimal_digits) -> Fraction
+    fails BadNumber {
+  (above, below) = text.cut('/')
+  numerator = parse_decimal(above, text, max_digits)
+  denominator = parse_decimal(below else return numerator, text, max_digits)
+  if denominator.is_zero() { fail BadNumber.not_a_number(text) }
+  numerator.div(denominator)
+}
+
+// Reads one side of a fraction. A failure names the whole of what was given.
+fn parse_decimal(side: Str, given: Str, max_digits: Size) -> Fraction {
+  written = decimal.split(side.trim()) else fail BadNumber.not_a_number(given)
+  (digits, exponent) = written.significant()
+  if digits.is_empty() { return Fraction(0) }
+  if written.is_negative { fail BadNumber.negative(given) }
+  if exponent.abs() > max_digits { fail BadNumber.too_many_digits(given) }
+  number = Nat.parse_decimal(digits, max_digits) else fail BadNumber.too_many_digits(given)
+
+  scale = Nat.from_u64(10).pow(exponent.abs())
+  if exponent < 0 {
+    Fraction.of(number, scale)
+  } else {
+    Fraction.of(number.mul(scale), Nat.from_u64(1))
+  }
+}
+
+// Returns the decimal that a float prints as, so 0.01 is exactly 1/100. The float's binary value is
+// a little more than that, and would miss a threshold of 0.05 / 5.
+pub fn Fraction.from_float(number: F64) -> Fraction fails BadNumber { Fraction.parse("{number}") }
 
 // The claims are written in terms of these definitions, which are never compiled.
 

@@ -23,3 +23,45 @@ test "fractions that no float can tell apart stay apart" {
   expect Fraction(1, 20).is_at_most(above) and not above.is_at_most(Fraction(1, 20))
   expect Fraction(1).div(tiny).to_float() == F64.infinity()
 }
+
+test "decimals, exponents and ratios are read exactly" {
+  text = each("0.05", ".05", "+0.0500", "5e-2", "5E-02", "0.005e1", "1/20", " 1 / 20 ", "0.1/2")
+  expect Fraction.parse(text) == Fraction(1, 20)
+}
+
+expect Fraction.parse("0") == Fraction(0) and Fraction.parse("-0.0") == Fraction(0)
+expect Fraction.parse("1.2e3") == Fraction(1200)
+
+test "what a fraction prints reads back the same" (a: u32, b: Positive) {
+  expect Fraction.parse("{Fraction(a, b)}") == Fraction(a, b)
+}
+
+test "text that isn't a number is refused" {
+  text = each("", " ", "NA", "<0.001", "0,05", "5%", "1/0", "1/", "/2", "1/2/3", "inf", "1e")
+  expect Fraction.parse(text) fails :not_a_number(given) and given == text
+}
+
+test "a negative number is refused" {
+  expect Fraction.parse(each("-0.05", "-1/2", "1/-2")) fails :negative(_)
+}
+
+test "a huge exponent is refused, unless the caller allows it" {
+  expect Fraction.parse(
+    each("1e-5001", "1e5001", "1e-99999999999999999999")
+  ) fails :too_many_digits(_)
+  expect Fraction.parse("0.1234", max_digits: 3) fails :too_many_digits(_)
+  expect Fraction.parse("1e-5001", max_digits: 5001).denominator == Nat.from_u64(10).pow(5001)
+}
+
+expect Fraction.from_float(0.01) == Fraction(1, 100)
+expect Fraction.from_float(5e-324) == Fraction.parse("5e-324")
+
+test "a float is kept or refused, and never changed" (number: F64) {
+  if not number.is_finite() {
+    expect Fraction.from_float(number) fails :not_a_number(_)
+  } else if number < 0.0 {
+    expect Fraction.from_float(number) fails :negative(_)
+  } else {
+    expect Fraction.from_float(number).to_float() == number
+  }
+}
