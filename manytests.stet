@@ -1,11 +1,49 @@
 // Decides which of many hypotheses to reject while controlling false discoveries.
+//
+//     hypotheses = [Hypothesis("pain", "0.012"), Hypothesis("sleep", "0.2")]
+//     report = manytests.decide(hypotheses, Fraction.parse("0.05"), :holm)
+//     expect report.discoveries == ["pain"]
 
 pub module
 
 import ./src/fraction
+import ./src/holm
+import ./src/hypothesis { by_label }
+import ./src/problem
+import ./src/report { summarize }
+import ./src/step_down
 
 // An exact fraction of any size, which is never negative.
 pub type Fraction = fraction.Fraction
 
 // Why Fraction.parse or Fraction.from_float refused a number.
 pub type BadNumber = fraction.BadNumber
+
+// A label and a p-value.
+pub type Hypothesis = hypothesis.Hypothesis
+
+// The adjusted p-values, the discoveries and the trace.
+pub type Report = report.Report
+
+// One hypothesis in a trace, with the threshold that it faced.
+pub type Step = report.Step
+
+// Why `decide` refused a request.
+pub type Problem = problem.Problem
+
+pub type Procedure =
+  // Keeps the chance of even one false discovery within the allowance.
+  holm
+
+// Tests the hypotheses, whose labels must all differ, with an allowance above 0 and below 1.
+pub fn decide(hypotheses: [Hypothesis], allowance: Fraction, procedure: Procedure) -> Report
+    fails Problem {
+  // At 1, every adjusted value would be within the allowance, even behind a closed gate. At 0, a
+  // p-value of 0 would be rejected with no allowance at all.
+  if allowance.is_zero() or not allowance.is_below_one() { fail :allowance_out_of_range(allowance) }
+
+  sorted = by_label(hypotheses)
+  summarize(match procedure {
+    :holm => step_down.trace(holm.turns(sorted), allowance)
+  })
+}

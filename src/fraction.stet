@@ -70,6 +70,10 @@ pub fn Fraction.is_at_most(self, other: Fraction) -> Bool {
   @numerator.mul(other.denominator).compare(other.numerator.mul(@denominator)) <= 0
 }
 
+pub fn Fraction.max(self, other: Fraction) -> Fraction {
+  if @is_at_most(other) { other } else { self }
+}
+
 pub fn Fraction.add(self, other: Fraction) -> Fraction {
   Fraction.of(
     @numerator.mul(other.denominator).add(other.numerator.mul(@denominator)),

@@ -1,0 +1,19 @@
+test "no hypotheses give no discoveries" {
+  report = decide([], Fraction(1, 20), :holm)
+  expect report.adjusted.is_empty() and report.discoveries.is_empty() and report.trace.is_empty()
+}
+
+test "an allowance must be above 0 and below 1" {
+  allowance = Fraction(each(0, 1, 5))
+  expect decide([Hypothesis("a", "0")], allowance, :holm) fails :allowance_out_of_range(_)
+}
+
+test "a p-value above 1 is refused" {
+  hypotheses = [Hypothesis("a", "1"), Hypothesis("b", "1.0001")]
+  expect decide(hypotheses, Fraction(1, 20), :holm) fails :p_above_one("b")
+}
+
+test "a label can't be used twice" {
+  hypotheses = [Hypothesis("a", "0.1"), Hypothesis("b", "0.2"), Hypothesis("a", "0.1")]
+  expect decide(hypotheses, Fraction(1, 20), :holm) fails :repeated_label("a")
+}

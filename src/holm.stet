@@ -1,0 +1,13 @@
+// Holm's procedure: the hypotheses that are left share the allowance equally, and the one with the
+// smallest p-value goes next.
+import ./fraction { Fraction }
+import ./hypothesis { Hypothesis, by_p }
+import ./step_down { Turn }
+
+pub fn turns(hypotheses: [Hypothesis]) -> List<Turn> {
+  sorted = by_p(hypotheses)
+  List.filled_by(sorted.size, at => Turn {
+    hypothesis: sorted[at],
+    share: Fraction(1, sorted.size - at),
+  })
+}

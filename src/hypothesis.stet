@@ -1,0 +1,32 @@
+// Labeled p-values, and the orders that the procedures take them in.
+import ./fraction { BadNumber, Fraction }
+import ./problem { Problem }
+
+pub data Hypothesis { label: Text, p: Fraction }
+
+// Reads the p-value from text, as in Hypothesis("pain", "0.012").
+pub fn Hypothesis.new(take label: Text, p: Str) -> Hypothesis fails BadNumber {
+  Hypothesis { label, p: Fraction.parse(p) }
+}
+
+// Checks the hypotheses and sorts them by label. Every procedure starts from this list, so none can
+// see the caller's order, and ties always go by label.
+pub fn by_label(hypotheses: [Hypothesis]) -> List<Hypothesis> fails Problem {
+  sorted = hypotheses.sorted_by(hypothesis => hypothesis.label[..])
+  for at, hypothesis in sorted {
+    if at > 0 and sorted[at - 1].label == hypothesis.label {
+      fail :repeated_label(hypothesis.label)
+    }
+
+    if hypothesis.p.is_above_one() { fail :p_above_one(hypothesis.label) }
+  }
+
+  sorted
+}
+
+// Sorts from the smallest p-value to the largest. Ties keep their order.
+pub fn by_p(hypotheses: [Hypothesis]) -> List<Hypothesis> {
+  var sorted = copy hypotheses
+  sorted.sort_with((a, b) => not b.p.is_at_most(a.p))
+  sorted
+}

@@ -1,0 +1,15 @@
+// The ways in which a request can be wrong.
+import ./fraction { Fraction }
+
+// A case that holds text names the hypothesis by its label.
+pub type Problem = allowance_out_of_range(Fraction) | p_above_one(Text) | repeated_label(Text)
+
+pub Problem is Shown {
+  fn text(self) -> LogLine {
+    match self {
+      :allowance_out_of_range(given) => "the allowance must be above 0 and below 1, not {given}"
+      :p_above_one(label) => "the p-value of {label} is above 1"
+      :repeated_label(label) => "more than one hypothesis has the label {label}"
+    }
+  }
+}

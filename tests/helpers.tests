@@ -1,0 +1,56 @@
+// What the tests of every procedure share.
+import manytests { Fraction, Hypothesis, Procedure, Report }
+import random
+
+// Drawn numbers are coarse, so that ties, zeros and p-values exactly on a threshold are common.
+pub type Sixtieths = Int where 0 <= it <= 60
+pub type Allowance = Int where 1 <= it <= 59
+pub type Few = List<Sixtieths> where it.size <= 6
+
+// Labels the p-values "h0", "h1" and so on.
+pub fn labeled(p_values: [Sixtieths]) -> List<Hypothesis> {
+  List.filled_by(p_values.size, at => Hypothesis { label: "h{at}", p: Fraction(p_values[at], 60) })
+}
+
+// Reads "a=0.01 b=1/3".
+pub fn given(text: Str) -> List<Hypothesis> {
+  text.words().map(word => {
+    (label, p) = word.cut('=')
+    Hypothesis(label, p else panic("{word} has no p-value"))
+  })
+}
+
+// Decides with an allowance of 0.05, and writes out each step of the trace.
+pub fn traced(text: Str, procedure: Procedure) -> List<Text> {
+  manytests.decide(given(text), Fraction(1, 20), procedure).trace.map(step => {
+    faced = if step.threshold is some(threshold) { "{threshold}" } else { "nothing" }
+    "{step.label} {if step.is_rejected { "met" } else { "missed" }} {faced}, adjusted {step.adjusted}"
+  })
+}
+
+// Checks the rules that hold for every procedure, and returns the report.
+pub fn checked(hypotheses: [Hypothesis], sixtieths: Allowance, procedure: Procedure) -> Report {
+  allowance = Fraction(sixtieths, 60)
+  report = manytests.decide(hypotheses, allowance, procedure)
+  expect report.trace.size == hypotheses.size and report.adjusted.size == hypotheses.size
+  for hypothesis in hypotheses {
+    step = report.trace.first_where(step => step.label == hypothesis.label) else panic("no step")
+    expect step.p == hypothesis.p and report.adjusted.get(step.label) == step.adjusted
+    expect step.is_rejected == step.adjusted.is_at_most(allowance)
+    expect step.is_rejected == (step.threshold is some(faced) and step.p.is_at_most(faced))
+    expect step.is_rejected == report.discoveries.has(step.label)
+  }
+
+  for at in 1..report.trace.size {
+    expect report.trace[at - 1].adjusted.is_at_most(report.trace[at].adjusted)
+  }
+
+  var shuffled = copy hypotheses, rng = random.new(u64(sixtieths))
+  rng.shuffle(edit shuffled)
+  expect manytests.decide(shuffled, allowance, procedure) == report
+
+  raised = manytests.decide(hypotheses, allowance.add(Fraction(1, 61)), procedure)
+  expect raised.adjusted == report.adjusted
+  expect report.discoveries.all(label => raised.discoveries.has(label))
+  report
+}
