@@ -6,9 +6,10 @@
 
 pub module
 
+import ./src/benjamini_hochberg
 import ./src/fraction
 import ./src/holm
-import ./src/hypothesis { by_label }
+import ./src/hypothesis { by_label, by_p }
 import ./src/problem
 import ./src/report { summarize }
 import ./src/step_down
@@ -33,7 +34,10 @@ pub type Problem = problem.Problem
 
 pub type Procedure =
   // Keeps the chance of even one false discovery within the allowance.
-  holm
+  | holm
+  // Keeps the expected share of false discoveries within the allowance, if the tests are
+  // independent or positively dependent.
+  | benjamini_hochberg
 
 // Tests the hypotheses, whose labels must all differ, with an allowance above 0 and below 1.
 pub fn decide(hypotheses: [Hypothesis], allowance: Fraction, procedure: Procedure) -> Report
@@ -45,5 +49,6 @@ pub fn decide(hypotheses: [Hypothesis], allowance: Fraction, procedure: Procedur
   sorted = by_label(hypotheses)
   summarize(match procedure {
     :holm => step_down.trace(holm.turns(sorted), allowance)
+    :benjamini_hochberg => benjamini_hochberg.trace(by_p(sorted), allowance)
   })
 }

@@ -1,5 +1,5 @@
 test "no hypotheses give no discoveries" {
-  report = decide([], Fraction(1, 20), :holm)
+  report = decide([], Fraction(1, 20), each(:holm, :benjamini_hochberg))
   expect report.adjusted.is_empty() and report.discoveries.is_empty() and report.trace.is_empty()
 }
 

@@ -70,6 +70,10 @@ pub fn Fraction.is_at_most(self, other: Fraction) -> Bool {
   @numerator.mul(other.denominator).compare(other.numerator.mul(@denominator)) <= 0
 }
 
+pub fn Fraction.min(self, other: Fraction) -> Fraction {
+  if @is_at_most(other) { self } else { other }
+}
+
 pub fn Fraction.max(self, other: Fraction) -> Fraction {
   if @is_at_most(other) { other } else { self }
 }
