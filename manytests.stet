@@ -8,6 +8,7 @@ pub module
 
 import ./src/benjamini_hochberg
 import ./src/fraction
+import ./src/gates
 import ./src/holm
 import ./src/hypothesis { by_label, by_p }
 import ./src/problem
@@ -38,6 +39,9 @@ pub type Procedure =
   // Keeps the expected share of false discoveries within the allowance, if the tests are
   // independent or positively dependent.
   | benjamini_hochberg
+  // Stages of labels, in order. Each is tested by Holm with the whole allowance, but only once all
+  // the earlier ones are rejected in full. With one label in each, this is a fixed sequence.
+  | gates(List<List<Text>>)
 
 // Tests the hypotheses, whose labels must all differ, with an allowance above 0 and below 1.
 pub fn decide(hypotheses: [Hypothesis], allowance: Fraction, procedure: Procedure) -> Report
@@ -50,5 +54,6 @@ pub fn decide(hypotheses: [Hypothesis], allowance: Fraction, procedure: Procedur
   summarize(match procedure {
     :holm => step_down.trace(holm.turns(sorted), allowance)
     :benjamini_hochberg => benjamini_hochberg.trace(by_p(sorted), allowance)
+    :gates(stages) => step_down.trace(gates.turns(sorted, stages), allowance)
   })
 }

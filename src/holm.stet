@@ -6,8 +6,8 @@ import ./step_down { Turn }
 
 pub fn turns(hypotheses: [Hypothesis]) -> List<Turn> {
   sorted = by_p(hypotheses)
-  List.filled_by(sorted.size, at => Turn {
-    hypothesis: sorted[at],
-    share: Fraction(1, sorted.size - at),
+  List.filled_by(sorted.size, at => {
+    left = sorted.size - at
+    Turn { hypothesis: sorted[at], share: Fraction(1, left), waiting: :equal(left - 1) }
   })
 }

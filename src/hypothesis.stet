@@ -24,6 +24,18 @@ pub fn by_label(hypotheses: [Hypothesis]) -> List<Hypothesis> fails Problem {
   sorted
 }
 
+// Checks that a procedure names these hypotheses and no others. A label on just one side is most
+// likely misspelled, and would otherwise lose allowance or never be tested, without a word.
+pub fn check_named(hypotheses: [Hypothesis], named: [Text]) fails Problem {
+  labels = Set.of(hypotheses.map(hypothesis => hypothesis.label))
+  if named.first_where(label => not labels.has(label)) is some(label) { fail :unknown_label(label) }
+
+  names = Set.of(named)
+  for hypothesis in hypotheses {
+    if not names.has(hypothesis.label) { fail :left_out(hypothesis.label) }
+  }
+}
+
 // Sorts from the smallest p-value to the largest. Ties keep their order.
 pub fn by_p(hypotheses: [Hypothesis]) -> List<Hypothesis> {
   var sorted = copy hypotheses

@@ -2,7 +2,13 @@
 import ./fraction { Fraction }
 
 // A case that holds text names the hypothesis by its label.
-pub type Problem = allowance_out_of_range(Fraction) | p_above_one(Text) | repeated_label(Text)
+pub type Problem =
+  | allowance_out_of_range(Fraction)
+  | p_above_one(Text)
+  | repeated_label(Text)
+  | unknown_label(Text)
+  | left_out(Text)
+  | repeated_in_gates(Text)
 
 pub Problem is Shown {
   fn text(self) -> LogLine {
@@ -10,6 +16,9 @@ pub Problem is Shown {
       :allowance_out_of_range(given) => "the allowance must be above 0 and below 1, not {given}"
       :p_above_one(label) => "the p-value of {label} is above 1"
       :repeated_label(label) => "more than one hypothesis has the label {label}"
+      :unknown_label(label) => "the procedure names {label}, but no hypothesis has that label"
+      :left_out(label) => "the procedure doesn't name the hypothesis {label}"
+      :repeated_in_gates(label) => "the gates name {label} more than once"
     }
   }
 }

@@ -7,7 +7,12 @@ import ./threshold { lowest_allowance, meets, threshold }
 
 // The share is the part of the allowance that the hypothesis holds once all the turns before this
 // one have been rejected.
-pub data Turn { hypothesis: Hypothesis, share: Fraction }
+pub data Turn { hypothesis: Hypothesis, share: Fraction, waiting: Waiting }
+
+// What the later hypotheses hold during a turn.
+pub type Waiting =
+  // This many of the next ones hold the same share as this turn's, and the rest hold nothing.
+  | equal(Size)
 
 // Once testing has stopped, no more allowance moves. So each hypothesis that's left faces the share
 // that it held at that point, and not the one that its own turn would have brought.
@@ -17,12 +22,21 @@ pub fn trace(turns: [Turn], allowance: Fraction) -> List<Step> {
     Hypothesis { label, p } = turn.hypothesis
     adjusted = adjusted.max(lowest_allowance(p, turn.share))
 
-    has_stopped = rejected < at
-    faced = threshold(if has_stopped { turns[rejected].share } else { turn.share }, allowance)
-    is_rejected = not has_stopped and meets(p, faced)
+    faced = threshold(share_during(turns, rejected, at), allowance)
+    is_rejected = rejected == at and meets(p, faced)
     if is_rejected { rejected += 1 }
     steps.push(Step { label, p, threshold: faced, adjusted, is_rejected })
   }
 
   steps
+}
+
+// Returns the share that the hypothesis of turns[at] holds during turns[now].
+fn share_during(turns: [Turn], now: Size, at: Size) -> Fraction {
+  require now <= at < turns.size
+
+  if at == now { return turns[now].share }
+  match turns[now].waiting {
+    :equal(count) => if at - now <= count { turns[now].share } else { Fraction(0) }
+  }
 }
