@@ -1,0 +1,71 @@
+// A whole that's divided among numbered places, perhaps with some of it unused. A graph has one for
+// the allowance, and one for the edges out of each hypothesis.
+//
+// The parts are whole numbers over one denominator. So a change takes a few greatest common
+// divisors in all, where a list of fractions would take several for each place.
+import big { Nat }
+import ./fraction { Fraction, divide_exactly }
+
+pub type Split { pub readonly parts: List<Nat>, unused: Nat, pub readonly whole: Nat }
+
+// Returns none if the shares add up to more than 1.
+pub fn Split.of(shares: [Fraction]) -> Split? {
+  var whole = Nat.from_u64(1)
+  for share in shares {
+    whole = whole.mul(divide_exactly(share.denominator, whole.gcd(share.denominator)))
+  }
+
+  parts = shares.map(share => share.numerator.mul(divide_exactly(whole, share.denominator)))
+  unused = try whole.checked_sub(total(parts))
+  Split { parts, unused, whole }
+}
+
+// Whether any of the whole is at this place.
+pub fn Split.reaches(self, place: Size) -> Bool {
+  require place < @parts.size
+
+  not @parts[place].is_zero()
+}
+
+pub fn Split.share(self, place: Size) -> Fraction {
+  require place < @parts.size
+
+  Fraction.of(@parts[place], @whole)
+}
+
+// Empties a place, and divides what it held as `onward` says. If this split is a hypothesis's
+// edges, `owner` is its place. What would flow back there would only go out again, so it's spread
+// over the rest in proportion.
+pub fn Split.pass_on(edit self, place: Size, onward: Split, owner: Size? = none) {
+  require place < @parts.size, onward.parts.size == @parts.size
+
+  passed = @parts[place]
+  if passed.is_zero() { return }
+
+  parts = List.filled_by(@parts.size, at => {
+    if at == place or owner == at { return Nat.zero() }
+    @parts[at].mul(onward.whole).add(passed.mul(onward.parts[at]))
+  })
+
+  self = in_proportion(parts, @unused.mul(onward.whole).add(passed.mul(onward.unused)))
+}
+
+// Returns the split with these proportions, in lowest terms. They're all zero for a hypothesis
+// whose edges could only lead back to itself, and then the whole is unused.
+fn in_proportion(take parts: List<Nat>, unused: Nat) -> Split {
+  var common = copy unused
+  for part in parts { common = common.gcd(part) }
+  if common.is_zero() {
+    return Split { parts, unused: Nat.from_u64(1), whole: Nat.from_u64(1) }
+  }
+
+  reduced = parts.map(part => divide_exactly(part, common))
+  rest = divide_exactly(unused, common)
+  Split { whole: total(reduced).add(rest), parts: reduced, unused: rest }
+}
+
+fn total(parts: [Nat]) -> Nat {
+  var sum = Nat.zero()
+  for part in parts { sum = sum.add(part) }
+  sum
+}
