@@ -9,6 +9,7 @@ pub module
 import ./src/benjamini_hochberg
 import ./src/fraction
 import ./src/gates
+import ./src/graph
 import ./src/holm
 import ./src/hypothesis { by_label, by_p }
 import ./src/problem
@@ -23,6 +24,9 @@ pub type BadNumber = fraction.BadNumber
 
 // A label and a p-value.
 pub type Hypothesis = hypothesis.Hypothesis
+
+// Where the allowance starts, and where a rejected hypothesis's share of it flows next.
+pub type Graph = graph.Graph
 
 // The adjusted p-values, the discoveries and the trace.
 pub type Report = report.Report
@@ -42,6 +46,9 @@ pub type Procedure =
   // Stages of labels, in order. Each is tested by Holm with the whole allowance, but only once all
   // the earlier ones are rejected in full. With one label in each, this is a fixed sequence.
   | gates(List<List<Text>>)
+  // Each hypothesis is tested with its own share of the allowance, and passes that along its edges
+  // when it's rejected.
+  | graph(Graph)
 
 // Tests the hypotheses, whose labels must all differ, with an allowance above 0 and below 1.
 pub fn decide(hypotheses: [Hypothesis], allowance: Fraction, procedure: Procedure) -> Report
@@ -55,5 +62,6 @@ pub fn decide(hypotheses: [Hypothesis], allowance: Fraction, procedure: Procedur
     :holm => step_down.trace(holm.turns(sorted), allowance)
     :benjamini_hochberg => benjamini_hochberg.trace(by_p(sorted), allowance)
     :gates(stages) => step_down.trace(gates.turns(sorted, stages), allowance)
+    :graph(weights) => step_down.trace(graph.turns(sorted, weights), allowance)
   })
 }

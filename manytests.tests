@@ -1,5 +1,6 @@
 test "no hypotheses give no discoveries" {
-  report = decide([], Fraction(1, 20), each(:holm, :benjamini_hochberg, :gates([])))
+  report =
+    decide([], Fraction(1, 20), each(:holm, :benjamini_hochberg, :gates([]), :graph(Graph {})))
   expect report.adjusted.is_empty() and report.discoveries.is_empty() and report.trace.is_empty()
 }
 

@@ -13,6 +13,8 @@ pub data Turn { hypothesis: Hypothesis, share: Fraction, waiting: Waiting }
 pub type Waiting =
   // This many of the next ones hold the same share as this turn's, and the rest hold nothing.
   | equal(Size)
+  // The shares of those that hold any, by label.
+  | listed(Map<Text, Fraction>)
 
 // Once testing has stopped, no more allowance moves. So each hypothesis that's left faces the share
 // that it held at that point, and not the one that its own turn would have brought.
@@ -38,5 +40,6 @@ fn share_during(turns: [Turn], now: Size, at: Size) -> Fraction {
   if at == now { return turns[now].share }
   match turns[now].waiting {
     :equal(count) => if at - now <= count { turns[now].share } else { Fraction(0) }
+    :listed(shares) => shares.get(turns[at].hypothesis.label) else Fraction(0)
   }
 }

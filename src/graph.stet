@@ -1,0 +1,82 @@
+// The graphical procedure of Bretz, Maurer, Brannath and Posch (2009). A rejected hypothesis passes
+// its share of the allowance along its edges, and the edges that led to it are joined to those.
+import ./fraction { Fraction }
+import ./hypothesis { Hypothesis, check_named }
+import ./problem { Problem }
+import ./split { Split }
+import ./step_down { Turn }
+
+// Each hypothesis has to be named somewhere in the graph. What isn't listed is 0.
+pub data Graph {
+  // The share of the allowance that each label starts with. They add up to at most 1.
+  shares: Map<Text, Fraction> = Map(),
+  // For (from, to), the part of its share that `from` passes on when it's rejected. The edges out
+  // of one hypothesis add up to at most 1.
+  edges: Map<(Text, Text), Fraction> = Map(),
+}
+
+pub fn turns(hypotheses: [Hypothesis], graph: Graph) -> List<Turn> fails Problem {
+  check_labels(hypotheses, graph)
+
+  // A hypothesis's place in each split is its position in `hypotheses`.
+  var shares = starting_shares(hypotheses, graph)
+  var edges = hypotheses.map(from => edges_from(from.label, hypotheses, graph))
+  var left = List.filled_by(hypotheses.size, place => Size(place)), all = List<Turn>()
+  while not left.is_empty() {
+    next = left.remove(first_to_meet(left, hypotheses, shares))
+    waiting = held_by(left, hypotheses, shares)
+    all.push(Turn {
+      hypothesis: hypotheses[next],
+      share: shares.share(next),
+      waiting: :listed(waiting),
+    })
+
+    onward = edges[next]
+    shares.pass_on(next, onward)
+    for place in left { edges[place].pass_on(next, onward, owner: place) }
+  }
+
+  all
+}
+
+fn check_labels(hypotheses: [Hypothesis], graph: Graph) fails Problem {
+  var named = graph.shares.keys()
+  for (from, to), _ in graph.edges {
+    if from == to { fail :edge_to_itself(from) }
+    named.push(from)
+    named.push(to)
+  }
+
+  check_named(hypotheses, named)
+}
+
+fn starting_shares(hypotheses: [Hypothesis], graph: Graph) -> Split fails Problem {
+  shares = hypotheses.map(hypothesis => graph.shares.get(hypothesis.label) else Fraction(0))
+  Split.of(shares) else fail :shares_above_one
+}
+
+fn edges_from(from: Text, hypotheses: [Hypothesis], graph: Graph) -> Split fails Problem {
+  edges = hypotheses.map(to => graph.edges.get((from, to.label)) else Fraction(0))
+  Split.of(edges) else fail :edges_above_one(from)
+}
+
+// Returns the position in `left` of the hypothesis that needs the least allowance. If any can be
+// rejected, that one can, so the order of the turns is the same for every allowance.
+fn first_to_meet(left: [Size], hypotheses: [Hypothesis], shares: Split) -> Size {
+  var first: Size = 0, least: Fraction? = none
+  for at, place in left {
+    if not shares.reaches(place) { continue }
+    needed = hypotheses[place].p.div(shares.share(place))
+    if least is some(so_far) and so_far.is_at_most(needed) { continue }
+    first = at
+    least = needed
+  }
+
+  first
+}
+
+// Returns the shares of those in `left` that hold any, by label.
+fn held_by(left: [Size], hypotheses: [Hypothesis], shares: Split) -> Map<Text, Fraction> {
+  holders = left.filter(place => shares.reaches(place))
+  Map.of(holders, place => (hypotheses[place].label, shares.share(place)))
+}

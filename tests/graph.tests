@@ -1,0 +1,91 @@
+import manytests { Fraction, Graph, Procedure }
+import ./helpers { Allowance, Few, checked, given, labeled, traced }
+
+// Reads "a=1/2 a>b=1" as a starting share and an edge.
+fn drawn(text: Str) -> Procedure {
+  var graph = Graph {}
+  for entry in given(text) {
+    match entry.label.cut('>') {
+      (from, some(to)) => graph.edges[(from, to)] = entry.p
+      (label, none) => graph.shares[label] = entry.p
+    }
+  }
+
+  :graph(graph)
+}
+
+test "two doses, each with a second outcome that passes its allowance to the other dose" {
+  graph = drawn("low=1/2 high=1/2 low>low2=1 high>high2=1 low2>high=1 high2>low=1")
+  expect traced("low=0.04 high=0.01 low2=0.3 high2=0.02", graph) == [
+    "high met 1/40, adjusted 1/50",
+    "high2 met 1/40, adjusted 1/25",
+    "low met 1/20, adjusted 1/25",
+    "low2 missed 1/20, adjusted 3/10",
+  ]
+}
+
+test "those that are left face the shares that they held when testing stopped" {
+  expect traced("a=0.04 b=0.02 c=0", drawn("a=3/4 b=1/4 a>b=1 b>c=1")) == [
+    "a missed 3/80, adjusted 4/75",
+    "b missed 1/80, adjusted 4/75",
+    "c missed nothing, adjusted 4/75",
+  ]
+}
+
+test "allowance flows through a hypothesis that's already rejected" {
+  expect traced("a=0.02 b=0.001 c=0.05", drawn("a=1/2 b=1/2 a>b=1 b>c=1"))[2]
+    == "c met 1/20, adjusted 1/20"
+}
+
+test "a p-value of 0 isn't rejected if no allowance can reach it" {
+  graph = drawn(each("a=1 a>b=1 b>a=1 c>a=1", "a=1 a>b=1 b>c=0", "a=1/2 b=1/2 c=0"))
+  expect traced("a=0 b=0 c=0", graph)[2] == "c missed nothing, adjusted 1"
+}
+
+test "an edge too thin for a float still carries its allowance" {
+  var graph = Graph {}
+  graph.shares["a"] = Fraction(1)
+  graph.edges[("a", "b")] = Fraction(1)
+  graph.edges[("b", "a")] = Fraction.parse("0.{"9".repeat(40)}")
+  graph.edges[("b", "c")] = Fraction.parse("1e-40")
+  expect traced("a=0.01 b=0.01 c=0.05", :graph(graph))[2] == "c met 1/20, adjusted 1/20"
+}
+
+fn decide_two(graph: Str) -> manytests.Report {
+  manytests.decide(given("a=0.01 b=0.02"), Fraction(1, 20), drawn(graph))
+}
+
+expect decide_two("a=1/2 b=0.5001") fails :shares_above_one
+expect decide_two("a=1 a>b=1.1") fails :edges_above_one("a")
+expect decide_two("a=1 a>b=1/2 a>a=1/2") fails :edge_to_itself("a")
+expect decide_two("a=1") fails :left_out("b")
+expect decide_two("a=1/2 b=1/4 c=1/4") fails :unknown_label("c")
+expect decide_two("a=1 a>b=1/2 a>c=1/2") fails :unknown_label("c")
+expect decide_two("a=1 a>b=1 c>a=1") fails :unknown_label("c")
+
+test "equal shares and equal edges are Holm's procedure" (p_values: Few, allowance: Allowance) {
+  hypotheses = labeled(p_values)
+  var graph = Graph {}
+  for from in hypotheses {
+    graph.shares[from.label] = Fraction(1, hypotheses.size)
+    for to in hypotheses {
+      if to != from {
+        graph.edges[(from.label, to.label)] = Fraction(1, hypotheses.size - 1)
+      }
+    }
+  }
+
+  expect checked(hypotheses, allowance, :graph(graph)) == checked(hypotheses, allowance, :holm)
+}
+
+test "a chain is a fixed sequence" (p_values: Few, allowance: Allowance) {
+  hypotheses = labeled(p_values).reversed()
+  var graph = Graph {}
+  if hypotheses.first() is some(first) { graph.shares[first.label] = Fraction(1) }
+  for at in 1..hypotheses.size {
+    graph.edges[(hypotheses[at - 1].label, hypotheses[at].label)] = Fraction(1)
+  }
+
+  gates = Procedure.gates(hypotheses.map(hypothesis => [hypothesis.label]))
+  expect checked(hypotheses, allowance, :graph(graph)) == checked(hypotheses, allowance, gates)
+}
