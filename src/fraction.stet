@@ -71,10 +71,24 @@ pub fn Fraction.is_at_most(self, other: Fraction) -> Bool {
 }
 
 pub fn Fraction.min(self, other: Fraction) -> Fraction {
+  claim every limit: Fraction {
+    within(result, limit) == (within(self, limit) or within(other, limit))
+  } by {
+    within_is_transitive(self, other, limit)
+    within_is_transitive(other, self, limit)
+  }
+
   if @is_at_most(other) { self } else { other }
 }
 
 pub fn Fraction.max(self, other: Fraction) -> Fraction {
+  claim every limit: Fraction {
+    within(result, limit) == (within(self, limit) and within(other, limit))
+  } by {
+    within_is_transitive(self, other, limit)
+    within_is_transitive(other, self, limit)
+  }
+
   if @is_at_most(other) { other } else { self }
 }
 
@@ -156,7 +170,23 @@ pub fn Fraction.from_float(number: F64) -> Fraction fails BadNumber { Fraction.p
 pub spec fn Fraction.top(self) -> Int { @numerator.value() }
 pub spec fn Fraction.bottom(self) -> Int { @denominator.value() }
 
+// Whether the fraction is less than 1.
+pub spec fn is_proper(fraction: Fraction) -> Bool { fraction.top() < fraction.bottom() }
+
 // Whether a is less than or equal to b.
 pub spec fn within(a: Fraction, b: Fraction) -> Bool {
+  opaque
   a.top() * b.bottom() <= b.top() * a.bottom()
+}
+
+pub proof fn within_is_transitive(a: Fraction, b: Fraction, c: Fraction) {
+  claim if within(a, b) and within(b, c) { within(a, c) }
+}
+
+// A fraction that equals top / bottom compares with any other as that ratio does.
+pub proof fn compares_as(value: Fraction, top: Int, bottom: Int, other: Fraction) {
+  require bottom > 0, value.top() * bottom == top * value.bottom()
+
+  claim within(value, other) == (top * other.bottom() <= other.top() * bottom)
+  claim within(other, value) == (other.top() * bottom <= top * other.bottom())
 }

@@ -1,9 +1,9 @@
 // Tests hypotheses in turn, and stops at the first that misses its threshold. A procedure only has
 // to give the turns, which don't depend on the allowance.
-import ./fraction { Fraction }
+import ./fraction { Fraction, is_proper, within }
 import ./hypothesis { Hypothesis }
 import ./report { Step }
-import ./threshold { lowest_allowance, meets, threshold }
+import ./threshold { lowest_allowance, meets, passes, threshold }
 
 // The share is the part of the allowance that the hypothesis holds once all the turns before this
 // one have been rejected.
@@ -19,8 +19,19 @@ pub type Waiting =
 // Once testing has stopped, no more allowance moves. So each hypothesis that's left faces the share
 // that it held at that point, and not the one that its own turn would have brought.
 pub fn trace(turns: [Turn], allowance: Fraction) -> List<Step> {
+  claim result.size == turns.size
+  claim every at, step in result { describes(step, turns, at, allowance) }
+
   var steps = List<Step>(), rejected: Size = 0, adjusted = Fraction(0)
   for at, turn in turns {
+    invariant steps.size == at and rejected <= at
+    invariant (rejected == at) == all_pass(turns, at, allowance)
+    invariant every other: Fraction {
+      if is_proper(other) { within(adjusted, other) == all_pass(turns, at, other) }
+    }
+
+    invariant every done, step in steps { describes(step, turns, done, allowance) }
+
     Hypothesis { label, p } = turn.hypothesis
     adjusted = adjusted.max(lowest_allowance(p, turn.share))
 
@@ -42,4 +53,24 @@ fn share_during(turns: [Turn], now: Size, at: Size) -> Fraction {
     :equal(count) => if at - now <= count { turns[now].share } else { Fraction(0) }
     :listed(shares) => shares.get(turns[at].hypothesis.label) else Fraction(0)
   }
+}
+
+// Whether each of the first `count` turns meets its own threshold.
+pub spec fn all_pass(turns: [Turn], count: Int, allowance: Fraction) -> Bool {
+  count <= turns.size
+    and every at in 0..count { passes(turns[at].hypothesis.p, turns[at].share, allowance) }
+}
+
+// Whether this is the step for turns[at]. It's rejected if it and all before it pass, and its
+// adjusted value is within exactly those allowances at which they would.
+pub spec fn describes(step: Step, turns: [Turn], at: Int, allowance: Fraction) -> Bool {
+  0 <= at < turns.size
+    and step.label == turns[at].hypothesis.label
+    and step.p == turns[at].hypothesis.p
+    and step.is_rejected == all_pass(turns, at + 1, allowance)
+    and every other: Fraction {
+      if is_proper(other) {
+        within(step.adjusted, other) == all_pass(turns, at + 1, other)
+      }
+    }
 }

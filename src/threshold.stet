@@ -1,11 +1,22 @@
 // The test of one hypothesis, which holds some share of the allowance. A procedure decides by
 // `threshold` and `meets`, and adjusts by `lowest_allowance`.
-import ./fraction { Fraction }
+import ./fraction { Fraction, compares_as, is_proper, within }
 
 // Returns the largest p-value that this share rejects. With no share there's no threshold at all,
 // since a threshold of 0 would let a p-value of 0 through a closed gate.
 pub fn threshold(share: Fraction, allowance: Fraction) -> Fraction? {
-  if share.is_zero() { none } else { share.mul(allowance) }
+  claim (result is none) == (share.top() == 0)
+  claim if result is some(limit) {
+    every p: Fraction { within(p, limit) == passes(p, share, allowance) }
+  }
+
+  if share.is_zero() { return none }
+  limit = share.mul(allowance)
+  prove every p: Fraction { within(p, limit) == passes(p, share, allowance) } by {
+    compares_as(limit, share.top() * allowance.top(), share.bottom() * allowance.bottom(), p)
+  }
+
+  limit
 }
 
 pub fn meets(p: Fraction, threshold: Fraction?) -> Bool {
@@ -14,5 +25,47 @@ pub fn meets(p: Fraction, threshold: Fraction?) -> Bool {
 
 // Returns the lowest allowance at which p meets this share's threshold, or 1 if none below 1 does.
 pub fn lowest_allowance(p: Fraction, share: Fraction) -> Fraction {
-  if share.is_at_most(p) { Fraction(1) } else { p.div(share) }
+  claim every allowance: Fraction {
+    if is_proper(allowance) { within(result, allowance) == passes(p, share, allowance) }
+  }
+
+  if share.is_at_most(p) { return Fraction(1) }
+  needed = p.div(share)
+  prove every allowance: Fraction { within(needed, allowance) == passes(p, share, allowance) } by {
+    compares_as(needed, p.top() * share.bottom(), p.bottom() * share.top(), allowance)
+  }
+
+  needed
+}
+
+// Whether p is at most top / bottom of the allowance.
+pub spec fn is_within_share(p: Fraction, top: Int, bottom: Int, allowance: Fraction) -> Bool {
+  opaque
+  p.top() * (bottom * allowance.bottom()) <= (top * allowance.top()) * p.bottom()
+}
+
+// Whether there's a share, and p is at most that share of the allowance.
+pub spec fn passes(p: Fraction, share: Fraction, allowance: Fraction) -> Bool {
+  share.top() > 0 and is_within_share(p, share.top(), share.bottom(), allowance)
+}
+
+// It makes no difference whether a share is in lowest terms.
+pub proof fn passes_as(p: Fraction, share: Fraction, top: Int, bottom: Int, allowance: Fraction) {
+  require top > 0, bottom > 0, share.top() * bottom == top * share.bottom()
+
+  claim passes(p, share, allowance) == is_within_share(p, top, bottom, allowance)
+
+  compares_as_ints(
+    share.top(),
+    share.bottom(),
+    top,
+    bottom,
+    p.top() * allowance.bottom(),
+    allowance.top() * p.bottom(),
+  )
+}
+
+proof fn compares_as_ints(a: Int, b: Int, c: Int, d: Int, x: Int, y: Int) {
+  require b > 0, d > 0, a * d == c * b
+  claim (x * b <= a * y) == (x * d <= c * y)
 }
