@@ -7,13 +7,13 @@
 pub module
 
 import ./src/benjamini_hochberg
-import ./src/fraction
+import ./src/fraction { is_proper, within }
 import ./src/gates
 import ./src/graph
 import ./src/holm
-import ./src/hypothesis { by_label, by_p }
+import ./src/hypothesis { are_valid, by_label, by_p }
 import ./src/problem
-import ./src/report { summarize }
+import ./src/report { summarize, sums_up_its_trace, traced }
 import ./src/step_down
 
 // An exact fraction of any size, which is never negative.
@@ -53,15 +53,44 @@ pub type Procedure =
 // Tests the hypotheses, whose labels must all differ, with an allowance above 0 and below 1.
 pub fn decide(hypotheses: [Hypothesis], allowance: Fraction, procedure: Procedure) -> Report
     fails Problem {
+  // Each hypothesis is in the trace once.
+  claim if succeeds { is_permutation(traced(result.trace), hypotheses) }
+
+  // A hypothesis is rejected exactly when its adjusted value is within the allowance.
+  claim if succeeds {
+    every given in hypotheses {
+      result.adjusted.get(given.label) is some(adjusted)
+        and result.discoveries.has(given.label) == within(adjusted, allowance)
+    }
+  }
+
+  // The discoveries and the adjusted values are those in the trace.
+  claim if succeeds { sums_up_its_trace(result) }
+
+  // Only gates and graphs have other reasons to be refused.
+  spec is_sound = allowance.top() > 0 and is_proper(allowance) and are_valid(hypotheses)
+  claim if succeeds { is_sound }
+  claim if is_sound and procedure is :holm | :benjamini_hochberg { succeeds }
+
   // At 1, every adjusted value would be within the allowance, even behind a closed gate. At 0, a
   // p-value of 0 would be rejected with no allowance at all.
   if allowance.is_zero() or not allowance.is_below_one() { fail :allowance_out_of_range(allowance) }
 
   sorted = by_label(hypotheses)
-  summarize(match procedure {
+  trace = match procedure {
     :holm => step_down.trace(holm.turns(sorted), allowance)
     :benjamini_hochberg => benjamini_hochberg.trace(by_p(sorted), allowance)
     :gates(stages) => step_down.trace(gates.turns(sorted, stages), allowance)
     :graph(weights) => step_down.trace(graph.turns(sorted, weights), allowance)
-  })
+  }
+
+  prove is_permutation(traced(trace), hypotheses)
+  prove traced(trace).all_distinct(each => each.label)
+  prove trace.all_distinct(step => step.label)
+  prove every step in trace { step.is_rejected == within(step.adjusted, allowance) }
+  prove every given in hypotheses {
+    any step in trace { step.label == given.label }
+  }
+
+  summarize(trace)
 }

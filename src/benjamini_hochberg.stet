@@ -2,13 +2,13 @@
 // allowance. The last one that meets its threshold is rejected, along with all those before it.
 import ./fraction { Fraction, is_proper, within }
 import ./hypothesis { Hypothesis }
-import ./report { Step }
+import ./report { Step, traced }
 import ./threshold { is_within_share, lowest_allowance, meets, passes, passes_as, threshold }
 
 // The hypotheses come in rising order of p. The search runs down from the largest, and the first
 // threshold that's met is the one that all the smaller p-values face too.
 pub fn trace(sorted: [Hypothesis], allowance: Fraction) -> List<Step> {
-  claim result.size == sorted.size
+  claim traced(result) == sorted
   claim every at, step in result { describes(step, sorted, at, allowance) }
 
   var steps = List<Step>(), rejected: Size = 0, adjusted = Fraction(1)

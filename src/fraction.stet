@@ -180,6 +180,7 @@ pub spec fn within(a: Fraction, b: Fraction) -> Bool {
 }
 
 pub proof fn within_is_transitive(a: Fraction, b: Fraction, c: Fraction) {
+  about within(a, b), within(b, c)
   claim if within(a, b) and within(b, c) { within(a, c) }
 }
 

@@ -3,15 +3,21 @@
 import ./holm
 import ./hypothesis { Hypothesis, check_named }
 import ./problem { Problem }
-import ./step_down { Turn }
+import ./step_down { Turn, tested }
 
 pub fn turns(hypotheses: [Hypothesis], stages: [List<Text>]) -> List<Turn> fails Problem {
+  claim if succeeds { is_permutation(tested(result), hypotheses) }
+
   stage_of = number_stages(stages)
   check_named(hypotheses, stage_of.keys())
 
   sorted = hypotheses.sorted_by(hypothesis => stage_of[hypothesis.label])
   var all = List<Turn>()
-  for stage in sorted.chunks_by(hypothesis => stage_of[hypothesis.label]) {
+  runs = sorted.chunks_by(hypothesis => stage_of[hypothesis.label])
+  prove runs.flat_map(run => run) == sorted
+  for at, stage in runs {
+    invariant is_permutation(tested(all), runs[..at].flat_map(run => run))
+
     all.append(holm.turns(stage))
   }
 

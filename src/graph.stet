@@ -4,7 +4,7 @@ import ./fraction { Fraction }
 import ./hypothesis { Hypothesis, check_named }
 import ./problem { Problem }
 import ./split { Split }
-import ./step_down { Turn }
+import ./step_down { Turn, tested }
 
 // Each hypothesis has to be named somewhere in the graph. What isn't listed is 0.
 pub data Graph {
@@ -16,6 +16,8 @@ pub data Graph {
 }
 
 pub fn turns(hypotheses: [Hypothesis], graph: Graph) -> List<Turn> fails Problem {
+  claim if succeeds { is_permutation(tested(result), hypotheses) }
+
   check_labels(hypotheses, graph)
 
   // A hypothesis's place in each split is its position in `hypotheses`.
@@ -23,6 +25,9 @@ pub fn turns(hypotheses: [Hypothesis], graph: Graph) -> List<Turn> fails Problem
   var edges = hypotheses.map(from => edges_from(from.label, hypotheses, graph))
   var left = List.filled_by(hypotheses.size, place => Size(place)), all = List<Turn>()
   while not left.is_empty() {
+    invariant every place in left { place < hypotheses.size }
+    invariant is_permutation(tested(all) + left.map(place => hypotheses[place]), hypotheses)
+
     next = left.remove(first_to_meet(left, hypotheses, shares))
     waiting = held_by(left, hypotheses, shares)
     all.push(Turn {

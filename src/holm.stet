@@ -2,9 +2,11 @@
 // smallest p-value goes next.
 import ./fraction { Fraction }
 import ./hypothesis { Hypothesis, by_p }
-import ./step_down { Turn }
+import ./step_down { Turn, tested }
 
 pub fn turns(hypotheses: [Hypothesis]) -> List<Turn> {
+  claim is_permutation(tested(result), hypotheses)
+
   sorted = by_p(hypotheses)
   List.filled_by(sorted.size, at => {
     left = sorted.size - at

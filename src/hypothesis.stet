@@ -1,5 +1,5 @@
 // Labeled p-values, and the orders that the procedures take them in.
-import ./fraction { BadNumber, Fraction }
+import ./fraction { BadNumber, Fraction, within }
 import ./problem { Problem }
 
 pub data Hypothesis { label: Text, p: Fraction }
@@ -12,6 +12,12 @@ pub fn Hypothesis.new(take label: Text, p: Str) -> Hypothesis fails BadNumber {
 // Checks the hypotheses and sorts them by label. Every procedure starts from this list, so none can
 // see the caller's order, and ties always go by label.
 pub fn by_label(hypotheses: [Hypothesis]) -> List<Hypothesis> fails Problem {
+  claim succeeds == are_valid(hypotheses)
+  claim if succeeds { is_permutation(result, hypotheses) }
+  claim if succeeds {
+    every at in 1..result.size { result[at - 1].label < result[at].label }
+  }
+
   sorted = hypotheses.sorted_by(hypothesis => hypothesis.label[..])
   for at, hypothesis in sorted {
     if at > 0 and sorted[at - 1].label == hypothesis.label {
@@ -38,7 +44,28 @@ pub fn check_named(hypotheses: [Hypothesis], named: [Text]) fails Problem {
 
 // Sorts from the smallest p-value to the largest. Ties keep their order.
 pub fn by_p(hypotheses: [Hypothesis]) -> List<Hypothesis> {
+  claim is_permutation(result, hypotheses)
+  claim every at in 0..result.size {
+    every before in 0..at { within(result[before].p, result[at].p) }
+  }
+
   var sorted = copy hypotheses
   sorted.sort_with((a, b) => not b.p.is_at_most(a.p))
+
+  // The prover can't follow a sort whose comparison allocates, so the order is checked instead.
+  for at in 1..sorted.size {
+    invariant every later in 0..at {
+      every before in 0..later { within(sorted[before].p, sorted[later].p) }
+    }
+
+    if not sorted[at - 1].p.is_at_most(sorted[at].p) { panic("the p-values aren't in order") }
+  }
+
   sorted
+}
+
+// Whether the labels all differ, and no p-value is above 1.
+pub spec fn are_valid(hypotheses: [Hypothesis]) -> Bool {
+  hypotheses.all_distinct(hypothesis => hypothesis.label)
+    and every hypothesis in hypotheses { hypothesis.p.top() <= hypothesis.p.bottom() }
 }

@@ -1,5 +1,6 @@
 // What a procedure returns.
 import ./fraction { Fraction }
+import ./hypothesis { Hypothesis }
 
 // What happened to one hypothesis.
 pub data Step {
@@ -22,7 +23,27 @@ pub data Report {
 }
 
 pub fn summarize(take trace: List<Step>) -> Report {
+  claim result.trace == old trace
+  claim if (old trace).all_distinct(step => step.label) { sums_up_its_trace(result) }
+
   adjusted = Map.of(trace, step => (step.label, step.adjusted))
   discoveries = trace.filter(step => step.is_rejected).map(step => step.label)
   Report { adjusted, discoveries, trace }
+}
+
+// The hypotheses that these steps are about.
+pub spec fn traced(trace: [Step]) -> [Hypothesis] {
+  trace.map(step => Hypothesis { label: step.label, p: step.p })
+}
+
+// Whether the adjusted values and the discoveries say what the trace does, and no more.
+pub spec fn sums_up_its_trace(report: Report) -> Bool {
+  report.adjusted.size == report.trace.size
+    and (every step in report.trace {
+      report.adjusted.get(step.label) == some(step.adjusted)
+        and report.discoveries.has(step.label) == step.is_rejected
+    })
+    and every label in report.discoveries {
+      any step in report.trace { step.label == label }
+    }
 }

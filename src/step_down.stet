@@ -2,7 +2,7 @@
 // to give the turns, which don't depend on the allowance.
 import ./fraction { Fraction, is_proper, within }
 import ./hypothesis { Hypothesis }
-import ./report { Step }
+import ./report { Step, traced }
 import ./threshold { lowest_allowance, meets, passes, threshold }
 
 // The share is the part of the allowance that the hypothesis holds once all the turns before this
@@ -19,7 +19,7 @@ pub type Waiting =
 // Once testing has stopped, no more allowance moves. So each hypothesis that's left faces the share
 // that it held at that point, and not the one that its own turn would have brought.
 pub fn trace(turns: [Turn], allowance: Fraction) -> List<Step> {
-  claim result.size == turns.size
+  claim traced(result) == tested(turns)
   claim every at, step in result { describes(step, turns, at, allowance) }
 
   var steps = List<Step>(), rejected: Size = 0, adjusted = Fraction(0)
@@ -55,6 +55,8 @@ fn share_during(turns: [Turn], now: Size, at: Size) -> Fraction {
   }
 }
 
+pub spec fn tested(turns: [Turn]) -> [Hypothesis] { turns.map(turn => turn.hypothesis) }
+
 // Whether each of the first `count` turns meets its own threshold.
 pub spec fn all_pass(turns: [Turn], count: Int, allowance: Fraction) -> Bool {
   count <= turns.size
@@ -65,8 +67,7 @@ pub spec fn all_pass(turns: [Turn], count: Int, allowance: Fraction) -> Bool {
 // adjusted value is within exactly those allowances at which they would.
 pub spec fn describes(step: Step, turns: [Turn], at: Int, allowance: Fraction) -> Bool {
   0 <= at < turns.size
-    and step.label == turns[at].hypothesis.label
-    and step.p == turns[at].hypothesis.p
+    and Hypothesis { label: step.label, p: step.p } == turns[at].hypothesis
     and step.is_rejected == all_pass(turns, at + 1, allowance)
     and every other: Fraction {
       if is_proper(other) {
