@@ -6,15 +6,12 @@
 
 pub module
 
-import ./src/benjamini_hochberg
 import ./src/fraction { is_proper, within }
-import ./src/gates
 import ./src/graph
-import ./src/holm
-import ./src/hypothesis { are_valid, by_label, by_p }
+import ./src/hypothesis { are_valid, by_label }
+import ./src/plan { Plan }
 import ./src/problem
 import ./src/report { summarize, sums_up_its_trace, traced }
-import ./src/step_down
 
 // An exact fraction of any size, which is never negative.
 pub type Fraction = fraction.Fraction
@@ -37,18 +34,8 @@ pub type Step = report.Step
 // Why `decide` refused a request.
 pub type Problem = problem.Problem
 
-pub type Procedure =
-  // Keeps the chance of even one false discovery within the allowance.
-  | holm
-  // Keeps the expected share of false discoveries within the allowance, if the tests are
-  // independent or positively dependent.
-  | benjamini_hochberg
-  // Stages of labels, in order. Each is tested by Holm with the whole allowance, but only once all
-  // the earlier ones are rejected in full. With one label in each, this is a fixed sequence.
-  | gates(List<List<Text>>)
-  // Each hypothesis is tested with its own share of the allowance, and passes that along its edges
-  // when it's rejected.
-  | graph(Graph)
+// One of :holm, :benjamini_hochberg, :gates(stages) and :graph(graph).
+pub type Procedure = plan.Procedure
 
 // Tests the hypotheses, whose labels must all differ, with an allowance above 0 and below 1.
 pub fn decide(hypotheses: [Hypothesis], allowance: Fraction, procedure: Procedure) -> Report
@@ -67,6 +54,11 @@ pub fn decide(hypotheses: [Hypothesis], allowance: Fraction, procedure: Procedur
   // The discoveries and the adjusted values are those in the trace.
   claim if succeeds { sums_up_its_trace(result) }
 
+  // The trace follows a plan that's the same for every allowance. proved.stet builds on this.
+  claim if succeeds {
+    Plan(by_label(hypotheses), procedure).is_followed(result.trace, allowance)
+  }
+
   // Only gates and graphs have other reasons to be refused.
   spec is_sound = allowance.top() > 0 and is_proper(allowance) and are_valid(hypotheses)
   claim if succeeds { is_sound }
@@ -76,14 +68,7 @@ pub fn decide(hypotheses: [Hypothesis], allowance: Fraction, procedure: Procedur
   // p-value of 0 would be rejected with no allowance at all.
   if allowance.is_zero() or not allowance.is_below_one() { fail :allowance_out_of_range(allowance) }
 
-  sorted = by_label(hypotheses)
-  trace = match procedure {
-    :holm => step_down.trace(holm.turns(sorted), allowance)
-    :benjamini_hochberg => benjamini_hochberg.trace(by_p(sorted), allowance)
-    :gates(stages) => step_down.trace(gates.turns(sorted, stages), allowance)
-    :graph(weights) => step_down.trace(graph.turns(sorted, weights), allowance)
-  }
-
+  trace = Plan(by_label(hypotheses), procedure).trace(allowance)
   prove is_permutation(traced(trace), hypotheses)
   prove traced(trace).all_distinct(each => each.label)
   prove trace.all_distinct(step => step.label)

@@ -1,0 +1,72 @@
+// Turns a procedure into the order in which it takes the hypotheses. That's settled before the
+// allowance is looked at, which is why raising the allowance can't remove a discovery.
+import ./benjamini_hochberg { any_passes }
+import ./fraction { Fraction, is_proper, within }
+import ./gates
+import ./graph { Graph }
+import ./holm
+import ./hypothesis { Hypothesis, by_p }
+import ./problem { Problem }
+import ./report { Step, traced }
+import ./step_down { Turn, all_pass, tested }
+
+pub type Procedure =
+  // Keeps the chance of even one false discovery within the allowance.
+  | holm
+  // Keeps the expected share of false discoveries within the allowance, if the tests are
+  // independent or positively dependent.
+  | benjamini_hochberg
+  // Stages of labels, in order. Each is tested by Holm with the whole allowance, but only once all
+  // the earlier ones are rejected in full. With one label in each, this is a fixed sequence.
+  | gates(List<List<Text>>)
+  // Each hypothesis is tested with its own share of the allowance, and passes that along its edges
+  // when it's rejected.
+  | graph(Graph)
+
+pub type Plan = step_down(List<Turn>) | step_up(List<Hypothesis>)
+
+pub fn Plan.new(hypotheses: [Hypothesis], procedure: Procedure) -> Plan fails Problem {
+  claim if succeeds { is_permutation(result.order(), hypotheses) }
+  claim if procedure is :holm | :benjamini_hochberg { succeeds }
+
+  match procedure {
+    :holm => :step_down(holm.turns(hypotheses))
+    :benjamini_hochberg => :step_up(by_p(hypotheses))
+    :gates(stages) => :step_down(gates.turns(hypotheses, stages))
+    :graph(weights) => :step_down(graph.turns(hypotheses, weights))
+  }
+}
+
+pub fn Plan.trace(self, allowance: Fraction) -> List<Step> {
+  claim @is_followed(result, allowance)
+
+  match self {
+    :step_down(turns) => step_down.trace(turns, allowance)
+    :step_up(sorted) => benjamini_hochberg.trace(sorted, allowance)
+  }
+}
+
+pub spec fn Plan.order(self) -> [Hypothesis] {
+  match self {
+    :step_down(turns) => tested(turns)
+    :step_up(sorted) => sorted
+  }
+}
+
+// Whether the hypothesis at this position in the order is rejected.
+pub spec fn Plan.rejects(self, at: Int, allowance: Fraction) -> Bool {
+  match self {
+    :step_down(turns) => all_pass(turns, at + 1, allowance)
+    :step_up(sorted) => any_passes(sorted, at, allowance)
+  }
+}
+
+// Whether the trace rejects what the plan does, and each adjusted value is within exactly those
+// allowances at which the plan would reject its hypothesis.
+pub spec fn Plan.is_followed(self, trace: [Step], allowance: Fraction) -> Bool {
+  traced(trace) == @order() and every at, step in trace {
+    step.is_rejected == @rejects(at, allowance) and every other: Fraction {
+      if is_proper(other) { within(step.adjusted, other) == @rejects(at, other) }
+    }
+  }
+}
