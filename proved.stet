@@ -1,8 +1,11 @@
-// Rules that compare two calls of `decide`. This file is only here for its proofs, and the
-// package's users can't import it.
+// Rules about `decide` that compare two calls, or hold for one procedure. This file is only here
+// for its proofs, and the package's users can't import it.
 import ./manytests { Fraction, Hypothesis, Procedure, decide }
-import ./src/fraction { within }
-import ./src/hypothesis { are_valid, by_label }
+import ./src/fraction { is_proper, within }
+import ./src/hypothesis { are_valid, by_label, is_rising }
+import ./src/plan { Plan }
+import ./src/report { traced }
+import ./src/threshold { is_within_share, passes, passes_as }
 
 // Listing the hypotheses in another order changes nothing in the report.
 pub proof fn order_changes_nothing(
@@ -59,6 +62,52 @@ pub proof fn more_allowance_keeps_discoveries(
 
     prove every at, step in few.trace {
       if step.is_rejected { more.trace[at].is_rejected }
+    }
+  }
+}
+
+// Holm's adjusted values are those of its definition. Of m rising p-values, one is rejected at a
+// level if it and all before it are within 1/m, 1/(m - 1), 1/(m - 2) and so on of that level.
+pub proof fn holm_follows_its_definition(
+  hypotheses: [Hypothesis],
+  allowance: Fraction,
+  level: Fraction,
+) {
+  require is_proper(level)
+
+  claim if decide(hypotheses, allowance, :holm) returns report {
+    is_rising(traced(report.trace)) and every at, step in report.trace {
+      within(step.adjusted, level) == every k in 0..=at {
+        is_within_share(report.trace[k].p, 1, report.trace.size - k, level)
+      }
+    }
+  }
+
+  if decide(hypotheses, allowance, :holm) returns _
+      and Plan(by_label(hypotheses), :holm) returns :step_down(turns) {
+    prove every k, turn in turns {
+      passes(turn.hypothesis.p, turn.share, level)
+        == is_within_share(turn.hypothesis.p, 1, turns.size - k, level)
+    } by {
+      passes_as(turn.hypothesis.p, turn.share, 1, turns.size - k, level)
+    }
+  }
+}
+
+// So are Benjamini and Hochberg's. Of m rising p-values, one is rejected at a level if it or a
+// later one, the kth, is within k/m of that level.
+pub proof fn benjamini_hochberg_follows_its_definition(
+  hypotheses: [Hypothesis],
+  allowance: Fraction,
+  level: Fraction,
+) {
+  require is_proper(level)
+
+  claim if decide(hypotheses, allowance, :benjamini_hochberg) returns report {
+    is_rising(traced(report.trace)) and every at, step in report.trace {
+      within(step.adjusted, level) == any k in at..report.trace.size {
+        is_within_share(report.trace[k].p, k + 1, report.trace.size, level)
+      }
     }
   }
 }

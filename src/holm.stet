@@ -1,15 +1,22 @@
 // Holm's procedure: the hypotheses that are left share the allowance equally, and the one with the
 // smallest p-value goes next.
 import ./fraction { Fraction }
-import ./hypothesis { Hypothesis, by_p }
+import ./hypothesis { Hypothesis, by_p, is_rising }
 import ./step_down { Turn, tested }
 
 pub fn turns(hypotheses: [Hypothesis]) -> List<Turn> {
   claim is_permutation(tested(result), hypotheses)
+  claim are_turns(result)
 
   sorted = by_p(hypotheses)
   List.filled_by(sorted.size, at => {
     left = sorted.size - at
     Turn { hypothesis: sorted[at], share: Fraction(1, left), waiting: :equal(left - 1) }
   })
+}
+
+// Whether the p-values rise, and each turn's share is 1 over the number that are left.
+pub spec fn are_turns(turns: [Turn]) -> Bool {
+  is_rising(tested(turns))
+    and every at, turn in turns { turn.share.top() * (turns.size - at) == turn.share.bottom() }
 }

@@ -45,18 +45,14 @@ pub fn check_named(hypotheses: [Hypothesis], named: [Text]) fails Problem {
 // Sorts from the smallest p-value to the largest. Ties keep their order.
 pub fn by_p(hypotheses: [Hypothesis]) -> List<Hypothesis> {
   claim is_permutation(result, hypotheses)
-  claim every at in 0..result.size {
-    every before in 0..at { within(result[before].p, result[at].p) }
-  }
+  claim is_rising(result)
 
   var sorted = copy hypotheses
   sorted.sort_with((a, b) => not b.p.is_at_most(a.p))
 
   // The prover can't follow a sort whose comparison allocates, so the order is checked instead.
   for at in 1..sorted.size {
-    invariant every later in 0..at {
-      every before in 0..later { within(sorted[before].p, sorted[later].p) }
-    }
+    invariant is_rising(sorted[..min(at, sorted.size)])
 
     if not sorted[at - 1].p.is_at_most(sorted[at].p) { panic("the p-values aren't in order") }
   }
@@ -68,4 +64,11 @@ pub fn by_p(hypotheses: [Hypothesis]) -> List<Hypothesis> {
 pub spec fn are_valid(hypotheses: [Hypothesis]) -> Bool {
   hypotheses.all_distinct(hypothesis => hypothesis.label)
     and every hypothesis in hypotheses { hypothesis.p.top() <= hypothesis.p.bottom() }
+}
+
+// Whether the p-values go from the smallest to the largest.
+pub spec fn is_rising(hypotheses: [Hypothesis]) -> Bool {
+  every at in 0..hypotheses.size {
+    every before in 0..at { within(hypotheses[before].p, hypotheses[at].p) }
+  }
 }

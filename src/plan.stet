@@ -5,7 +5,7 @@ import ./fraction { Fraction, is_proper, within }
 import ./gates
 import ./graph { Graph }
 import ./holm
-import ./hypothesis { Hypothesis, by_p }
+import ./hypothesis { Hypothesis, by_p, is_rising }
 import ./problem { Problem }
 import ./report { Step, traced }
 import ./step_down { Turn, all_pass, tested }
@@ -28,6 +28,13 @@ pub type Plan = step_down(List<Turn>) | step_up(List<Hypothesis>)
 pub fn Plan.new(hypotheses: [Hypothesis], procedure: Procedure) -> Plan fails Problem {
   claim if succeeds { is_permutation(result.order(), hypotheses) }
   claim if procedure is :holm | :benjamini_hochberg { succeeds }
+  claim if succeeds {
+    match procedure {
+      :holm => result is :step_down(turns) and holm.are_turns(turns)
+      :benjamini_hochberg => result is :step_up(sorted) and is_rising(sorted)
+      :gates(_) | :graph(_) => result is :step_down(_)
+    }
+  }
 
   match procedure {
     :holm => :step_down(holm.turns(hypotheses))
