@@ -2,6 +2,7 @@
 // for its proofs, and the package's users can't import it.
 import ./manytests { Fraction, Hypothesis, Procedure, decide }
 import ./src/fraction { is_proper, within }
+import ./src/gates { keeps_stages }
 import ./src/hypothesis { are_valid, by_label, is_rising }
 import ./src/plan { Plan }
 import ./src/report { traced }
@@ -107,6 +108,50 @@ pub proof fn benjamini_hochberg_follows_its_definition(
     is_rising(traced(report.trace)) and every at, step in report.trace {
       within(step.adjusted, level) == any k in at..report.trace.size {
         is_within_share(report.trace[k].p, k + 1, report.trace.size, level)
+      }
+    }
+  }
+}
+
+// Nothing in a stage is discovered unless everything in the earlier stages is.
+pub proof fn gates_open_in_order(
+  hypotheses: [Hypothesis],
+  allowance: Fraction,
+  stages: [List<Text>],
+  earlier: Size,
+  later: Size,
+) {
+  require earlier < later < stages.size
+
+  claim if decide(hypotheses, allowance, :gates(stages)) returns report {
+    every label in stages[later] {
+      every keeper in stages[earlier] {
+        if report.discoveries.has(label) { report.discoveries.has(keeper) }
+      }
+    }
+  }
+
+  if decide(hypotheses, allowance, :gates(stages)) returns report {
+    prove keeps_stages(traced(report.trace), stages)
+    discoveries_come_first(hypotheses, allowance, :gates(stages))
+    prove every at, step in report.trace {
+      if step.is_rejected and stages[later].has(step.label) {
+        every keeper in stages[earlier] { report.discoveries.has(keeper) }
+      }
+    }
+  }
+}
+
+// Whatever comes before a discovery in the trace is a discovery too.
+proof fn discoveries_come_first(
+  hypotheses: [Hypothesis],
+  allowance: Fraction,
+  procedure: Procedure,
+) {
+  claim if decide(hypotheses, allowance, procedure) returns report {
+    every at, step in report.trace {
+      every before in 0..at {
+        if step.is_rejected { report.discoveries.has(report.trace[before].label) }
       }
     }
   }

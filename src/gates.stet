@@ -7,18 +7,37 @@ import ./step_down { Turn, tested }
 
 pub fn turns(hypotheses: [Hypothesis], stages: [List<Text>]) -> List<Turn> fails Problem {
   claim if succeeds { is_permutation(tested(result), hypotheses) }
+  claim if succeeds { keeps_stages(tested(result), stages) }
 
   stage_of = number_stages(stages)
   check_named(hypotheses, stage_of.keys())
 
   sorted = hypotheses.sorted_by(hypothesis => stage_of[hypothesis.label])
   var all = List<Turn>()
-  runs = sorted.chunks_by(hypothesis => stage_of[hypothesis.label])
-  prove runs.flat_map(run => run) == sorted
-  for at, stage in runs {
-    invariant is_permutation(tested(all), runs[..at].flat_map(run => run))
+  while all.size < sorted.size {
+    invariant all.size <= sorted.size and is_permutation(tested(all), sorted[..all.size])
+    invariant every at, turn in all {
+      stage_of.get(turn.hypothesis.label) == stage_of.get(sorted[at].label)
+    }
 
-    all.append(holm.turns(stage))
+    decreases sorted.size - all.size
+
+    rest = sorted[all.size..]
+    stage = stage_of[rest[0].label]
+    size = rest.find_where(hypothesis => stage_of[hypothesis.label] != stage) else rest.size
+    added = holm.turns(rest[..size])
+    prove every hypothesis in tested(added) { stage_of.get(hypothesis.label) == stage }
+    all.append(added)
+  }
+
+  prove every at in 0..all.size {
+    every before in 0..at {
+      stage_of[all[before].hypothesis.label] <= stage_of[all[at].hypothesis.label]
+    }
+  }
+
+  prove every label, _ in stage_of {
+    any hypothesis in tested(all) { hypothesis.label == label }
   }
 
   all
@@ -26,6 +45,12 @@ pub fn turns(hypotheses: [Hypothesis], stages: [List<Text>]) -> List<Turn> fails
 
 // Returns the position of each label's stage.
 fn number_stages(stages: [List<Text>]) -> Map<Text, Size> fails Problem {
+  claim if succeeds {
+    every number, stage in stages {
+      every label in stage { result.get(label) == number }
+    }
+  }
+
   var stage_of = Map<Text, Size>()
   for number, stage in stages {
     for label in stage {
@@ -35,4 +60,19 @@ fn number_stages(stages: [List<Text>]) -> Map<Text, Size> fails Problem {
   }
 
   stage_of
+}
+
+// Whether each hypothesis in this order comes after all those that the earlier stages name.
+pub spec fn keeps_stages(order: [Hypothesis], stages: [List<Text>]) -> Bool {
+  every at, hypothesis in order {
+    every number, stage in stages {
+      if stage.has(hypothesis.label) {
+        every earlier in 0..number {
+          every label in stages[earlier] {
+            any before in 0..at { order[before].label == label }
+          }
+        }
+      }
+    }
+  }
 }

@@ -33,6 +33,11 @@ pub fn by_label(hypotheses: [Hypothesis]) -> List<Hypothesis> fails Problem {
 // Checks that a procedure names these hypotheses and no others. A label on just one side is most
 // likely misspelled, and would otherwise lose allowance or never be tested, without a word.
 pub fn check_named(hypotheses: [Hypothesis], named: [Text]) fails Problem {
+  claim succeeds
+    == ((every label in named {
+      any hypothesis in hypotheses { hypothesis.label == label }
+    }) and every hypothesis in hypotheses { named.has(hypothesis.label) })
+
   labels = Set.of(hypotheses.map(hypothesis => hypothesis.label))
   if named.first_where(label => not labels.has(label)) is some(label) { fail :unknown_label(label) }
 

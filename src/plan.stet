@@ -32,7 +32,8 @@ pub fn Plan.new(hypotheses: [Hypothesis], procedure: Procedure) -> Plan fails Pr
     match procedure {
       :holm => result is :step_down(turns) and holm.are_turns(turns)
       :benjamini_hochberg => result is :step_up(sorted) and is_rising(sorted)
-      :gates(_) | :graph(_) => result is :step_down(_)
+      :gates(stages) => result is :step_down(turns) and gates.keeps_stages(tested(turns), stages)
+      :graph(_) => result is :step_down(_)
     }
   }
 
