@@ -1,6 +1,6 @@
 // Rules about `decide` that compare two calls, or hold for one procedure. This file is only here
 // for its proofs, and the package's users can't import it.
-import ./manytests { Fraction, Hypothesis, Procedure, decide }
+import ./manytests { Fraction, Graph, Hypothesis, Procedure, decide }
 import ./src/fraction { is_proper, within }
 import ./src/gates { keeps_stages }
 import ./src/hypothesis { are_valid, by_label, is_rising }
@@ -137,6 +137,37 @@ pub proof fn gates_open_in_order(
     prove every at, step in report.trace {
       if step.is_rejected and stages[later].has(step.label) {
         every keeper in stages[earlier] { report.discoveries.has(keeper) }
+      }
+    }
+  }
+}
+
+// In a graph, each discovery either started with some allowance, or has an edge from an earlier
+// discovery. So a path of discoveries leads to it from where the allowance started.
+pub proof fn discoveries_were_reached(hypotheses: [Hypothesis], allowance: Fraction, graph: Graph) {
+  claim if decide(hypotheses, allowance, :graph(graph)) returns report {
+    every at, step in report.trace {
+      if report.discoveries.has(step.label) and not graph.starts_at(step.label) {
+        any before in 0..at {
+          report.discoveries.has(report.trace[before].label)
+            and graph.has_edge(report.trace[before].label, step.label)
+        }
+      }
+    }
+  }
+
+  discoveries_come_first(hypotheses, allowance, :graph(graph))
+  if decide(hypotheses, allowance, :graph(graph)) returns report
+      and Plan(by_label(hypotheses), :graph(graph)) returns :step_down(turns) {
+    prove report.trace.size == turns.size
+    prove every at, step in report.trace { step.label == turns[at].hypothesis.label }
+    prove every at, step in report.trace {
+      if step.is_rejected { turns[at].share.top() > 0 }
+    }
+
+    prove every at, step in report.trace {
+      if step.is_rejected and not graph.starts_at(step.label) {
+        any before in 0..at { graph.has_edge(turns[before].hypothesis.label, step.label) }
       }
     }
   }

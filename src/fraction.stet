@@ -5,7 +5,7 @@ import decimal
 
 // A fraction is kept in lowest terms, so == compares values.
 pub type Fraction { pub readonly numerator: Nat, pub readonly denominator: Nat }
-  claim @bottom() > 0
+  where not denominator.is_zero()
 
 Fraction is Equal
 

@@ -17,6 +17,7 @@ pub data Graph {
 
 pub fn turns(hypotheses: [Hypothesis], graph: Graph) -> List<Turn> fails Problem {
   claim if succeeds { is_permutation(tested(result), hypotheses) }
+  claim if succeeds { holds_only_what_arrived(result, graph) }
 
   check_labels(hypotheses, graph)
 
@@ -27,6 +28,15 @@ pub fn turns(hypotheses: [Hypothesis], graph: Graph) -> List<Turn> fails Problem
   while not left.is_empty() {
     invariant every place in left { place < hypotheses.size }
     invariant is_permutation(tested(all) + left.map(place => hypotheses[place]), hypotheses)
+    invariant holds_only_what_arrived(all, graph)
+    invariant shares.parts.size == hypotheses.size and edges.size == hypotheses.size
+    invariant every at, to in hypotheses {
+      if shares.holds(at) { graph.starts_at(to.label) or is_fed(all, to.label, graph) }
+    }
+
+    invariant every from, row in edges {
+      leads_only_along_edges(row, hypotheses[from].label, hypotheses, all, graph)
+    }
 
     next = left.remove(first_to_meet(left, hypotheses, shares))
     waiting = held_by(left, hypotheses, shares)
@@ -37,8 +47,19 @@ pub fn turns(hypotheses: [Hypothesis], graph: Graph) -> List<Turn> fails Problem
     })
 
     onward = edges[next]
+    prove every at, to in hypotheses {
+      if onward.holds(at) { is_fed(all, to.label, graph) }
+    }
+
     shares.pass_on(next, onward)
-    for place in left { edges[place].pass_on(next, onward, owner: place) }
+    for place in left {
+      invariant edges.size == hypotheses.size
+      invariant every from, row in edges {
+        leads_only_along_edges(row, hypotheses[from].label, hypotheses, all, graph)
+      }
+
+      edges[place].pass_on(next, onward, owner: place)
+    }
   }
 
   all
@@ -56,11 +77,21 @@ fn check_labels(hypotheses: [Hypothesis], graph: Graph) fails Problem {
 }
 
 fn starting_shares(hypotheses: [Hypothesis], graph: Graph) -> Split fails Problem {
+  claim if succeeds {
+    result.parts.size == hypotheses.size
+      and every at, to in hypotheses { result.holds(at) == graph.starts_at(to.label) }
+  }
+
   shares = hypotheses.map(hypothesis => graph.shares.get(hypothesis.label) else Fraction(0))
   Split.of(shares) else fail :shares_above_one
 }
 
 fn edges_from(from: Text, hypotheses: [Hypothesis], graph: Graph) -> Split fails Problem {
+  claim if succeeds {
+    result.parts.size == hypotheses.size
+      and every at, to in hypotheses { result.holds(at) == graph.has_edge(from, to.label) }
+  }
+
   edges = hypotheses.map(to => graph.edges.get((from, to.label)) else Fraction(0))
   Split.of(edges) else fail :edges_above_one(from)
 }
@@ -84,4 +115,43 @@ fn first_to_meet(left: [Size], hypotheses: [Hypothesis], shares: Split) -> Size 
 fn held_by(left: [Size], hypotheses: [Hypothesis], shares: Split) -> Map<Text, Fraction> {
   holders = left.filter(place => shares.reaches(place))
   Map.of(holders, place => (hypotheses[place].label, shares.share(place)))
+}
+
+// The claims are written in terms of these definitions. A share or an edge of 0 doesn't count.
+
+pub spec fn Graph.starts_at(self, label: Text) -> Bool {
+  @shares.get(label) is some(share) and share.top() > 0
+}
+
+pub spec fn Graph.has_edge(self, from: Text, to: Text) -> Bool {
+  @edges.get((from, to)) is some(edge) and edge.top() > 0
+}
+
+// Whether one of these turns has an edge to the label.
+pub spec fn is_fed(taken: [Turn], label: Text, graph: Graph) -> Bool {
+  any turn in taken { graph.has_edge(turn.hypothesis.label, label) }
+}
+
+// Whether each turn that has a share either started with one, or is fed by an earlier turn.
+pub spec fn holds_only_what_arrived(turns: [Turn], graph: Graph) -> Bool {
+  every at, turn in turns {
+    if turn.share.top() > 0 {
+      graph.starts_at(turn.hypothesis.label) or is_fed(turns[..at], turn.hypothesis.label, graph)
+    }
+  }
+}
+
+// Whether each place in this row of edges is one that `from` or a turn that's been taken leads to.
+spec fn leads_only_along_edges(
+  row: Split,
+  from: Text,
+  hypotheses: [Hypothesis],
+  taken: [Turn],
+  graph: Graph,
+) -> Bool {
+  row.parts.size == hypotheses.size and every at, to in hypotheses {
+    if row.holds(at) {
+      graph.has_edge(from, to.label) or is_fed(taken, to.label, graph)
+    }
+  }
 }

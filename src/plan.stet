@@ -33,7 +33,8 @@ pub fn Plan.new(hypotheses: [Hypothesis], procedure: Procedure) -> Plan fails Pr
       :holm => result is :step_down(turns) and holm.are_turns(turns)
       :benjamini_hochberg => result is :step_up(sorted) and is_rising(sorted)
       :gates(stages) => result is :step_down(turns) and gates.keeps_stages(tested(turns), stages)
-      :graph(_) => result is :step_down(_)
+      :graph(weights) =>
+        result is :step_down(turns) and graph.holds_only_what_arrived(turns, weights)
     }
   }
 

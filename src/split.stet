@@ -7,11 +7,20 @@ import big { Nat }
 import ./fraction { Fraction, divide_exactly }
 
 pub type Split { pub readonly parts: List<Nat>, unused: Nat, pub readonly whole: Nat }
+  // The parts never add up to more than the whole.
+  claim @whole.value() > 0 and @whole.value() == value_of(@parts) + @unused.value()
 
 // Returns none if the shares add up to more than 1.
 pub fn Split.of(shares: [Fraction]) -> Split? {
+  claim if result is some(split) {
+    split.parts.size == shares.size
+      and every at, share in shares { split.holds(at) == (share.top() > 0) }
+  }
+
   var whole = Nat.from_u64(1)
   for share in shares {
+    invariant whole.value() > 0
+
     whole = whole.mul(divide_exactly(share.denominator, whole.gcd(share.denominator)))
   }
 
@@ -23,12 +32,14 @@ pub fn Split.of(shares: [Fraction]) -> Split? {
 // Whether any of the whole is at this place.
 pub fn Split.reaches(self, place: Size) -> Bool {
   require place < @parts.size
+  claim result == @holds(place)
 
   not @parts[place].is_zero()
 }
 
 pub fn Split.share(self, place: Size) -> Fraction {
   require place < @parts.size
+  claim (result.top() > 0) == @holds(place)
 
   Fraction.of(@parts[place], @whole)
 }
@@ -38,6 +49,10 @@ pub fn Split.share(self, place: Size) -> Fraction {
 // over the rest in proportion.
 pub fn Split.pass_on(edit self, place: Size, onward: Split, owner: Size? = none) {
   require place < @parts.size, onward.parts.size == @parts.size
+  claim @parts.size == old @parts.size
+  claim every at in 0..@parts.size {
+    if @holds(at) { (old self).holds(at) or onward.holds(at) }
+  }
 
   passed = @parts[place]
   if passed.is_zero() { return }
@@ -53,11 +68,15 @@ pub fn Split.pass_on(edit self, place: Size, onward: Split, owner: Size? = none)
 // Returns the split with these proportions, in lowest terms. They're all zero for a hypothesis
 // whose edges could only lead back to itself, and then the whole is unused.
 fn in_proportion(take parts: List<Nat>, unused: Nat) -> Split {
-  var common = copy unused
-  for part in parts { common = common.gcd(part) }
-  if common.is_zero() {
+  claim result.parts.size == (old parts).size
+  claim every at, part in old parts { result.holds(at) == (part.value() > 0) }
+
+  if unused.is_zero() and parts.all(part => part.is_zero()) {
     return Split { parts, unused: Nat.from_u64(1), whole: Nat.from_u64(1) }
   }
+
+  var common = copy unused
+  for part in parts { common = common.gcd(part) }
 
   reduced = parts.map(part => divide_exactly(part, common))
   rest = divide_exactly(unused, common)
@@ -65,7 +84,16 @@ fn in_proportion(take parts: List<Nat>, unused: Nat) -> Split {
 }
 
 fn total(parts: [Nat]) -> Nat {
+  claim result.value() == value_of(parts)
+
   var sum = Nat.zero()
   for part in parts { sum = sum.add(part) }
   sum
+}
+
+spec fn value_of(parts: [Nat]) -> Int { parts.sum(part => part.value()) }
+
+// What `reaches` returns, for claims.
+pub spec fn Split.holds(self, place: Int) -> Bool {
+  0 <= place < @parts.size and @parts[place].value() > 0
 }
