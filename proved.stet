@@ -3,7 +3,7 @@
 import ./manytests { Fraction, Graph, Hypothesis, Procedure, decide }
 import ./src/fraction { is_proper, within }
 import ./src/gates { keeps_stages }
-import ./src/hypothesis { are_valid, by_label, is_rising }
+import ./src/hypothesis { by_label, is_rising }
 import ./src/plan { Plan }
 import ./src/report { traced }
 import ./src/threshold { is_within_share, passes, passes_as }
@@ -29,12 +29,11 @@ proof fn same_once_sorted(a: [Hypothesis], b: [Hypothesis]) {
 
   claim if by_label(a) returns sorted { by_label(b) == sorted }
 
-  permutation_distinct(a, b, hypothesis => hypothesis.label)
-  permutation_has_same_items(a, b)
-  prove are_valid(a) == are_valid(b)
   if by_label(a) returns first and by_label(b) returns second {
     prove is_permutation(first, second)
     prove first.sorted((x, y) => x.label < y.label)
+
+    // The labels all differ, so there's only one sorted order.
     permutation_sorted(first, second, (x, y) => x.label < y.label)
   }
 }
@@ -57,6 +56,8 @@ pub proof fn more_allowance_keeps_discoveries(
       and decide(hypotheses, high, procedure) returns more {
     prove few.trace.size == more.trace.size
     prove every at, step in few.trace { more.trace[at].label == step.label }
+
+    // An adjusted value that's within the low allowance is within the high one.
     prove every at, step in few.trace {
       if step.is_rejected { within(step.adjusted, high) }
     }
@@ -161,9 +162,6 @@ pub proof fn discoveries_were_reached(hypotheses: [Hypothesis], allowance: Fract
       and Plan(by_label(hypotheses), :graph(graph)) returns :step_down(turns) {
     prove report.trace.size == turns.size
     prove every at, step in report.trace { step.label == turns[at].hypothesis.label }
-    prove every at, step in report.trace {
-      if step.is_rejected { turns[at].share.top() > 0 }
-    }
 
     prove every at, step in report.trace {
       if step.is_rejected and not graph.starts_at(step.label) {

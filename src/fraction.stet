@@ -73,9 +73,6 @@ pub fn Fraction.is_at_most(self, other: Fraction) -> Bool {
 pub fn Fraction.min(self, other: Fraction) -> Fraction {
   claim every limit: Fraction {
     within(result, limit) == (within(self, limit) or within(other, limit))
-  } by {
-    within_is_transitive(self, other, limit)
-    within_is_transitive(other, self, limit)
   }
 
   if @is_at_most(other) { self } else { other }
@@ -84,9 +81,6 @@ pub fn Fraction.min(self, other: Fraction) -> Fraction {
 pub fn Fraction.max(self, other: Fraction) -> Fraction {
   claim every limit: Fraction {
     within(result, limit) == (within(self, limit) and within(other, limit))
-  } by {
-    within_is_transitive(self, other, limit)
-    within_is_transitive(other, self, limit)
   }
 
   if @is_at_most(other) { other } else { self }

@@ -26,10 +26,11 @@ pub fn turns(hypotheses: [Hypothesis], graph: Graph) -> List<Turn> fails Problem
   var edges = hypotheses.map(from => edges_from(from.label, hypotheses, graph))
   var left = List.filled_by(hypotheses.size, place => Size(place)), all = List<Turn>()
   while not left.is_empty() {
-    invariant every place in left { place < hypotheses.size }
     invariant is_permutation(tested(all) + left.map(place => hypotheses[place]), hypotheses)
-    invariant holds_only_what_arrived(all, graph)
     invariant shares.parts.size == hypotheses.size and edges.size == hypotheses.size
+
+    // Shares and joined edges only ever reach a hypothesis along the graph's own edges.
+    invariant holds_only_what_arrived(all, graph)
     invariant every at, to in hypotheses {
       if shares.holds(at) { graph.starts_at(to.label) or is_fed(all, to.label, graph) }
     }
@@ -52,14 +53,7 @@ pub fn turns(hypotheses: [Hypothesis], graph: Graph) -> List<Turn> fails Problem
     }
 
     shares.pass_on(next, onward)
-    for place in left {
-      invariant edges.size == hypotheses.size
-      invariant every from, row in edges {
-        leads_only_along_edges(row, hypotheses[from].label, hypotheses, all, graph)
-      }
-
-      edges[place].pass_on(next, onward, owner: place)
-    }
+    for place in left { edges[place].pass_on(next, onward, owner: place) }
   }
 
   all

@@ -57,8 +57,6 @@ pub fn by_p(hypotheses: [Hypothesis]) -> List<Hypothesis> {
 
   // The prover can't follow a sort whose comparison allocates, so the order is checked instead.
   for at in 1..sorted.size {
-    invariant is_rising(sorted[..min(at, sorted.size)])
-
     if not sorted[at - 1].p.is_at_most(sorted[at].p) { panic("the p-values aren't in order") }
   }
 

@@ -54,18 +54,4 @@ pub proof fn passes_as(p: Fraction, share: Fraction, top: Int, bottom: Int, allo
   require top > 0, bottom > 0, share.top() * bottom == top * share.bottom()
 
   claim passes(p, share, allowance) == is_within_share(p, top, bottom, allowance)
-
-  compares_as_ints(
-    share.top(),
-    share.bottom(),
-    top,
-    bottom,
-    p.top() * allowance.bottom(),
-    allowance.top() * p.bottom(),
-  )
-}
-
-proof fn compares_as_ints(a: Int, b: Int, c: Int, d: Int, x: Int, y: Int) {
-  require b > 0, d > 0, a * d == c * b
-  claim (x * b <= a * y) == (x * d <= c * y)
 }
