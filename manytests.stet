@@ -6,6 +6,8 @@
 
 pub module
 
+must only panic explicitly
+
 import ./src/fraction { is_proper, within }
 import ./src/graph
 import ./src/hypothesis { are_valid, by_label }

@@ -13,21 +13,23 @@ pub fn turns(hypotheses: [Hypothesis], stages: [List<Text>]) -> List<Turn> fails
   check_named(hypotheses, stage_of.keys())
 
   sorted = hypotheses.sorted_by(hypothesis => stage_of[hypothesis.label])
-  var all = List<Turn>()
-  while all.size < sorted.size {
-    invariant all.size <= sorted.size and is_permutation(tested(all), sorted[..all.size])
+  var all = List<Turn>(), start: Size = 0
+  while start < sorted.size {
+    invariant all.size == start <= sorted.size and is_permutation(tested(all), sorted[..start])
     invariant every at, turn in all {
       stage_of.get(turn.hypothesis.label) == stage_of.get(sorted[at].label)
     }
 
-    decreases sorted.size - all.size
+    decreases sorted.size - start
 
-    rest = sorted[all.size..]
-    stage = stage_of[rest[0].label]
-    size = rest.find_where(hypothesis => stage_of[hypothesis.label] != stage) else rest.size
-    added = holm.turns(rest[..size])
+    stage = stage_of[sorted[start].label]
+    var end = start + 1
+    while end < sorted.size and stage_of[sorted[end].label] == stage { end += 1 }
+
+    added = holm.turns(sorted[start..end])
     prove every hypothesis in tested(added) { stage_of.get(hypothesis.label) == stage }
     all.append(added)
+    start = end
   }
 
   prove every at in 0..all.size {

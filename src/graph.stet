@@ -26,6 +26,7 @@ pub fn turns(hypotheses: [Hypothesis], graph: Graph) -> List<Turn> fails Problem
   var edges = hypotheses.map(from => edges_from(from.label, hypotheses, graph))
   var left = List.filled_by(hypotheses.size, place => Size(place)), all = List<Turn>()
   while not left.is_empty() {
+    invariant every place in left { place < hypotheses.size }
     invariant is_permutation(tested(all) + left.map(place => hypotheses[place]), hypotheses)
     invariant shares.parts.size == hypotheses.size and edges.size == hypotheses.size
 
@@ -93,6 +94,9 @@ fn edges_from(from: Text, hypotheses: [Hypothesis], graph: Graph) -> Split fails
 // Returns the position in `left` of the hypothesis that needs the least allowance. If any can be
 // rejected, that one can, so the order of the turns is the same for every allowance.
 fn first_to_meet(left: [Size], hypotheses: [Hypothesis], shares: Split) -> Size {
+  require shares.parts.size == hypotheses.size, every place in left { place < hypotheses.size }
+  claim left.is_empty() or result < left.size
+
   var first: Size = 0, least: Fraction? = none
   for at, place in left {
     if not shares.reaches(place) { continue }
@@ -107,6 +111,8 @@ fn first_to_meet(left: [Size], hypotheses: [Hypothesis], shares: Split) -> Size 
 
 // Returns the shares of those in `left` that hold any, by label.
 fn held_by(left: [Size], hypotheses: [Hypothesis], shares: Split) -> Map<Text, Fraction> {
+  require shares.parts.size == hypotheses.size, every place in left { place < hypotheses.size }
+
   holders = left.filter(place => shares.reaches(place))
   Map.of(holders, place => (hypotheses[place].label, shares.share(place)))
 }

@@ -49,7 +49,13 @@ pub fn Split.share(self, place: Size) -> Fraction {
 // over the rest in proportion.
 pub fn Split.pass_on(edit self, place: Size, onward: Split, owner: Size? = none) {
   require place < @parts.size, onward.parts.size == @parts.size
-  claim @parts.size == old @parts.size
+  claim @parts.size == old @parts.size and not @holds(place)
+  claim every at in 0..@parts.size {
+    if at != place and owner != at {
+      @holds(at) == ((old self).holds(at) or ((old self).holds(place) and onward.holds(at)))
+    }
+  }
+
   claim every at in 0..@parts.size {
     if @holds(at) { (old self).holds(at) or onward.holds(at) }
   }
