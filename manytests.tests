@@ -18,3 +18,11 @@ test "a label can't be used twice" {
   hypotheses = [Hypothesis("a", "0.1"), Hypothesis("b", "0.2"), Hypothesis("a", "0.1")]
   expect decide(hypotheses, Fraction(1, 20), :holm) fails :repeated_label("a")
 }
+
+test "a refusal says what was wrong" {
+  misspelled = Procedure.gates([["Pain"]])
+  expect decide([Hypothesis("pain", "0.01")], Fraction(1, 20), misspelled) fails problem
+    and "{problem}" == "the procedure names Pain, but no hypothesis has that label"
+  expect Hypothesis("pain", "<0.001") fails number
+    and "{number}" == "\"<0.001\" isn't a number such as 0.05, 5e-8 or 1/20"
+}
