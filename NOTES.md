@@ -12,3 +12,10 @@
 5. A graph never hands out more allowance than I gave it.
 6. The adjusted values are exactly those of the published procedures, and nothing is rounded.
 7. Each of my hypotheses is in the trace once, and is rejected exactly when its p-value is within the threshold that it faced.
+
+## Other rules
+- Labels are compared byte for byte, and hypotheses that tie go in the order of their labels.
+- Adjusted values stop at 1. A hypothesis that no allowance can ever reach adjusts to 1.
+- Shares or edges may add up to less than 1, and the rest goes unused. A share or an edge of 0 names a hypothesis, but carries nothing.
+- An empty stage of gates is skipped, and no hypotheses give an empty report.
+- `Fraction.parse` refuses a number with over 5,000 digits, or whose point moves further than that, unless the caller raises `max_digits`.

@@ -1,3 +1,86 @@
 # manytests
 
-A Stet package that decides which of many hypotheses to reject while controlling false discoveries.
+Run a hundred statistical tests, and a few will look significant by luck alone. This Stet package decides which hypotheses to reject while controlling false discoveries. It works in exact fractions, so a p-value that's exactly on its threshold is rejected, and one that's a hair above isn't.
+
+Add it to your project with `stet add PATH/TO/THIS/FOLDER stats/manytests`, and then:
+
+```stet
+import stats/manytests { Fraction, Hypothesis }
+
+fn main() {
+  hypotheses = [Hypothesis("pain", "0.012"), Hypothesis("sleep", "0.03"), Hypothesis("mood", "0.2")]
+  report = manytests.decide(hypotheses, Fraction.parse("0.05"), :holm)
+
+  Console.print("discoveries: {report.discoveries.join(", ")}")
+  for step in report.trace {
+    faced = if step.threshold is some(threshold) { "{threshold}" } else { "a closed gate" }
+    Console.print("{step.label} faced {faced}, and adjusts to {step.adjusted.to_float()}")
+  }
+}
+```
+```
+discoveries: pain
+pain faced 1/60, and adjusts to 0.036
+sleep faced 1/40, and adjusts to 0.06
+mood faced 1/40, and adjusts to 0.2
+```
+
+`stet run demo/main.stet` puts a small trial through all four procedures.
+
+## Procedures
+
+| Procedure | What it does | What stays within the allowance |
+|-|-|-|
+| `:holm` | Those that are left share the allowance equally, and the smallest p-value goes next. | The chance of any false discovery |
+| `:benjamini_hochberg` | Finds the last rank k of m whose p-value is within k/m of the allowance, and rejects up to there. | The expected share of false discoveries, if the tests are independent or positively dependent |
+| `:gates([["pain"], ["sleep", "mood"]])` | Tests each stage by Holm. The whole allowance passes on once all of a stage is rejected. | The chance of any false discovery |
+| `:graph(graph)` | Each hypothesis holds a share of the allowance, and passes it along its edges when it's rejected (Bretz, Maurer, Brannath and Posch, 2009). | The chance of any false discovery |
+
+For a graph, import `Graph` too. Here pain starts with all of the allowance, and passes three quarters to sleep and the rest to mood:
+
+```stet
+var graph = Graph {}
+graph.shares["pain"] = Fraction(1)
+graph.edges[("pain", "sleep")] = Fraction(3, 4)
+graph.edges[("pain", "mood")] = Fraction(1, 4)
+report = manytests.decide(hypotheses, Fraction(1, 20), :graph(graph))  // Rejects pain and sleep.
+```
+
+## What goes in and comes out
+
+Make a `Fraction` with `Fraction(1, 20)`, `Fraction.parse("5e-8")` or `Fraction.from_float(0.05)`, which takes the decimal that the float prints as. If you have a p-value as a Fraction, write `Hypothesis { label, p }`.
+
+A `Report` has `adjusted`, a Map from each label to its adjusted p-value, `discoveries`, the rejected labels, and `trace`. Each `Step` of the trace has a `label`, `p`, `threshold`, `adjusted` and `is_rejected`. The threshold is the one that settled the hypothesis, and is none if no allowance reached it. So some differ from a textbook's column of thresholds by rank:
+- Once Holm, gates or a graph stop, those that are left face the shares that they held at that point.
+- All of Benjamini-Hochberg's discoveries face the threshold of the last one.
+
+`decide` fails with a `Problem` if:
+- the allowance isn't above 0 and below 1, a p-value is above 1, or a label is used twice;
+- gates or a graph name an unknown label or leave a hypothesis out, or gates name one twice;
+- a graph's starting shares, or the edges out of one hypothesis, add up to more than 1, or an edge leads to its own start.
+
+A million hypotheses take 3 to 5 seconds and about 1 GB with Holm, Benjamini-Hochberg or gates. Graphs are for smaller jobs, since their time and memory grow at least with the square of their size. With every possible edge, 100 hypotheses take under half a second, and 300 take 40 seconds. A chain of 1,000 takes under a second, and one of 5,000 takes 20 seconds and up to 4 GB.
+
+## What's proved
+
+For every procedure, whenever `decide` returns a report:
+- A hypothesis is rejected exactly when its adjusted value is within the allowance.
+- Listing the hypotheses in another order changes nothing in the report.
+- Raising the allowance never removes a discovery.
+- Each hypothesis is in the trace once, and the discoveries and adjusted values are those of the trace.
+
+For each procedure:
+- Holm and Benjamini-Hochberg refuse no valid request, and for every allowance their adjusted values reject just what the published definitions do. That their p-values were sorted is checked on every call.
+- With gates, nothing in a stage is rejected unless everything in the earlier stages is.
+- In a graph, each discovery either started with some allowance, or has an edge above 0 from an earlier discovery.
+
+No index or division in the package's own code can fail, unless you give a Fraction a negative number or a zero divisor. That a common factor divides exactly is checked on every call.
+
+## What's only tested
+
+- How much allowance each hypothesis gets in a graph, and so that it hands out no more than it was given. That's compared with a slow model that tests every set of hypotheses.
+- That each stage of gates gives Holm's answers, and which gates and graphs are refused.
+- The thresholds shown in the trace, the order of the trace by adjusted value, and that adjusted values stop at 1.
+- Reading, printing and adding fractions, and keeping them in lowest terms.
+
+That these procedures control error rates is the published theory, and isn't proved here.
