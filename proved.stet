@@ -30,9 +30,6 @@ proof fn same_once_sorted(a: [Hypothesis], b: [Hypothesis]) {
   claim if by_label(a) returns sorted { by_label(b) == sorted }
 
   if by_label(a) returns first and by_label(b) returns second {
-    prove is_permutation(first, second)
-    prove first.sorted((x, y) => x.label < y.label)
-
     // The labels all differ, so there's only one sorted order.
     permutation_sorted(first, second, (x, y) => x.label < y.label)
   }

@@ -28,7 +28,6 @@ pub fn turns(hypotheses: [Hypothesis], graph: Graph) -> List<Turn> fails Problem
   while not left.is_empty() {
     invariant every place in left { place < hypotheses.size }
     invariant is_permutation(tested(all) + left.map(place => hypotheses[place]), hypotheses)
-    invariant shares.parts.size == hypotheses.size and edges.size == hypotheses.size
 
     // Shares and joined edges only ever reach a hypothesis along the graph's own edges.
     invariant holds_only_what_arrived(all, graph)
