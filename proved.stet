@@ -6,6 +6,7 @@ import ./src/gates { keeps_stages }
 import ./src/hypothesis { by_label, is_rising }
 import ./src/plan { Plan }
 import ./src/report { traced }
+import ./src/step_down { tested }
 import ./src/threshold { is_within_share, passes, passes_as }
 
 // Listing the hypotheses in another order changes nothing in the report.
@@ -82,8 +83,10 @@ pub proof fn holm_follows_its_definition(
     }
   }
 
-  if decide(hypotheses, allowance, :holm) returns _
+  if decide(hypotheses, allowance, :holm) returns report
       and Plan(by_label(hypotheses), :holm) returns :step_down(turns) {
+    // The trace is in the plan's order. Saying so spares the prover a long search.
+    prove traced(report.trace) == tested(turns) and is_rising(tested(turns))
     prove every k, turn in turns {
       passes(turn.hypothesis.p, turn.share, level)
         == is_within_share(turn.hypothesis.p, 1, turns.size - k, level)
@@ -108,6 +111,12 @@ pub proof fn benjamini_hochberg_follows_its_definition(
         is_within_share(report.trace[k].p, k + 1, report.trace.size, level)
       }
     }
+  }
+
+  if decide(hypotheses, allowance, :benjamini_hochberg) returns report
+      and Plan(by_label(hypotheses), :benjamini_hochberg) returns :step_up(sorted) {
+    // The trace is in the plan's order. Saying so spares the prover a long search.
+    prove traced(report.trace) == sorted and is_rising(sorted)
   }
 }
 
