@@ -1,5 +1,5 @@
 // Runs each procedure on a large input whose answer is known.
-import manytests { Fraction, Graph, Hypothesis, Procedure }
+import manytests { Fraction, Graph, Hypothesis, Procedure, Step }
 import random
 
 const planted = 40
@@ -40,8 +40,15 @@ fn chain(hypotheses: [Hypothesis]) -> Graph {
 }
 
 data WrongDiscoveries { procedure: Text }
+data WrongThreshold { procedure: Text, label: Text }
 
-fn run(name: Str, hypotheses: [Hypothesis], procedure: Procedure) {
+// `is_right` judges the threshold of each hypothesis that's kept, given its position in the trace.
+fn run(
+  name: Str,
+  hypotheses: [Hypothesis],
+  procedure: Procedure,
+  is_right: fn(Size, Step) -> Bool,
+) {
   start = Clock.monotonic()
   report = manytests.decide(hypotheses, Fraction(1, 20), procedure)
   Console.print("{name}: {hypotheses.size} hypotheses in {Clock.monotonic() - start}")
@@ -50,13 +57,36 @@ fn run(name: Str, hypotheses: [Hypothesis], procedure: Procedure) {
   if report.discoveries.sorted() != expected.sorted() or report.trace.size != hypotheses.size {
     fail WrongDiscoveries { procedure: name }
   }
+
+  for at, step in report.trace {
+    is_met = step.threshold is some(faced) and step.p.is_at_most(faced)
+    if step.is_rejected != is_met or not (step.is_rejected or is_right(at, step)) {
+      fail WrongThreshold { procedure: name, label: step.label }
+    }
+  }
 }
 
 fn main() {
-  hypotheses = screen(200_000)
-  run("Holm", hypotheses, :holm)
-  run("Benjamini-Hochberg", hypotheses, :benjamini_hochberg)
-  run("fixed sequence", hypotheses, :gates(hypotheses.map(hypothesis => [hypothesis.label])))
-  run("complete graph", hypotheses[..100], :graph(complete(hypotheses[..100])))
-  run("chain", hypotheses[..1000], :graph(chain(hypotheses[..1000])))
+  count = 200_000
+  hypotheses = screen(count)
+  run("Holm", hypotheses, :holm, (_, step) => step.threshold == Fraction(1, 20 * (count - planted)))
+  run("Benjamini-Hochberg", hypotheses, :benjamini_hochberg, (at, step) => {
+    step.threshold == Fraction(at + 1, 20 * count)
+  })
+
+  sequence = Procedure.gates(hypotheses.map(hypothesis => [hypothesis.label]))
+  run("fixed sequence", hypotheses, sequence, (at, step) => {
+    step.threshold == if at == planted { some(Fraction(1, 20)) } else { none }
+  })
+
+  // Each one that's kept has gained on the hundredth that it started with.
+  run("complete graph", hypotheses[..100], :graph(complete(hypotheses[..100])), (_, step) => {
+    step.threshold is some(faced) and not faced.is_at_most(Fraction(1, 20 * 100))
+  })
+
+  // The shares of all the discoveries end up with the one that follows them.
+  run("chain", hypotheses[..1000], :graph(chain(hypotheses[..1000])), (_, step) => {
+    shares = if step.label == hypotheses[planted].label { planted + 1 } else { 1 }
+    step.threshold == Fraction(shares, 20 * 1000)
+  })
 }

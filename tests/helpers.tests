@@ -45,6 +45,14 @@ pub fn checked(hypotheses: [Hypothesis], sixtieths: Allowance, procedure: Proced
     expect report.trace[at - 1].adjusted.is_at_most(report.trace[at].adjusted)
   }
 
+  // Those that are kept hold their thresholds at one time, except in Benjamini-Hochberg.
+  var held = Fraction(0)
+  for step in report.trace {
+    if not step.is_rejected and step.threshold is some(faced) { held = held.add(faced) }
+  }
+
+  expect procedure is :benjamini_hochberg or held.is_at_most(allowance)
+
   var shuffled = copy hypotheses, rng = random.new(u64(sixtieths))
   rng.shuffle(edit shuffled)
   expect manytests.decide(shuffled, allowance, procedure) == report
