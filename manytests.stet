@@ -13,7 +13,7 @@ import ./src/graph
 import ./src/hypothesis { are_valid, by_label }
 import ./src/plan { Plan }
 import ./src/problem
-import ./src/report { summarize, sums_up_its_trace, traced }
+import ./src/report { rejected_labels, summarize, sums_up_its_trace, traced }
 
 // An exact fraction of any size, which is never negative.
 pub type Fraction = fraction.Fraction
@@ -55,6 +55,10 @@ pub fn decide(hypotheses: [Hypothesis], allowance: Fraction, procedure: Procedur
 
   // The discoveries and the adjusted values are those in the trace.
   claim if succeeds { sums_up_its_trace(result) }
+
+  // The discoveries are in the order of the trace, and none is listed twice.
+  claim if succeeds { result.discoveries == rejected_labels(result.trace) }
+  claim if succeeds { result.discoveries.all_distinct(label => label) }
 
   // The trace follows a plan that's the same for every allowance. proved.stet builds on this.
   claim if succeeds {

@@ -4,6 +4,12 @@ test "no hypotheses give no discoveries" {
   expect report.adjusted.is_empty() and report.discoveries.is_empty() and report.trace.is_empty()
 }
 
+test "the discoveries are in the order of the trace, and not of their labels" {
+  hypotheses = [Hypothesis("a", "0.003"), Hypothesis("b", "0.001"), Hypothesis("c", "0.002")]
+  report = decide(hypotheses, Fraction(1, 20), each(:holm, :benjamini_hochberg))
+  expect report.discoveries == ["b", "c", "a"]
+}
+
 test "an allowance must be above 0 and below 1" {
   allowance = Fraction(each(0, 1, 5))
   expect decide([Hypothesis("a", "0")], allowance, :holm) fails :allowance_out_of_range(_)

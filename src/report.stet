@@ -25,6 +25,10 @@ pub data Report {
 pub fn summarize(take trace: List<Step>) -> Report {
   claim result.trace == old trace
   claim if (old trace).all_distinct(step => step.label) { sums_up_its_trace(result) }
+  claim result.discoveries == rejected_labels(old trace)
+  claim if (old trace).all_distinct(step => step.label) {
+    result.discoveries.all_distinct(label => label)
+  }
 
   adjusted = Map.of(trace, step => (step.label, step.adjusted))
   discoveries = trace.filter(step => step.is_rejected).map(step => step.label)
@@ -34,6 +38,10 @@ pub fn summarize(take trace: List<Step>) -> Report {
 // The hypotheses that these steps are about.
 pub spec fn traced(trace: [Step]) -> [Hypothesis] {
   trace.map(step => Hypothesis { label: step.label, p: step.p })
+}
+
+pub spec fn rejected_labels(trace: [Step]) -> [Text] {
+  trace.filter(step => step.is_rejected).map(step => step.label)
 }
 
 // Whether the adjusted values and the discoveries say what the trace does, and no more.

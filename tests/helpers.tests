@@ -41,6 +41,7 @@ pub fn checked(hypotheses: [Hypothesis], sixtieths: Allowance, procedure: Proced
     expect step.is_rejected == report.discoveries.has(step.label)
   }
 
+  expect report.discoveries == report.trace[..report.discoveries.size].map(step => step.label)
   for at in 1..report.trace.size {
     expect report.trace[at - 1].adjusted.is_at_most(report.trace[at].adjusted)
   }
