@@ -9,6 +9,7 @@ pub module
 must only panic explicitly
 
 import ./src/fraction { is_proper, within }
+import ./src/gates
 import ./src/graph
 import ./src/hypothesis { are_valid, by_label }
 import ./src/plan { Plan }
@@ -69,6 +70,7 @@ pub fn decide(hypotheses: [Hypothesis], allowance: Fraction, procedure: Procedur
   spec is_sound = allowance.top() > 0 and is_proper(allowance) and are_valid(hypotheses)
   claim if succeeds { is_sound }
   claim if is_sound and procedure is :holm | :benjamini_hochberg { succeeds }
+  claim if is_sound and procedure is :gates(stages) { succeeds == gates.fit(stages, hypotheses) }
 
   // At 1, every adjusted value would be within the allowance, even behind a closed gate. At 0, a
   // p-value of 0 would be rejected with no allowance at all.

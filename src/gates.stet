@@ -6,6 +6,7 @@ import ./problem { Problem }
 import ./step_down { Turn, tested }
 
 pub fn turns(hypotheses: [Hypothesis], stages: [List<Text>]) -> List<Turn> fails Problem {
+  claim succeeds == fit(stages, hypotheses)
   claim if succeeds { is_permutation(tested(result), hypotheses) }
   claim if succeeds { keeps_stages(tested(result), stages) }
 
@@ -47,21 +48,55 @@ pub fn turns(hypotheses: [Hypothesis], stages: [List<Text>]) -> List<Turn> fails
 
 // Returns the position of each label's stage.
 fn number_stages(stages: [List<Text>]) -> Map<Text, Size> fails Problem {
+  claim succeeds == have_no_repeats(stages)
   claim if succeeds {
     every number, stage in stages {
       every label in stage { result.get(label) == number }
     }
   }
 
+  claim if succeeds {
+    every label, _ in result {
+      any stage in stages { stage.has(label) }
+    }
+  }
+
   var stage_of = Map<Text, Size>()
   for number, stage in stages {
-    for label in stage {
+    for at, label in stage {
+      invariant every seen, _ in stage_of {
+        (any before in 0..at { stage[before] == seen })
+          or any earlier in 0..number { stages[earlier].has(seen) }
+      }
+
       if stage_of.has(label) { fail :repeated_in_gates(label) }
       stage_of[label] = number
     }
   }
 
   stage_of
+}
+
+// Whether the stages name each hypothesis once, and nothing else.
+pub spec fn fit(stages: [List<Text>], hypotheses: [Hypothesis]) -> Bool {
+  have_no_repeats(stages)
+    and (every hypothesis in hypotheses {
+      any stage in stages { stage.has(hypothesis.label) }
+    })
+    and every stage in stages {
+      every label in stage {
+        any hypothesis in hypotheses { hypothesis.label == label }
+      }
+    }
+}
+
+// Whether no label comes twice, either in one stage or in two.
+pub spec fn have_no_repeats(stages: [List<Text>]) -> Bool {
+  every number, stage in stages {
+    stage.all_distinct(label => label) and every earlier in 0..number {
+      every label in stage { not stages[earlier].has(label) }
+    }
+  }
 }
 
 // Whether each hypothesis in this order comes after all those that the earlier stages name.

@@ -28,6 +28,7 @@ pub type Plan = step_down(List<Turn>) | step_up(List<Hypothesis>)
 pub fn Plan.new(hypotheses: [Hypothesis], procedure: Procedure) -> Plan fails Problem {
   claim if succeeds { is_permutation(result.order(), hypotheses) }
   claim if procedure is :holm | :benjamini_hochberg { succeeds }
+  claim if procedure is :gates(stages) { succeeds == gates.fit(stages, hypotheses) }
   claim if succeeds {
     match procedure {
       :holm => result is :step_down(turns) and holm.are_turns(turns)

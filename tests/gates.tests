@@ -35,6 +35,13 @@ test "the gates must name each hypothesis once" {
   ])) fails :repeated_in_gates("a")
 }
 
+test "a repeat inside one stage is refused" {
+  gates = manytests.Procedure.gates([["a", "a"], ["b"]])
+  expect manytests.decide(given("a=0.01 b=0.02"), Fraction(1, 20), gates) fails :repeated_in_gates(
+    "a"
+  )
+}
+
 type Stage = Int where 0 <= it <= 3
 type Staged = List<(Sixtieths, Stage)> where it.size <= 7
 
