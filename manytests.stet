@@ -14,7 +14,7 @@ import ./src/graph
 import ./src/hypothesis { are_valid, by_label }
 import ./src/plan { Plan }
 import ./src/problem
-import ./src/report { rejected_labels, summarize, sums_up_its_trace, traced }
+import ./src/report { rejected_labels, rises_to_one, summarize, sums_up_its_trace, traced }
 
 // An exact fraction of any size, which is never negative.
 pub type Fraction = fraction.Fraction
@@ -60,6 +60,9 @@ pub fn decide(hypotheses: [Hypothesis], allowance: Fraction, procedure: Procedur
   // The discoveries are in the order of the trace, and none is listed twice.
   claim if succeeds { result.discoveries == rejected_labels(result.trace) }
   claim if succeeds { result.discoveries.all_distinct(label => label) }
+
+  // The trace goes from the lowest adjusted value to the highest, and none is above 1.
+  claim if succeeds { rises_to_one(result.trace) }
 
   // The trace follows a plan that's the same for every allowance. proved.stet builds on this.
   claim if succeeds {

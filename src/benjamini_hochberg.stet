@@ -2,7 +2,7 @@
 // allowance. The last one that meets its threshold is rejected, along with all those before it.
 import ./fraction { Fraction, is_proper, within }
 import ./hypothesis { Hypothesis }
-import ./report { Step, traced }
+import ./report { Step, rises_to_one, traced }
 import ./threshold { is_within_share, lowest_allowance, meets, passes, passes_as, threshold }
 
 // The hypotheses come in rising order of p. The search runs down from the largest, and the first
@@ -10,6 +10,7 @@ import ./threshold { is_within_share, lowest_allowance, meets, passes, passes_as
 pub fn trace(sorted: [Hypothesis], allowance: Fraction) -> List<Step> {
   claim traced(result) == sorted
   claim every at, step in result { describes(step, sorted, at, allowance) }
+  claim rises_to_one(result)
 
   var steps = List<Step>(), rejected: Size = 0, adjusted = Fraction(1)
   for at, hypothesis in reverse sorted {
@@ -22,6 +23,11 @@ pub fn trace(sorted: [Hypothesis], allowance: Fraction) -> List<Step> {
     invariant every done, step in steps {
       describes(step, sorted, sorted.size - 1 - done, allowance)
     }
+
+    invariant adjusted.top() <= adjusted.bottom()
+    invariant every step in steps { step.adjusted.top() <= step.adjusted.bottom() }
+    invariant every done in 1..steps.size { within(steps[done].adjusted, steps[done - 1].adjusted) }
+    invariant steps.is_empty() or steps[steps.size - 1].adjusted == adjusted
 
     Hypothesis { label, p } = hypothesis
     rank = at + 1

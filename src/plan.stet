@@ -7,7 +7,7 @@ import ./graph { Graph }
 import ./holm
 import ./hypothesis { Hypothesis, by_p, is_rising }
 import ./problem { Problem }
-import ./report { Step, traced }
+import ./report { Step, rises_to_one, traced }
 import ./step_down { Turn, all_pass, tested }
 
 pub type Procedure =
@@ -49,6 +49,7 @@ pub fn Plan.new(hypotheses: [Hypothesis], procedure: Procedure) -> Plan fails Pr
 
 pub fn Plan.trace(self, allowance: Fraction) -> List<Step> {
   claim @is_followed(result, allowance)
+  claim rises_to_one(result)
 
   match self {
     :step_down(turns) => step_down.trace(turns, allowance)

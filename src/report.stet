@@ -1,5 +1,5 @@
 // What a procedure returns.
-import ./fraction { Fraction }
+import ./fraction { Fraction, within }
 import ./hypothesis { Hypothesis }
 
 // What happened to one hypothesis.
@@ -42,6 +42,12 @@ pub spec fn traced(trace: [Step]) -> [Hypothesis] {
 
 pub spec fn rejected_labels(trace: [Step]) -> [Text] {
   trace.filter(step => step.is_rejected).map(step => step.label)
+}
+
+// Whether the adjusted values never fall, and stop at 1.
+pub spec fn rises_to_one(trace: [Step]) -> Bool {
+  (every step in trace { step.adjusted.top() <= step.adjusted.bottom() })
+    and every at in 1..trace.size { within(trace[at - 1].adjusted, trace[at].adjusted) }
 }
 
 // Whether the adjusted values and the discoveries say what the trace does, and no more.

@@ -2,7 +2,7 @@
 // to give the turns, which don't depend on the allowance.
 import ./fraction { Fraction, is_proper, within }
 import ./hypothesis { Hypothesis }
-import ./report { Step, traced }
+import ./report { Step, rises_to_one, traced }
 import ./threshold { lowest_allowance, meets, passes, threshold }
 
 // The share is the part of the allowance that the hypothesis holds once all the turns before this
@@ -21,6 +21,7 @@ pub type Waiting =
 pub fn trace(turns: [Turn], allowance: Fraction) -> List<Step> {
   claim traced(result) == tested(turns)
   claim every at, step in result { describes(step, turns, at, allowance) }
+  claim rises_to_one(result)
 
   var steps = List<Step>(), rejected: Size = 0, adjusted = Fraction(0)
   for at, turn in turns {
@@ -31,6 +32,8 @@ pub fn trace(turns: [Turn], allowance: Fraction) -> List<Step> {
     }
 
     invariant every done, step in steps { describes(step, turns, done, allowance) }
+    invariant rises_to_one(steps) and adjusted.top() <= adjusted.bottom()
+    invariant at == 0 or steps[at - 1].adjusted == adjusted
 
     Hypothesis { label, p } = turn.hypothesis
     adjusted = adjusted.max(lowest_allowance(p, turn.share))

@@ -25,6 +25,7 @@ pub fn meets(p: Fraction, threshold: Fraction?) -> Bool {
 
 // Returns the lowest allowance at which p meets this share's threshold, or 1 if none below 1 does.
 pub fn lowest_allowance(p: Fraction, share: Fraction) -> Fraction {
+  claim result.top() <= result.bottom()
   claim every allowance: Fraction {
     if is_proper(allowance) { within(result, allowance) == passes(p, share, allowance) }
   }

@@ -36,6 +36,7 @@ pub fn checked(hypotheses: [Hypothesis], sixtieths: Allowance, procedure: Proced
   for hypothesis in hypotheses {
     step = report.trace.first_where(step => step.label == hypothesis.label) else panic("no step")
     expect step.p == hypothesis.p and report.adjusted.get(step.label) == step.adjusted
+    expect not step.adjusted.is_above_one()
     expect step.is_rejected == step.adjusted.is_at_most(allowance)
     expect step.is_rejected == (step.threshold is some(faced) and step.p.is_at_most(faced))
     expect step.is_rejected == report.discoveries.has(step.label)
