@@ -8,6 +8,7 @@ pub module
 
 must only panic explicitly
 
+import ./src/bretz
 import ./src/fraction { is_proper, within }
 import ./src/gates
 import ./src/graph
@@ -74,12 +75,15 @@ pub fn decide(hypotheses: [Hypothesis], allowance: Fraction, procedure: Procedur
   claim if succeeds { is_sound }
   claim if is_sound and procedure is :holm | :benjamini_hochberg { succeeds }
   claim if is_sound and procedure is :gates(stages) { succeeds == gates.fit(stages, hypotheses) }
+  claim if is_sound and procedure is :graph(weights) { succeeds == bretz.fits(weights, hypotheses) }
 
   // At 1, every adjusted value would be within the allowance, even behind a closed gate. At 0, a
   // p-value of 0 would be rejected with no allowance at all.
   if allowance.is_zero() or not allowance.is_below_one() { fail :allowance_out_of_range(allowance) }
 
-  trace = Plan(by_label(hypotheses), procedure).trace(allowance)
+  sorted = by_label(hypotheses)
+  proof if procedure is :graph(weights) { bretz.fits_in_any_order(weights, sorted, hypotheses) }
+  trace = Plan(sorted, procedure).trace(allowance)
   prove traced(trace).all_distinct(each => each.label)
   prove every given in hypotheses {
     any step in trace { step.label == given.label }

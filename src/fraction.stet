@@ -2,6 +2,7 @@
 // shares.
 import big { Nat }
 import decimal
+import ./ratio { Ratio }
 
 // A fraction is kept in lowest terms, so == compares values.
 pub type Fraction { pub readonly numerator: Nat, pub readonly denominator: Nat }
@@ -163,6 +164,10 @@ pub fn Fraction.from_float(number: F64) -> Fraction fails BadNumber { Fraction.p
 
 pub spec fn Fraction.top(self) -> Int { @numerator.value() }
 pub spec fn Fraction.bottom(self) -> Int { @denominator.value() }
+
+pub spec fn as_ratio(fraction: Fraction) -> Ratio {
+  Ratio { top: fraction.top(), bottom: fraction.bottom() }
+}
 
 // Whether the fraction is less than 1.
 pub spec fn is_proper(fraction: Fraction) -> Bool { fraction.top() < fraction.bottom() }

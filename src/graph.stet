@@ -1,6 +1,7 @@
 // The graphical procedure of Bretz, Maurer, Brannath and Posch (2009). A rejected hypothesis passes
 // its share of the allowance along its edges, and the edges that led to it are joined to those.
-import ./fraction { Fraction }
+import ./bretz
+import ./fraction { Fraction, as_ratio }
 import ./hypothesis { Hypothesis, check_named }
 import ./problem { Problem }
 import ./split { Split }
@@ -16,6 +17,7 @@ pub data Graph {
 }
 
 pub fn turns(hypotheses: [Hypothesis], graph: Graph) -> List<Turn> fails Problem {
+  claim succeeds == bretz.fits(graph, hypotheses)
   claim if succeeds { is_permutation(tested(result), hypotheses) }
   claim if succeeds { holds_only_what_arrived(result, graph) }
 
@@ -60,6 +62,8 @@ pub fn turns(hypotheses: [Hypothesis], graph: Graph) -> List<Turn> fails Problem
 }
 
 fn check_labels(hypotheses: [Hypothesis], graph: Graph) fails Problem {
+  claim succeeds == bretz.names(graph, hypotheses)
+
   var named = graph.shares.keys()
   for (from, to), _ in graph.edges {
     if from == to { fail :edge_to_itself(from) }
@@ -67,26 +71,34 @@ fn check_labels(hypotheses: [Hypothesis], graph: Graph) fails Problem {
     named.push(to)
   }
 
+  prove every label, _ in graph.shares { named.has(label) }
+  prove every ends, _ in graph.edges { named.has(ends.0) and named.has(ends.1) }
   check_named(hypotheses, named)
 }
 
 fn starting_shares(hypotheses: [Hypothesis], graph: Graph) -> Split fails Problem {
+  claim succeeds == bretz.shares_fit(graph, hypotheses)
   claim if succeeds {
     result.parts.size == hypotheses.size
       and every at, to in hypotheses { result.holds(at) == graph.starts_at(to.label) }
   }
 
   shares = hypotheses.map(hypothesis => graph.shares.get(hypothesis.label) else Fraction(0))
+  prove shares.map(share => as_ratio(share))
+    == hypotheses.map(to => bretz.given_share(graph, to.label))
   Split.of(shares) else fail :shares_above_one
 }
 
 fn edges_from(from: Text, hypotheses: [Hypothesis], graph: Graph) -> Split fails Problem {
+  claim succeeds == bretz.edges_fit(graph, from, hypotheses)
   claim if succeeds {
     result.parts.size == hypotheses.size
       and every at, to in hypotheses { result.holds(at) == graph.has_edge(from, to.label) }
   }
 
   edges = hypotheses.map(to => graph.edges.get((from, to.label)) else Fraction(0))
+  prove edges.map(edge => as_ratio(edge))
+    == hypotheses.map(to => bretz.given_edge(graph, from, to.label))
   Split.of(edges) else fail :edges_above_one(from)
 }
 

@@ -75,3 +75,7 @@ pub spec fn is_rising(hypotheses: [Hypothesis]) -> Bool {
     every before in 0..at { within(hypotheses[before].p, hypotheses[at].p) }
   }
 }
+
+pub spec fn has_label(hypotheses: [Hypothesis], label: Text) -> Bool {
+  any hypothesis in hypotheses { hypothesis.label == label }
+}

@@ -1,6 +1,7 @@
 // Turns a procedure into the order in which it takes the hypotheses. That's settled before the
 // allowance is looked at, which is why raising the allowance can't remove a discovery.
 import ./benjamini_hochberg { any_passes }
+import ./bretz
 import ./fraction { Fraction, is_proper, within }
 import ./gates
 import ./graph { Graph }
@@ -29,6 +30,7 @@ pub fn Plan.new(hypotheses: [Hypothesis], procedure: Procedure) -> Plan fails Pr
   claim if succeeds { is_permutation(result.order(), hypotheses) }
   claim if procedure is :holm | :benjamini_hochberg { succeeds }
   claim if procedure is :gates(stages) { succeeds == gates.fit(stages, hypotheses) }
+  claim if procedure is :graph(weights) { succeeds == bretz.fits(weights, hypotheses) }
   claim if succeeds {
     match procedure {
       :holm => result is :step_down(turns) and holm.are_turns(turns)

@@ -4,7 +4,8 @@
 // The parts are whole numbers over one denominator. So a change takes a few greatest common
 // divisors in all, where a list of fractions would take several for each place.
 import big { Nat }
-import ./fraction { Fraction, divide_exactly }
+import ./fraction { Fraction, as_ratio, divide_exactly }
+import ./ratio { fit_in_one, sum_of_parts }
 
 pub type Split { pub readonly parts: List<Nat>, unused: Nat, pub readonly whole: Nat }
   // The parts never add up to more than the whole.
@@ -12,6 +13,7 @@ pub type Split { pub readonly parts: List<Nat>, unused: Nat, pub readonly whole:
 
 // Returns none if the shares add up to more than 1.
 pub fn Split.of(shares: [Fraction]) -> Split? {
+  claim (result is not none) == fit_in_one(shares.map(share => as_ratio(share)))
   claim if result is some(split) {
     split.parts.size == shares.size
       and every at, share in shares { split.holds(at) == (share.top() > 0) }
@@ -25,6 +27,15 @@ pub fn Split.of(shares: [Fraction]) -> Split? {
   }
 
   parts = shares.map(share => share.numerator.mul(divide_exactly(whole, share.denominator)))
+  prove every at, share in shares {
+    share.top() * whole.value() == parts[at].value() * share.bottom()
+  }
+
+  proof sum_of_parts(
+    shares.map(share => as_ratio(share)),
+    parts.map(part => part.value()),
+    whole.value(),
+  )
   unused = try whole.checked_sub(total(parts))
   Split { parts, unused, whole }
 }

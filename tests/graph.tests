@@ -63,6 +63,17 @@ expect decide_two("a=1/2 b=1/4 c=1/4") fails :unknown_label("c")
 expect decide_two("a=1 a>b=1/2 a>c=1/2") fails :unknown_label("c")
 expect decide_two("a=1 a>b=1 c>a=1") fails :unknown_label("c")
 
+test "the edges out of one hypothesis are added up, and those into it aren't" {
+  hypotheses = given("a=0.01 b=0.02 c=0.03")
+  allowance = Fraction(1, 20)
+  expect manytests.decide(
+    hypotheses,
+    allowance,
+    drawn("a=1 c>a=1/2 c>b=0.5001"),
+  ) fails :edges_above_one("c")
+  expect manytests.decide(hypotheses, allowance, drawn("a=1 b>a=1 c>a=1")).discoveries == ["a"]
+}
+
 test "equal shares and equal edges are Holm's procedure" (p_values: Few, allowance: Allowance) {
   hypotheses = labeled(p_values)
   var graph = Graph {}

@@ -1,0 +1,63 @@
+// The graphical procedure as Bretz, Maurer, Brannath and Posch (2009) define it. This is only for
+// claims, which hold graph.stet to it, so keep it apart from that code.
+import ./fraction { as_ratio }
+import ./graph { Graph }
+import ./hypothesis { Hypothesis, has_label }
+import ./ratio { Ratio, fit_in_one, order_keeps_fit, ratio }
+
+pub spec fn given_share(graph: Graph, label: Text) -> Ratio {
+  if graph.shares.get(label) is some(share) { as_ratio(share) } else { ratio(0, 1) }
+}
+
+pub spec fn given_edge(graph: Graph, from: Text, to: Text) -> Ratio {
+  if graph.edges.get((from, to)) is some(edge) { as_ratio(edge) } else { ratio(0, 1) }
+}
+
+// Whether this is a valid graph of these hypotheses.
+pub spec fn fits(graph: Graph, hypotheses: [Hypothesis]) -> Bool {
+  opaque
+  names(graph, hypotheses)
+    and shares_fit(graph, hypotheses)
+    and every from in hypotheses { edges_fit(graph, from.label, hypotheses) }
+}
+
+// Whether the graph names these hypotheses and no others, and no edge leads to its own start.
+pub spec fn names(graph: Graph, hypotheses: [Hypothesis]) -> Bool {
+  (every label, _ in graph.shares { has_label(hypotheses, label) })
+    and (every ends, _ in graph.edges {
+      ends.0 != ends.1 and has_label(hypotheses, ends.0) and has_label(hypotheses, ends.1)
+    })
+    and every hypothesis in hypotheses {
+      graph.shares.has(hypothesis.label)
+        or any ends, _ in graph.edges { ends.0 == hypothesis.label or ends.1 == hypothesis.label }
+    }
+}
+
+pub spec fn shares_fit(graph: Graph, hypotheses: [Hypothesis]) -> Bool {
+  fit_in_one(hypotheses.map(to => given_share(graph, to.label)))
+}
+
+pub spec fn edges_fit(graph: Graph, from: Text, hypotheses: [Hypothesis]) -> Bool {
+  fit_in_one(hypotheses.map(to => given_edge(graph, from, to.label)))
+}
+
+pub proof fn fits_in_any_order(graph: Graph, a: [Hypothesis], b: [Hypothesis]) {
+  require is_permutation(a, b)
+
+  claim fits(graph, a) == fits(graph, b)
+
+  prove names(graph, a) == names(graph, b)
+
+  order_keeps_fit(
+    a.map(to => given_share(graph, to.label)),
+    b.map(to => given_share(graph, to.label)),
+  )
+  prove every from in a {
+    edges_fit(graph, from.label, a) == edges_fit(graph, from.label, b)
+  } by {
+    order_keeps_fit(
+      a.map(to => given_edge(graph, from.label, to.label)),
+      b.map(to => given_edge(graph, from.label, to.label)),
+    )
+  }
+}

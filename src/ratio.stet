@@ -1,0 +1,80 @@
+// Plain arithmetic on fractions, for claims. It's never compiled, and shares nothing with the code
+// that it judges.
+
+// Unlike a Fraction, a ratio needn't be in lowest terms, so compare two with `equals`.
+pub spec data Ratio { top: Int, bottom: Int } where top >= 0 and bottom > 0
+
+// A spec function needs a value for every input, so this is 0 where the numbers make no ratio.
+pub spec fn ratio(top: Int, bottom: Int) -> Ratio {
+  if top >= 0 and bottom > 0 { Ratio { top, bottom } } else { Ratio { top: 0, bottom: 1 } }
+}
+
+pub spec fn Ratio.equals(self, other: Ratio) -> Bool {
+  opaque
+  @top * other.bottom == other.top * @bottom
+}
+
+pub spec fn Ratio.is_at_most(self, other: Ratio) -> Bool {
+  opaque
+  @top * other.bottom <= other.top * @bottom
+}
+
+pub spec fn Ratio.plus(self, other: Ratio) -> Ratio {
+  opaque
+  Ratio { top: @top * other.bottom + other.top * @bottom, bottom: @bottom * other.bottom }
+}
+
+pub spec fn sum_of(ratios: [Ratio]) -> Ratio {
+  last = ratios.last() else return ratio(0, 1)
+  sum_of(ratios[..ratios.size - 1]).plus(last)
+}
+
+pub spec fn fit_in_one(ratios: [Ratio]) -> Bool {
+  opaque
+  sum_of(ratios).top <= sum_of(ratios).bottom
+}
+
+pub proof fn equals_is_transitive(a: Ratio, b: Ratio, c: Ratio) {
+  claim if a.equals(b) and b.equals(c) { a.equals(c) }
+}
+
+// Ratios that are all parts of one whole add up as those parts do.
+pub proof fn sum_of_parts(ratios: [Ratio], parts: [Int], whole: Int) {
+  require whole > 0, ratios.size == parts.size
+  require every at, each in ratios { each.top * whole == parts[at] * each.bottom }
+
+  claim sum_of(ratios).top * whole == parts.sum() * sum_of(ratios).bottom
+  claim fit_in_one(ratios) == (parts.sum() <= whole)
+
+  if ratios.size > 0 {
+    sum_of_parts(ratios[..ratios.size - 1], parts[..parts.size - 1], whole)
+  }
+}
+
+// The order of the terms doesn't change a sum.
+pub proof fn order_keeps_fit(a: [Ratio], b: [Ratio]) {
+  require is_permutation(a, b)
+
+  claim fit_in_one(a) == fit_in_one(b)
+
+  whole = sum_of(a).bottom
+  bottoms_divide(a)
+  prove every each in b { whole % each.bottom == 0 }
+  sum_over(a, whole)
+  sum_over(b, whole)
+  permutation_sum(a, b, each => each.top * (whole / each.bottom))
+}
+
+proof fn sum_over(ratios: [Ratio], whole: Int) {
+  require whole > 0, every each in ratios { whole % each.bottom == 0 }
+
+  claim fit_in_one(ratios) == (ratios.sum(each => each.top * (whole / each.bottom)) <= whole)
+
+  sum_of_parts(ratios, ratios.map(each => each.top * (whole / each.bottom)), whole)
+}
+
+proof fn bottoms_divide(ratios: [Ratio]) {
+  claim every each in ratios { sum_of(ratios).bottom % each.bottom == 0 }
+
+  if ratios.size > 0 { bottoms_divide(ratios[..ratios.size - 1]) }
+}
