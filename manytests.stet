@@ -70,6 +70,10 @@ pub fn decide(hypotheses: [Hypothesis], allowance: Fraction, procedure: Procedur
     Plan(by_label(hypotheses), procedure).is_followed(result.trace, allowance)
   }
 
+  claim if succeeds {
+    Plan(by_label(hypotheses), procedure).is_shown(result.trace, allowance)
+  }
+
   // Only gates and graphs have other reasons to be refused.
   spec is_sound = allowance.top() > 0 and is_proper(allowance) and are_valid(hypotheses)
   claim if succeeds { is_sound }

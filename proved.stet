@@ -5,9 +5,10 @@ import ./src/fraction { is_proper, within }
 import ./src/gates { keeps_stages }
 import ./src/hypothesis { by_label, is_rising }
 import ./src/plan { Plan }
-import ./src/report { traced }
-import ./src/step_down { tested }
-import ./src/threshold { is_within_share, passes, passes_as }
+import ./src/ratio { ratio }
+import ./src/report { rejections, traced }
+import ./src/step_down { all_pass, held, tested }
+import ./src/threshold { equal_shares_face_alike, is_threshold, is_within_share, passes, passes_as }
 
 // Listing the hypotheses in another order changes nothing in the report.
 pub proof fn order_changes_nothing(
@@ -87,6 +88,11 @@ pub proof fn holm_follows_its_definition(
       and Plan(by_label(hypotheses), :holm) returns :step_down(turns) {
     // The trace is in the plan's order. Saying so spares the prover a long search.
     prove traced(report.trace) == tested(turns) and is_rising(tested(turns))
+    prove every at, step in report.trace {
+      within(step.adjusted, level) == all_pass(turns, at + 1, level)
+    }
+
+    prove every k, turn in turns { report.trace[k].p == turn.hypothesis.p }
     prove every k, turn in turns {
       passes(turn.hypothesis.p, turn.share, level)
         == is_within_share(turn.hypothesis.p, 1, turns.size - k, level)
@@ -96,8 +102,38 @@ pub proof fn holm_follows_its_definition(
   }
 }
 
-// So are Benjamini and Hochberg's. Of m rising p-values, one is rejected at a level if it or a
-// later one, the kth, is within k/m of that level.
+// A discovery of Holm's faced an equal share among those that were left at its turn, and the rest
+// face an equal share among themselves.
+pub proof fn holm_shows_its_thresholds(hypotheses: [Hypothesis], allowance: Fraction) {
+  claim if decide(hypotheses, allowance, :holm) returns report {
+    every at, step in report.trace {
+      is_threshold(
+        step.threshold,
+        ratio(1, report.trace.size - min(at, report.discoveries.size)),
+        allowance,
+      )
+    }
+  }
+
+  if decide(hypotheses, allowance, :holm) returns report
+      and Plan(by_label(hypotheses), :holm) returns :step_down(turns) {
+    found = report.discoveries.size
+    prove found == rejections(report.trace) and turns.size == report.trace.size
+    prove every at, step in report.trace {
+      is_threshold(step.threshold, ratio(1, turns.size - min(at, found)), allowance)
+    } by {
+      equal_shares_face_alike(
+        step.threshold,
+        held(turns, min(at, found), at),
+        ratio(1, turns.size - min(at, found)),
+        allowance,
+      )
+    }
+  }
+}
+
+// Benjamini and Hochberg's adjusted values are those of their definition. Of m rising p-values, one
+// is rejected at a level if it or a later one, the kth, is within k/m of that level.
 pub proof fn benjamini_hochberg_follows_its_definition(
   hypotheses: [Hypothesis],
   allowance: Fraction,
@@ -117,6 +153,27 @@ pub proof fn benjamini_hochberg_follows_its_definition(
       and Plan(by_label(hypotheses), :benjamini_hochberg) returns :step_up(sorted) {
     // The trace is in the plan's order. Saying so spares the prover a long search.
     prove traced(report.trace) == sorted and is_rising(sorted)
+  }
+}
+
+// If Benjamini-Hochberg makes k discoveries, they all face k/m of the allowance. Each of the rest
+// faces the share of its own rank.
+pub proof fn benjamini_hochberg_shows_its_thresholds(
+  hypotheses: [Hypothesis],
+  allowance: Fraction,
+) {
+  claim if decide(hypotheses, allowance, :benjamini_hochberg) returns report {
+    every at, step in report.trace {
+      is_threshold(
+        step.threshold,
+        ratio(max(at + 1, report.discoveries.size), report.trace.size),
+        allowance,
+      )
+    }
+  }
+
+  if decide(hypotheses, allowance, :benjamini_hochberg) returns report {
+    prove report.discoveries.size == rejections(report.trace)
   }
 }
 

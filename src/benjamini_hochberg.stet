@@ -1,9 +1,13 @@
 // The Benjamini-Hochberg procedure. Of m p-values in rising order, the kth holds k/m of the
 // allowance. The last one that meets its threshold is rejected, along with all those before it.
-import ./fraction { Fraction, is_proper, within }
+import ./fraction { Fraction, as_ratio, is_proper, within }
 import ./hypothesis { Hypothesis }
-import ./report { Step, rises_to_one, traced }
-import ./threshold { is_within_share, lowest_allowance, meets, passes, passes_as, threshold }
+import ./ratio { ratio }
+import ./report { Step, rejections, rises_to_one, traced }
+import ./threshold {
+  equal_shares_face_alike, is_threshold, is_within_share, lowest_allowance, meets, passes,
+  passes_as, threshold,
+}
 
 // The hypotheses come in rising order of p. The search runs down from the largest, and the first
 // threshold that's met is the one that all the smaller p-values face too.
@@ -11,6 +15,7 @@ pub fn trace(sorted: [Hypothesis], allowance: Fraction) -> List<Step> {
   claim traced(result) == sorted
   claim every at, step in result { describes(step, sorted, at, allowance) }
   claim rises_to_one(result)
+  claim shows_ranks(result, allowance)
 
   var steps = List<Step>(), rejected: Size = 0, adjusted = Fraction(1)
   for at, hypothesis in reverse sorted {
@@ -28,6 +33,16 @@ pub fn trace(sorted: [Hypothesis], allowance: Fraction) -> List<Step> {
     invariant every step in steps { step.adjusted.top() <= step.adjusted.bottom() }
     invariant every done in 1..steps.size { within(steps[done].adjusted, steps[done - 1].adjusted) }
     invariant steps.is_empty() or steps[steps.size - 1].adjusted == adjusted
+    invariant rejected == 0 or rejected > at
+    invariant rejections(steps) == max(rejected - at, 0)
+    invariant every done, step in steps {
+      step.is_rejected == (sorted.size - done <= rejected)
+        and is_threshold(
+          step.threshold,
+          ratio(max(sorted.size - done, rejected), sorted.size),
+          allowance,
+        )
+    }
 
     Hypothesis { label, p } = hypothesis
     rank = at + 1
@@ -40,7 +55,14 @@ pub fn trace(sorted: [Hypothesis], allowance: Fraction) -> List<Step> {
 
     adjusted = adjusted.min(lowest_allowance(p, share))
 
-    faced = threshold(if rejected > 0 { Fraction(rejected, sorted.size) } else { share }, allowance)
+    held = if rejected > 0 { Fraction(rejected, sorted.size) } else { share }
+    faced = threshold(held, allowance)
+    proof equal_shares_face_alike(
+      faced,
+      as_ratio(held),
+      ratio(max(rank, rejected), sorted.size),
+      allowance,
+    )
     if rejected == 0 and meets(p, faced) { rejected = rank }
     steps.push(Step { label, p, threshold: faced, adjusted, is_rejected: rejected > 0 })
   }
@@ -68,4 +90,14 @@ pub spec fn describes(step: Step, sorted: [Hypothesis], at: Int, allowance: Frac
         within(step.adjusted, other) == any_passes(sorted, at, other)
       }
     }
+}
+
+// Whether the rejected steps come first and face the threshold of the last of them, and each of the
+// rest faces that of its own rank.
+pub spec fn shows_ranks(trace: [Step], allowance: Fraction) -> Bool {
+  opaque
+  every at, step in trace {
+    step.is_rejected == (at < rejections(trace))
+      and is_threshold(step.threshold, ratio(max(at + 1, rejections(trace)), trace.size), allowance)
+  }
 }

@@ -15,8 +15,11 @@ pub fn turns(hypotheses: [Hypothesis]) -> List<Turn> {
   })
 }
 
-// Whether the p-values rise, and each turn's share is 1 over the number that are left.
+// Whether the p-values rise, and at each turn, all those that are left have equal shares.
 pub spec fn are_turns(turns: [Turn]) -> Bool {
-  is_rising(tested(turns))
-    and every at, turn in turns { turn.share.top() * (turns.size - at) == turn.share.bottom() }
+  is_rising(tested(turns)) and every at, turn in turns {
+    turn.share.top() * (turns.size - at) == turn.share.bottom()
+      and turn.waiting is :equal(count)
+      and count == turns.size - at - 1
+  }
 }

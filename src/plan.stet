@@ -1,6 +1,6 @@
 // Turns a procedure into the order in which it takes the hypotheses. That's settled before the
 // allowance is looked at, which is why raising the allowance can't remove a discovery.
-import ./benjamini_hochberg { any_passes }
+import ./benjamini_hochberg { any_passes, shows_ranks }
 import ./bretz
 import ./fraction { Fraction, is_proper, within }
 import ./gates
@@ -9,7 +9,7 @@ import ./holm
 import ./hypothesis { Hypothesis, by_p, is_rising }
 import ./problem { Problem }
 import ./report { Step, rises_to_one, traced }
-import ./step_down { Turn, all_pass, tested }
+import ./step_down { Turn, all_pass, shows_shares, tested }
 
 pub type Procedure =
   // Keeps the chance of even one false discovery within the allowance.
@@ -52,6 +52,7 @@ pub fn Plan.new(hypotheses: [Hypothesis], procedure: Procedure) -> Plan fails Pr
 pub fn Plan.trace(self, allowance: Fraction) -> List<Step> {
   claim @is_followed(result, allowance)
   claim rises_to_one(result)
+  claim @is_shown(result, allowance)
 
   match self {
     :step_down(turns) => step_down.trace(turns, allowance)
@@ -81,5 +82,13 @@ pub spec fn Plan.is_followed(self, trace: [Step], allowance: Fraction) -> Bool {
     step.is_rejected == @rejects(at, allowance) and every other: Fraction {
       if is_proper(other) { within(step.adjusted, other) == @rejects(at, other) }
     }
+  }
+}
+
+// Whether each threshold in the trace is the plan's share of the allowance.
+pub spec fn Plan.is_shown(self, trace: [Step], allowance: Fraction) -> Bool {
+  match self {
+    :step_down(turns) => shows_shares(trace, turns, allowance)
+    :step_up(_) => shows_ranks(trace, allowance)
   }
 }

@@ -24,6 +24,11 @@ pub spec fn Ratio.plus(self, other: Ratio) -> Ratio {
   Ratio { top: @top * other.bottom + other.top * @bottom, bottom: @bottom * other.bottom }
 }
 
+pub spec fn Ratio.times(self, other: Ratio) -> Ratio {
+  opaque
+  Ratio { top: @top * other.top, bottom: @bottom * other.bottom }
+}
+
 pub spec fn sum_of(ratios: [Ratio]) -> Ratio {
   last = ratios.last() else return ratio(0, 1)
   sum_of(ratios[..ratios.size - 1]).plus(last)

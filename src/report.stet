@@ -44,6 +44,9 @@ pub spec fn rejected_labels(trace: [Step]) -> [Text] {
   trace.filter(step => step.is_rejected).map(step => step.label)
 }
 
+// How many steps are rejected.
+pub spec fn rejections(trace: [Step]) -> Int { trace.count(step => step.is_rejected) }
+
 // Whether the adjusted values never fall, and stop at 1.
 pub spec fn rises_to_one(trace: [Step]) -> Bool {
   (every step in trace { step.adjusted.top() <= step.adjusted.bottom() })

@@ -1,9 +1,12 @@
 // Tests hypotheses in turn, and stops at the first that misses its threshold. A procedure only has
 // to give the turns, which don't depend on the allowance.
-import ./fraction { Fraction, is_proper, within }
+import ./fraction { Fraction, as_ratio, is_proper, within }
 import ./hypothesis { Hypothesis }
-import ./report { Step, rises_to_one, traced }
-import ./threshold { lowest_allowance, meets, passes, threshold }
+import ./ratio { Ratio, ratio }
+import ./report { Step, rejections, rises_to_one, traced }
+import ./threshold {
+  equal_shares_face_alike, is_threshold, lowest_allowance, meets, passes, threshold,
+}
 
 // The share is the part of the allowance that the hypothesis holds once all the turns before this
 // one have been rejected.
@@ -22,6 +25,7 @@ pub fn trace(turns: [Turn], allowance: Fraction) -> List<Step> {
   claim traced(result) == tested(turns)
   claim every at, step in result { describes(step, turns, at, allowance) }
   claim rises_to_one(result)
+  claim shows_shares(result, turns, allowance)
 
   var steps = List<Step>(), rejected: Size = 0, adjusted = Fraction(0)
   for at, turn in turns {
@@ -34,11 +38,18 @@ pub fn trace(turns: [Turn], allowance: Fraction) -> List<Step> {
     invariant every done, step in steps { describes(step, turns, done, allowance) }
     invariant rises_to_one(steps) and adjusted.top() <= adjusted.bottom()
     invariant at == 0 or steps[at - 1].adjusted == adjusted
+    invariant rejected == rejections(steps)
+    invariant every done, step in steps {
+      step.is_rejected == (done < rejected)
+        and is_threshold(step.threshold, held(turns, min(done, rejected), done), allowance)
+    }
 
     Hypothesis { label, p } = turn.hypothesis
     adjusted = adjusted.max(lowest_allowance(p, turn.share))
 
-    faced = threshold(share_during(turns, rejected, at), allowance)
+    share = share_during(turns, rejected, at)
+    faced = threshold(share, allowance)
+    proof equal_shares_face_alike(faced, as_ratio(share), held(turns, rejected, at), allowance)
     is_rejected = rejected == at and meets(p, faced)
     if is_rejected { rejected += 1 }
     steps.push(Step { label, p, threshold: faced, adjusted, is_rejected })
@@ -50,6 +61,7 @@ pub fn trace(turns: [Turn], allowance: Fraction) -> List<Step> {
 // Returns the share that the hypothesis of turns[at] holds during turns[now].
 fn share_during(turns: [Turn], now: Size, at: Size) -> Fraction {
   require now <= at < turns.size
+  claim as_ratio(result).equals(held(turns, now, at))
 
   if at == now { return turns[now].share }
   match turns[now].waiting {
@@ -77,4 +89,28 @@ pub spec fn describes(step: Step, turns: [Turn], at: Int, allowance: Fraction) -
         within(step.adjusted, other) == all_pass(turns, at + 1, other)
       }
     }
+}
+
+// The share that the hypothesis of turns[at] holds once the first `now` turns are rejected.
+pub spec fn held(turns: [Turn], now: Int, at: Int) -> Ratio {
+  if not (0 <= now <= at < turns.size) { return ratio(0, 1) }
+  if at == now { return as_ratio(turns[now].share) }
+  match turns[now].waiting {
+    :equal(count) => if at - now <= count { as_ratio(turns[now].share) } else { ratio(0, 1) }
+    :listed(shares) => if shares.get(turns[at].hypothesis.label) is some(share) {
+      as_ratio(share)
+    } else {
+      ratio(0, 1)
+    }
+  }
+}
+
+// Whether the rejected steps come first, each with the share of its own turn, and the rest have
+// the shares that they held when testing stopped.
+pub spec fn shows_shares(trace: [Step], turns: [Turn], allowance: Fraction) -> Bool {
+  opaque
+  every at, step in trace {
+    step.is_rejected == (at < rejections(trace))
+      and is_threshold(step.threshold, held(turns, min(at, rejections(trace)), at), allowance)
+  }
 }

@@ -1,10 +1,12 @@
 // The test of one hypothesis, which holds some share of the allowance. A procedure decides by
 // `threshold` and `meets`, and adjusts by `lowest_allowance`.
-import ./fraction { Fraction, compares_as, is_proper, within }
+import ./fraction { Fraction, as_ratio, compares_as, is_proper, within }
+import ./ratio { Ratio }
 
 // Returns the largest p-value that this share rejects. With no share there's no threshold at all,
 // since a threshold of 0 would let a p-value of 0 through a closed gate.
 pub fn threshold(share: Fraction, allowance: Fraction) -> Fraction? {
+  claim is_threshold(result, as_ratio(share), allowance)
   claim (result is none) == (share.top() == 0)
   claim if result is some(limit) {
     every p: Fraction { within(p, limit) == passes(p, share, allowance) }
@@ -55,4 +57,33 @@ pub proof fn passes_as(p: Fraction, share: Fraction, top: Int, bottom: Int, allo
   require top > 0, bottom > 0, share.top() * bottom == top * share.bottom()
 
   claim passes(p, share, allowance) == is_within_share(p, top, bottom, allowance)
+}
+
+// Whether the threshold is exactly this share of the allowance, and is none if there's no share.
+pub spec fn is_threshold(threshold: Fraction?, share: Ratio, allowance: Fraction) -> Bool {
+  opaque
+  limit = threshold else return share.top == 0
+  share.top > 0 and as_ratio(limit).equals(share.times(as_ratio(allowance)))
+}
+
+// `passes`, for a share that a definition gives.
+pub spec fn clears(p: Fraction, share: Ratio, allowance: Fraction) -> Bool {
+  share.top > 0 and is_within_share(p, share.top, share.bottom, allowance)
+}
+
+pub proof fn equal_shares_face_alike(
+  threshold: Fraction?,
+  a: Ratio,
+  b: Ratio,
+  allowance: Fraction,
+) {
+  require a.equals(b)
+
+  claim is_threshold(threshold, a, allowance) == is_threshold(threshold, b, allowance)
+}
+
+pub proof fn equal_shares_clear_alike(p: Fraction, a: Ratio, b: Ratio, allowance: Fraction) {
+  require a.equals(b)
+
+  claim clears(p, a, allowance) == clears(p, b, allowance)
 }
