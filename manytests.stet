@@ -15,7 +15,9 @@ import ./src/graph
 import ./src/hypothesis { are_valid, by_label }
 import ./src/plan { Plan }
 import ./src/problem
-import ./src/report { rejected_labels, rises_to_one, summarize, sums_up_its_trace, traced }
+import ./src/report {
+  goes_by_thresholds, rejected_labels, rises_to_one, summarize, sums_up_its_trace, traced,
+}
 
 // An exact fraction of any size, which is never negative.
 pub type Fraction = fraction.Fraction
@@ -54,6 +56,9 @@ pub fn decide(hypotheses: [Hypothesis], allowance: Fraction, procedure: Procedur
         and result.discoveries.has(given.label) == within(adjusted, allowance)
     }
   }
+
+  // It's also rejected exactly when its p-value is within the threshold that it faced.
+  claim if succeeds { goes_by_thresholds(result.trace) }
 
   // The discoveries and the adjusted values are those in the trace.
   claim if succeeds { sums_up_its_trace(result) }

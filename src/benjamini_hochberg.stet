@@ -1,12 +1,12 @@
 // The Benjamini-Hochberg procedure. Of m p-values in rising order, the kth holds k/m of the
 // allowance. The last one that meets its threshold is rejected, along with all those before it.
 import ./fraction { Fraction, as_ratio, is_proper, within }
-import ./hypothesis { Hypothesis }
+import ./hypothesis { Hypothesis, is_rising }
 import ./ratio { ratio }
-import ./report { Step, rejections, rises_to_one, traced }
+import ./report { Step, goes_by_thresholds, rejections, rises_to_one, traced }
 import ./threshold {
-  equal_shares_face_alike, is_threshold, is_within_share, lowest_allowance, meets, passes,
-  passes_as, threshold,
+  clears, equal_shares_face_alike, is_threshold, is_within_share, lowest_allowance, meets,
+  meets_by_share, passes, passes_as, threshold,
 }
 
 // The hypotheses come in rising order of p. The search runs down from the largest, and the first
@@ -16,6 +16,7 @@ pub fn trace(sorted: [Hypothesis], allowance: Fraction) -> List<Step> {
   claim every at, step in result { describes(step, sorted, at, allowance) }
   claim rises_to_one(result)
   claim shows_ranks(result, allowance)
+  claim if is_rising(sorted) { goes_by_thresholds(result) }
 
   var steps = List<Step>(), rejected: Size = 0, adjusted = Fraction(1)
   for at, hypothesis in reverse sorted {
@@ -44,6 +45,16 @@ pub fn trace(sorted: [Hypothesis], allowance: Fraction) -> List<Step> {
         )
     }
 
+    invariant if rejected > 0 {
+      clears(sorted[rejected - 1].p, ratio(rejected, sorted.size), allowance)
+    }
+
+    invariant if is_rising(sorted) {
+      every step in steps {
+        step.is_rejected == (step.threshold is some(limit) and within(step.p, limit))
+      }
+    }
+
     Hypothesis { label, p } = hypothesis
     rank = at + 1
     share = Fraction(rank, sorted.size)
@@ -63,6 +74,11 @@ pub fn trace(sorted: [Hypothesis], allowance: Fraction) -> List<Step> {
       ratio(max(rank, rejected), sorted.size),
       allowance,
     )
+    proof meets_by_share(p, faced, ratio(max(rank, rejected), sorted.size), allowance)
+    proof if rejected > 0 {
+      meets_by_share(sorted[rejected - 1].p, faced, ratio(rejected, sorted.size), allowance)
+    }
+
     if rejected == 0 and meets(p, faced) { rejected = rank }
     steps.push(Step { label, p, threshold: faced, adjusted, is_rejected: rejected > 0 })
   }

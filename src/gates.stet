@@ -3,11 +3,12 @@
 import ./holm
 import ./hypothesis { Hypothesis, check_named }
 import ./problem { Problem }
-import ./step_down { Turn, tested }
+import ./step_down { Turn, share_equally, tested }
 
 pub fn turns(hypotheses: [Hypothesis], stages: [List<Text>]) -> List<Turn> fails Problem {
   claim succeeds == fit(stages, hypotheses)
   claim if succeeds { is_permutation(tested(result), hypotheses) }
+  claim if succeeds { share_equally(result) }
   claim if succeeds { keeps_stages(tested(result), stages) }
 
   stage_of = number_stages(stages)
@@ -21,6 +22,7 @@ pub fn turns(hypotheses: [Hypothesis], stages: [List<Text>]) -> List<Turn> fails
       stage_of.get(turn.hypothesis.label) == stage_of.get(sorted[at].label)
     }
 
+    invariant share_equally(all)
     decreases sorted.size - start
 
     stage = stage_of[sorted[start].label]

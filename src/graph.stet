@@ -1,11 +1,15 @@
 // The graphical procedure of Bretz, Maurer, Brannath and Posch (2009). A rejected hypothesis passes
 // its share of the allowance along its edges, and the edges that led to it are joined to those.
 import ./bretz
-import ./fraction { Fraction, as_ratio }
+import ./fraction { Fraction, as_ratio, within }
 import ./hypothesis { Hypothesis, check_named }
 import ./problem { Problem }
+import ./ratio { ratio }
 import ./split { Split }
-import ./step_down { Turn, tested }
+import ./step_down { Turn, easiest_go_first, listed_share, tested }
+import ./threshold {
+  clears, equal_shares_clear_alike, equal_shares_need_alike, needed_allowance, needs_no_more,
+}
 
 // Each hypothesis has to be named somewhere in the graph. What isn't listed is 0.
 pub data Graph {
@@ -17,7 +21,9 @@ pub data Graph {
 }
 
 pub fn turns(hypotheses: [Hypothesis], graph: Graph) -> List<Turn> fails Problem {
+  proved require hypotheses.all_distinct(each => each.label)
   claim succeeds == bretz.fits(graph, hypotheses)
+  claim if succeeds { easiest_go_first(result) }
   claim if succeeds { is_permutation(tested(result), hypotheses) }
   claim if succeeds { holds_only_what_arrived(result, graph) }
 
@@ -41,13 +47,10 @@ pub fn turns(hypotheses: [Hypothesis], graph: Graph) -> List<Turn> fails Problem
       leads_only_along_edges(row, hypotheses[from].label, hypotheses, all, graph)
     }
 
+    invariant every turn in all { is_easiest(turn, hypotheses) }
+
     next = left.remove(first_to_meet(left, hypotheses, shares))
-    waiting = held_by(left, hypotheses, shares)
-    all.push(Turn {
-      hypothesis: hypotheses[next],
-      share: shares.share(next),
-      waiting: :listed(waiting),
-    })
+    all.push(turn_of(next, left, hypotheses, shares))
 
     onward = edges[next]
     prove every at, to in hypotheses {
@@ -107,11 +110,42 @@ fn edges_from(from: Text, hypotheses: [Hypothesis], graph: Graph) -> Split fails
 fn first_to_meet(left: [Size], hypotheses: [Hypothesis], shares: Split) -> Size {
   require shares.parts.size == hypotheses.size, every place in left { place < hypotheses.size }
   claim left.is_empty() or result < left.size
+  claim every place in left {
+    needs_no_more(
+      hypotheses[left[result]].p,
+      shares.part(left[result]),
+      hypotheses[place].p,
+      shares.part(place),
+    )
+  }
 
   var first: Size = 0, least: Fraction? = none
   for at, place in left {
+    invariant first < left.size or (left.is_empty() and least is none)
+    invariant if least is some(so_far) {
+      every level: Fraction {
+        within(so_far, level) == clears(hypotheses[left[first]].p, shares.part(left[first]), level)
+      }
+    }
+
+    invariant every done in left[..at] {
+      every level: Fraction {
+        if clears(hypotheses[done].p, shares.part(done), level) {
+          least is some(so_far) and within(so_far, level)
+        }
+      }
+    }
+
     if not shares.reaches(place) { continue }
-    needed = hypotheses[place].p.div(shares.share(place))
+    p = hypotheses[place].p
+    share = shares.share(place)
+    needed = needed_allowance(p, share)
+    prove every level: Fraction {
+      within(needed, level) == clears(p, shares.part(place), level)
+    } by {
+      equal_shares_clear_alike(p, as_ratio(share), shares.part(place), level)
+    }
+
     if least is some(so_far) and so_far.is_at_most(needed) { continue }
     first = at
     least = needed
@@ -120,12 +154,58 @@ fn first_to_meet(left: [Size], hypotheses: [Hypothesis], shares: Split) -> Size 
   first
 }
 
+// Returns the turn of the hypothesis at `next`, while those in `left` wait.
+fn turn_of(next: Size, left: [Size], hypotheses: [Hypothesis], shares: Split) -> Turn {
+  require shares.parts.size == hypotheses.size, every place in left { place < hypotheses.size }
+  require next < hypotheses.size
+  proved require hypotheses.all_distinct(each => each.label)
+  proved require every place in left {
+    needs_no_more(hypotheses[next].p, shares.part(next), hypotheses[place].p, shares.part(place))
+  }
+
+  claim result.hypothesis == hypotheses[next] and (result.share.top() > 0) == shares.holds(next)
+  claim is_easiest(result, hypotheses)
+
+  hypothesis = hypotheses[next]
+  share = shares.share(next)
+  waiting = held_by(left, hypotheses, shares)
+  prove every place, other in hypotheses {
+    needs_no_more(hypothesis.p, as_ratio(share), other.p, listed_share(waiting, other.label))
+  } by {
+    spec part = if left.has(place) { shares.part(place) } else { ratio(0, 1) }
+    equal_shares_need_alike(
+      hypothesis.p,
+      as_ratio(share),
+      other.p,
+      listed_share(waiting, other.label),
+      shares.part(next),
+      part,
+    )
+  }
+
+  Turn { hypothesis, share, waiting: :listed(waiting) }
+}
+
 // Returns the shares of those in `left` that hold any, by label.
 fn held_by(left: [Size], hypotheses: [Hypothesis], shares: Split) -> Map<Text, Fraction> {
   require shares.parts.size == hypotheses.size, every place in left { place < hypotheses.size }
+  proved require hypotheses.all_distinct(each => each.label)
+  claim every place, hypothesis in hypotheses {
+    listed_share(result, hypothesis.label)
+      .equals(if left.has(place) { shares.part(place) } else { ratio(0, 1) })
+  }
 
-  holders = left.filter(place => shares.reaches(place))
-  Map.of(holders, place => (hypotheses[place].label, shares.share(place)))
+  var held = Map<Text, Fraction>()
+  for at, place in left {
+    invariant every other, hypothesis in hypotheses {
+      listed_share(held, hypothesis.label)
+        .equals(if left[..at].has(other) { shares.part(other) } else { ratio(0, 1) })
+    }
+
+    if shares.reaches(place) { held[hypotheses[place].label] = shares.share(place) }
+  }
+
+  held
 }
 
 // The claims are written in terms of these definitions. A share or an edge of 0 doesn't count.
@@ -164,5 +244,17 @@ spec fn leads_only_along_edges(
     if row.holds(at) {
       graph.has_edge(from, to.label) or is_fed(taken, to.label, graph)
     }
+  }
+}
+
+// Whether no hypothesis that waits during this turn needs less allowance than the turn's own.
+spec fn is_easiest(turn: Turn, hypotheses: [Hypothesis]) -> Bool {
+  turn.waiting is :listed(shares) and every other in hypotheses {
+    needs_no_more(
+      turn.hypothesis.p,
+      as_ratio(turn.share),
+      other.p,
+      listed_share(shares, other.label),
+    )
   }
 }

@@ -2,11 +2,11 @@
 // smallest p-value goes next.
 import ./fraction { Fraction }
 import ./hypothesis { Hypothesis, by_p, is_rising }
-import ./step_down { Turn, tested }
+import ./step_down { Turn, share_equally, tested }
 
 pub fn turns(hypotheses: [Hypothesis]) -> List<Turn> {
   claim is_permutation(tested(result), hypotheses)
-  claim are_turns(result)
+  claim are_turns(result) and share_equally(result)
 
   sorted = by_p(hypotheses)
   List.filled_by(sorted.size, at => {

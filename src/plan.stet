@@ -8,8 +8,8 @@ import ./graph { Graph }
 import ./holm
 import ./hypothesis { Hypothesis, by_p, is_rising }
 import ./problem { Problem }
-import ./report { Step, rises_to_one, traced }
-import ./step_down { Turn, all_pass, shows_shares, tested }
+import ./report { Step, goes_by_thresholds, rises_to_one, traced }
+import ./step_down { Turn, all_pass, easiest_go_first, shows_shares, tested }
 
 pub type Procedure =
   // Keeps the chance of even one false discovery within the allowance.
@@ -27,7 +27,11 @@ pub type Procedure =
 pub type Plan = step_down(List<Turn>) | step_up(List<Hypothesis>)
 
 pub fn Plan.new(hypotheses: [Hypothesis], procedure: Procedure) -> Plan fails Problem {
-  claim if succeeds { is_permutation(result.order(), hypotheses) }
+  proved require hypotheses.all_distinct(hypothesis => hypothesis.label)
+  claim if succeeds {
+    is_permutation(result.order(), hypotheses) and result.is_in_order()
+  }
+
   claim if procedure is :holm | :benjamini_hochberg { succeeds }
   claim if procedure is :gates(stages) { succeeds == gates.fit(stages, hypotheses) }
   claim if procedure is :graph(weights) { succeeds == bretz.fits(weights, hypotheses) }
@@ -41,18 +45,25 @@ pub fn Plan.new(hypotheses: [Hypothesis], procedure: Procedure) -> Plan fails Pr
     }
   }
 
-  match procedure {
+  plan: Plan = match procedure {
     :holm => :step_down(holm.turns(hypotheses))
     :benjamini_hochberg => :step_up(by_p(hypotheses))
     :gates(stages) => :step_down(gates.turns(hypotheses, stages))
     :graph(weights) => :step_down(graph.turns(hypotheses, weights))
   }
+
+  proof if plan is :step_down(turns) and procedure is not :graph(_) {
+    step_down.equal_shares_are_in_order(turns)
+  }
+
+  plan
 }
 
 pub fn Plan.trace(self, allowance: Fraction) -> List<Step> {
   claim @is_followed(result, allowance)
   claim rises_to_one(result)
   claim @is_shown(result, allowance)
+  claim if @is_in_order() { goes_by_thresholds(result) }
 
   match self {
     :step_down(turns) => step_down.trace(turns, allowance)
@@ -64,6 +75,13 @@ pub spec fn Plan.order(self) -> [Hypothesis] {
   match self {
     :step_down(turns) => tested(turns)
     :step_up(sorted) => sorted
+  }
+}
+
+pub spec fn Plan.is_in_order(self) -> Bool {
+  match self {
+    :step_down(turns) => easiest_go_first(turns)
+    :step_up(sorted) => is_rising(sorted)
   }
 }
 

@@ -47,6 +47,14 @@ pub spec fn rejected_labels(trace: [Step]) -> [Text] {
 // How many steps are rejected.
 pub spec fn rejections(trace: [Step]) -> Int { trace.count(step => step.is_rejected) }
 
+// Whether each step is rejected exactly when its p-value is within the threshold that it faced.
+pub spec fn goes_by_thresholds(trace: [Step]) -> Bool {
+  opaque
+  every step in trace {
+    step.is_rejected == (step.threshold is some(limit) and within(step.p, limit))
+  }
+}
+
 // Whether the adjusted values never fall, and stop at 1.
 pub spec fn rises_to_one(trace: [Step]) -> Bool {
   (every step in trace { step.adjusted.top() <= step.adjusted.bottom() })

@@ -5,7 +5,7 @@
 // divisors in all, where a list of fractions would take several for each place.
 import big { Nat }
 import ./fraction { Fraction, as_ratio, divide_exactly }
-import ./ratio { fit_in_one, sum_of_parts }
+import ./ratio { Ratio, fit_in_one, ratio, sum_of_parts }
 
 pub type Split { pub readonly parts: List<Nat>, unused: Nat, pub readonly whole: Nat }
   // The parts never add up to more than the whole.
@@ -51,6 +51,7 @@ pub fn Split.reaches(self, place: Size) -> Bool {
 pub fn Split.share(self, place: Size) -> Fraction {
   require place < @parts.size
   claim (result.top() > 0) == @holds(place)
+  claim as_ratio(result).equals(@part(place))
 
   Fraction.of(@parts[place], @whole)
 }
@@ -113,4 +114,9 @@ spec fn value_of(parts: [Nat]) -> Int { parts.sum(part => part.value()) }
 // What `reaches` returns, for claims.
 pub spec fn Split.holds(self, place: Int) -> Bool {
   0 <= place < @parts.size and @parts[place].value() > 0
+}
+
+// What `share` returns, for claims.
+pub spec fn Split.part(self, place: Int) -> Ratio {
+  if 0 <= place < @parts.size { ratio(@parts[place].value(), @whole.value()) } else { ratio(0, 1) }
 }

@@ -3,9 +3,10 @@
 import ./fraction { Fraction, as_ratio, is_proper, within }
 import ./hypothesis { Hypothesis }
 import ./ratio { Ratio, ratio }
-import ./report { Step, rejections, rises_to_one, traced }
+import ./report { Step, goes_by_thresholds, rejections, rises_to_one, traced }
 import ./threshold {
-  equal_shares_face_alike, is_threshold, lowest_allowance, meets, passes, threshold,
+  clears, equal_shares_face_alike, is_threshold, lowest_allowance, meets, meets_by_share,
+  needs_no_more, passes, smaller_p_needs_no_more, threshold,
 }
 
 // The share is the part of the allowance that the hypothesis holds once all the turns before this
@@ -26,6 +27,7 @@ pub fn trace(turns: [Turn], allowance: Fraction) -> List<Step> {
   claim every at, step in result { describes(step, turns, at, allowance) }
   claim rises_to_one(result)
   claim shows_shares(result, turns, allowance)
+  claim if easiest_go_first(turns) { goes_by_thresholds(result) }
 
   var steps = List<Step>(), rejected: Size = 0, adjusted = Fraction(0)
   for at, turn in turns {
@@ -39,6 +41,9 @@ pub fn trace(turns: [Turn], allowance: Fraction) -> List<Step> {
     invariant rises_to_one(steps) and adjusted.top() <= adjusted.bottom()
     invariant at == 0 or steps[at - 1].adjusted == adjusted
     invariant rejected == rejections(steps)
+    invariant all_pass(turns, rejected, allowance)
+    invariant rejected == at
+      or not passes(turns[rejected].hypothesis.p, turns[rejected].share, allowance)
     invariant every done, step in steps {
       step.is_rejected == (done < rejected)
         and is_threshold(step.threshold, held(turns, min(done, rejected), done), allowance)
@@ -53,6 +58,36 @@ pub fn trace(turns: [Turn], allowance: Fraction) -> List<Step> {
     is_rejected = rejected == at and meets(p, faced)
     if is_rejected { rejected += 1 }
     steps.push(Step { label, p, threshold: faced, adjusted, is_rejected })
+  }
+
+  prove every at, step in steps {
+    (step.threshold is some(limit) and within(step.p, limit))
+      == clears(step.p, held(turns, min(at, rejected), at), allowance)
+  } by {
+    meets_by_share(step.p, step.threshold, held(turns, min(at, rejected), at), allowance)
+  }
+
+  prove every at in 0..rejected { passes(turns[at].hypothesis.p, turns[at].share, allowance) }
+  prove if rejected < turns.size {
+    not passes(turns[rejected].hypothesis.p, turns[rejected].share, allowance)
+  }
+
+  prove every at, step in steps { step.p == turns[at].hypothesis.p }
+  prove if easiest_go_first(turns) {
+    every at in rejected + 1..turns.size {
+      needs_no_more(
+        turns[rejected].hypothesis.p,
+        as_ratio(turns[rejected].share),
+        turns[at].hypothesis.p,
+        held(turns, rejected, at),
+      )
+    }
+  }
+
+  prove if easiest_go_first(turns) {
+    every at in rejected..turns.size {
+      not clears(turns[at].hypothesis.p, held(turns, rejected, at), allowance)
+    }
   }
 
   steps
@@ -97,10 +132,58 @@ pub spec fn held(turns: [Turn], now: Int, at: Int) -> Ratio {
   if at == now { return as_ratio(turns[now].share) }
   match turns[now].waiting {
     :equal(count) => if at - now <= count { as_ratio(turns[now].share) } else { ratio(0, 1) }
-    :listed(shares) => if shares.get(turns[at].hypothesis.label) is some(share) {
-      as_ratio(share)
-    } else {
-      ratio(0, 1)
+    :listed(shares) => listed_share(shares, turns[at].hypothesis.label)
+  }
+}
+
+pub spec fn listed_share(shares: Map<Text, Fraction>, label: Text) -> Ratio {
+  if shares.get(label) is some(share) { as_ratio(share) } else { ratio(0, 1) }
+}
+
+// Whether each turn goes to the hypothesis that needs the least allowance. If that one misses its
+// threshold, so do all that are left.
+pub spec fn easiest_go_first(turns: [Turn]) -> Bool {
+  opaque
+  every now, turn in turns {
+    every at in now + 1..turns.size {
+      needs_no_more(
+        turn.hypothesis.p,
+        as_ratio(turn.share),
+        turns[at].hypothesis.p,
+        held(turns, now, at),
+      )
+    }
+  }
+}
+
+// Whether the hypotheses come in runs of rising p-values, and at each turn those that are left in
+// its run share the allowance equally.
+pub spec fn share_equally(turns: [Turn]) -> Bool {
+  every now, turn in turns {
+    turn.waiting is :equal(count)
+      and now + count < turns.size
+      and turn.share.top() * (count + 1) == turn.share.bottom()
+      and every at in now + 1..=now + count { within(turn.hypothesis.p, turns[at].hypothesis.p) }
+  }
+}
+
+pub proof fn equal_shares_are_in_order(turns: [Turn]) {
+  require share_equally(turns)
+
+  claim easiest_go_first(turns)
+
+  prove every now, turn in turns {
+    every at in now + 1..turns.size {
+      needs_no_more(
+        turn.hypothesis.p,
+        as_ratio(turn.share),
+        turns[at].hypothesis.p,
+        held(turns, now, at),
+      )
+    }
+  } by {
+    if within(turn.hypothesis.p, turns[at].hypothesis.p) {
+      smaller_p_needs_no_more(turn.hypothesis.p, turns[at].hypothesis.p, as_ratio(turn.share))
     }
   }
 }

@@ -32,7 +32,14 @@ pub fn lowest_allowance(p: Fraction, share: Fraction) -> Fraction {
     if is_proper(allowance) { within(result, allowance) == passes(p, share, allowance) }
   }
 
-  if share.is_at_most(p) { return Fraction(1) }
+  if share.is_at_most(p) { Fraction(1) } else { needed_allowance(p, share) }
+}
+
+// Returns the allowance at which p just meets this share's threshold, even if that's above 1.
+pub fn needed_allowance(p: Fraction, share: Fraction) -> Fraction {
+  require not share.is_zero()
+  claim every allowance: Fraction { within(result, allowance) == passes(p, share, allowance) }
+
   needed = p.div(share)
   prove every allowance: Fraction { within(needed, allowance) == passes(p, share, allowance) } by {
     compares_as(needed, p.top() * share.bottom(), p.bottom() * share.top(), allowance)
@@ -86,4 +93,49 @@ pub proof fn equal_shares_clear_alike(p: Fraction, a: Ratio, b: Ratio, allowance
   require a.equals(b)
 
   claim clears(p, a, allowance) == clears(p, b, allowance)
+}
+
+// Whether p meets its share at every allowance at which q meets the other.
+pub spec fn needs_no_more(p: Fraction, share: Ratio, q: Fraction, other: Ratio) -> Bool {
+  opaque
+  every allowance: Fraction {
+    if clears(q, other, allowance) { clears(p, share, allowance) }
+  }
+}
+
+pub proof fn meets_by_share(p: Fraction, threshold: Fraction?, share: Ratio, allowance: Fraction) {
+  require is_threshold(threshold, share, allowance)
+
+  claim (threshold is some(limit) and within(p, limit)) == clears(p, share, allowance)
+
+  if threshold is some(limit) {
+    compares_as(limit, share.top * allowance.top(), share.bottom * allowance.bottom(), p)
+  }
+}
+
+pub proof fn smaller_p_needs_no_more(p: Fraction, q: Fraction, share: Ratio) {
+  require within(p, q)
+
+  claim needs_no_more(p, share, q, share)
+}
+
+pub proof fn equal_shares_need_alike(
+  p: Fraction,
+  share: Ratio,
+  q: Fraction,
+  other: Ratio,
+  a: Ratio,
+  b: Ratio,
+) {
+  require share.equals(a), other.equals(b)
+
+  claim needs_no_more(p, share, q, other) == needs_no_more(p, a, q, b)
+
+  prove every allowance: Fraction {
+    clears(p, share, allowance) == clears(p, a, allowance)
+      and clears(q, other, allowance) == clears(q, b, allowance)
+  } by {
+    equal_shares_clear_alike(p, share, a, allowance)
+    equal_shares_clear_alike(q, other, b, allowance)
+  }
 }
