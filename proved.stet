@@ -1,6 +1,7 @@
 // Rules about `decide` that compare two calls, or hold for one procedure. This file is only here
 // for its proofs, and the package's users can't import it.
 import ./manytests { Fraction, Graph, Hypothesis, Procedure, decide }
+import ./src/budget { stays_within, thresholds_fit }
 import ./src/fraction { is_proper, within }
 import ./src/gates { keeps_stages }
 import ./src/hypothesis { by_label, is_rising }
@@ -64,6 +65,25 @@ pub proof fn more_allowance_keeps_discoveries(
     prove every at, step in few.trace {
       if step.is_rejected { more.trace[at].is_rejected }
     }
+  }
+}
+
+// No threshold is above the allowance, and those that were held together when testing stopped add
+// up to no more than it. Benjamini-Hochberg doesn't share the allowance out, and so is left out.
+pub proof fn no_more_allowance_is_handed_out(
+  hypotheses: [Hypothesis],
+  allowance: Fraction,
+  procedure: Procedure,
+) {
+  require procedure is not :benjamini_hochberg
+
+  claim if decide(hypotheses, allowance, procedure) returns report {
+    stays_within(report.trace, allowance)
+  }
+
+  if decide(hypotheses, allowance, procedure) returns report
+      and Plan(by_label(hypotheses), procedure) returns :step_down(turns) {
+    thresholds_fit(report.trace, turns, allowance)
   }
 }
 

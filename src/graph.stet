@@ -1,11 +1,12 @@
 // The graphical procedure of Bretz, Maurer, Brannath and Posch (2009). A rejected hypothesis passes
 // its share of the allowance along its edges, and the edges that led to it are joined to those.
 import ./bretz
+import ./budget { held_during, listed_shares_fit, shares_fit }
 import ./fraction { Fraction, as_ratio, within }
 import ./hypothesis { Hypothesis, check_named }
 import ./problem { Problem }
-import ./ratio { ratio }
-import ./split { Split }
+import ./ratio { fit_in_one, ratio }
+import ./split { Split, some_parts_fit }
 import ./step_down { Turn, easiest_go_first, listed_share, tested }
 import ./threshold {
   clears, equal_shares_clear_alike, equal_shares_need_alike, needed_allowance, needs_no_more,
@@ -23,7 +24,7 @@ pub data Graph {
 pub fn turns(hypotheses: [Hypothesis], graph: Graph) -> List<Turn> fails Problem {
   proved require hypotheses.all_distinct(each => each.label)
   claim succeeds == bretz.fits(graph, hypotheses)
-  claim if succeeds { easiest_go_first(result) }
+  claim if succeeds { easiest_go_first(result) and shares_fit(result) }
   claim if succeeds { is_permutation(tested(result), hypotheses) }
   claim if succeeds { holds_only_what_arrived(result, graph) }
 
@@ -48,6 +49,7 @@ pub fn turns(hypotheses: [Hypothesis], graph: Graph) -> List<Turn> fails Problem
     }
 
     invariant every turn in all { is_easiest(turn, hypotheses) }
+    invariant every turn in all { fit_in_one(held_during(turn, hypotheses)) }
 
     next = left.remove(first_to_meet(left, hypotheses, shares))
     all.push(turn_of(next, left, hypotheses, shares))
@@ -61,6 +63,7 @@ pub fn turns(hypotheses: [Hypothesis], graph: Graph) -> List<Turn> fails Problem
     for place in left { edges[place].pass_on(next, onward, owner: place) }
   }
 
+  proof listed_shares_fit(all, hypotheses)
   all
 }
 
@@ -165,6 +168,7 @@ fn turn_of(next: Size, left: [Size], hypotheses: [Hypothesis], shares: Split) ->
 
   claim result.hypothesis == hypotheses[next] and (result.share.top() > 0) == shares.holds(next)
   claim is_easiest(result, hypotheses)
+  claim fit_in_one(held_during(result, hypotheses))
 
   hypothesis = hypotheses[next]
   share = shares.share(next)
@@ -183,7 +187,9 @@ fn turn_of(next: Size, left: [Size], hypotheses: [Hypothesis], shares: Split) ->
     )
   }
 
-  Turn { hypothesis, share, waiting: :listed(waiting) }
+  turn = Turn { hypothesis, share, waiting: :listed(waiting) }
+  proof some_parts_fit(shares, held_during(turn, hypotheses))
+  turn
 }
 
 // Returns the shares of those in `left` that hold any, by label.

@@ -2,6 +2,7 @@
 // allowance is looked at, which is why raising the allowance can't remove a discovery.
 import ./benjamini_hochberg { any_passes, shows_ranks }
 import ./bretz
+import ./budget
 import ./fraction { Fraction, is_proper, within }
 import ./gates
 import ./graph { Graph }
@@ -32,6 +33,7 @@ pub fn Plan.new(hypotheses: [Hypothesis], procedure: Procedure) -> Plan fails Pr
     is_permutation(result.order(), hypotheses) and result.is_in_order()
   }
 
+  claim if succeeds and result is :step_down(turns) { budget.shares_fit(turns) }
   claim if procedure is :holm | :benjamini_hochberg { succeeds }
   claim if procedure is :gates(stages) { succeeds == gates.fit(stages, hypotheses) }
   claim if procedure is :graph(weights) { succeeds == bretz.fits(weights, hypotheses) }
@@ -54,6 +56,7 @@ pub fn Plan.new(hypotheses: [Hypothesis], procedure: Procedure) -> Plan fails Pr
 
   proof if plan is :step_down(turns) and procedure is not :graph(_) {
     step_down.equal_shares_are_in_order(turns)
+    budget.equal_shares_fit(turns)
   }
 
   plan

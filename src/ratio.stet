@@ -83,3 +83,40 @@ proof fn bottoms_divide(ratios: [Ratio]) {
 
   if ratios.size > 0 { bottoms_divide(ratios[..ratios.size - 1]) }
 }
+
+pub proof fn each_fits(ratios: [Ratio]) {
+  require fit_in_one(ratios)
+
+  claim every each in ratios { each.top <= each.bottom }
+
+  if ratios.size > 0 { each_fits(ratios[..ratios.size - 1]) }
+}
+
+pub proof fn rest_fit(ratios: [Ratio], from: Int) {
+  require fit_in_one(ratios), 0 <= from <= ratios.size
+
+  claim fit_in_one(ratios[from..])
+
+  whole = sum_of(ratios).bottom
+  bottoms_divide(ratios)
+  sum_over(ratios, whole)
+  sum_over(ratios[from..], whole)
+  sum_join(ratios[..from], ratios[from..], each => each.top * (whole / each.bottom))
+}
+
+pub proof fn scaled_sum(scaled: [Ratio], ratios: [Ratio], factor: Ratio) {
+  require scaled.size == ratios.size
+  require every at, each in scaled { each.equals(ratios[at].times(factor)) }
+
+  claim sum_of(scaled).equals(sum_of(ratios).times(factor))
+
+  if ratios.size > 0 {
+    scaled_sum(scaled[..scaled.size - 1], ratios[..ratios.size - 1], factor)
+  }
+}
+
+pub proof fn part_of(part: Ratio, share: Ratio, whole: Ratio) {
+  require part.equals(share.times(whole)), share.top <= share.bottom
+
+  claim part.is_at_most(whole)
+}

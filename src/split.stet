@@ -116,6 +116,21 @@ pub spec fn Split.holds(self, place: Int) -> Bool {
   0 <= place < @parts.size and @parts[place].value() > 0
 }
 
+// Shares that are each either the split's or 0 add up to at most 1.
+pub proof fn some_parts_fit(split: Split, shares: [Ratio]) {
+  require shares.size == split.parts.size
+  require every place, share in shares {
+    share.equals(split.part(place)) or share.equals(ratio(0, 1))
+  }
+
+  claim fit_in_one(shares)
+
+  parts = range_list(0, shares.size)
+    .map(at => if shares[at].top > 0 { split.parts[at].value() } else { 0 })
+  prove parts.sum() <= value_of(split.parts)
+  sum_of_parts(shares, parts, split.whole.value())
+}
+
 // What `share` returns, for claims.
 pub spec fn Split.part(self, place: Int) -> Ratio {
   if 0 <= place < @parts.size { ratio(@parts[place].value(), @whole.value()) } else { ratio(0, 1) }
