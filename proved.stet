@@ -2,6 +2,7 @@
 // for its proofs, and the package's users can't import it.
 import ./manytests { Fraction, Graph, Hypothesis, Procedure, decide }
 import ./src/budget { stays_within, thresholds_fit }
+import ./src/definition { follows_its_turns, steps_down }
 import ./src/fraction { is_proper, within }
 import ./src/gates { keeps_stages }
 import ./src/hypothesis { by_label, is_rising }
@@ -194,6 +195,34 @@ pub proof fn benjamini_hochberg_shows_its_thresholds(
 
   if decide(hypotheses, allowance, :benjamini_hochberg) returns report {
     prove report.discoveries.size == rejections(report.trace)
+  }
+}
+
+// Gates take the stages in order, and their adjusted values and thresholds are exactly those of
+// Holm's procedure within each stage.
+pub proof fn gates_follow_their_definition(
+  hypotheses: [Hypothesis],
+  allowance: Fraction,
+  stages: [List<Text>],
+) {
+  claim if decide(hypotheses, allowance, :gates(stages)) returns report {
+    keeps_stages(traced(report.trace), stages)
+      and steps_down(
+        report.trace,
+        allowance,
+        (now, at) => gates.share(stages, traced(report.trace), now, at),
+      )
+  }
+
+  if decide(hypotheses, allowance, :gates(stages)) returns report
+      and Plan(by_label(hypotheses), :gates(stages)) returns :step_down(turns) {
+    prove traced(report.trace) == tested(turns)
+    follows_its_turns(
+      report.trace,
+      turns,
+      allowance,
+      (now, at) => gates.share(stages, traced(report.trace), now, at),
+    )
   }
 }
 

@@ -3,12 +3,14 @@
 import ./holm
 import ./hypothesis { Hypothesis, check_named }
 import ./problem { Problem }
-import ./step_down { Turn, share_equally, tested }
+import ./ratio { Ratio, ratio }
+import ./step_down { Turn, held, share_equally, tested }
 
 pub fn turns(hypotheses: [Hypothesis], stages: [List<Text>]) -> List<Turn> fails Problem {
   claim succeeds == fit(stages, hypotheses)
   claim if succeeds { is_permutation(tested(result), hypotheses) }
   claim if succeeds { share_equally(result) }
+  claim if succeeds { are_turns(result, stages) }
   claim if succeeds { keeps_stages(tested(result), stages) }
 
   stage_of = number_stages(stages)
@@ -23,12 +25,19 @@ pub fn turns(hypotheses: [Hypothesis], stages: [List<Text>]) -> List<Turn> fails
     }
 
     invariant share_equally(all)
+    invariant every now, turn in all {
+      turn.waiting is :equal(count) and every at in now..sorted.size {
+        (stage_of.get(sorted[at].label) == stage_of.get(sorted[now].label)) == (at <= now + count)
+      }
+    }
+
     decreases sorted.size - start
 
     stage = stage_of[sorted[start].label]
     var end = start + 1
     while end < sorted.size and stage_of[sorted[end].label] == stage { end += 1 }
 
+    prove every at in start..sorted.size { (stage_of.get(sorted[at].label) == stage) == (at < end) }
     added = holm.turns(sorted[start..end])
     prove every hypothesis in tested(added) { stage_of.get(hypothesis.label) == stage }
     all.append(added)
@@ -45,6 +54,14 @@ pub fn turns(hypotheses: [Hypothesis], stages: [List<Text>]) -> List<Turn> fails
     any hypothesis in tested(all) { hypothesis.label == label }
   }
 
+  prove every a in 0..all.size {
+    every b in 0..all.size {
+      are_together(stages, all[a].hypothesis, all[b].hypothesis)
+        == (stage_of.get(sorted[a].label) == stage_of.get(sorted[b].label))
+    }
+  }
+
+  proof runs_are_stages(all, stages)
   all
 }
 
@@ -114,4 +131,57 @@ pub spec fn keeps_stages(order: [Hypothesis], stages: [List<Text>]) -> Bool {
       }
     }
   }
+}
+
+pub spec fn are_together(stages: [List<Text>], a: Hypothesis, b: Hypothesis) -> Bool {
+  opaque
+  any stage in stages { stage.has(a.label) and stage.has(b.label) }
+}
+
+// The share that order[at] holds once the first `now` are rejected. The open stage is that of
+// order[now], and those that are left in it share the whole allowance equally.
+pub spec fn share(stages: [List<Text>], order: [Hypothesis], now: Int, at: Int) -> Ratio {
+  if not (0 <= now <= at < order.size and are_together(stages, order[now], order[at])) {
+    return ratio(0, 1)
+  }
+
+  next = order[now]
+  ratio(1, order[now..].count(other => are_together(stages, next, other)))
+}
+
+// Whether the turns have the shares that the stages define.
+pub spec fn are_turns(turns: [Turn], stages: [List<Text>]) -> Bool {
+  opaque
+  every at in 0..turns.size {
+    every now in 0..=at {
+      held(turns, now, at).equals(share(stages, tested(turns), now, at))
+    }
+  }
+}
+
+proof fn runs_are_stages(turns: [Turn], stages: [List<Text>]) {
+  require share_equally(turns)
+  require every now, turn in turns {
+    turn.waiting is :equal(count) and every at in now..turns.size {
+      are_together(stages, turn.hypothesis, turns[at].hypothesis) == (at <= now + count)
+    }
+  }
+
+  claim are_turns(turns, stages)
+
+  order = tested(turns)
+  prove every at in 0..turns.size {
+    every now in 0..=at { held(turns, now, at).equals(share(stages, order, now, at)) }
+  } by {
+    if turns[now].waiting is :equal(count) {
+      next = order[now]
+      count_of_run(order[now..], count + 1, other => are_together(stages, next, other))
+    }
+  }
+}
+
+proof fn count_of_run(order: [Hypothesis], run: Int, is_in: fn(Hypothesis) -> Bool) {
+  require 0 <= run <= order.size, every at, each in order { is_in(each) == (at < run) }
+
+  claim order.count(is_in) == run
 }

@@ -41,7 +41,9 @@ pub fn Plan.new(hypotheses: [Hypothesis], procedure: Procedure) -> Plan fails Pr
     match procedure {
       :holm => result is :step_down(turns) and holm.are_turns(turns)
       :benjamini_hochberg => result is :step_up(sorted) and is_rising(sorted)
-      :gates(stages) => result is :step_down(turns) and gates.keeps_stages(tested(turns), stages)
+      :gates(stages) => result is :step_down(turns)
+        and gates.keeps_stages(tested(turns), stages)
+        and gates.are_turns(turns, stages)
       :graph(weights) =>
         result is :step_down(turns) and graph.holds_only_what_arrived(turns, weights)
     }

@@ -120,3 +120,11 @@ pub proof fn part_of(part: Ratio, share: Ratio, whole: Ratio) {
 
   claim part.is_at_most(whole)
 }
+
+pub proof fn equal_terms_fit(a: [Ratio], b: [Ratio]) {
+  require a.size == b.size, every at, each in a { each.equals(b[at]) }
+
+  claim fit_in_one(a) == fit_in_one(b)
+
+  scaled_sum(a, b, ratio(1, 1))
+}
