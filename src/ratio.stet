@@ -29,6 +29,12 @@ pub spec fn Ratio.times(self, other: Ratio) -> Ratio {
   Ratio { top: @top * other.top, bottom: @bottom * other.bottom }
 }
 
+// Returns self / (1 - lost), or 0 if all is lost.
+pub spec fn Ratio.over_rest(self, lost: Ratio) -> Ratio {
+  opaque
+  ratio(@top * lost.bottom, @bottom * (lost.bottom - lost.top))
+}
+
 pub spec fn sum_of(ratios: [Ratio]) -> Ratio {
   last = ratios.last() else return ratio(0, 1)
   sum_of(ratios[..ratios.size - 1]).plus(last)

@@ -3,6 +3,8 @@
 //
 // The parts are whole numbers over one denominator. So a change takes a few greatest common
 // divisors in all, where a list of fractions would take several for each place.
+part proofs/split
+
 import big { Nat }
 import ./fraction { Fraction, as_ratio, divide_exactly }
 import ./ratio { Ratio, fit_in_one, ratio, sum_of_parts }
@@ -14,6 +16,10 @@ pub type Split { pub readonly parts: List<Nat>, unused: Nat, pub readonly whole:
 // Returns none if the shares add up to more than 1.
 pub fn Split.of(shares: [Fraction]) -> Split? {
   claim (result is not none) == fit_in_one(shares.map(share => as_ratio(share)))
+  claim if result is some(split) {
+    every at, share in shares { split.part(at).equals(as_ratio(share)) }
+  }
+
   claim if result is some(split) {
     split.parts.size == shares.size
       and every at, share in shares { split.holds(at) == (share.top() > 0) }
@@ -72,15 +78,31 @@ pub fn Split.pass_on(edit self, place: Size, onward: Split, owner: Size? = none)
     if @holds(at) { (old self).holds(at) or onward.holds(at) }
   }
 
+  claim if has_no_loop(old self, place, onward, owner) {
+    is_passed_on(self, old self, place, onward, owner)
+  }
+
+  spec before = self
   passed = @parts[place]
-  if passed.is_zero() { return }
+  if passed.is_zero() {
+    proof if has_no_loop(before, place, onward, owner) {
+      nothing_is_passed_on(before, place, onward, owner)
+    }
+
+    return
+  }
 
   parts = List.filled_by(@parts.size, at => {
     if at == place or owner == at { return Nat.zero() }
     @parts[at].mul(onward.whole).add(passed.mul(onward.parts[at]))
   })
 
-  self = in_proportion(parts, @unused.mul(onward.whole).add(passed.mul(onward.unused)))
+  unused = @unused.mul(onward.whole).add(passed.mul(onward.unused))
+  spec values = parts.map(part => part.value())
+  self = in_proportion(parts, unused)
+  proof if has_no_loop(before, place, onward, owner) {
+    parts_are_passed_on(self, before, place, onward, owner, values, unused.value())
+  }
 }
 
 // Returns the split with these proportions, in lowest terms. They're all zero for a hypothesis
@@ -88,6 +110,9 @@ pub fn Split.pass_on(edit self, place: Size, onward: Split, owner: Size? = none)
 fn in_proportion(take parts: List<Nat>, unused: Nat) -> Split {
   claim result.parts.size == (old parts).size
   claim every at, part in old parts { result.holds(at) == (part.value() > 0) }
+  claim every at, part in old parts {
+    result.part(at).equals(ratio(part.value(), value_of(old parts) + unused.value()))
+  }
 
   if unused.is_zero() and parts.all(part => part.is_zero()) {
     return Split { parts, unused: Nat.from_u64(1), whole: Nat.from_u64(1) }
@@ -98,6 +123,7 @@ fn in_proportion(take parts: List<Nat>, unused: Nat) -> Split {
 
   reduced = parts.map(part => divide_exactly(part, common))
   rest = divide_exactly(unused, common)
+  proof sum_of_multiples(parts, reduced, common.value())
   Split { whole: total(reduced).add(rest), parts: reduced, unused: rest }
 }
 
@@ -116,22 +142,38 @@ pub spec fn Split.holds(self, place: Int) -> Bool {
   0 <= place < @parts.size and @parts[place].value() > 0
 }
 
-// Shares that are each either the split's or 0 add up to at most 1.
-pub proof fn some_parts_fit(split: Split, shares: [Ratio]) {
-  require shares.size == split.parts.size
-  require every place, share in shares {
-    share.equals(split.part(place)) or share.equals(ratio(0, 1))
-  }
-
-  claim fit_in_one(shares)
-
-  parts = range_list(0, shares.size)
-    .map(at => if shares[at].top > 0 { split.parts[at].value() } else { 0 })
-  prove parts.sum() <= value_of(split.parts)
-  sum_of_parts(shares, parts, split.whole.value())
-}
-
 // What `share` returns, for claims.
 pub spec fn Split.part(self, place: Int) -> Ratio {
   if 0 <= place < @parts.size { ratio(@parts[place].value(), @whole.value()) } else { ratio(0, 1) }
+}
+
+// Whether neither split leads straight back to its own start.
+pub spec fn has_no_loop(split: Split, place: Int, onward: Split, owner: Size?) -> Bool {
+  not onward.holds(place)
+    and if owner is some(at) {
+      at != place and at < split.parts.size and not split.holds(at)
+    }
+}
+
+// Whether each place has exactly gained its part of what `place` held.
+pub spec fn is_passed_on(
+  after: Split,
+  before: Split,
+  place: Int,
+  onward: Split,
+  owner: Size?,
+) -> Bool {
+  opaque
+  back = if owner is some(at) { onward.part(at) } else { ratio(0, 1) }
+  every at in 0..before.parts.size {
+    after.part(at).equals(
+      if at == place or owner == at {
+        ratio(0, 1)
+      } else {
+        before.part(at)
+          .plus(before.part(place).times(onward.part(at)))
+          .over_rest(before.part(place).times(back))
+      }
+    )
+  }
 }
