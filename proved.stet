@@ -1,6 +1,7 @@
 // Rules about `decide` that compare two calls, or hold for one procedure. This file is only here
 // for its proofs, and the package's users can't import it.
 import ./manytests { Fraction, Graph, Hypothesis, Procedure, decide }
+import ./src/bretz
 import ./src/budget { stays_within, thresholds_fit }
 import ./src/definition { follows_its_turns, steps_down }
 import ./src/fraction { is_proper, within }
@@ -252,6 +253,32 @@ pub proof fn gates_open_in_order(
         every keeper in stages[earlier] { report.discoveries.has(keeper) }
       }
     }
+  }
+}
+
+// A graph's order, adjusted values and thresholds are exactly those that the paper's formulas give.
+pub proof fn graphs_follow_their_definition(
+  hypotheses: [Hypothesis],
+  allowance: Fraction,
+  graph: Graph,
+) {
+  claim if decide(hypotheses, allowance, :graph(graph)) returns report {
+    steps_down(
+      report.trace,
+      allowance,
+      (now, at) => bretz.share_in(graph, traced(report.trace), now, at),
+    )
+  }
+
+  if decide(hypotheses, allowance, :graph(graph)) returns report
+      and Plan(by_label(hypotheses), :graph(graph)) returns :step_down(turns) {
+    prove traced(report.trace) == tested(turns)
+    follows_its_turns(
+      report.trace,
+      turns,
+      allowance,
+      (now, at) => bretz.share_in(graph, traced(report.trace), now, at),
+    )
   }
 }
 

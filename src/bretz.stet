@@ -13,6 +13,39 @@ pub spec fn given_edge(graph: Graph, from: Text, to: Text) -> Ratio {
   if graph.edges.get((from, to)) is some(edge) { as_ratio(edge) } else { ratio(0, 1) }
 }
 
+// The share of the allowance that a label holds once these hypotheses are rejected. In the paper,
+// rejecting j makes w[l] into w[l] + w[j] g[j][l].
+pub spec fn share(graph: Graph, rejected: [Hypothesis], label: Text) -> Ratio {
+  last = rejected.last() else return given_share(graph, label)
+  if label == last.label { return ratio(0, 1) }
+
+  before = rejected[..rejected.size - 1]
+  share(graph, before, label)
+    .plus(share(graph, before, last.label).times(edge(graph, before, last.label, label)))
+}
+
+// The edge between two labels once these hypotheses are rejected. In the paper, rejecting j makes
+// g[l][k] into (g[l][k] + g[l][j] g[j][k]) / (1 - g[l][j] g[j][l]), or 0 if that divisor is 0.
+pub spec fn edge(graph: Graph, rejected: [Hypothesis], from: Text, to: Text) -> Ratio {
+  last = rejected.last() else return given_edge(graph, from, to)
+  if from == to or from == last.label or to == last.label { return ratio(0, 1) }
+
+  before = rejected[..rejected.size - 1]
+  through = edge(graph, before, from, last.label)
+  edge(graph, before, from, to)
+    .plus(through.times(edge(graph, before, last.label, to)))
+    .over_rest(through.times(edge(graph, before, last.label, from)))
+}
+
+// The share that order[at] holds once the first `now` are rejected.
+pub spec fn share_in(graph: Graph, order: [Hypothesis], now: Int, at: Int) -> Ratio {
+  if 0 <= now <= at < order.size {
+    share(graph, order[..now], order[at].label)
+  } else {
+    ratio(0, 1)
+  }
+}
+
 // Whether this is a valid graph of these hypotheses.
 pub spec fn fits(graph: Graph, hypotheses: [Hypothesis]) -> Bool {
   opaque

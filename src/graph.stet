@@ -1,13 +1,18 @@
 // The graphical procedure of Bretz, Maurer, Brannath and Posch (2009). A rejected hypothesis passes
 // its share of the allowance along its edges, and the edges that led to it are joined to those.
+part proofs/graph
+
 import ./bretz
-import ./budget { held_during, listed_shares_fit, shares_fit }
+import ./budget { held_by_label, held_during, listed_shares_fit, shares_fit }
 import ./fraction { Fraction, as_ratio, within }
-import ./hypothesis { Hypothesis, check_named }
+import ./hypothesis { Hypothesis, check_named, has_label }
 import ./problem { Problem }
-import ./ratio { fit_in_one, ratio }
-import ./split { Split, some_parts_fit }
-import ./step_down { Turn, easiest_go_first, listed_share, tested }
+import ./ratio {
+  equal_gains, equal_products, equal_quotients, equals_is_transitive, fit_in_one, nothing_is_lost,
+  ratio,
+}
+import ./split { Split, has_no_loop, is_passed_on, some_parts_fit }
+import ./step_down { Turn, easiest_go_first, held, listed_share, tested }
 import ./threshold {
   clears, equal_shares_clear_alike, equal_shares_need_alike, needed_allowance, needs_no_more,
 }
@@ -26,6 +31,7 @@ pub fn turns(hypotheses: [Hypothesis], graph: Graph) -> List<Turn> fails Problem
   claim succeeds == bretz.fits(graph, hypotheses)
   claim if succeeds { easiest_go_first(result) and shares_fit(result) }
   claim if succeeds { is_permutation(tested(result), hypotheses) }
+  claim if succeeds { are_turns(result, graph) }
   claim if succeeds { holds_only_what_arrived(result, graph) }
 
   check_labels(hypotheses, graph)
@@ -51,19 +57,62 @@ pub fn turns(hypotheses: [Hypothesis], graph: Graph) -> List<Turn> fails Problem
     invariant every turn in all { is_easiest(turn, hypotheses) }
     invariant every turn in all { fit_in_one(held_during(turn, hypotheses)) }
 
+    // The splits hold exactly what the paper's formulas give.
+    invariant left.all_distinct(place => place)
+    invariant every place, each in hypotheses {
+      left.has(place) or has_label(tested(all), each.label)
+    }
+
+    invariant are_shares(shares, tested(all), hypotheses, graph)
+    invariant every place in left {
+      are_edges(edges[place], place, tested(all), hypotheses, graph)
+    }
+
+    invariant every now, turn in all { is_turn(turn, tested(all)[..now], hypotheses, graph) }
+
+    spec rejected = tested(all)
     next = left.remove(first_to_meet(left, hypotheses, shares))
     all.push(turn_of(next, left, hypotheses, shares))
+    prove tested(all) == rejected + [hypotheses[next]]
+    proof turn_is_exact(all[all.size - 1], next, left, shares, rejected, hypotheses, graph)
 
     onward = edges[next]
     prove every at, to in hypotheses {
       if onward.holds(at) { is_fed(all, to.label, graph) }
     }
 
+    spec shares_before = shares
+    spec edges_before = edges
+    proof no_edge_loops(onward, next, rejected, hypotheses, graph)
     shares.pass_on(next, onward)
-    for place in left { edges[place].pass_on(next, onward, owner: place) }
+    proof shares_stay_exact(shares, shares_before, onward, next, rejected, hypotheses, graph)
+
+    for done, place in left {
+      invariant every at, row in left {
+        if at < done {
+          are_edges(edges[row], row, tested(all), hypotheses, graph)
+        } else {
+          identical(edges[row], edges_before[row])
+        }
+      }
+
+      proof no_edge_loops(edges[place], place, rejected, hypotheses, graph)
+      edges[place].pass_on(next, onward, owner: place)
+      proof edges_stay_exact(
+        edges[place],
+        edges_before[place],
+        place,
+        onward,
+        next,
+        rejected,
+        hypotheses,
+        graph,
+      )
+    }
   }
 
   proof listed_shares_fit(all, hypotheses)
+  proof turns_are_exact(all, hypotheses, graph)
   all
 }
 
@@ -84,6 +133,7 @@ fn check_labels(hypotheses: [Hypothesis], graph: Graph) fails Problem {
 
 fn starting_shares(hypotheses: [Hypothesis], graph: Graph) -> Split fails Problem {
   claim succeeds == bretz.shares_fit(graph, hypotheses)
+  claim if succeeds { are_shares(result, [], hypotheses, graph) }
   claim if succeeds {
     result.parts.size == hypotheses.size
       and every at, to in hypotheses { result.holds(at) == graph.starts_at(to.label) }
@@ -97,6 +147,12 @@ fn starting_shares(hypotheses: [Hypothesis], graph: Graph) -> Split fails Proble
 
 fn edges_from(from: Text, hypotheses: [Hypothesis], graph: Graph) -> Split fails Problem {
   claim succeeds == bretz.edges_fit(graph, from, hypotheses)
+  claim if succeeds {
+    every at, to in hypotheses {
+      result.part(at).equals(bretz.given_edge(graph, from, to.label))
+    }
+  }
+
   claim if succeeds {
     result.parts.size == hypotheses.size
       and every at, to in hypotheses { result.holds(at) == graph.has_edge(from, to.label) }
@@ -167,6 +223,7 @@ fn turn_of(next: Size, left: [Size], hypotheses: [Hypothesis], shares: Split) ->
   }
 
   claim result.hypothesis == hypotheses[next] and (result.share.top() > 0) == shares.holds(next)
+  claim lists_shares(result, next, left, hypotheses, shares)
   claim is_easiest(result, hypotheses)
   claim fit_in_one(held_during(result, hypotheses))
 
@@ -234,6 +291,16 @@ pub spec fn holds_only_what_arrived(turns: [Turn], graph: Graph) -> Bool {
   every at, turn in turns {
     if turn.share.top() > 0 {
       graph.starts_at(turn.hypothesis.label) or is_fed(turns[..at], turn.hypothesis.label, graph)
+    }
+  }
+}
+
+// Whether the turns have the shares that the paper defines.
+pub spec fn are_turns(turns: [Turn], graph: Graph) -> Bool {
+  opaque
+  every at in 0..turns.size {
+    every now in 0..=at {
+      held(turns, now, at).equals(bretz.share_in(graph, tested(turns), now, at))
     }
   }
 }

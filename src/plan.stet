@@ -44,8 +44,9 @@ pub fn Plan.new(hypotheses: [Hypothesis], procedure: Procedure) -> Plan fails Pr
       :gates(stages) => result is :step_down(turns)
         and gates.keeps_stages(tested(turns), stages)
         and gates.are_turns(turns, stages)
-      :graph(weights) =>
-        result is :step_down(turns) and graph.holds_only_what_arrived(turns, weights)
+      :graph(weights) => result is :step_down(turns)
+        and graph.holds_only_what_arrived(turns, weights)
+        and graph.are_turns(turns, weights)
     }
   }
 

@@ -134,3 +134,35 @@ pub proof fn equal_terms_fit(a: [Ratio], b: [Ratio]) {
 
   scaled_sum(a, b, ratio(1, 1))
 }
+
+pub proof fn equal_gains(
+  own: Ratio,
+  passed: Ratio,
+  onward: Ratio,
+  same_own: Ratio,
+  same_passed: Ratio,
+  same_onward: Ratio,
+) {
+  require own.equals(same_own), passed.equals(same_passed), onward.equals(same_onward)
+
+  claim own.plus(passed.times(onward)).equals(same_own.plus(same_passed.times(same_onward)))
+
+  equal_products(passed, onward, same_passed, same_onward)
+  equal_sums(own, passed.times(onward), same_own, same_passed.times(same_onward))
+}
+
+pub proof fn equal_products(a: Ratio, b: Ratio, same_a: Ratio, same_b: Ratio) {
+  claim if a.equals(same_a) and b.equals(same_b) { a.times(b).equals(same_a.times(same_b)) }
+}
+
+proof fn equal_sums(a: Ratio, b: Ratio, same_a: Ratio, same_b: Ratio) {
+  claim if a.equals(same_a) and b.equals(same_b) { a.plus(b).equals(same_a.plus(same_b)) }
+}
+
+pub proof fn equal_quotients(a: Ratio, b: Ratio, same_a: Ratio, same_b: Ratio) {
+  claim if a.equals(same_a) and b.equals(same_b) { a.over_rest(b).equals(same_a.over_rest(same_b)) }
+}
+
+pub proof fn nothing_is_lost(a: Ratio, b: Ratio) {
+  claim a.over_rest(b.times(ratio(0, 1))).equals(a)
+}
