@@ -10,6 +10,21 @@ test "the discoveries are in the order of the trace, and not of their labels" {
   expect report.discoveries == ["b", "c", "a"]
 }
 
+test "ties go by label, byte for byte, however many there are" {
+  // In this order, "B" comes before "a", and "h10" before "h2".
+  first: List<Text> = ["B", "a"]
+  labels = first + List.filled_by(40, at => "h{at}").sorted() + ["é"]
+  p = Fraction.parse(each("0", "0.001", "0.9"))
+  hypotheses = labels.reversed().map(label => Hypothesis { label, p })
+
+  var graph = Graph {}
+  for label in labels.reversed() { graph.shares[label] = Fraction(1, labels.size) }
+
+  procedure: Procedure =
+    each(:holm, :benjamini_hochberg, :gates([labels.reversed()]), :graph(graph))
+  expect decide(hypotheses, Fraction(1, 20), procedure).trace.map(step => step.label) == labels
+}
+
 test "an allowance must be above 0 and below 1" {
   allowance = Fraction(each(0, 1, 5))
   expect decide([Hypothesis("a", "0")], allowance, :holm) fails :allowance_out_of_range(_)

@@ -53,6 +53,13 @@ test "a huge exponent is refused, unless the caller allows it" {
   expect Fraction.parse("1e-5001", max_digits: 5001).denominator == Nat.from_u64(10).pow(5001)
 }
 
+test "a number may have 5,000 digits, or move its point that far, and no more" {
+  expect Fraction.parse("1e-5000").denominator == Nat.from_u64(10).pow(5000)
+  expect Fraction.parse("1e5000").numerator == Nat.from_u64(10).pow(5000)
+  expect "{Fraction.parse("7".repeat(5000))}" == "7".repeat(5000)
+  expect Fraction.parse("7".repeat(5001)) fails :too_many_digits(_)
+}
+
 expect Fraction.from_float(0.01) == Fraction(1, 100)
 expect Fraction.from_float(5e-324) == Fraction.parse("5e-324")
 
