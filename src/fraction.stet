@@ -88,6 +88,8 @@ pub fn Fraction.max(self, other: Fraction) -> Fraction {
 }
 
 pub fn Fraction.add(self, other: Fraction) -> Fraction {
+  claim as_ratio(result).equals(as_ratio(self).plus(as_ratio(other)))
+
   Fraction.of(
     @numerator.mul(other.denominator).add(other.numerator.mul(@denominator)),
     @denominator.mul(other.denominator),
