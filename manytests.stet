@@ -75,11 +75,12 @@ pub fn decide(hypotheses: [Hypothesis], allowance: Fraction, procedure: Procedur
     Plan(by_label(hypotheses), procedure).is_followed(result.trace, allowance)
   }
 
+  // Its thresholds are that plan's shares of the allowance.
   claim if succeeds {
     Plan(by_label(hypotheses), procedure).is_shown(result.trace, allowance)
   }
 
-  // Only gates and graphs have other reasons to be refused.
+  // A request is refused exactly when it isn't valid.
   spec is_sound = allowance.top() > 0 and is_proper(allowance) and are_valid(hypotheses)
   claim if succeeds { is_sound }
   claim if is_sound and procedure is :holm | :benjamini_hochberg { succeeds }

@@ -10,7 +10,7 @@ import ./src/hypothesis { by_label, is_rising }
 import ./src/plan { Plan }
 import ./src/ratio { ratio }
 import ./src/report { rejections, traced }
-import ./src/step_down { all_pass, held, tested }
+import ./src/step_down { all_pass, held, shows_shares, tested }
 import ./src/threshold { equal_shares_face_alike, is_threshold, is_within_share, passes, passes_as }
 
 // Listing the hypotheses in another order changes nothing in the report.
@@ -141,6 +141,13 @@ pub proof fn holm_shows_its_thresholds(hypotheses: [Hypothesis], allowance: Frac
       and Plan(by_label(hypotheses), :holm) returns :step_down(turns) {
     found = report.discoveries.size
     prove found == rejections(report.trace) and turns.size == report.trace.size
+
+    // The trace shows the turns' shares, which are equal. Saying so spares the prover a long
+    // search.
+    prove shows_shares(report.trace, turns, allowance) and every at in 0..turns.size {
+      every now in 0..=at { held(turns, now, at).equals(ratio(1, turns.size - now)) }
+    }
+
     prove every at, step in report.trace {
       is_threshold(step.threshold, ratio(1, turns.size - min(at, found)), allowance)
     } by {
@@ -217,7 +224,6 @@ pub proof fn gates_follow_their_definition(
 
   if decide(hypotheses, allowance, :gates(stages)) returns report
       and Plan(by_label(hypotheses), :gates(stages)) returns :step_down(turns) {
-    prove traced(report.trace) == tested(turns)
     follows_its_turns(
       report.trace,
       turns,
@@ -272,7 +278,6 @@ pub proof fn graphs_follow_their_definition(
 
   if decide(hypotheses, allowance, :graph(graph)) returns report
       and Plan(by_label(hypotheses), :graph(graph)) returns :step_down(turns) {
-    prove traced(report.trace) == tested(turns)
     follows_its_turns(
       report.trace,
       turns,

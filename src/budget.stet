@@ -90,8 +90,6 @@ pub proof fn thresholds_fit(trace: [Step], turns: [Turn], allowance: Fraction) {
   stop = rejections(trace)
   prove every at, step in trace {
     faced(step).equals(held(turns, min(at, stop), at).times(as_ratio(allowance)))
-  } by {
-    faced_is_share(step, held(turns, min(at, stop), at), allowance)
   }
 
   prove every at, step in trace { faced(step).is_at_most(as_ratio(allowance)) } by {
@@ -104,13 +102,6 @@ pub proof fn thresholds_fit(trace: [Step], turns: [Turn], allowance: Fraction) {
   kept_come_last(trace, stop)
   scaled_sum(trace[stop..].map(faced), held_at(turns, stop), as_ratio(allowance))
   prove fit_in_one(held_at(turns, stop))
-  part_of(sum_of(trace[stop..].map(faced)), sum_of(held_at(turns, stop)), as_ratio(allowance))
-}
-
-proof fn faced_is_share(step: Step, share: Ratio, allowance: Fraction) {
-  require is_threshold(step.threshold, share, allowance)
-
-  claim faced(step).equals(share.times(as_ratio(allowance)))
 }
 
 proof fn kept_come_last(trace: [Step], stop: Int) {
@@ -118,7 +109,5 @@ proof fn kept_come_last(trace: [Step], stop: Int) {
 
   claim trace.filter(step => not step.is_rejected) == trace[stop..]
 
-  filter_join(trace[..stop], trace[stop..], step => not step.is_rejected)
-  filter_none(trace[..stop], step => not step.is_rejected)
   filter_all(trace[stop..], step => not step.is_rejected)
 }

@@ -24,7 +24,6 @@ pub fn turns(hypotheses: [Hypothesis], stages: [List<Text>]) -> List<Turn> fails
       stage_of.get(turn.hypothesis.label) == stage_of.get(sorted[at].label)
     }
 
-    invariant share_equally(all)
     invariant every now, turn in all {
       turn.waiting is :equal(count) and every at in now..sorted.size {
         (stage_of.get(sorted[at].label) == stage_of.get(sorted[now].label)) == (at <= now + count)
@@ -37,7 +36,6 @@ pub fn turns(hypotheses: [Hypothesis], stages: [List<Text>]) -> List<Turn> fails
     var end = start + 1
     while end < sorted.size and stage_of[sorted[end].label] == stage { end += 1 }
 
-    prove every at in start..sorted.size { (stage_of.get(sorted[at].label) == stage) == (at < end) }
     added = holm.turns(sorted[start..end])
     prove every hypothesis in tested(added) { stage_of.get(hypothesis.label) == stage }
     all.append(added)

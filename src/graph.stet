@@ -34,6 +34,13 @@ pub fn turns(hypotheses: [Hypothesis], graph: Graph) -> List<Turn> fails Problem
   claim if succeeds { are_turns(result, graph) }
   claim if succeeds { holds_only_what_arrived(result, graph) }
 
+  // Each of the three checks below fails only on a graph that isn't valid.
+  prove if bretz.fits(graph, hypotheses) {
+    bretz.names(graph, hypotheses)
+      and bretz.shares_fit(graph, hypotheses)
+      and every from in hypotheses { bretz.edges_fit(graph, from.label, hypotheses) }
+  }
+
   check_labels(hypotheses, graph)
 
   // A hypothesis's place in each split is its position in `hypotheses`.
@@ -180,7 +187,6 @@ fn first_to_meet(left: [Size], hypotheses: [Hypothesis], shares: Split) -> Size 
 
   var first: Size = 0, least: Fraction? = none
   for at, place in left {
-    invariant first < left.size or (left.is_empty() and least is none)
     invariant if least is some(so_far) {
       every level: Fraction {
         within(so_far, level) == clears(hypotheses[left[first]].p, shares.part(left[first]), level)

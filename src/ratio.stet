@@ -70,9 +70,10 @@ pub proof fn order_keeps_fit(a: [Ratio], b: [Ratio]) {
 
   whole = sum_of(a).bottom
   bottoms_divide(a)
-  prove every each in b { whole % each.bottom == 0 }
   sum_over(a, whole)
   sum_over(b, whole)
+
+  // Over one denominator, these are sums of whole numbers, which can be put in any order.
   permutation_sum(a, b, each => each.top * (whole / each.bottom))
 }
 
@@ -90,6 +91,7 @@ proof fn bottoms_divide(ratios: [Ratio]) {
   if ratios.size > 0 { bottoms_divide(ratios[..ratios.size - 1]) }
 }
 
+// No term is negative, so if they all fit in 1, then so does each, and so do the last few.
 pub proof fn each_fits(ratios: [Ratio]) {
   require fit_in_one(ratios)
 
@@ -110,6 +112,7 @@ pub proof fn rest_fit(ratios: [Ratio], from: Int) {
   sum_join(ratios[..from], ratios[from..], each => each.top * (whole / each.bottom))
 }
 
+// Multiplying each term by a factor multiplies the sum by it.
 pub proof fn scaled_sum(scaled: [Ratio], ratios: [Ratio], factor: Ratio) {
   require scaled.size == ratios.size
   require every at, each in scaled { each.equals(ratios[at].times(factor)) }
@@ -126,6 +129,8 @@ pub proof fn part_of(part: Ratio, share: Ratio, whole: Ratio) {
 
   claim part.is_at_most(whole)
 }
+
+// These say that it makes no difference whether a ratio is in lowest terms.
 
 pub proof fn equal_terms_fit(a: [Ratio], b: [Ratio]) {
   require a.size == b.size, every at, each in a { each.equals(b[at]) }
@@ -146,23 +151,17 @@ pub proof fn equal_gains(
   require own.equals(same_own), passed.equals(same_passed), onward.equals(same_onward)
 
   claim own.plus(passed.times(onward)).equals(same_own.plus(same_passed.times(same_onward)))
-
-  equal_products(passed, onward, same_passed, same_onward)
-  equal_sums(own, passed.times(onward), same_own, same_passed.times(same_onward))
 }
 
 pub proof fn equal_products(a: Ratio, b: Ratio, same_a: Ratio, same_b: Ratio) {
   claim if a.equals(same_a) and b.equals(same_b) { a.times(b).equals(same_a.times(same_b)) }
 }
 
-proof fn equal_sums(a: Ratio, b: Ratio, same_a: Ratio, same_b: Ratio) {
-  claim if a.equals(same_a) and b.equals(same_b) { a.plus(b).equals(same_a.plus(same_b)) }
-}
-
 pub proof fn equal_quotients(a: Ratio, b: Ratio, same_a: Ratio, same_b: Ratio) {
   claim if a.equals(same_a) and b.equals(same_b) { a.over_rest(b).equals(same_a.over_rest(same_b)) }
 }
 
+// Dividing by 1 - 0 changes nothing.
 pub proof fn nothing_is_lost(a: Ratio, b: Ratio) {
   claim a.over_rest(b.times(ratio(0, 1))).equals(a)
 }

@@ -6,7 +6,7 @@ import ./ratio { Ratio, ratio }
 import ./report { Step, goes_by_thresholds, rejections, rises_to_one, traced }
 import ./threshold {
   clears, equal_shares_face_alike, is_threshold, lowest_allowance, meets, meets_by_share,
-  needs_no_more, passes, smaller_p_needs_no_more, threshold,
+  needs_no_more, passes, threshold,
 }
 
 // The share is the part of the allowance that the hypothesis holds once all the turns before this
@@ -67,11 +67,7 @@ pub fn trace(turns: [Turn], allowance: Fraction) -> List<Step> {
     meets_by_share(step.p, step.threshold, held(turns, min(at, rejected), at), allowance)
   }
 
-  prove every at in 0..rejected { passes(turns[at].hypothesis.p, turns[at].share, allowance) }
-  prove if rejected < turns.size {
-    not passes(turns[rejected].hypothesis.p, turns[rejected].share, allowance)
-  }
-
+  // The one that stopped the testing needed the least allowance, so all the rest miss too.
   prove every at, step in steps { step.p == turns[at].hypothesis.p }
   prove if easiest_go_first(turns) {
     every at in rejected + 1..turns.size {
@@ -171,21 +167,6 @@ pub proof fn equal_shares_are_in_order(turns: [Turn]) {
   require share_equally(turns)
 
   claim easiest_go_first(turns)
-
-  prove every now, turn in turns {
-    every at in now + 1..turns.size {
-      needs_no_more(
-        turn.hypothesis.p,
-        as_ratio(turn.share),
-        turns[at].hypothesis.p,
-        held(turns, now, at),
-      )
-    }
-  } by {
-    if within(turn.hypothesis.p, turns[at].hypothesis.p) {
-      smaller_p_needs_no_more(turn.hypothesis.p, turns[at].hypothesis.p, as_ratio(turn.share))
-    }
-  }
 }
 
 // Whether the rejected steps come first, each with the share of its own turn, and the rest have

@@ -103,6 +103,7 @@ pub spec fn needs_no_more(p: Fraction, share: Ratio, q: Fraction, other: Ratio) 
   }
 }
 
+// Comparing p with a threshold is the same as comparing it with that share of the allowance.
 pub proof fn meets_by_share(p: Fraction, threshold: Fraction?, share: Ratio, allowance: Fraction) {
   require is_threshold(threshold, share, allowance)
 
@@ -111,12 +112,6 @@ pub proof fn meets_by_share(p: Fraction, threshold: Fraction?, share: Ratio, all
   if threshold is some(limit) {
     compares_as(limit, share.top * allowance.top(), share.bottom * allowance.bottom(), p)
   }
-}
-
-pub proof fn smaller_p_needs_no_more(p: Fraction, q: Fraction, share: Ratio) {
-  require within(p, q)
-
-  claim needs_no_more(p, share, q, share)
 }
 
 pub proof fn equal_shares_need_alike(
@@ -135,6 +130,7 @@ pub proof fn equal_shares_need_alike(
     clears(p, share, allowance) == clears(p, a, allowance)
       and clears(q, other, allowance) == clears(q, b, allowance)
   } by {
+    // The same reason holds on both sides.
     equal_shares_clear_alike(p, share, a, allowance)
     equal_shares_clear_alike(q, other, b, allowance)
   }

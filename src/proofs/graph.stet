@@ -72,17 +72,6 @@ proof fn turn_is_exact(
   }
 
   claim is_turn(turn, rejected, hypotheses, graph)
-
-  prove every place, each in hypotheses {
-    has_label(rejected, each.label)
-      or held_by_label(turn, each.label).equals(bretz.share(graph, rejected, each.label))
-  } by {
-    equals_is_transitive(
-      held_by_label(turn, each.label),
-      shares.part(place),
-      bretz.share(graph, rejected, each.label),
-    )
-  }
 }
 
 proof fn turns_are_exact(turns: [Turn], hypotheses: [Hypothesis], graph: Graph) {
@@ -100,7 +89,6 @@ proof fn turns_are_exact(turns: [Turn], hypotheses: [Hypothesis], graph: Graph) 
       held(turns, now, at).equals(bretz.share_in(graph, order, now, at))
     }
   } by {
-    prove hypotheses.has(order[at]) and not has_label(order[..now], order[at].label)
     prove held(turns, now, at) == held_by_label(turns[now], order[at].label)
   }
 }
@@ -115,8 +103,6 @@ proof fn no_edge_loops(
   require bretz.names(graph, hypotheses), are_edges(row, from, rejected, hypotheses, graph)
 
   claim not row.holds(from)
-
-  prove bretz.edge(graph, rejected, hypotheses[from].label, hypotheses[from].label).top == 0
 }
 
 proof fn shares_stay_exact(
@@ -153,7 +139,6 @@ proof fn shares_stay_exact(
         gained,
       )
       equal_gains(before.part(at), before.part(next), onward.part(at), own, passed, edge)
-      equals_is_transitive(after.part(at), gained, own.plus(passed.times(edge)))
     }
   }
 }

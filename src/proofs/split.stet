@@ -12,7 +12,6 @@ pub proof fn some_parts_fit(split: Split, shares: [Ratio]) {
 
   parts = range_list(0, shares.size)
     .map(at => if shares[at].top > 0 { split.parts[at].value() } else { 0 })
-  prove parts.sum() <= value_of(split.parts)
   sum_of_parts(shares, parts, split.whole.value())
 }
 
