@@ -88,6 +88,8 @@ pub proof fn thresholds_fit(trace: [Step], turns: [Turn], allowance: Fraction) {
   claim stays_within(trace, allowance)
 
   stop = rejections(trace)
+
+  // Each threshold is a share times the allowance, and the shares add up to at most 1.
   prove every at, step in trace {
     faced(step).equals(held(turns, min(at, stop), at).times(as_ratio(allowance)))
   }
@@ -108,6 +110,4 @@ proof fn kept_come_last(trace: [Step], stop: Int) {
   require 0 <= stop <= trace.size, every at, step in trace { step.is_rejected == (at < stop) }
 
   claim trace.filter(step => not step.is_rejected) == trace[stop..]
-
-  filter_all(trace[stop..], step => not step.is_rejected)
 }

@@ -34,18 +34,11 @@ pub fn turns(hypotheses: [Hypothesis], graph: Graph) -> List<Turn> fails Problem
   claim if succeeds { are_turns(result, graph) }
   claim if succeeds { holds_only_what_arrived(result, graph) }
 
-  // Each of the three checks below fails only on a graph that isn't valid.
-  prove if bretz.fits(graph, hypotheses) {
-    bretz.names(graph, hypotheses)
-      and bretz.shares_fit(graph, hypotheses)
-      and every from in hypotheses { bretz.edges_fit(graph, from.label, hypotheses) }
-  }
-
   check_labels(hypotheses, graph)
 
   // A hypothesis's place in each split is its position in `hypotheses`.
   var shares = starting_shares(hypotheses, graph)
-  var edges = hypotheses.map(from => edges_from(from.label, hypotheses, graph))
+  var edges = starting_edges(hypotheses, graph)
   var left = List.filled_by(hypotheses.size, place => Size(place)), all = List<Turn>()
   while not left.is_empty() {
     invariant every place in left { place < hypotheses.size }
@@ -150,6 +143,18 @@ fn starting_shares(hypotheses: [Hypothesis], graph: Graph) -> Split fails Proble
   prove shares.map(share => as_ratio(share))
     == hypotheses.map(to => bretz.given_share(graph, to.label))
   Split.of(shares) else fail :shares_above_one
+}
+
+fn starting_edges(hypotheses: [Hypothesis], graph: Graph) -> List<Split> fails Problem {
+  claim succeeds == every from in hypotheses { bretz.edges_fit(graph, from.label, hypotheses) }
+  claim if succeeds {
+    result.size == hypotheses.size and every from, row in result {
+      are_edges(row, from, [], hypotheses, graph)
+        and leads_only_along_edges(row, hypotheses[from].label, hypotheses, [], graph)
+    }
+  }
+
+  hypotheses.map(from => edges_from(from.label, hypotheses, graph))
 }
 
 fn edges_from(from: Text, hypotheses: [Hypothesis], graph: Graph) -> Split fails Problem {
