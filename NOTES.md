@@ -9,9 +9,11 @@
 2. The order in which I list my hypotheses never changes the discoveries.
 3. Raising the allowance never removes a discovery.
 4. A hypothesis behind a gate stays unrejected until some allowance has reached it, even if its p-value is 0.
-5. A graph never hands out more allowance than I gave it.
+5. A graph never hands out more allowance than I gave it, and nor do Holm or gates. The thresholds that are held at one time add up to at most the allowance.
 6. The adjusted values are exactly those of the published procedures, and nothing is rounded.
 7. Each of my hypotheses is in the trace once, and is rejected exactly when its p-value is within the threshold that it faced.
+8. The discoveries are listed once each, in the order of the trace.
+9. A request is refused only for a fault that README.md lists, and always for one of those.
 
 ## Other rules
 - Labels are compared byte for byte, and hypotheses that tie go in the order of their labels.

@@ -63,24 +63,41 @@ A million hypotheses take 3 to 5 seconds and about 1 GB with Holm, Benjamini-Hoc
 
 ## What's proved
 
+`decide` refuses a request exactly when it has one of the faults listed above.
+
 For every procedure, whenever `decide` returns a report:
-- A hypothesis is rejected exactly when its adjusted value is within the allowance.
+- A hypothesis is rejected exactly when its adjusted value is within the allowance, and exactly when its p-value is within the threshold that it faced.
 - Listing the hypotheses in another order changes nothing in the report.
 - Raising the allowance never removes a discovery.
-- Each hypothesis is in the trace once, and the discoveries and adjusted values are those of the trace.
+- Each hypothesis is in the trace once. The trace goes from the lowest adjusted value to the highest, and none is above 1.
+- The report's adjusted values are those of the trace, and its discoveries are the trace's rejected labels, each once and in that order.
 
-For each procedure:
-- Holm and Benjamini-Hochberg refuse no valid request, and for every allowance their adjusted values reject just what the published definitions do. That their p-values were sorted is checked on every call.
+The adjusted values and the thresholds are exactly those of each procedure's definition:
+- For Holm and Benjamini-Hochberg, that's the published one.
+- With gates, those that are left in the open stage share the allowance equally, and the smallest p-value goes next. Later stages hold nothing.
+- In a graph, the shares follow the formulas of Bretz and others, as src/bretz.stet writes them out, and the hypothesis that needs the least allowance goes next.
+
+No allowance is made up, or gets past a gate:
+- With Holm, gates or a graph, no threshold is above the allowance, and those of the hypotheses that weren't rejected add up to no more than it. For gates and graphs, that's also proved of the shares that were held before each rejection. Benjamini-Hochberg doesn't share the allowance out, so its thresholds can add up to more.
 - With gates, nothing in a stage is rejected unless everything in the earlier stages is.
 - In a graph, each discovery either started with some allowance, or has an edge above 0 from an earlier discovery.
 
-No index or division in the package's own code can fail, unless you give a Fraction a negative number or a zero divisor. That a common factor divides exactly is checked on every call.
+Adding, multiplying, dividing and comparing fractions are exact. No index or division in the package's own code can fail, unless you give a Fraction a negative number or a zero divisor.
+
+The proofs start from p-values that are already Fractions, and cover the calls that return, so they say nothing about time or memory. They rely on what Stet's own libraries claim, and not all of that is proved.
+
+## What's checked on every call
+
+- That the p-values were sorted, for Holm, Benjamini-Hochberg and each stage of gates.
+- That a common factor divides exactly.
+
+If either check failed, the call would panic.
 
 ## What's only tested
 
-- How much allowance each hypothesis gets in a graph, and so that it hands out no more than it was given. That's compared with a slow model that tests every set of hypotheses.
-- That each stage of gates gives Holm's answers, and which gates and graphs are refused.
-- The thresholds shown in the trace, the order of the trace by adjusted value, and that adjusted values stop at 1.
-- Reading, printing and adding fractions, and keeping them in lowest terms.
+- That ties go by label.
+- Which `Problem` a refusal gives, the label that it names, and its wording.
+- Reading and printing fractions, converting them to and from floats, and keeping them in lowest terms.
+- That a graph's formulas give the same answers as testing every set of hypotheses. That's compared with a slow model on graphs of five.
 
 That these procedures control error rates is the published theory, and isn't proved here.
