@@ -111,6 +111,8 @@ pub fn turns(hypotheses: [Hypothesis], graph: Graph) -> List<Turn> fails Problem
     }
   }
 
+  // The first lemma isn't needed, but spares the prover a long search.
+  proof turns_are_in_order(all, hypotheses)
   proof listed_shares_fit(all, hypotheses)
   proof turns_are_exact(all, hypotheses, graph)
   all

@@ -74,6 +74,18 @@ proof fn turn_is_exact(
   claim is_turn(turn, rejected, hypotheses, graph)
 }
 
+proof fn turns_are_in_order(turns: [Turn], hypotheses: [Hypothesis]) {
+  require is_permutation(tested(turns), hypotheses),
+    every turn in turns { is_easiest(turn, hypotheses) }
+
+  claim easiest_go_first(turns)
+
+  // So what each turn says of all the hypotheses holds for those of the later turns.
+  prove every at, turn in turns {
+    tested(turns)[at] == turn.hypothesis and hypotheses.has(turn.hypothesis)
+  }
+}
+
 proof fn turns_are_exact(turns: [Turn], hypotheses: [Hypothesis], graph: Graph) {
   require is_permutation(tested(turns), hypotheses), hypotheses.all_distinct(each => each.label)
   require every now, turn in turns {
