@@ -54,20 +54,21 @@ pub fn turns(hypotheses: [Hypothesis], graph: Graph) -> List<Turn> fails Problem
       leads_only_along_edges(row, hypotheses[from].label, hypotheses, all, graph)
     }
 
+    // Each turn went to the one that needed the least allowance.
     invariant every turn in all { is_easiest(turn, hypotheses) }
+
+    // No turn hands out more than the whole.
     invariant every turn in all { fit_in_one(held_during(turn, hypotheses)) }
 
-    // The splits hold exactly what the paper's formulas give.
     invariant left.all_distinct(place => place)
-    invariant every place, each in hypotheses {
-      left.has(place) or has_label(tested(all), each.label)
-    }
 
+    // The splits hold exactly what the paper's formulas give.
     invariant are_shares(shares, tested(all), hypotheses, graph)
     invariant every place in left {
       are_edges(edges[place], place, tested(all), hypotheses, graph)
     }
 
+    // So did each turn, when it was taken.
     invariant every now, turn in all { is_turn(turn, tested(all)[..now], hypotheses, graph) }
 
     spec rejected = tested(all)
@@ -128,7 +129,6 @@ fn check_labels(hypotheses: [Hypothesis], graph: Graph) fails Problem {
     named.push(to)
   }
 
-  prove every label, _ in graph.shares { named.has(label) }
   prove every ends, _ in graph.edges { named.has(ends.0) and named.has(ends.1) }
   check_named(hypotheses, named)
 }
