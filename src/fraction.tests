@@ -62,6 +62,7 @@ test "a number may have 5,000 digits, or move its point that far, and no more" {
 
 expect Fraction.from_float(0.01) == Fraction(1, 100)
 expect Fraction.from_float(5e-324) == Fraction.parse("5e-324")
+expect Fraction.from_float(F32(0.05)) == Fraction(1, 20)
 
 test "a float is kept or refused, and never changed" (number: F64) {
   if not number.is_finite() {
