@@ -64,6 +64,17 @@ expect Fraction.from_float(0.01) == Fraction(1, 100)
 expect Fraction.from_float(5e-324) == Fraction.parse("5e-324")
 expect Fraction.from_float(F32(0.05)) == Fraction(1, 20)
 
+// Even an F32 tells apart all decimals of up to six digits.
+type SixDigits = Int where 0 <= it <= 999_999
+type Places = Int where 0 <= it <= 30
+
+test "a short decimal is the same whichever float held it" (digits: SixDigits, places: Places) {
+  written = "{digits}e-{places}"
+  exact = Fraction.of(Nat.from_u64(u64(digits)), Nat.from_u64(10).pow(places))
+  expect written.to_float() is some(wide) and Fraction.from_float(wide) == exact
+  expect written.to_f32() is some(narrow) and Fraction.from_float(narrow) == exact
+}
+
 test "a float is kept or refused, and never changed" (number: F64) {
   if not number.is_finite() {
     expect Fraction.from_float(number) fails :not_a_number(_)
