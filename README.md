@@ -48,7 +48,7 @@ report = manytests.decide(hypotheses, Fraction(1, 20), :graph(graph))  // Reject
 
 ## What goes in and comes out
 
-Make a `Fraction` with `Fraction(1, 20)`, `Fraction.parse("5e-8")` or `Fraction.from_float(0.05)`, which takes the decimal that the float prints as. If you have a p-value as a Fraction, write `Hypothesis { label, p }`.
+Make a `Fraction` with `Fraction(1, 20)`, `Fraction.parse("5e-8")` or `Fraction.from_float(0.05)`, which takes the decimal that an F64 or an F32 prints as. If you have a p-value as a Fraction, write `Hypothesis { label, p }`.
 
 A `Report` has `adjusted`, a Map from each label to its adjusted p-value, `discoveries`, the rejected labels, and `trace`. Each `Step` of the trace has a `label`, `p`, `threshold`, `adjusted` and `is_rejected`. The threshold is the one that settled the hypothesis, and is none if no allowance reached it. So some differ from a textbook's column of thresholds by rank:
 - Once Holm, gates or a graph stop, those that are left face the shares that they held at that point.

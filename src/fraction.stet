@@ -160,7 +160,11 @@ fn parse_decimal(side: Str, given: Str, max_digits: Size) -> Fraction {
 
 // Returns the decimal that a float prints as, so 0.01 is exactly 1/100. The float's binary value is
 // a little more than that, and would miss a threshold of 0.05 / 5.
-pub fn Fraction.from_float(number: F64) -> Fraction fails BadNumber { Fraction.parse("{number}") }
+//
+// An F32 keeps its own type, since its 0.05 would print as 0.05000000074505806 if it were widened.
+pub fn Fraction.from_float<T: Float + Shown>(number: T) -> Fraction fails BadNumber {
+  Fraction.parse("{number}")
+}
 
 // The claims are written in terms of these definitions, which are never compiled.
 
