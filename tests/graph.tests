@@ -42,6 +42,12 @@ test "a p-value of 0 isn't rejected if no allowance can reach it" {
   expect traced("a=0 b=0 c=0", graph)[2] == "c missed nothing, adjusted 1"
 }
 
+test "edges can be copied from a matrix, with the zeros on its diagonal" {
+  graph = drawn("a=1  a>a=0 a>b=1  b>a=1 b>b=0")
+  expect traced("a=0.01 b=0.05", graph)
+    == ["a met 1/20, adjusted 1/100", "b met 1/20, adjusted 1/20"]
+}
+
 test "an edge too thin for a float still carries its allowance" {
   var graph = Graph {}
   graph.shares["a"] = Fraction(1)
