@@ -54,12 +54,13 @@ pub spec fn fits(graph: Graph, hypotheses: [Hypothesis]) -> Bool {
     and every from in hypotheses { edges_fit(graph, from.label, hypotheses) }
 }
 
-// Whether the graph names these hypotheses and no others, and no edge leads to its own start.
+// Whether the graph names these hypotheses and no others, and as in the paper, each g[l][l] is 0.
 pub spec fn names(graph: Graph, hypotheses: [Hypothesis]) -> Bool {
   (every label, _ in graph.shares { has_label(hypotheses, label) })
     and (every ends, _ in graph.edges {
-      ends.0 != ends.1 and has_label(hypotheses, ends.0) and has_label(hypotheses, ends.1)
+      has_label(hypotheses, ends.0) and has_label(hypotheses, ends.1)
     })
+    and (every each in hypotheses { given_edge(graph, each.label, each.label).top == 0 })
     and every hypothesis in hypotheses {
       graph.shares.has(hypothesis.label)
         or any ends, _ in graph.edges { ends.0 == hypothesis.label or ends.1 == hypothesis.label }

@@ -2,7 +2,7 @@
 // for. The model has its own arithmetic, and follows the formulas of Bretz and others (2009).
 import manytests { Fraction, Graph, Hypothesis }
 import random
-import ./helpers { Allowance, Sixtieths, checked, labeled }
+import ./helpers { Allowance, Few, Sixtieths, checked, labeled }
 
 const count = 5
 
@@ -130,6 +130,27 @@ fn sparse(size: Size, edit rng: random.Rng) -> Model {
   }
 
   Model { weights: starts.map(start => ratio(start, max(starts.sum(), 1))), edges }
+}
+
+test "an edge of 0 is the same as no edge, wherever it's written" (
+  seed: u64,
+  p_values: Few,
+  allowance: Allowance,
+) {
+  var rng = random.new(seed)
+  hypotheses = labeled(p_values)
+  graph = sparse(hypotheses.size, edit rng).graph()
+
+  var padded = copy graph
+  for from in hypotheses {
+    for to in hypotheses {
+      ends = (from.label, to.label)
+      if not graph.edges.has(ends) and rng.below(2) == 0 { padded.edges[ends] = Fraction(0) }
+    }
+  }
+
+  expect checked(hypotheses, allowance, :graph(padded))
+    == checked(hypotheses, allowance, :graph(graph))
 }
 
 // There are too many sets to test here, so the model takes one hypothesis at a time.
