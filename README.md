@@ -57,7 +57,7 @@ A `Report` has `adjusted`, a Map from each label to its adjusted p-value, `disco
 `decide` fails with a `Problem` if:
 - the allowance isn't above 0 and below 1, a p-value is above 1, or a label is used twice;
 - gates or a graph name an unknown label or leave a hypothesis out, or gates name one twice;
-- a graph's starting shares, or the edges out of one hypothesis, add up to more than 1, or an edge leads to its own start.
+- a graph's starting shares, or the edges out of one hypothesis, add up to more than 1, or an edge above 0 leads to its own start.
 
 A million hypotheses take 3 to 5 seconds and about 1 GB with Holm, Benjamini-Hochberg or gates. Graphs are for smaller jobs, since their time and memory grow at least with the square of their size. With every possible edge, 100 hypotheses take under half a second, and 300 take 40 seconds. A chain of 1,000 takes under a second, and one of 5,000 takes 20 seconds and up to 4 GB.
 

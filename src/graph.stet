@@ -123,8 +123,8 @@ fn check_labels(hypotheses: [Hypothesis], graph: Graph) fails Problem {
   claim succeeds == bretz.names(graph, hypotheses)
 
   var named = graph.shares.keys()
-  for (from, to), _ in graph.edges {
-    if from == to { fail :edge_to_itself(from) }
+  for (from, to), edge in graph.edges {
+    if from == to and not edge.is_zero() { fail :edge_to_itself(from) }
     named.push(from)
     named.push(to)
   }

@@ -64,6 +64,8 @@ fn decide_two(graph: Str) -> manytests.Report {
 expect decide_two("a=1/2 b=0.5001") fails :shares_above_one
 expect decide_two("a=1 a>b=1.1") fails :edges_above_one("a")
 expect decide_two("a=1 a>b=1/2 a>a=1/2") fails :edge_to_itself("a")
+expect decide_two("a=1 b>b=1e-40") fails :edge_to_itself("b")
+expect decide_two("a=1 a>b=1 c>c=0") fails :unknown_label("c")
 expect decide_two("a=1") fails :left_out("b")
 expect decide_two("a=1/2 b=1/4 c=1/4") fails :unknown_label("c")
 expect decide_two("a=1 a>b=1/2 a>c=1/2") fails :unknown_label("c")
