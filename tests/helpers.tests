@@ -1,5 +1,5 @@
 // What the tests of every procedure share.
-import manytests { Fraction, Hypothesis, Procedure, Report }
+import manytests { Fraction, Graph, Hypothesis, Procedure, Report }
 import random
 
 // Drawn numbers are coarse, so that ties, zeros and p-values exactly on a threshold are common.
@@ -58,9 +58,22 @@ pub fn checked(hypotheses: [Hypothesis], sixtieths: Allowance, procedure: Proced
   var shuffled = copy hypotheses, rng = random.new(u64(sixtieths))
   rng.shuffle(edit shuffled)
   expect manytests.decide(shuffled, allowance, procedure) == report
+  expect manytests.decide(hypotheses, allowance, written_backward(procedure)) == report
 
   raised = manytests.decide(hypotheses, allowance.add(Fraction(1, 61)), procedure)
   expect raised.adjusted == report.adjusted
   expect report.discoveries.all(label => raised.discoveries.has(label))
   report
+}
+
+// Returns the same procedure, with each stage's labels or the graph's entries in the other order.
+fn written_backward(procedure: Procedure) -> Procedure {
+  match procedure {
+    :holm | :benjamini_hochberg => procedure
+    :gates(stages) => :gates(stages.map(stage => stage.reversed()))
+    :graph(graph) => :graph(Graph {
+      shares: Map.of(graph.shares.entry_list().reversed(), entry => (entry.key, entry.value)),
+      edges: Map.of(graph.edges.entry_list().reversed(), entry => (entry.key, entry.value)),
+    })
+  }
 }
