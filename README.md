@@ -59,7 +59,16 @@ A `Report` has `adjusted`, a Map from each label to its adjusted p-value, `disco
 - gates or a graph name an unknown label or leave a hypothesis out, or gates name one twice;
 - a graph's starting shares, or the edges out of one hypothesis, add up to more than 1, or an edge above 0 leads to its own start.
 
-A million hypotheses take 3 to 5 seconds and about 1 GB with Holm, Benjamini-Hochberg or gates. Graphs are for smaller jobs, since their time and memory grow at least with the square of their size. With every possible edge, 100 hypotheses take under half a second, and 300 take 40 seconds. A chain of 1,000 takes under a second, and one of 5,000 takes 20 seconds and up to 4 GB.
+A million hypotheses take a few seconds and about 1 GB with Holm, Benjamini-Hochberg or gates. Graphs are for smaller jobs. Even with no edges, their time and memory grow with the square of their size, and weights with many digits make them much slower:
+
+| Graph | Short weights, such as 1/4 | Weights of 17 digits, as floats have |
+|-|-|-|
+| Every possible edge, 100 hypotheses | Under half a second | 2 seconds |
+| Every possible edge, 300 hypotheses | 2 to 40 seconds | 6 minutes |
+| A chain of 1,000 | About a second | Up to 15 seconds |
+| 1,000 that pass to and from one hub | 40 seconds | |
+| A chain of 5,000 | 20 seconds and 4 GB | |
+| 10,000 with no edges | A minute and 15 GB | |
 
 ## What's proved
 
@@ -67,7 +76,7 @@ A million hypotheses take 3 to 5 seconds and about 1 GB with Holm, Benjamini-Hoc
 
 For every procedure, whenever `decide` returns a report:
 - A hypothesis is rejected exactly when its adjusted value is within the allowance, and exactly when its p-value is within the threshold that it faced.
-- Listing the hypotheses in another order changes nothing in the report.
+- Listing the hypotheses in another order, with the same procedure, changes nothing in the report.
 - Raising the allowance never removes a discovery.
 - Each hypothesis is in the trace once. The trace goes from the lowest adjusted value to the highest, and none is above 1.
 - The report's adjusted values are those of the trace, and its discoveries are the trace's rejected labels, each once and in that order.
@@ -82,7 +91,7 @@ No allowance is made up, or gets past a gate:
 - With gates, nothing in a stage is rejected unless everything in the earlier stages is.
 - In a graph, each discovery either started with some allowance, or has an edge above 0 from an earlier discovery.
 
-Adding, multiplying, dividing and comparing fractions are exact. No index or division in the package's own code can fail, unless you give a Fraction a negative number or a zero divisor.
+Adding, multiplying and dividing fractions are exact, and so is comparing them with `is_at_most`. No index or division in the package's own code can fail, unless you give a Fraction a negative number or a zero divisor.
 
 The proofs start from p-values that are already Fractions, and cover the calls that return, so they say nothing about time or memory. They rely on what Stet's own libraries claim, and not all of that is proved.
 
@@ -96,8 +105,9 @@ If either check failed, the call would panic.
 ## What's only tested
 
 - That ties go by label.
+- That it makes no difference in which order you write a stage's labels, or a graph's shares and edges.
 - Which `Problem` a refusal gives, the label that it names, and its wording.
-- Reading and printing fractions, converting them to and from floats, and keeping them in lowest terms.
+- Reading and printing fractions, converting them to and from floats, and keeping them in lowest terms, which `==` relies on.
 - That a graph's formulas give the same answers as testing every set of hypotheses. That's compared with a slow model on graphs of five.
 
 That these procedures control error rates is the published theory, and isn't proved here.
