@@ -13,7 +13,7 @@ import ./src/fraction { is_proper, within }
 import ./src/gates
 import ./src/graph
 import ./src/hypothesis { are_valid, by_label }
-import ./src/plan { Plan }
+import ./src/plan { Plan, stage_allowances }
 import ./src/problem
 import ./src/report {
   goes_by_thresholds, rejected_labels, rises_to_one, summarize, sums_up_its_trace, traced,
@@ -31,7 +31,7 @@ pub type Hypothesis = hypothesis.Hypothesis
 // Where the allowance starts, and where a rejected hypothesis's share of it flows next.
 pub type Graph = graph.Graph
 
-// The adjusted p-values, the discoveries and the trace.
+// The adjusted p-values, the discoveries, the trace and the allowance that reached each stage.
 pub type Report = report.Report
 
 // One hypothesis in a trace, with the threshold that it faced.
@@ -99,5 +99,6 @@ pub fn decide(hypotheses: [Hypothesis], allowance: Fraction, procedure: Procedur
     any step in trace { step.label == given.label }
   }
 
-  summarize(trace)
+  reached = stage_allowances(procedure, trace, allowance)
+  summarize(trace, reached)
 }

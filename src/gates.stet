@@ -1,9 +1,11 @@
 // Ordered gates. Holm's procedure tests one stage at a time, and the whole allowance passes to the
 // next stage once every hypothesis in this one is rejected.
+import ./fraction { Fraction }
 import ./holm
 import ./hypothesis { Hypothesis, check_named }
 import ./problem { Problem }
 import ./ratio { Ratio, ratio }
+import ./report { Step }
 import ./step_down { Turn, held, share_equally, tested }
 
 pub fn turns(hypotheses: [Hypothesis], stages: [List<Text>]) -> List<Turn> fails Problem {
@@ -61,6 +63,20 @@ pub fn turns(hypotheses: [Hypothesis], stages: [List<Text>]) -> List<Turn> fails
 
   proof runs_are_stages(all, stages)
   all
+}
+
+// Returns the allowance that had reached each stage when the testing in this trace stopped. All of
+// it gets as far as the stage of the first hypothesis that was kept, and none gets further.
+pub fn allowances(stages: [List<Text>], trace: [Step], allowance: Fraction) -> List<Fraction> {
+  kept = trace.first_where(step => not step.is_rejected)
+  var reached = List<Fraction>()
+  for stage in stages {
+    reached.push(allowance)
+    if kept is some(step) and stage.has(step.label) { break }
+  }
+
+  reached.grow_to(stages.size, Fraction(0))
+  reached
 }
 
 // Returns the position of each label's stage.

@@ -25,6 +25,18 @@ pub type Procedure =
   // when it's rejected.
   | graph(Graph)
 
+// Returns the allowance that had reached each stage when the testing in this trace stopped.
+pub fn stage_allowances(
+  procedure: Procedure,
+  trace: [Step],
+  allowance: Fraction,
+) -> List<Fraction> {
+  match procedure {
+    :holm | :benjamini_hochberg | :graph(_) => []
+    :gates(stages) => gates.allowances(stages, trace, allowance)
+  }
+}
+
 pub type Plan = step_down(List<Turn>) | step_up(List<Hypothesis>)
 
 pub fn Plan.new(hypotheses: [Hypothesis], procedure: Procedure) -> Plan fails Problem {

@@ -20,10 +20,13 @@ pub data Report {
   discoveries: List<Text>,
   // A step for each hypothesis, from the lowest adjusted value to the highest.
   trace: List<Step>,
+  // The allowance that had reached each stage of gates when testing stopped, which is 0 for a shut
+  // one. It's empty if the procedure has no stages.
+  stage_allowances: List<Fraction> = [],
 }
 
-pub fn summarize(take trace: List<Step>) -> Report {
-  claim result.trace == old trace
+pub fn summarize(take trace: List<Step>, take stage_allowances: List<Fraction>) -> Report {
+  claim result.trace == old trace and result.stage_allowances == old stage_allowances
   claim if (old trace).all_distinct(step => step.label) { sums_up_its_trace(result) }
   claim result.discoveries == rejected_labels(old trace)
   claim if (old trace).all_distinct(step => step.label) {
@@ -32,7 +35,7 @@ pub fn summarize(take trace: List<Step>) -> Report {
 
   adjusted = Map.of(trace, step => (step.label, step.adjusted))
   discoveries = trace.filter(step => step.is_rejected).map(step => step.label)
-  Report { adjusted, discoveries, trace }
+  Report { adjusted, discoveries, trace, stage_allowances }
 }
 
 // The hypotheses that these steps are about.

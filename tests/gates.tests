@@ -1,5 +1,5 @@
 import manytests { Fraction }
-import ./helpers { Allowance, Sixtieths, checked, given, labeled, traced }
+import ./helpers { Allowance, Sixtieths, checked, given, labeled, reached, traced }
 
 test "a fixed sequence passes the whole allowance on, until one misses" {
   expect traced("a=0.04 b=0.01 c=0.06 d=0", :gates([["a"], ["b"], ["c"], ["d"]])) == [
@@ -22,6 +22,14 @@ test "a stage opens only when all of the one before is rejected" {
 
   expect traced("a=0.01 b=0.02 c=0.04 d=0.001 e=0.06", gates)[3..]
     == ["d met 1/40, adjusted 1/25", "e missed 1/20, adjusted 3/50"]
+}
+
+test "the report lists the allowance that reached each stage, empty ones too" {
+  gates = manytests.Procedure.gates([[], ["a", "b"], [], ["c"], []])
+  expect reached("a=0.01 b=0.06 c=0", gates) == "1/20 1/20 0 0 0"
+  expect reached("a=0.01 b=0.05 c=0.06", gates) == "1/20 1/20 1/20 1/20 0"
+  expect reached("a=0.01 b=0.05 c=0.05", gates) == "1/20 1/20 1/20 1/20 1/20"
+  expect reached("", :gates([[], []])) == "1/20 1/20"
 }
 
 test "the gates must name each hypothesis once" {
@@ -57,7 +65,9 @@ test "a hypothesis needs Holm in its own stage, and all of the earlier stages" (
   report = checked(hypotheses, allowance, :gates(labels))
 
   var gate = Fraction(0), is_open = true
-  for stage in stages {
+  expect report.stage_allowances.size == stages.size
+  for number, stage in stages {
+    expect report.stage_allowances[number] == Fraction(if is_open { allowance } else { 0 }, 60)
     alone = checked(stage, allowance, :holm)
     for step in alone.trace {
       expected = manytests.Step {

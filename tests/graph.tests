@@ -106,5 +106,8 @@ test "a chain is a fixed sequence" (p_values: Few, allowance: Allowance) {
   }
 
   gates = Procedure.gates(hypotheses.map(hypothesis => [hypothesis.label]))
-  expect checked(hypotheses, allowance, :graph(graph)) == checked(hypotheses, allowance, gates)
+
+  // A graph has no stages to list.
+  expect checked(hypotheses, allowance, :graph(graph))
+    == manytests.Report { ..checked(hypotheses, allowance, gates), stage_allowances: [] }
 }

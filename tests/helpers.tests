@@ -28,6 +28,12 @@ pub fn traced(text: Str, procedure: Procedure) -> List<Text> {
   })
 }
 
+// Decides with an allowance of 0.05, and writes out what reached each stage.
+pub fn reached(text: Str, procedure: Procedure) -> Text {
+  report = manytests.decide(given(text), Fraction(1, 20), procedure)
+  report.stage_allowances.map(amount => "{amount}").join(" ")
+}
+
 // Checks the rules that hold for every procedure, and returns the report.
 pub fn checked(hypotheses: [Hypothesis], sixtieths: Allowance, procedure: Procedure) -> Report {
   allowance = Fraction(sixtieths, 60)
@@ -54,6 +60,8 @@ pub fn checked(hypotheses: [Hypothesis], sixtieths: Allowance, procedure: Proced
   }
 
   expect procedure is :benjamini_hochberg or held.is_at_most(allowance)
+
+  expect procedure is :gates(_) or report.stage_allowances.is_empty()
 
   var shuffled = copy hypotheses, rng = random.new(u64(sixtieths))
   rng.shuffle(edit shuffled)
