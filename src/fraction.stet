@@ -96,6 +96,17 @@ pub fn Fraction.add(self, other: Fraction) -> Fraction {
   )
 }
 
+// A fraction is never negative, so the other can't be larger than this one.
+pub fn Fraction.sub(self, other: Fraction) -> Fraction {
+  require other.is_at_most(self)
+
+  difference = @numerator.mul(other.denominator).checked_sub(other.numerator.mul(@denominator))
+  Fraction.of(
+    difference else panic("a difference is negative"),
+    @denominator.mul(other.denominator),
+  )
+}
+
 pub fn Fraction.mul(self, other: Fraction) -> Fraction {
   claim result.top() * (@bottom() * other.bottom()) == (@top() * other.top()) * result.bottom()
 
