@@ -18,6 +18,7 @@ import ./src/problem
 import ./src/report {
   goes_by_thresholds, rejected_labels, rises_to_one, summarize, sums_up_its_trace, traced,
 }
+import ./src/stage
 
 // An exact fraction of any size, which is never negative.
 pub type Fraction = fraction.Fraction
@@ -31,6 +32,9 @@ pub type Hypothesis = hypothesis.Hypothesis
 // Where the allowance starts, and where a rejected hypothesis's share of it flows next.
 pub type Graph = graph.Graph
 
+// One stage of parallel gates: its weighted labels and its truncation.
+pub type Stage = stage.Stage
+
 // The adjusted p-values, the discoveries, the trace and the allowance that reached each stage.
 pub type Report = report.Report
 
@@ -40,7 +44,7 @@ pub type Step = report.Step
 // Why `decide` refused a request.
 pub type Problem = problem.Problem
 
-// One of :holm, :benjamini_hochberg, :gates(stages) and :graph(graph).
+// One of :holm, :benjamini_hochberg, :gates(stages), :parallel_gates(stages) and :graph(graph).
 pub type Procedure = plan.Procedure
 
 // Tests the hypotheses, whose labels must all differ, with an allowance above 0 and below 1.

@@ -1,6 +1,9 @@
 test "no hypotheses give no discoveries" {
-  report =
-    decide([], Fraction(1, 20), each(:holm, :benjamini_hochberg, :gates([]), :graph(Graph {})))
+  report = decide(
+    [],
+    Fraction(1, 20),
+    each(:holm, :benjamini_hochberg, :gates([]), :parallel_gates([]), :graph(Graph {})),
+  )
   expect report.adjusted.is_empty() and report.discoveries.is_empty() and report.trace.is_empty()
 }
 
@@ -20,8 +23,13 @@ test "ties go by label, byte for byte, however many there are" {
   var graph = Graph {}
   for label in labels.reversed() { graph.shares[label] = Fraction(1, labels.size) }
 
-  procedure: Procedure =
-    each(:holm, :benjamini_hochberg, :gates([labels.reversed()]), :graph(graph))
+  procedure: Procedure = each(
+    :holm,
+    :benjamini_hochberg,
+    :gates([labels.reversed()]),
+    :parallel_gates([Stage(labels.reversed(), Fraction(0))]),
+    :graph(graph),
+  )
   expect decide(hypotheses, Fraction(1, 20), procedure).trace.map(step => step.label) == labels
 }
 

@@ -15,9 +15,7 @@ pub fn turns(hypotheses: [Hypothesis], stages: [List<Text>]) -> List<Turn> fails
   claim if succeeds { are_turns(result, stages) }
   claim if succeeds { keeps_stages(tested(result), stages) }
 
-  stage_of = number_stages(stages)
-  check_named(hypotheses, stage_of.keys())
-
+  stage_of = check_stages(hypotheses, stages)
   sorted = hypotheses.sorted_by(hypothesis => stage_of[hypothesis.label])
   var all = List<Turn>(), start: Size = 0
   while start < sorted.size {
@@ -77,6 +75,14 @@ pub fn allowances(stages: [List<Text>], trace: [Step], allowance: Fraction) -> L
 
   reached.grow_to(stages.size, Fraction(0))
   reached
+}
+
+// Checks that the stages name each hypothesis once, and returns the position of each label's stage.
+pub fn check_stages(hypotheses: [Hypothesis], stages: [List<Text>]) -> Map<Text, Size>
+    fails Problem {
+  stage_of = number_stages(stages)
+  check_named(hypotheses, stage_of.keys())
+  stage_of
 }
 
 // Returns the position of each label's stage.

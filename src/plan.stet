@@ -8,8 +8,10 @@ import ./gates
 import ./graph { Graph }
 import ./holm
 import ./hypothesis { Hypothesis, by_p, is_rising }
+import ./parallel_gates
 import ./problem { Problem }
 import ./report { Step, goes_by_thresholds, rises_to_one, traced }
+import ./stage { Stage }
 import ./step_down { Turn, all_pass, easiest_go_first, shows_shares, tested }
 
 pub type Procedure =
@@ -24,6 +26,9 @@ pub type Procedure =
   // Each hypothesis is tested with its own share of the allowance, and passes that along its edges
   // when it's rejected.
   | graph(Graph)
+  // Stages of weighted labels, in order. Each is tested by truncated Holm, and passes some of its
+  // allowance to the next with each rejection.
+  | parallel_gates(List<Stage>)
 
 // Returns the allowance that had reached each stage when the testing in this trace stopped.
 pub fn stage_allowances(
@@ -32,7 +37,7 @@ pub fn stage_allowances(
   allowance: Fraction,
 ) -> List<Fraction> {
   match procedure {
-    :holm | :benjamini_hochberg | :graph(_) => []
+    :holm | :benjamini_hochberg | :graph(_) | :parallel_gates(_) => []
     :gates(stages) => gates.allowances(stages, trace, allowance)
   }
 }
@@ -59,6 +64,7 @@ pub fn Plan.new(hypotheses: [Hypothesis], procedure: Procedure) -> Plan fails Pr
       :graph(weights) => result is :step_down(turns)
         and graph.holds_only_what_arrived(turns, weights)
         and graph.are_turns(turns, weights)
+      :parallel_gates(_) => result is :step_down(_)
     }
   }
 
@@ -67,9 +73,10 @@ pub fn Plan.new(hypotheses: [Hypothesis], procedure: Procedure) -> Plan fails Pr
     :benjamini_hochberg => :step_up(by_p(hypotheses))
     :gates(stages) => :step_down(gates.turns(hypotheses, stages))
     :graph(weights) => :step_down(graph.turns(hypotheses, weights))
+    :parallel_gates(stages) => :step_down(parallel_gates.turns(hypotheses, stages))
   }
 
-  proof if plan is :step_down(turns) and procedure is not :graph(_) {
+  proof if plan is :step_down(turns) and procedure is :holm | :gates(_) {
     step_down.equal_shares_are_in_order(turns)
     budget.equal_shares_fit(turns)
   }

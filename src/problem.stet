@@ -9,6 +9,9 @@ pub type Problem =
   | unknown_label(Text)
   | left_out(Text)
   | repeated_in_gates(Text)
+  | zero_weight(Text)
+  // The stages are counted from 1.
+  | truncation_above_one(Int)
   | shares_above_one
   | edges_above_one(Text)
   | edge_to_itself(Text)
@@ -22,6 +25,8 @@ pub Problem is Shown {
       :unknown_label(label) => "the procedure names {label}, but no hypothesis has that label"
       :left_out(label) => "the procedure doesn't name the hypothesis {label}"
       :repeated_in_gates(label) => "the gates name {label} more than once"
+      :zero_weight(label) => "the weight of {label} must be above 0"
+      :truncation_above_one(stage) => "the truncation of stage {stage} is above 1"
       :shares_above_one => "the graph's starting shares add up to more than 1"
       :edges_above_one(label) => "the edges out of {label} add up to more than 1"
       :edge_to_itself(label) => "the graph has an edge from {label} to itself"

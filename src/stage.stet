@@ -14,6 +14,16 @@ pub fn Stage.new(labels: [Text], take truncation: Fraction) -> Stage {
   Stage { weights: labels.map(label => (label, Fraction(1))), truncation }
 }
 
+// Adds up the weights of the labels that aren't rejected.
+internal fn Stage.weight_left(self, rejected: Set<Text>) -> Fraction {
+  var sum = Fraction(0)
+  for (label, weight) in @weights {
+    if not rejected.has(label) { sum = sum.add(weight) }
+  }
+
+  sum
+}
+
 // How a stage divides what it gets, while the weights that aren't yet rejected add up to `left`.
 pub type Balance {
   truncation: Fraction,

@@ -19,6 +19,12 @@ pub type Waiting =
   | equal(Size)
   // The shares of those that hold any, by label.
   | listed(Map<Text, Fraction>)
+  // Each holds its stage's rate times its weight. The box keeps the other kinds of turn small.
+  | weighted(Box<Weighted>)
+
+// The stage and the weight of a turn's own hypothesis, and the share that a unit of weight holds in
+// each stage that's open during the turn.
+pub data Weighted { stage: Size, weight: Fraction, rates: Map<Size, Fraction> }
 
 // Once testing has stopped, no more allowance moves. So each hypothesis that's left faces the share
 // that it held at that point, and not the one that its own turn would have brought.
@@ -98,6 +104,11 @@ fn share_during(turns: [Turn], now: Size, at: Size) -> Fraction {
   match turns[now].waiting {
     :equal(count) => if at - now <= count { turns[now].share } else { Fraction(0) }
     :listed(shares) => shares.get(turns[at].hypothesis.label) else Fraction(0)
+    :weighted(current) => {
+      :weighted(later) = turns[at].waiting else panic("only some turns are weighted")
+      rate = current.rates.get(later.stage) else return Fraction(0)
+      rate.mul(later.weight)
+    }
   }
 }
 
@@ -129,7 +140,15 @@ pub spec fn held(turns: [Turn], now: Int, at: Int) -> Ratio {
   match turns[now].waiting {
     :equal(count) => if at - now <= count { as_ratio(turns[now].share) } else { ratio(0, 1) }
     :listed(shares) => listed_share(shares, turns[at].hypothesis.label)
+    :weighted(current) => {
+      :weighted(later) = turns[at].waiting else return ratio(0, 1)
+      listed_rate(current.rates, later.stage).times(as_ratio(later.weight))
+    }
   }
+}
+
+pub spec fn listed_rate(rates: Map<Size, Fraction>, stage: Size) -> Ratio {
+  if rates.get(stage) is some(rate) { as_ratio(rate) } else { ratio(0, 1) }
 }
 
 pub spec fn listed_share(shares: Map<Text, Fraction>, label: Text) -> Ratio {

@@ -1,5 +1,5 @@
 // What the tests of every procedure share.
-import manytests { Fraction, Graph, Hypothesis, Procedure, Report }
+import manytests { Fraction, Graph, Hypothesis, Procedure, Report, Stage }
 import random
 
 // Drawn numbers are coarse, so that ties, zeros and p-values exactly on a threshold are common.
@@ -79,6 +79,8 @@ fn written_backward(procedure: Procedure) -> Procedure {
   match procedure {
     :holm | :benjamini_hochberg => procedure
     :gates(stages) => :gates(stages.map(stage => stage.reversed()))
+    :parallel_gates(stages) =>
+      :parallel_gates(stages.map(stage => Stage { ..stage, weights: stage.weights.reversed() }))
     :graph(graph) => :graph(Graph {
       shares: Map.of(graph.shares.entry_list().reversed(), entry => (entry.key, entry.value)),
       edges: Map.of(graph.edges.entry_list().reversed(), entry => (entry.key, entry.value)),
