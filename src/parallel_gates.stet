@@ -5,7 +5,8 @@ import ./gates
 import ./hypothesis { Hypothesis }
 import ./problem { Problem }
 import ./queue { Queue, goes_before }
-import ./stage { Stage }
+import ./report { Step }
+import ./stage { Balance, Stage }
 import ./step_down { Turn, Weighted }
 import ./threshold { needed_allowance }
 
@@ -32,6 +33,20 @@ pub fn turns(hypotheses: [Hypothesis], stages: [Stage]) -> List<Turn> fails Prob
         else panic("a stage finished twice")
       _ = unfinished.remove(at)
     }
+  }
+
+  all
+}
+
+// Returns the allowance that had reached each stage when the testing in this trace stopped.
+pub fn allowances(stages: [Stage], trace: [Step], allowance: Fraction) -> List<Fraction> {
+  rejected = Set.of(trace.filter(step => step.is_rejected).map(step => step.label))
+  used = truncations(stages)
+  var all = List<Fraction>(), reached = allowance
+  for number, stage in stages {
+    all.push(reached)
+    balance = Balance(used[number], stage.weight_left(Set()), stage.weight_left(rejected))
+    reached = reached.mul(balance.passed)
   }
 
   all

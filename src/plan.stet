@@ -37,8 +37,9 @@ pub fn stage_allowances(
   allowance: Fraction,
 ) -> List<Fraction> {
   match procedure {
-    :holm | :benjamini_hochberg | :graph(_) | :parallel_gates(_) => []
+    :holm | :benjamini_hochberg | :graph(_) => []
     :gates(stages) => gates.allowances(stages, trace, allowance)
+    :parallel_gates(stages) => parallel_gates.allowances(stages, trace, allowance)
   }
 }
 

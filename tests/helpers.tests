@@ -61,7 +61,7 @@ pub fn checked(hypotheses: [Hypothesis], sixtieths: Allowance, procedure: Proced
 
   expect procedure is :benjamini_hochberg or held.is_at_most(allowance)
 
-  expect procedure is :gates(_) or report.stage_allowances.is_empty()
+  expect procedure is :gates(_) | :parallel_gates(_) or report.stage_allowances.is_empty()
 
   var shuffled = copy hypotheses, rng = random.new(u64(sixtieths))
   rng.shuffle(edit shuffled)

@@ -1,5 +1,5 @@
 import manytests { Fraction, Procedure, Stage }
-import ./helpers { given, traced }
+import ./helpers { given, reached, traced }
 
 // Reads "a=3 b=1" as weights.
 fn weighted(text: Str, truncation: Str) -> Stage {
@@ -21,6 +21,8 @@ test "a secondary outcome can be claimed though one primary misses" {
     "function missed 3/80, adjusted 2/25",
     "mood missed 1/80, adjusted 2/25",
   ]
+
+  expect reached(p_values, trial(Fraction(1, 2))) == "1/20 1/80"
 }
 
 test "p-values that are exactly on their thresholds are rejected" {
@@ -31,6 +33,8 @@ test "p-values that are exactly on their thresholds are rejected" {
     "function met 3/80, adjusted 1/20",
     "mood met 1/20, adjusted 1/20",
   ]
+
+  expect reached(p_values, trial(Fraction(1, 2))) == "1/20 1/20"
 }
 
 test "the gate stays shut until a primary is rejected, even for a p-value of 0" {
@@ -41,6 +45,8 @@ test "the gate stays shut until a primary is rejected, even for a p-value of 0" 
     "mood missed nothing, adjusted 3/50",
     "pain missed 1/40, adjusted 3/50",
   ]
+
+  expect reached(p_values, trial(Fraction(1, 2))) == "1/20 0"
 }
 
 test "a truncation of 1 is all or nothing, as gates are" {
@@ -52,6 +58,8 @@ test "a truncation of 1 is all or nothing, as gates are" {
     "sleep missed nothing, adjusted 3/50",
     "mood missed nothing, adjusted 3/50",
   ]
+
+  expect reached(p_values, procedure) == "1/20 0"
 }
 
 test "the last stage that has any hypotheses is weighted Holm" {
@@ -60,6 +68,8 @@ test "the last stage that has any hypotheses is weighted Holm" {
   procedure = Procedure.parallel_gates([weighted(weights, "0"), weighted("", each("0", "1"))])
   expect traced(p_values, procedure)
     == ["a met 3/100, adjusted 1/25", "b met 1/40, adjusted 1/25", "c missed 1/20, adjusted 3/50"]
+
+  expect reached(p_values, procedure) == "1/20 0"
 }
 
 test "allowance flows through four stages, one of them empty" {
@@ -78,6 +88,8 @@ test "allowance flows through four stages, one of them empty" {
     "d missed 1/32, adjusted 4/5",
     "b missed 1/80, adjusted 1",
   ]
+
+  expect reached(p_values, procedure) == "1/20 3/80 3/80 1/160"
 }
 
 test "a tie between stages goes by label" {
@@ -85,6 +97,16 @@ test "a tie between stages goes by label" {
   procedure = Procedure.parallel_gates([Stage(["z", "y"], Fraction(0)), Stage(["b"], Fraction(1))])
   expect traced(p_values, procedure)
     == ["z met 1/40, adjusted 1/50", "b met 1/40, adjusted 1/25", "y met 1/40, adjusted 1/25"]
+
+  expect reached(p_values, procedure) == "1/20 1/20"
+}
+
+test "empty stages at either end are listed, and pass on all that they get" {
+  empty = weighted("", "1/2")
+  procedure = Procedure.parallel_gates([empty, weighted("a=1 b=1", "0"), empty, empty])
+  expect reached("a=0.01 b=0.06", procedure) == "1/20 1/20 0 0"
+  expect reached("a=0.01 b=0.05", procedure) == "1/20 1/20 1/20 1/20"
+  expect reached("", :parallel_gates([empty, empty])) == "1/20 1/20"
 }
 
 fn decide_in(first: Stage, second: Stage) -> manytests.Report {
