@@ -1,5 +1,5 @@
 // Runs each procedure on a large input whose answer is known.
-import manytests { Fraction, Graph, Hypothesis, Procedure, Step }
+import manytests { Fraction, Graph, Hypothesis, Procedure, Report, Stage, Step }
 import random
 
 const planted = 40
@@ -39,8 +39,21 @@ fn chain(hypotheses: [Hypothesis]) -> Graph {
   graph
 }
 
+// Deals the hypotheses into three stages, with weights of 2.5 and 1 in turn.
+fn dealt(hypotheses: [Hypothesis]) -> List<Stage> {
+  var stages = List.filled(3, Stage([], Fraction(1, 2)))
+  for at, hypothesis in hypotheses {
+    stages[at % 3].weights.push(
+      (hypothesis.label, if at % 2 == 0 { Fraction(5, 2) } else { Fraction(1) })
+    )
+  }
+
+  stages
+}
+
 data WrongDiscoveries { procedure: Text }
 data WrongThreshold { procedure: Text, label: Text }
+data WrongTotal { held: Text }
 
 // `is_right` judges the threshold of each hypothesis that's kept, given its position in the trace.
 fn run(
@@ -48,7 +61,7 @@ fn run(
   hypotheses: [Hypothesis],
   procedure: Procedure,
   is_right: fn(Size, Step) -> Bool,
-) {
+) -> ignorable Report {
   start = Clock.monotonic()
   report = manytests.decide(hypotheses, Fraction(1, 20), procedure)
   Console.print("{name}: {hypotheses.size} hypotheses in {Clock.monotonic() - start}")
@@ -64,6 +77,8 @@ fn run(
       fail WrongThreshold { procedure: name, label: step.label }
     }
   }
+
+  report
 }
 
 fn main() {
@@ -78,6 +93,29 @@ fn main() {
   run("fixed sequence", hypotheses, sequence, (at, step) => {
     step.threshold == if at == planted { some(Fraction(1, 20)) } else { none }
   })
+
+  singles = hypotheses.map(hypothesis => Stage([hypothesis.label], Fraction(1, 2)))
+  run("parallel gates of one each", hypotheses, :parallel_gates(singles), (at, step) => {
+    step.threshold == if at == planted { some(Fraction(1, 20)) } else { none }
+  })
+
+  // The discoveries are 0, to pass even in the third stage, which gets a few billionths.
+  var trial = copy hypotheses[..100_000]
+  for edit hypothesis in trial[..planted] { hypothesis.p = Fraction(0) }
+
+  // All three stages stay open, and between them they hold exactly the allowance.
+  report = run(
+    "three parallel gates",
+    trial,
+    :parallel_gates(dealt(trial)),
+    (_, step) => step.threshold is not none,
+  )
+  var held = Fraction(0)
+  for step in report.trace[planted..] {
+    held = held.add(step.threshold else panic("it was checked"))
+  }
+
+  if held != Fraction(1, 20) { fail WrongTotal { held: "{held}" } }
 
   // Each one that's kept has gained on the hundredth that it started with.
   run("complete graph", hypotheses[..100], :graph(complete(hypotheses[..100])), (_, step) => {
