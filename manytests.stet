@@ -10,6 +10,7 @@ must only panic explicitly
 
 import ./src/bretz
 import ./src/fraction { is_proper, within }
+import ./src/gatekeeping
 import ./src/gates
 import ./src/graph
 import ./src/hypothesis { are_valid, by_label }
@@ -90,6 +91,9 @@ pub fn decide(hypotheses: [Hypothesis], allowance: Fraction, procedure: Procedur
   claim if is_sound and procedure is :holm | :benjamini_hochberg { succeeds }
   claim if is_sound and procedure is :gates(stages) { succeeds == gates.fit(stages, hypotheses) }
   claim if is_sound and procedure is :graph(weights) { succeeds == bretz.fits(weights, hypotheses) }
+  claim if is_sound and procedure is :parallel_gates(stages) {
+    succeeds == gatekeeping.fit(stages, hypotheses)
+  }
 
   // At 1, every adjusted value would be within the allowance, even behind a closed gate. At 0, a
   // p-value of 0 would be rejected with no allowance at all.
@@ -97,6 +101,10 @@ pub fn decide(hypotheses: [Hypothesis], allowance: Fraction, procedure: Procedur
 
   sorted = by_label(hypotheses)
   proof if procedure is :graph(weights) { bretz.fits_in_any_order(weights, sorted, hypotheses) }
+  proof if procedure is :parallel_gates(stages) {
+    gatekeeping.fit_in_any_order(stages, sorted, hypotheses)
+  }
+
   trace = Plan(sorted, procedure).trace(allowance)
   prove traced(trace).all_distinct(each => each.label)
   prove every given in hypotheses {

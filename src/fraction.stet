@@ -97,8 +97,9 @@ pub fn Fraction.add(self, other: Fraction) -> Fraction {
 }
 
 // A fraction is never negative, so the other can't be larger than this one.
-pub fn Fraction.sub(self, other: Fraction) -> Fraction {
-  require other.is_at_most(self)
+internal fn Fraction.sub(self, other: Fraction) -> Fraction {
+  proved require within(other, self)
+  claim as_ratio(result).equals(as_ratio(self).minus(as_ratio(other)))
 
   difference = @numerator.mul(other.denominator).checked_sub(other.numerator.mul(@denominator))
   Fraction.of(

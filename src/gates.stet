@@ -78,8 +78,10 @@ pub fn allowances(stages: [List<Text>], trace: [Step], allowance: Fraction) -> L
 }
 
 // Checks that the stages name each hypothesis once, and returns the position of each label's stage.
-pub fn check_stages(hypotheses: [Hypothesis], stages: [List<Text>]) -> Map<Text, Size>
+pub inline fn check_stages(hypotheses: [Hypothesis], stages: [List<Text>]) -> Map<Text, Size>
     fails Problem {
+  claim succeeds == fit(stages, hypotheses)
+
   stage_of = number_stages(stages)
   check_named(hypotheses, stage_of.keys())
   stage_of

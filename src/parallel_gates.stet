@@ -1,59 +1,110 @@
 // Parallel gatekeeping with weighted, truncated Holm. Each rejection passes some allowance to the
 // next stage, so several stages can be open at once.
-import ./fraction { Fraction }
+part proofs/parallel_gates
+
+import ./budget { held_at, shares_fit }
+import ./fraction { Fraction, as_ratio, within }
+import ./gatekeeping { are_valid, fit, is_in_range, labels, left, names, truncation }
 import ./gates
-import ./hypothesis { Hypothesis }
+import ./hypothesis { Hypothesis, has_label }
 import ./problem { Problem }
-import ./queue { Queue, goes_before }
-import ./report { Step }
-import ./stage { Balance, Stage }
-import ./step_down { Turn, Weighted }
-import ./threshold { needed_allowance }
+import ./queue { Member, Queue, goes_before, has_its_need, passes_all_once_empty }
+import ./ratio {
+  Ratio, equal_difference, equal_product, equal_terms_fit, equals_compare_alike,
+  equals_is_transitive, fit_in_one, minus_undoes_plus, ratio, sum_of,
+}
+import ./report { Step, rejected_labels }
+import ./stage { Balance, Stage, balance_is_exact }
+import ./step_down { Turn, Weighted, easiest_go_first, held, listed_rate, tested }
+import ./threshold { clears, equal_shares_need_alike, needed_allowance, needs_no_more }
 
 pub fn turns(hypotheses: [Hypothesis], stages: [Stage]) -> List<Turn> fails Problem {
+  proved require hypotheses.all_distinct(each => each.label)
+  claim succeeds == fit(stages, hypotheses)
+  claim if succeeds { is_permutation(tested(result), hypotheses) }
+  claim if succeeds { easiest_go_first(result) and shares_fit(result) }
+  claim if succeeds { are_turns(result, stages) }
+
   check_stages(hypotheses, stages)
   var queues = starting_queues(hypotheses, stages)
-
-  // The positions of the stages that have any hypotheses left. They're listed backward, since the
-  // early ones finish first, and so are cheap to remove.
-  var unfinished = List.filled_by(stages.size, at => Size(stages.size - 1 - at))
-  unfinished.retain(number => not queues[number].members.is_empty())
-
+  var unfinished = unfinished_stages(queues)
   var all = List<Turn>()
   while not unfinished.is_empty() {
-    rates = open_rates(queues, unfinished)
-    stage = first_to_meet(queues, rates)
-    member = queues[stage].reject_next()
-    share = rates[stage].mul(member.weight)
-    waiting = Box.of(Weighted { stage, weight: member.weight, rates })
-    all.push(Turn { hypothesis: member.hypothesis, share, waiting: :weighted(waiting) })
+    invariant are_queues(queues, labels(tested(all)), hypotheses, stages)
+    invariant are_unfinished(unfinished, queues)
+    invariant are_turns_so_far(all, hypotheses, stages)
 
-    if queues[stage].members.is_empty() {
-      at = unfinished.find_last_where(number => number == stage)
-        else panic("a stage finished twice")
-      _ = unfinished.remove(at)
-    }
+    spec before = queues
+    turn = take_turn(edit queues, edit unfinished)
+    proof turn_is_exact(turn, before, queues, labels(tested(all)), hypotheses, stages)
+    proof queues_stay_exact(turn, before, queues, labels(tested(all)), hypotheses, stages)
+    proof one_more_turn(all, turn, hypotheses, stages)
+    all.push(turn)
   }
 
+  proof all_had_a_turn(all, queues, hypotheses, stages)
+  proof turns_are_exact(all, hypotheses, stages)
+  proof turns_fit(all, hypotheses, stages)
   all
 }
 
 // Returns the allowance that had reached each stage when the testing in this trace stopped.
 pub fn allowances(stages: [Stage], trace: [Step], allowance: Fraction) -> List<Fraction> {
-  rejected = Set.of(trace.filter(step => step.is_rejected).map(step => step.label))
+  proved require every stage in stages { is_in_range(stage) }
+  claim result.size == stages.size and every number, amount in result {
+    as_ratio(amount).equals(
+      gatekeeping.reached(stages, rejected_labels(trace), number).times(as_ratio(allowance))
+    )
+  }
+
+  discoveries = trace.filter(step => step.is_rejected).map(step => step.label)
+  rejected = Set.of(discoveries)
   used = truncations(stages)
-  var all = List<Fraction>(), reached = allowance
+  var all = List<Fraction>(), reached = Fraction(1)
   for number, stage in stages {
-    all.push(reached)
-    balance = Balance(used[number], stage.weight_left(Set()), stage.weight_left(rejected))
+    invariant as_ratio(reached).equals(gatekeeping.reached(stages, discoveries, number))
+    invariant all.size == number and every done, amount in all {
+      as_ratio(amount)
+        .equals(gatekeeping.reached(stages, discoveries, done).times(as_ratio(allowance)))
+    }
+
+    spec before = as_ratio(reached)
+    spec exact = gatekeeping.reached(stages, discoveries, number)
+    amount = reached.mul(allowance)
+    proof equal_product(as_ratio(amount), before, as_ratio(allowance), exact, as_ratio(allowance))
+    all.push(amount)
+
+    balance = Balance.of(stage, used[number], rejected)
+    proof gatekeeping.same_is_left(stage, rejected.keys(), discoveries)
+    proof balance_is_exact(
+      balance,
+      truncation(stages, number),
+      left(stage, []),
+      left(stage, discoveries),
+    )
     reached = reached.mul(balance.passed)
+    proof equal_product(
+      as_ratio(reached),
+      before,
+      as_ratio(balance.passed),
+      exact,
+      gatekeeping.part_passed(
+        truncation(stages, number),
+        left(stage, []),
+        left(stage, discoveries),
+      ),
+    )
   }
 
   all
 }
 
 fn check_stages(hypotheses: [Hypothesis], stages: [Stage]) fails Problem {
-  _ = gates.check_stages(hypotheses, stages.map(stage => stage.weights.map(entry => entry.0)))
+  claim succeeds == fit(stages, hypotheses)
+
+  named = stages.map(stage => stage.weights.map(entry => entry.0))
+  proof fit_as_gates(named, hypotheses, stages)
+  _ = gates.check_stages(hypotheses, named)
   for number, stage in stages {
     if stage.truncation.is_above_one() { fail :truncation_above_one(number + 1) }
     for (label, weight) in stage.weights {
@@ -63,14 +114,33 @@ fn check_stages(hypotheses: [Hypothesis], stages: [Stage]) fails Problem {
 }
 
 fn starting_queues(hypotheses: [Hypothesis], stages: [Stage]) -> List<Queue> {
+  proved require fit(stages, hypotheses), hypotheses.all_distinct(each => each.label)
+  claim are_queues(result, [], hypotheses, stages)
+
   p_values = Map.of(hypotheses, hypothesis => (hypothesis.label, hypothesis.p))
   used = truncations(stages)
-  List.filled_by(stages.size, number => Queue(stages[number], used[number], p_values))
+  var queues = List<Queue>()
+  for number, stage in stages {
+    invariant queues.size == number
+    invariant every done, each in queues { is_queue(each, done, [], hypotheses, stages) }
+
+    added = Queue(stage, used[number], p_values)
+    proof queue_starts(added, number, hypotheses, stages)
+    queues.push(added)
+  }
+
+  queues
 }
 
 // Returns the truncation that each stage uses. The last that has any hypotheses has nobody to pass
 // allowance to, and so uses 1.
 fn truncations(stages: [Stage]) -> List<Fraction> {
+  claim result.size == stages.size
+  claim every number, each in result {
+    as_ratio(each).equals(truncation(stages, number))
+      and if is_in_range(stages[number]) { each.top() <= each.bottom() }
+  }
+
   var used = stages.map(stage => stage.truncation)
   if stages.find_last_where(stage => not stage.weights.is_empty()) is some(last) {
     used[last] = Fraction(1)
@@ -79,31 +149,139 @@ fn truncations(stages: [Stage]) -> List<Fraction> {
   used
 }
 
+// Returns the positions of the stages that have any hypotheses left. They're listed backward, since
+// the early ones tend to finish first, and so are cheap to remove.
+fn unfinished_stages(queues: [Queue]) -> List<Size> {
+  claim are_unfinished(result, queues)
+
+  var unfinished = List<Size>()
+  for number, each in reverse queues {
+    invariant every at, listed in unfinished {
+      number <= listed < queues.size
+        and not queues[listed].members.is_empty()
+        and every before in 0..at { listed < unfinished[before] }
+    }
+
+    invariant every done in number..queues.size {
+      queues[done].members.is_empty() or any listed in unfinished { listed == done }
+    }
+
+    if not each.members.is_empty() { unfinished.push(number) }
+  }
+
+  unfinished
+}
+
+// Rejects the hypothesis that needs the least allowance, and returns its turn.
+fn take_turn(edit queues: List<Queue>, edit unfinished: List<Size>) -> Turn {
+  proved require are_unfinished(unfinished, queues), not unfinished.is_empty()
+  claim are_unfinished(unfinished, queues)
+  claim is_taken(result, old queues, queues)
+
+  rates = open_rates(queues, unfinished)
+  stage = first_to_meet(queues, rates)
+  member = queues[stage].reject_next()
+  if queues[stage].members.is_empty() {
+    at = unfinished.find_last_where(number => number == stage) else panic("a stage finished twice")
+    _ = unfinished.remove(at)
+  }
+
+  share = rates[stage].mul(member.weight)
+  waiting = Box.of(Weighted { stage, weight: member.weight, rates })
+  Turn { hypothesis: member.hypothesis, share, waiting: :weighted(waiting) }
+}
+
 // Returns the share of the whole allowance that a unit of weight holds in each open stage. A
 // finished stage passes on all that it gets, and nothing gets past a stage that passes nothing, so
 // only the open ones cost any time.
 fn open_rates(queues: [Queue], unfinished: [Size]) -> Map<Size, Fraction> {
+  proved require are_unfinished(unfinished, queues)
+  claim are_open(result, queues) and (unfinished.is_empty() or not result.is_empty())
+  claim are_rates(result, queues, queues.size)
+
   var rates = Map<Size, Fraction>(), reached = Fraction(1)
-  for number in reverse unfinished {
-    if reached.is_zero() { break }
+  spec var done = 0
+  for at, number in reverse unfinished {
+    invariant done == if at == unfinished.size { 0 } else { unfinished[at] + 1 }
+    invariant are_open(rates, queues) and every open, _ in rates { open < done }
+    invariant if at == unfinished.size { reached.top() > 0 } else { not rates.is_empty() }
+    invariant as_ratio(reached).equals(arriving(queues, done)) and are_rates(rates, queues, done)
+
+    if reached.is_zero() {
+      proof the_rest_are_shut(rates, queues, done)
+      return rates
+    }
+
+    spec before = as_ratio(reached)
+    proof finished_are_skipped(rates, queues, done, number)
+    proof equals_is_transitive(before, arriving(queues, done), arriving(queues, number))
+    proof passes_all_once_empty(queues[number])
     balance = queues[number].balance
-    rates[number] = reached.mul(balance.rate)
+    rate = reached.mul(balance.rate)
+    proof equal_product(
+      as_ratio(rate),
+      before,
+      as_ratio(balance.rate),
+      arriving(queues, number),
+      as_ratio(balance.rate),
+    )
+    prove rate.top() > 0
+    rates[number] = rate
     reached = reached.mul(balance.passed)
+    proof equal_product(
+      as_ratio(reached),
+      before,
+      as_ratio(balance.passed),
+      arriving(queues, number),
+      as_ratio(balance.passed),
+    )
+    spec done = number + 1
   }
 
+  proof finished_are_skipped(rates, queues, done, queues.size)
   rates
 }
 
 // Returns the open stage whose next hypothesis needs the least allowance.
 fn first_to_meet(queues: [Queue], rates: Map<Size, Fraction>) -> Size {
-  var first: (Size, Fraction, Text)? = none
+  proved require are_open(rates, queues)
+  claim rates.has(result) and result < queues.size and not queues[result].members.is_empty()
+  claim is_easiest(result, queues, rates)
+
+  var first: Size = 0, least: (Fraction, Text)? = none
   for number, rate in rates {
+    invariant if least is some((so_far, _)) {
+      rates.has(first)
+        and every level: Fraction { within(so_far, level) == is_met(first, queues, rates, level) }
+    }
+
+    invariant every done, _ in rates {
+      every level: Fraction {
+        if not _rest.has(done) and is_met(done, queues, rates, level) {
+          least is some((so_far, _)) and within(so_far, level)
+        }
+      }
+    }
+
     next = queues[number].members.last() else panic("an open stage is empty")
     need = needed_allowance(next.need, rate)
+    prove every level: Fraction { within(need, level) == is_met(number, queues, rates, level) }
     label = next.hypothesis.label
-    if first is some((_, least, by)) and goes_before(least, by, need, label) { continue }
-    first = (number, need, label)
+    if least is some((so_far, by)) and goes_before(so_far, by, need, label) { continue }
+    first = number
+    least = (need, label)
   }
 
-  (first else panic("no stage is open")).0
+  if least is none { panic("no stage is open") }
+  first
+}
+
+// Whether the turns have the shares that the stages define.
+pub spec fn are_turns(turns: [Turn], stages: [Stage]) -> Bool {
+  opaque
+  every at in 0..turns.size {
+    every now in 0..=at {
+      held(turns, now, at).equals(gatekeeping.share_in(stages, tested(turns), now, at))
+    }
+  }
 }

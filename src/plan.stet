@@ -4,6 +4,7 @@ import ./benjamini_hochberg { any_passes, shows_ranks }
 import ./bretz
 import ./budget
 import ./fraction { Fraction, is_proper, within }
+import ./gatekeeping
 import ./gates
 import ./graph { Graph }
 import ./holm
@@ -36,6 +37,8 @@ pub fn stage_allowances(
   trace: [Step],
   allowance: Fraction,
 ) -> List<Fraction> {
+  proved require if procedure is :parallel_gates(stages) { gatekeeping.are_valid(stages) }
+
   match procedure {
     :holm | :benjamini_hochberg | :graph(_) => []
     :gates(stages) => gates.allowances(stages, trace, allowance)
@@ -55,6 +58,7 @@ pub fn Plan.new(hypotheses: [Hypothesis], procedure: Procedure) -> Plan fails Pr
   claim if procedure is :holm | :benjamini_hochberg { succeeds }
   claim if procedure is :gates(stages) { succeeds == gates.fit(stages, hypotheses) }
   claim if procedure is :graph(weights) { succeeds == bretz.fits(weights, hypotheses) }
+  claim if procedure is :parallel_gates(stages) { succeeds == gatekeeping.fit(stages, hypotheses) }
   claim if succeeds {
     match procedure {
       :holm => result is :step_down(turns) and holm.are_turns(turns)
@@ -65,7 +69,8 @@ pub fn Plan.new(hypotheses: [Hypothesis], procedure: Procedure) -> Plan fails Pr
       :graph(weights) => result is :step_down(turns)
         and graph.holds_only_what_arrived(turns, weights)
         and graph.are_turns(turns, weights)
-      :parallel_gates(_) => result is :step_down(_)
+      :parallel_gates(stages) =>
+        result is :step_down(turns) and parallel_gates.are_turns(turns, stages)
     }
   }
 

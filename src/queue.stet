@@ -1,37 +1,119 @@
 // The hypotheses of one stage that wait for their turns. Each holds a share in proportion to its
 // weight, so their order is the same whatever has been rejected, and they're only sorted once.
-import ./fraction { Fraction }
+import ./fraction { Fraction, as_ratio, within }
+import ./gatekeeping { is_in_range, left, names }
 import ./hypothesis { Hypothesis }
+import ./ratio {
+  Ratio, equals_is_transitive, minus_undoes_plus, order_keeps_sum, part_of_sum, ratio, sum_of,
+  zero_sum,
+}
 import ./stage { Balance, Stage }
-import ./threshold { needed_allowance }
 
 // `need` is the p-value for each unit of weight.
 pub data Member { hypothesis: Hypothesis, weight: Fraction, need: Fraction }
 
 // The last member goes first.
 pub type Queue { pub readonly members: List<Member>, pub readonly balance: Balance }
+  claim every member in @members { has_its_need(member) }
+  claim every at, member in @members {
+    every before in 0..at { within(member.need, @members[before].need) }
+  }
+
+  claim as_ratio(@balance.left).equals(weight_of(@members))
 
 pub fn Queue.new(stage: Stage, truncation: Fraction, p_values: Map<Text, Fraction>) -> Queue {
-  var members = stage.weights.map(((label, weight)) => {
+  proved require is_in_range(stage), truncation.top() <= truncation.bottom()
+  proved require every entry in stage.weights { p_values.has(entry.0) }
+  claim result.balance.is_of(as_ratio(truncation), left(stage, []), left(stage, []))
+  claim is_permutation(
+    result.members.map(member => (member.hypothesis.label, member.weight)),
+    stage.weights,
+  )
+  claim every member in result.members {
+    p_values.get(member.hypothesis.label) == some(member.hypothesis.p)
+  }
+
+  unsorted = stage.weights.map(((label, weight)) => {
     p = p_values[label]
-    Member { hypothesis: Hypothesis { label, p }, weight, need: needed_allowance(p, weight) }
+    Member { hypothesis: Hypothesis { label, p }, weight, need: p.div(weight) }
   })
 
+  spec given = unsorted
+  members = easiest_last(unsorted)
+  nobody = Set<Text>()
+  balance = Balance.of(stage, truncation, nobody)
+
+  prove given.map(member => (member.hypothesis.label, member.weight)) == stage.weights
+  proof permutation_map(members, given, member => (member.hypothesis.label, member.weight))
+  prove nobody.keys() == []
+  prove weight_of(given) == left(stage, [])
+  proof permutation_map(given, members, member => as_ratio(member.weight))
+  proof order_keeps_sum(
+    given.map(member => as_ratio(member.weight)),
+    members.map(member => as_ratio(member.weight)),
+  )
+  proof equals_is_transitive(as_ratio(balance.left), weight_of(given), weight_of(members))
+  Queue { members, balance }
+}
+
+fn easiest_last(take members: List<Member>) -> List<Member> {
+  claim is_permutation(result, old members)
+  claim every at, member in result {
+    every before in 0..at { within(member.need, result[before].need) }
+  }
+
   members.sort_with((a, b) => goes_before(b.need, b.hypothesis.label, a.need, a.hypothesis.label))
-  total = stage.weight_left(Set())
-  Queue { members, balance: Balance(truncation, total, total) }
+
+  // The prover can't follow a sort whose comparison allocates, so the order is checked instead.
+  for at in 1..members.size {
+    if not members[at].need.is_at_most(members[at - 1].need) { panic("a stage isn't in order") }
+  }
+
+  members
 }
 
 // Removes the member that needs the least allowance, and counts it as rejected.
 pub fn Queue.reject_next(edit self) -> Member {
   require not @members.is_empty()
+  claim old @members == @members + [result]
+  claim @balance.truncation == old @balance.truncation and @balance.total == old @balance.total
+  claim as_ratio(@balance.left).equals(as_ratio(old @balance.left).minus(as_ratio(result.weight)))
 
+  spec before = as_ratio(@balance.left)
   member = @members.remove(@members.size - 1)
+  prove weight_of(old @members) == weight_of(@members).plus(as_ratio(member.weight))
+  proof part_of_sum(before, weight_of(@members), as_ratio(member.weight))
   @balance = @balance.without(member.weight)
+  proof minus_undoes_plus(
+    as_ratio(@balance.left),
+    before,
+    weight_of(@members),
+    as_ratio(member.weight),
+  )
   member
 }
 
 // The lower need goes first, and ties go by label.
 pub fn goes_before(need: Fraction, label: Str, other_need: Fraction, other_label: Str) -> Bool {
+  claim if result { within(need, other_need) } else { within(other_need, need) }
+
   if label < other_label { need.is_at_most(other_need) } else { not other_need.is_at_most(need) }
+}
+
+pub spec fn has_its_need(member: Member) -> Bool {
+  member.weight.top() > 0
+    and as_ratio(member.need).equals(as_ratio(member.hypothesis.p).over(as_ratio(member.weight)))
+}
+
+pub spec fn weight_of(members: [Member]) -> Ratio {
+  sum_of(members.map(member => as_ratio(member.weight)))
+}
+
+// Every weight is above 0, so a stage has none left just when it's wholly rejected.
+pub proof fn passes_all_once_empty(queue: Queue) {
+  claim (queue.balance.rate.top() == 0) == queue.members.is_empty()
+  claim if queue.members.is_empty() { as_ratio(queue.balance.passed).equals(ratio(1, 1)) }
+
+  zero_sum(queue.members.map(member => as_ratio(member.weight)))
+  prove (queue.balance.left.top() == 0) == queue.members.is_empty()
 }

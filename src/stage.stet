@@ -1,5 +1,10 @@
 // A stage of parallel gates, and how it divides the allowance that it gets.
-import ./fraction { Fraction }
+import ./fraction { Fraction, as_ratio, within }
+import ./gatekeeping { part_passed, part_per_weight }
+import ./ratio {
+  Ratio, difference_is_smaller, equal_difference, equal_product, equal_quotient, equal_sum,
+  equals_compare_alike, ratio, sum_of,
+}
 
 pub data Stage {
   // Each label with its weight, which is above 0. Weights are relative within their stage.
@@ -11,14 +16,26 @@ pub data Stage {
 
 // Gives the labels equal weights, as in Stage(["pain", "function"], Fraction(1, 2)).
 pub fn Stage.new(labels: [Text], take truncation: Fraction) -> Stage {
+  claim result.truncation == old truncation and result.weights.size == labels.size
+  claim every at, entry in result.weights {
+    entry.0 == labels[at] and entry.1.top() == entry.1.bottom()
+  }
+
   Stage { weights: labels.map(label => (label, Fraction(1))), truncation }
 }
 
 // Adds up the weights of the labels that aren't rejected.
-internal fn Stage.weight_left(self, rejected: Set<Text>) -> Fraction {
+fn Stage.weight_left(self, rejected: Set<Text>) -> Fraction {
+  claim as_ratio(result).equals(gatekeeping.left(self, rejected.keys()))
+
+  spec counted = gatekeeping.weights_left(self, rejected.keys())
   var sum = Fraction(0)
-  for (label, weight) in @weights {
+  for at, (label, weight) in @weights {
+    invariant as_ratio(sum).equals(sum_of(counted[..at]))
+
+    spec before = as_ratio(sum)
     if not rejected.has(label) { sum = sum.add(weight) }
+    proof equal_sum(as_ratio(sum), before, counted[at], sum_of(counted[..at]), counted[at])
   }
 
   sum
@@ -26,33 +43,110 @@ internal fn Stage.weight_left(self, rejected: Set<Text>) -> Fraction {
 
 // How a stage divides what it gets, while the weights that aren't yet rejected add up to `left`.
 pub type Balance {
-  truncation: Fraction,
-  total: Fraction,
-  left: Fraction,
+  pub readonly truncation: Fraction,
+  pub readonly total: Fraction,
+  pub readonly left: Fraction,
   // The part that an unrejected hypothesis holds, for each unit of its weight.
   pub readonly rate: Fraction,
   // The part that goes on to the next stage.
   pub readonly passed: Fraction,
 }
+  claim @truncation.top() <= @truncation.bottom() and within(@left, @total)
+  claim as_ratio(@rate)
+    .equals(part_per_weight(as_ratio(@truncation), as_ratio(@total), as_ratio(@left)))
+  claim as_ratio(@passed)
+    .equals(part_passed(as_ratio(@truncation), as_ratio(@total), as_ratio(@left)))
+  claim (@rate.top() == 0) == (@left.top() == 0)
 
 pub fn Balance.new(
   take truncation: Fraction,
   take total: Fraction,
   take left: Fraction,
 ) -> Balance {
-  require not truncation.is_above_one(), left.is_at_most(total)
+  proved require truncation.top() <= truncation.bottom(), within(left, total)
+  claim result.truncation == old truncation
+    and result.total == old total
+    and result.left == old left
 
   if left.is_zero() {
     return Balance { truncation, total, left, rate: Fraction(0), passed: Fraction(1) }
   }
 
-  fixed_rate = Fraction(1).sub(truncation).div(total)
-  rate = truncation.div(left).add(fixed_rate)
-  passed = fixed_rate.mul(total.sub(left))
+  free = Fraction(1).sub(truncation)
+  fixed_rate = free.div(total)
+  moving_rate = truncation.div(left)
+  spent = total.sub(left)
+  rate = moving_rate.add(fixed_rate)
+  passed = fixed_rate.mul(spent)
+
+  spec (t, w, l) = (as_ratio(truncation), as_ratio(total), as_ratio(left))
+  spec fixed = ratio(1, 1).minus(t).over(w)
+  proof equal_quotient(as_ratio(fixed_rate), as_ratio(free), w, ratio(1, 1).minus(t), w)
+  proof equal_sum(as_ratio(rate), as_ratio(moving_rate), as_ratio(fixed_rate), t.over(l), fixed)
+  proof equal_product(as_ratio(passed), as_ratio(fixed_rate), as_ratio(spent), fixed, w.minus(l))
   Balance { truncation, total, left, rate, passed }
 }
 
+// Returns a stage's balance once these labels are rejected, if it uses this truncation.
+pub fn Balance.of(stage: Stage, truncation: Fraction, rejected: Set<Text>) -> Balance {
+  proved require truncation.top() <= truncation.bottom()
+  spec all = gatekeeping.left(stage, [])
+  spec unrejected = gatekeeping.left(stage, rejected.keys())
+  claim result.is_of(as_ratio(truncation), all, unrejected)
+
+  nobody = Set<Text>()
+  total = stage.weight_left(nobody)
+  left = stage.weight_left(rejected)
+  prove nobody.keys() == []
+  proof gatekeeping.less_is_left(stage, [], rejected.keys())
+  proof equals_compare_alike(as_ratio(left), as_ratio(total), unrejected, all)
+  Balance(truncation, total, left)
+}
+
 // Returns the balance once a hypothesis of this weight is rejected too.
-pub fn Balance.without(self, weight: Fraction) -> Balance {
-  Balance(@truncation, @total, @left.sub(weight))
+pub fn Balance.without(take self, weight: Fraction) -> Balance {
+  proved require within(weight, @left)
+  claim result.truncation == old @truncation and result.total == old @total
+  claim as_ratio(result.left).equals(as_ratio(old @left).minus(as_ratio(weight)))
+
+  Balance { truncation, total, left, .. } = take self
+  rest = left.sub(weight)
+  proof difference_is_smaller(as_ratio(rest), as_ratio(left), as_ratio(weight))
+  prove within(rest, left) and within(left, total)
+  Balance(truncation, total, rest)
+}
+
+// Whether the balance has this t, W and L.
+pub spec fn Balance.is_of(self, truncation: Ratio, total: Ratio, left: Ratio) -> Bool {
+  as_ratio(@truncation).equals(truncation)
+    and as_ratio(@total).equals(total)
+    and as_ratio(@left).equals(left)
+}
+
+// It makes no difference whether those are in lowest terms.
+pub proof fn balance_is_exact(balance: Balance, truncation: Ratio, total: Ratio, left: Ratio) {
+  require balance.is_of(truncation, total, left)
+
+  claim as_ratio(balance.rate).equals(part_per_weight(truncation, total, left))
+  claim as_ratio(balance.passed).equals(part_passed(truncation, total, left))
+
+  (t, w, l) = (as_ratio(balance.truncation), as_ratio(balance.total), as_ratio(balance.left))
+  if left.top > 0 {
+    one = ratio(1, 1)
+    prove l.top > 0
+    prove part_passed(t, w, l) == one.minus(t).over(w).times(w.minus(l))
+    fixed = one.minus(truncation).over(total)
+    equal_difference(one.minus(t), one, t, one, truncation)
+    equal_quotient(one.minus(t).over(w), one.minus(t), w, one.minus(truncation), total)
+    equal_quotient(t.over(l), t, l, truncation, left)
+    equal_difference(w.minus(l), w, l, total, left)
+    equal_sum(as_ratio(balance.rate), t.over(l), one.minus(t).over(w), truncation.over(left), fixed)
+    equal_product(
+      as_ratio(balance.passed),
+      one.minus(t).over(w),
+      w.minus(l),
+      fixed,
+      total.minus(left),
+    )
+  }
 }

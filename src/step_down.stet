@@ -140,11 +140,14 @@ pub spec fn held(turns: [Turn], now: Int, at: Int) -> Ratio {
   match turns[now].waiting {
     :equal(count) => if at - now <= count { as_ratio(turns[now].share) } else { ratio(0, 1) }
     :listed(shares) => listed_share(shares, turns[at].hypothesis.label)
-    :weighted(current) => {
-      :weighted(later) = turns[at].waiting else return ratio(0, 1)
-      listed_rate(current.rates, later.stage).times(as_ratio(later.weight))
-    }
+    :weighted(current) => weighted_share(current.rates, turns[at])
   }
+}
+
+pub spec fn weighted_share(rates: Map<Size, Fraction>, turn: Turn) -> Ratio {
+  opaque
+  :weighted(own) = turn.waiting else return ratio(0, 1)
+  listed_rate(rates, own.stage).times(as_ratio(own.weight))
 }
 
 pub spec fn listed_rate(rates: Map<Size, Fraction>, stage: Size) -> Ratio {

@@ -1,0 +1,130 @@
+// Parallel gatekeeping with weighted, truncated Holm, as README.md defines it. This is only for
+// claims, which hold parallel_gates.stet to it, so keep it apart from that code.
+part proofs/gatekeeping
+
+import ./fraction { Fraction, as_ratio }
+import ./hypothesis { Hypothesis, has_label }
+import ./ratio {
+  Ratio, equal_sum, equal_product, equals_is_transitive, fit_in_one, part_of_sum, plus_associates,
+  times_distributes, plus_undoes_minus, times_undoes_over, ratio, sum_of, sum_of_gains, smaller_sum,
+  sum_without, zero_sum,
+}
+import ./stage { Stage }
+
+// A hypothesis of weight w holds w times this part of what its stage gets: t/L + (1 - t)/W.
+pub spec fn part_per_weight(truncation: Ratio, total: Ratio, left: Ratio) -> Ratio {
+  opaque
+  if left.top == 0 { return ratio(0, 1) }
+  truncation.over(left).plus(ratio(1, 1).minus(truncation).over(total))
+}
+
+// A stage passes on (1 - t) (W - L)/W of what it gets, or all of it if nothing is left.
+pub spec fn part_passed(truncation: Ratio, total: Ratio, left: Ratio) -> Ratio {
+  opaque
+  if left.top == 0 { return ratio(1, 1) }
+  ratio(1, 1).minus(truncation).over(total).times(total.minus(left))
+}
+
+// L, once these labels are rejected. With none rejected, it's W.
+pub spec fn left(stage: Stage, rejected: [Text]) -> Ratio {
+  opaque
+  sum_of(weights_left(stage, rejected))
+}
+
+pub spec fn weights_left(stage: Stage, rejected: [Text]) -> [Ratio] {
+  stage.weights.map(entry => if rejected.has(entry.0) { ratio(0, 1) } else { as_ratio(entry.1) })
+}
+
+// The last stage that has any hypotheses uses 1. In the empty ones after it, t makes no difference.
+pub spec fn truncation(stages: [Stage], number: Int) -> Ratio {
+  opaque
+  if not 0 <= number < stages.size { return ratio(1, 1) }
+  is_last = not stages[number].weights.is_empty()
+    and every later in number + 1..stages.size { stages[later].weights.is_empty() }
+  if is_last { ratio(1, 1) } else { as_ratio(stages[number].truncation) }
+}
+
+// The share of the allowance that reaches a stage once these labels are rejected.
+pub spec fn reached(stages: [Stage], rejected: [Text], number: Int) -> Ratio {
+  decreases number
+
+  if not 0 < number <= stages.size { return ratio(1, 1) }
+
+  before = stages[number - 1]
+  reached(stages, rejected, number - 1)
+    .times(part_passed(truncation(stages, number - 1), left(before, []), left(before, rejected)))
+}
+
+// The share of the allowance that each unit of weight holds in a stage.
+pub spec fn rate(stages: [Stage], rejected: [Text], number: Int) -> Ratio {
+  if not 0 <= number < stages.size { return ratio(0, 1) }
+
+  stage = stages[number]
+  reached(stages, rejected, number)
+    .times(part_per_weight(truncation(stages, number), left(stage, []), left(stage, rejected)))
+}
+
+// The share of the allowance that an unrejected label holds.
+pub spec fn share(stages: [Stage], rejected: [Text], label: Text) -> Ratio {
+  opaque
+  number = stages.find_where(stage => names(stage, label)) else return ratio(0, 1)
+  rate(stages, rejected, number).times(weight(stages[number], label))
+}
+
+// The share that order[at] holds once the first `now` are rejected.
+pub spec fn share_in(stages: [Stage], order: [Hypothesis], now: Int, at: Int) -> Ratio {
+  if 0 <= now <= at < order.size {
+    share(stages, labels(order)[..now], order[at].label)
+  } else {
+    ratio(0, 1)
+  }
+}
+
+pub spec fn labels(hypotheses: [Hypothesis]) -> [Text] { hypotheses.map(each => each.label) }
+
+pub spec fn names(stage: Stage, label: Text) -> Bool {
+  any entry in stage.weights { entry.0 == label }
+}
+
+// This is 0 if the label isn't in the stage.
+pub spec fn weight(stage: Stage, label: Text) -> Ratio {
+  opaque
+  at = stage.weights.find_where(entry => entry.0 == label) else return ratio(0, 1)
+  as_ratio(stage.weights[at].1)
+}
+
+// Whether these are valid stages of these hypotheses.
+pub spec fn fit(stages: [Stage], hypotheses: [Hypothesis]) -> Bool {
+  are_valid(stages) and cover(stages, hypotheses)
+}
+
+pub spec fn are_valid(stages: [Stage]) -> Bool {
+  have_no_repeats(stages) and every stage in stages { is_in_range(stage) }
+}
+
+// Whether the stages name these hypotheses and no others.
+pub spec fn cover(stages: [Stage], hypotheses: [Hypothesis]) -> Bool {
+  opaque
+  (every hypothesis in hypotheses {
+    any stage in stages { names(stage, hypothesis.label) }
+  })
+    and every stage in stages {
+      every entry in stage.weights { has_label(hypotheses, entry.0) }
+    }
+}
+
+// Whether no label comes twice, either in one stage or in two.
+pub spec fn have_no_repeats(stages: [Stage]) -> Bool {
+  opaque
+  every number, stage in stages {
+    stage.weights.all_distinct(entry => entry.0) and every earlier in 0..number {
+      every entry in stage.weights { not names(stages[earlier], entry.0) }
+    }
+  }
+}
+
+// Whether the truncation is at most 1, and each weight is above 0.
+pub spec fn is_in_range(stage: Stage) -> Bool {
+  stage.truncation.top() <= stage.truncation.bottom()
+    and every entry in stage.weights { entry.1.top() > 0 }
+}

@@ -1,0 +1,677 @@
+// Why the queues that `turns` keeps give the shares that gatekeeping.stet defines.
+part of parallel_gates
+
+// These are about the queues alone.
+
+spec fn are_unfinished(unfinished: [Size], queues: [Queue]) -> Bool {
+  opaque
+  (every at, number in unfinished {
+    number < queues.size
+      and not queues[number].members.is_empty()
+      and every before in 0..at { number < unfinished[before] }
+  })
+    and every number, each in queues {
+      each.members.is_empty() or any listed in unfinished { listed == number }
+    }
+}
+
+spec fn are_open(rates: Map<Size, Fraction>, queues: [Queue]) -> Bool {
+  every number, rate in rates {
+    number < queues.size and not queues[number].members.is_empty() and rate.top() > 0
+  }
+}
+
+// The share of the allowance that the first `count` queues pass on.
+spec fn arriving(queues: [Queue], count: Int) -> Ratio {
+  decreases count
+
+  if not 0 < count <= queues.size { return ratio(1, 1) }
+  arriving(queues, count - 1).times(as_ratio(queues[count - 1].balance.passed))
+}
+
+// Whether the rates of the first `count` queues are right.
+spec fn are_rates(rates: Map<Size, Fraction>, queues: [Queue], count: Int) -> Bool {
+  every number, each in queues {
+    if number < count {
+      listed_rate(rates, number).equals(arriving(queues, number).times(as_ratio(each.balance.rate)))
+    }
+  }
+}
+
+// Whether the next hypothesis of a stage meets its threshold at this level.
+spec fn is_met(number: Int, queues: [Queue], rates: Map<Size, Fraction>, level: Fraction) -> Bool {
+  0 <= number < queues.size
+    and queues[number].members.last() is some(next)
+    and clears(next.need, listed_rate(rates, number), level)
+}
+
+spec fn is_easiest(first: Int, queues: [Queue], rates: Map<Size, Fraction>) -> Bool {
+  every number, _ in rates {
+    every level: Fraction {
+      if is_met(number, queues, rates, level) { is_met(first, queues, rates, level) }
+    }
+  }
+}
+
+// Whether the turn is that of the easiest open queue's next member, and only that has been removed.
+spec fn is_taken(turn: Turn, before: [Queue], after: [Queue]) -> Bool {
+  opaque
+  :weighted(now) = turn.waiting else return false
+  if not (now.stage < before.size and after.size == before.size) { return false }
+
+  (was, is_now) = (before[now.stage], after[now.stage])
+  are_rates(now.rates, before, before.size)
+    and is_easiest(now.stage, before, now.rates)
+    and was.members.last() is some(member)
+    and was.members == is_now.members + [member]
+    and member.hypothesis == turn.hypothesis
+    and member.weight == now.weight
+    and as_ratio(turn.share).equals(listed_rate(now.rates, now.stage).times(as_ratio(now.weight)))
+    and is_now.balance.truncation == was.balance.truncation
+    and is_now.balance.total == was.balance.total
+    and as_ratio(is_now.balance.left).equals(as_ratio(was.balance.left).minus(as_ratio(now.weight)))
+    and every number, each in after { number == now.stage or identical(each, before[number]) }
+}
+
+proof fn finished_are_skipped(rates: Map<Size, Fraction>, queues: [Queue], from: Int, to: Int) {
+  require 0 <= from <= to <= queues.size, are_rates(rates, queues, from)
+  require every open, _ in rates { open < from }
+  require every number in from..to { queues[number].members.is_empty() }
+  decreases to
+
+  claim arriving(queues, from).equals(arriving(queues, to)) and are_rates(rates, queues, to)
+
+  if from < to {
+    finished_are_skipped(rates, queues, from, to - 1)
+    passes_all_once_empty(queues[to - 1])
+    prove arriving(queues, to - 1).equals(arriving(queues, to))
+    equals_is_transitive(arriving(queues, from), arriving(queues, to - 1), arriving(queues, to))
+    prove listed_rate(rates, to - 1) == ratio(0, 1)
+    prove ratio(0, 1).equals(arriving(queues, to - 1).times(as_ratio(queues[to - 1].balance.rate)))
+  }
+}
+
+proof fn the_rest_are_shut(rates: Map<Size, Fraction>, queues: [Queue], from: Int) {
+  require 0 <= from <= queues.size, are_rates(rates, queues, from), arriving(queues, from).top == 0
+  require every open, _ in rates { open < from }
+  decreases queues.size - from
+
+  claim are_rates(rates, queues, queues.size)
+
+  if from < queues.size {
+    prove listed_rate(rates, from) == ratio(0, 1)
+    prove ratio(0, 1).equals(arriving(queues, from).times(as_ratio(queues[from].balance.rate)))
+    the_rest_are_shut(rates, queues, from + 1)
+  }
+}
+
+// Dividing both the p-value and the share by the weight changes no verdict.
+proof fn need_stands_for_p(member: Member, rate: Ratio, level: Fraction) {
+  require has_its_need(member)
+
+  claim clears(member.hypothesis.p, rate.times(as_ratio(member.weight)), level)
+    == clears(member.need, rate, level)
+
+  (p, w) = (member.hypothesis.p, member.weight)
+  prove member.need.top() * (p.bottom() * w.top()) == (p.top() * w.bottom()) * member.need.bottom()
+  equals_compare_alike(
+    as_ratio(member.need),
+    rate.times(as_ratio(level)),
+    Ratio { top: p.top() * w.bottom(), bottom: p.bottom() * w.top() },
+    rate.times(as_ratio(level)),
+  )
+}
+
+proof fn lower_need_clears(low: Fraction, high: Fraction, rate: Ratio, level: Fraction) {
+  claim if within(low, high) and clears(high, rate, level) { clears(low, rate, level) }
+}
+
+// A queue's members are in order, so none in any queue is easier than the easiest next one.
+proof fn none_is_easier(
+  first: Int,
+  number: Int,
+  at: Int,
+  queues: [Queue],
+  rates: Map<Size, Fraction>,
+) {
+  require 0 <= first < queues.size,
+    not queues[first].members.is_empty(),
+    is_easiest(first, queues, rates)
+  require 0 <= number < queues.size, 0 <= at < queues[number].members.size
+
+  spec next = queues[first].members[queues[first].members.size - 1]
+  spec other = queues[number].members[at]
+  claim needs_no_more(
+    next.hypothesis.p,
+    listed_rate(rates, first).times(as_ratio(next.weight)),
+    other.hypothesis.p,
+    listed_rate(rates, number).times(as_ratio(other.weight)),
+  )
+
+  head = queues[number].members[queues[number].members.size - 1]
+  prove within(head.need, other.need)
+  prove every level: Fraction {
+    if clears(other.hypothesis.p, listed_rate(rates, number).times(as_ratio(other.weight)), level) {
+      clears(next.hypothesis.p, listed_rate(rates, first).times(as_ratio(next.weight)), level)
+    }
+  } by {
+    need_stands_for_p(other, listed_rate(rates, number), level)
+    lower_need_clears(head.need, other.need, listed_rate(rates, number), level)
+    prove rates.has(number) and is_met(number, queues, rates, level)
+    prove is_met(first, queues, rates, level)
+    need_stands_for_p(next, listed_rate(rates, first), level)
+  }
+}
+
+// These tie the queues to the stages that were given.
+
+// Whether the queue holds just the stage's unrejected hypotheses, with its t, W and L.
+spec fn is_queue(
+  queue: Queue,
+  number: Int,
+  rejected: [Text],
+  hypotheses: [Hypothesis],
+  stages: [Stage],
+) -> Bool {
+  opaque
+  0 <= number < stages.size
+    and queue.balance.is_of(
+      truncation(stages, number),
+      left(stages[number], []),
+      left(stages[number], rejected),
+    )
+    and queue.members.all_distinct(member => member.hypothesis.label)
+    and (every member in queue.members {
+      hypotheses.has(member.hypothesis)
+        and not rejected.has(member.hypothesis.label)
+        and names(stages[number], member.hypothesis.label)
+        and gatekeeping.weight(stages[number], member.hypothesis.label) == as_ratio(member.weight)
+    })
+    and every entry in stages[number].weights {
+      rejected.has(entry.0) or any member in queue.members { member.hypothesis.label == entry.0 }
+    }
+}
+
+spec fn are_queues(
+  queues: [Queue],
+  rejected: [Text],
+  hypotheses: [Hypothesis],
+  stages: [Stage],
+) -> Bool {
+  queues.size == stages.size
+    and every number, each in queues { is_queue(each, number, rejected, hypotheses, stages) }
+}
+
+// Whether the turn has the definition's shares, and no unrejected hypothesis needs less allowance.
+spec fn is_turn(turn: Turn, rejected: [Text], hypotheses: [Hypothesis], stages: [Stage]) -> Bool {
+  opaque
+  :weighted(now) = turn.waiting else return false
+  label = turn.hypothesis.label
+  hypotheses.has(turn.hypothesis)
+    and not rejected.has(label)
+    and now.stage < stages.size
+    and names(stages[now.stage], label)
+    and gatekeeping.weight(stages[now.stage], label) == as_ratio(now.weight)
+    and as_ratio(turn.share).equals(gatekeeping.share(stages, rejected, label))
+    and (every number in 0..stages.size {
+      listed_rate(now.rates, number).equals(gatekeeping.rate(stages, rejected, number))
+    })
+    and every other in hypotheses {
+      rejected.has(other.label)
+        or needs_no_more(
+          turn.hypothesis.p,
+          gatekeeping.share(stages, rejected, label),
+          other.p,
+          gatekeeping.share(stages, rejected, other.label),
+        )
+    }
+}
+
+spec fn are_turns_so_far(turns: [Turn], hypotheses: [Hypothesis], stages: [Stage]) -> Bool {
+  opaque
+  every now, turn in turns {
+    is_turn(turn, labels(tested(turns))[..now], hypotheses, stages)
+  }
+}
+
+// Gates and parallel gates ask the same of their labels.
+proof fn fit_as_gates(named: [List<Text>], hypotheses: [Hypothesis], stages: [Stage]) {
+  require named.size == stages.size
+  require every number, stage in stages { named[number] == stage.weights.map(entry => entry.0) }
+
+  claim gates.fit(named, hypotheses)
+    == (gatekeeping.have_no_repeats(stages) and gatekeeping.cover(stages, hypotheses))
+
+  prove every number, stage in stages {
+    every label: Text { named[number].has(label) == names(stage, label) }
+  }
+
+  prove every number, stage in stages {
+    named[number].size == stage.weights.size
+      and every at, entry in stage.weights { named[number][at] == entry.0 }
+  }
+
+  prove gates.have_no_repeats(named) == gatekeeping.have_no_repeats(stages)
+}
+
+proof fn queue_starts(queue: Queue, number: Int, hypotheses: [Hypothesis], stages: [Stage]) {
+  require gatekeeping.have_no_repeats(stages), 0 <= number < stages.size
+  require queue.balance.is_of(
+    truncation(stages, number),
+    left(stages[number], []),
+    left(stages[number], []),
+  )
+  require is_permutation(
+    queue.members.map(member => (member.hypothesis.label, member.weight)),
+    stages[number].weights,
+  )
+  require every member in queue.members { hypotheses.has(member.hypothesis) }
+
+  claim is_queue(queue, number, [], hypotheses, stages)
+
+  entries = queue.members.map(member => (member.hypothesis.label, member.weight))
+  permutation_has_same_items(entries, stages[number].weights)
+  permutation_distinct(entries, stages[number].weights, entry => entry.0)
+  prove entries.all_distinct(entry => entry.0)
+  prove every at, member in queue.members {
+    entries[at].0 == member.hypothesis.label and entries[at].1 == member.weight
+  }
+
+  prove every member in queue.members {
+    names(stages[number], member.hypothesis.label)
+      and gatekeeping.weight(stages[number], member.hypothesis.label) == as_ratio(member.weight)
+  } by {
+    gatekeeping.weight_is_found(stages, number, member.hypothesis.label, member.weight)
+  }
+}
+
+proof fn arriving_is_exact(
+  count: Int,
+  queues: [Queue],
+  rejected: [Text],
+  hypotheses: [Hypothesis],
+  stages: [Stage],
+) {
+  require are_queues(queues, rejected, hypotheses, stages), 0 <= count <= queues.size
+  decreases count
+
+  claim arriving(queues, count).equals(gatekeeping.reached(stages, rejected, count))
+
+  last = count - 1
+  if last >= 0 {
+    arriving_is_exact(last, queues, rejected, hypotheses, stages)
+    (t, w, l) = (truncation(stages, last), left(stages[last], []), left(stages[last], rejected))
+    balance_is_exact(queues[last].balance, t, w, l)
+    equal_product(
+      arriving(queues, count),
+      arriving(queues, last),
+      as_ratio(queues[last].balance.passed),
+      gatekeeping.reached(stages, rejected, last),
+      gatekeeping.part_passed(t, w, l),
+    )
+  }
+}
+
+proof fn rate_is_exact(
+  number: Int,
+  rates: Map<Size, Fraction>,
+  queues: [Queue],
+  rejected: [Text],
+  hypotheses: [Hypothesis],
+  stages: [Stage],
+) {
+  require are_queues(queues, rejected, hypotheses, stages),
+    are_rates(rates, queues, queues.size),
+    0 <= number < queues.size
+
+  claim listed_rate(rates, number).equals(gatekeeping.rate(stages, rejected, number))
+
+  arriving_is_exact(number, queues, rejected, hypotheses, stages)
+  (t, w, l) = (truncation(stages, number), left(stages[number], []), left(stages[number], rejected))
+  balance_is_exact(queues[number].balance, t, w, l)
+  equal_product(
+    listed_rate(rates, number),
+    arriving(queues, number),
+    as_ratio(queues[number].balance.rate),
+    gatekeeping.reached(stages, rejected, number),
+    gatekeeping.part_per_weight(t, w, l),
+  )
+}
+
+proof fn share_is_exact(rate: Ratio, number: Int, label: Text, rejected: [Text], stages: [Stage]) {
+  require gatekeeping.have_no_repeats(stages),
+    0 <= number < stages.size,
+    names(stages[number], label)
+  require rate.equals(gatekeeping.rate(stages, rejected, number))
+
+  claim rate.times(gatekeeping.weight(stages[number], label))
+    .equals(gatekeeping.share(stages, rejected, label))
+
+  weight = gatekeeping.weight(stages[number], label)
+  gatekeeping.label_is_found(stages, rejected, number, label)
+  equal_product(
+    rate.times(weight),
+    rate,
+    weight,
+    gatekeeping.rate(stages, rejected, number),
+    weight,
+  )
+}
+
+// Each unrejected hypothesis waits in some queue.
+proof fn is_waiting(
+  other: Hypothesis,
+  queues: [Queue],
+  rejected: [Text],
+  hypotheses: [Hypothesis],
+  stages: [Stage],
+) {
+  require gatekeeping.cover(stages, hypotheses), hypotheses.all_distinct(each => each.label)
+  require are_queues(queues, rejected, hypotheses, stages),
+    hypotheses.has(other),
+    not rejected.has(other.label)
+
+  claim any each in queues {
+    any member in each.members { member.hypothesis == other }
+  }
+
+  prove any stage in stages { names(stage, other.label) }
+
+  if stages.find_where(stage => names(stage, other.label)) is some(number) {
+    prove is_queue(queues[number], number, rejected, hypotheses, stages)
+    prove any member in queues[number].members { member.hypothesis.label == other.label }
+    prove any member in queues[number].members { member.hypothesis == other }
+  }
+}
+
+proof fn turn_is_exact(
+  turn: Turn,
+  before: [Queue],
+  after: [Queue],
+  rejected: [Text],
+  hypotheses: [Hypothesis],
+  stages: [Stage],
+) {
+  require fit(stages, hypotheses), hypotheses.all_distinct(each => each.label)
+  require are_queues(before, rejected, hypotheses, stages), is_taken(turn, before, after)
+
+  claim is_turn(turn, rejected, hypotheses, stages)
+
+  if turn.waiting is :weighted(now) {
+    label = turn.hypothesis.label
+    share = gatekeeping.share(stages, rejected, label)
+    listed = listed_rate(now.rates, now.stage).times(as_ratio(now.weight))
+    prove now.stage < stages.size
+      and is_queue(before[now.stage], now.stage, rejected, hypotheses, stages)
+    prove hypotheses.has(turn.hypothesis)
+      and not rejected.has(label)
+      and names(stages[now.stage], label)
+      and gatekeeping.weight(stages[now.stage], label) == as_ratio(now.weight)
+    prove every number in 0..stages.size {
+      listed_rate(now.rates, number).equals(gatekeeping.rate(stages, rejected, number))
+    } by {
+      rate_is_exact(number, now.rates, before, rejected, hypotheses, stages)
+    }
+
+    share_is_exact(listed_rate(now.rates, now.stage), now.stage, label, rejected, stages)
+    equals_is_transitive(as_ratio(turn.share), listed, share)
+
+    prove every number, each in before {
+      every at, member in each.members {
+        needs_no_more(
+          turn.hypothesis.p,
+          share,
+          member.hypothesis.p,
+          gatekeeping.share(stages, rejected, member.hypothesis.label),
+        )
+      }
+    } by {
+      prove is_queue(each, number, rejected, hypotheses, stages)
+      none_is_easier(now.stage, number, at, before, now.rates)
+      share_is_exact(
+        listed_rate(now.rates, number),
+        number,
+        member.hypothesis.label,
+        rejected,
+        stages,
+      )
+      equal_shares_need_alike(
+        turn.hypothesis.p,
+        listed,
+        member.hypothesis.p,
+        listed_rate(now.rates, number).times(as_ratio(member.weight)),
+        share,
+        gatekeeping.share(stages, rejected, member.hypothesis.label),
+      )
+    }
+
+    prove every other in hypotheses {
+      if not rejected.has(other.label) {
+        needs_no_more(
+          turn.hypothesis.p,
+          share,
+          other.p,
+          gatekeeping.share(stages, rejected, other.label),
+        )
+      }
+    } by {
+      is_waiting(other, before, rejected, hypotheses, stages)
+    }
+  }
+}
+
+proof fn queues_stay_exact(
+  turn: Turn,
+  before: [Queue],
+  after: [Queue],
+  rejected: [Text],
+  hypotheses: [Hypothesis],
+  stages: [Stage],
+) {
+  require gatekeeping.have_no_repeats(stages),
+    are_queues(before, rejected, hypotheses, stages),
+    is_taken(turn, before, after)
+
+  claim are_queues(after, rejected + [turn.hypothesis.label], hypotheses, stages)
+
+  if turn.waiting is :weighted(now) {
+    label = turn.hypothesis.label
+    prove now.stage < stages.size
+      and after.size == stages.size
+      and is_queue(before[now.stage], now.stage, rejected, hypotheses, stages)
+    prove not rejected.has(label)
+      and names(stages[now.stage], label)
+      and gatekeeping.weight(stages[now.stage], label) == as_ratio(now.weight)
+    gatekeeping.label_is_found(stages, rejected, now.stage, label)
+    prove every number, each in after {
+      is_queue(each, number, rejected + [label], hypotheses, stages)
+    } by {
+      if number == now.stage {
+        own_queue_stays_exact(before[number], each, number, rejected, hypotheses, stages)
+      } else {
+        other_queue_stays_exact(before[number], label, number, rejected, hypotheses, stages)
+      }
+    }
+  }
+}
+
+proof fn own_queue_stays_exact(
+  before: Queue,
+  after: Queue,
+  number: Int,
+  rejected: [Text],
+  hypotheses: [Hypothesis],
+  stages: [Stage],
+) {
+  require gatekeeping.have_no_repeats(stages),
+    is_queue(before, number, rejected, hypotheses, stages)
+  require before.members.size == after.members.size + 1
+
+  spec member = before.members[after.members.size]
+
+  require before.members == after.members + [member]
+  require after.balance.truncation == before.balance.truncation,
+    after.balance.total == before.balance.total
+  require as_ratio(after.balance.left)
+    .equals(as_ratio(before.balance.left).minus(as_ratio(member.weight)))
+
+  claim is_queue(after, number, rejected + [member.hypothesis.label], hypotheses, stages)
+
+  label = member.hypothesis.label
+  prove 0 <= number < stages.size
+    and not rejected.has(label)
+    and gatekeeping.weight(stages[number], label) == as_ratio(member.weight)
+  gatekeeping.one_less_is_left(stages, number, rejected, label)
+  rest = left(stages[number], rejected + [label])
+  equals_is_transitive(
+    as_ratio(before.balance.left),
+    left(stages[number], rejected),
+    rest.plus(as_ratio(member.weight)),
+  )
+  minus_undoes_plus(
+    as_ratio(after.balance.left),
+    as_ratio(before.balance.left),
+    rest,
+    as_ratio(member.weight),
+  )
+  prove every at, each in after.members {
+    each == before.members[at] and each.hypothesis.label != label
+  }
+}
+
+proof fn other_queue_stays_exact(
+  queue: Queue,
+  label: Text,
+  number: Int,
+  rejected: [Text],
+  hypotheses: [Hypothesis],
+  stages: [Stage],
+) {
+  require gatekeeping.have_no_repeats(stages), is_queue(queue, number, rejected, hypotheses, stages)
+  require 0 <= number < stages.size, not names(stages[number], label), not rejected.has(label)
+
+  claim is_queue(queue, number, rejected + [label], hypotheses, stages)
+
+  gatekeeping.one_less_is_left(stages, number, rejected, label)
+}
+
+proof fn one_more_turn(before: [Turn], turn: Turn, hypotheses: [Hypothesis], stages: [Stage]) {
+  require are_turns_so_far(before, hypotheses, stages),
+    is_turn(turn, labels(tested(before)), hypotheses, stages)
+
+  claim are_turns_so_far(before + [turn], hypotheses, stages)
+  claim labels(tested(before + [turn])) == labels(tested(before)) + [turn.hypothesis.label]
+
+  prove labels(tested(before + [turn])) == labels(tested(before)) + [turn.hypothesis.label]
+  prove every now in 0..=before.size {
+    labels(tested(before + [turn]))[..now] == labels(tested(before))[..now]
+  }
+}
+
+proof fn all_had_a_turn(turns: [Turn], queues: [Queue], hypotheses: [Hypothesis], stages: [Stage]) {
+  require gatekeeping.cover(stages, hypotheses), hypotheses.all_distinct(each => each.label)
+  require are_turns_so_far(turns, hypotheses, stages),
+    are_queues(queues, labels(tested(turns)), hypotheses, stages)
+  require every each in queues { each.members.is_empty() }
+
+  claim is_permutation(tested(turns), hypotheses)
+
+  order = tested(turns)
+  prove every now, each in order {
+    hypotheses.has(each) and not labels(order)[..now].has(each.label)
+  } by {
+    prove is_turn(turns[now], labels(order)[..now], hypotheses, stages)
+  }
+
+  prove every now in 0..order.size {
+    every before in 0..now { labels(order)[..now][before] == order[before].label }
+  }
+
+  prove order.all_distinct(each => each.label)
+  prove every other in hypotheses { labels(order).has(other.label) } by {
+    if not labels(order).has(other.label) {
+      is_waiting(other, queues, labels(order), hypotheses, stages)
+    }
+  }
+
+  prove every other in hypotheses { order.has(other) }
+  prove every each in order + hypotheses {
+    order.count_of(each) == 1 and hypotheses.count_of(each) == 1
+  } by {
+    counted_once(order, each)
+    counted_once(hypotheses, each)
+  }
+}
+
+proof fn counted_once(hypotheses: [Hypothesis], one: Hypothesis) {
+  require hypotheses.all_distinct(each => each.label)
+
+  claim hypotheses.count_of(one) == if hypotheses.has(one) { 1 } else { 0 }
+}
+
+proof fn turns_are_exact(turns: [Turn], hypotheses: [Hypothesis], stages: [Stage]) {
+  require gatekeeping.have_no_repeats(stages), are_turns_so_far(turns, hypotheses, stages)
+
+  claim are_turns(turns, stages) and easiest_go_first(turns)
+
+  order = tested(turns)
+  prove every at in 0..turns.size {
+    every now in 0..=at {
+      held(turns, now, at).equals(gatekeeping.share_in(stages, order, now, at))
+    }
+  } by {
+    prove is_turn(turns[now], labels(order)[..now], hypotheses, stages)
+    prove is_turn(turns[at], labels(order)[..at], hypotheses, stages)
+    if turns[now].waiting is :weighted(current) and turns[at].waiting is :weighted(later) {
+      share_is_exact(
+        listed_rate(current.rates, later.stage),
+        later.stage,
+        order[at].label,
+        labels(order)[..now],
+        stages,
+      )
+    }
+  }
+
+  prove every now, turn in turns {
+    every at in now + 1..turns.size {
+      needs_no_more(
+        turn.hypothesis.p,
+        as_ratio(turn.share),
+        turns[at].hypothesis.p,
+        held(turns, now, at),
+      )
+    }
+  } by {
+    prove is_turn(turn, labels(order)[..now], hypotheses, stages)
+    prove is_turn(turns[at], labels(order)[..at], hypotheses, stages)
+    prove hypotheses.has(order[at]) and not labels(order)[..at].has(order[at].label)
+    prove not labels(order)[..now].has(order[at].label)
+    equal_shares_need_alike(
+      turn.hypothesis.p,
+      held(turns, now, now),
+      order[at].p,
+      held(turns, now, at),
+      gatekeeping.share_in(stages, order, now, now),
+      gatekeeping.share_in(stages, order, now, at),
+    )
+  }
+}
+
+proof fn turns_fit(turns: [Turn], hypotheses: [Hypothesis], stages: [Stage]) {
+  require fit(stages, hypotheses), hypotheses.all_distinct(each => each.label)
+  require is_permutation(tested(turns), hypotheses), are_turns(turns, stages)
+
+  claim shares_fit(turns)
+
+  order = tested(turns)
+  gatekeeping.fit_in_any_order(stages, order, hypotheses)
+  prove order.all_distinct(each => each.label)
+  prove every now in 0..turns.size { fit_in_one(held_at(turns, now)) } by {
+    gatekeeping.shares_fit(stages, order, now)
+    equal_terms_fit(
+      held_at(turns, now),
+      range_list(now, order.size).map(at => gatekeeping.share_in(stages, order, now, at)),
+    )
+  }
+}
