@@ -14,7 +14,7 @@ import ./src/gatekeeping
 import ./src/gates
 import ./src/graph
 import ./src/hypothesis { are_valid, by_label }
-import ./src/plan { Plan, stage_allowances }
+import ./src/plan { Plan, are_stage_allowances, stage_allowances }
 import ./src/problem
 import ./src/report {
   goes_by_thresholds, rejected_labels, rises_to_one, summarize, sums_up_its_trace, traced,
@@ -83,6 +83,11 @@ pub fn decide(hypotheses: [Hypothesis], allowance: Fraction, procedure: Procedur
   // Its thresholds are that plan's shares of the allowance.
   claim if succeeds {
     Plan(by_label(hypotheses), procedure).is_shown(result.trace, allowance)
+  }
+
+  // Both kinds of gates list the allowance that reached each stage, and the others list none.
+  claim if succeeds {
+    are_stage_allowances(result.stage_allowances, procedure, result.trace, allowance)
   }
 
   // A request is refused exactly when it isn't valid.

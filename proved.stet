@@ -1,10 +1,11 @@
 // Rules about `decide` that compare two calls, or hold for one procedure. This file is only here
 // for its proofs, and the package's users can't import it.
-import ./manytests { Fraction, Graph, Hypothesis, Procedure, decide }
+import ./manytests { Fraction, Graph, Hypothesis, Procedure, Stage, decide }
 import ./src/bretz
 import ./src/budget { stays_within, thresholds_fit }
 import ./src/definition { follows_its_turns, steps_down }
 import ./src/fraction { is_proper, within }
+import ./src/gatekeeping { labels, names }
 import ./src/gates { keeps_stages }
 import ./src/hypothesis { by_label, is_rising }
 import ./src/plan { Plan }
@@ -257,6 +258,108 @@ pub proof fn gates_open_in_order(
     prove every at, step in report.trace {
       if step.is_rejected and stages[later].has(step.label) {
         every keeper in stages[earlier] { report.discoveries.has(keeper) }
+      }
+    }
+  }
+}
+
+// A stage of gates is listed with the whole allowance if everything in the earlier stages is
+// discovered, and otherwise with 0.
+pub proof fn gates_list_their_allowances(
+  hypotheses: [Hypothesis],
+  allowance: Fraction,
+  stages: [List<Text>],
+) {
+  claim if decide(hypotheses, allowance, :gates(stages)) returns report {
+    report.stage_allowances.size == stages.size
+      and every number, amount in report.stage_allowances {
+        is_open = every earlier in 0..number {
+          every label in stages[earlier] { report.discoveries.has(label) }
+        }
+
+        if is_open { amount == allowance } else { amount.top() == 0 }
+      }
+  }
+
+  if decide(hypotheses, allowance, :gates(stages)) returns report {
+    prove keeps_stages(traced(report.trace), stages) and gates.fit(stages, hypotheses)
+    prove every step in report.trace {
+      any stage in stages { stage.has(step.label) }
+    }
+
+    prove every stage in stages {
+      every label in stage {
+        any step in report.trace { step.label == label }
+      }
+    }
+
+    gates.kept_one_shuts(
+      report.stage_allowances, stages, report.trace, report.discoveries, allowance,
+    )
+  }
+}
+
+// With parallel gates, the order, the adjusted values, the thresholds and the allowance of each
+// stage are exactly those that the definition's formulas give.
+pub proof fn parallel_gates_follow_their_definition(
+  hypotheses: [Hypothesis],
+  allowance: Fraction,
+  stages: List<Stage>,
+) {
+  claim if decide(hypotheses, allowance, :parallel_gates(stages)) returns report {
+    steps_down(
+      report.trace,
+      allowance,
+      (now, at) => gatekeeping.share_in(stages, traced(report.trace), now, at),
+    ) and gatekeeping.are_allowances(report.stage_allowances, stages, report.discoveries, allowance)
+  }
+
+  if decide(hypotheses, allowance, :parallel_gates(stages)) returns report
+      and Plan(by_label(hypotheses), :parallel_gates(stages)) returns :step_down(turns) {
+    follows_its_turns(
+      report.trace,
+      turns,
+      allowance,
+      (now, at) => gatekeeping.share_in(stages, traced(report.trace), now, at),
+    )
+  }
+}
+
+// With parallel gates, nothing in a stage is discovered unless each earlier stage is empty or has a
+// discovery.
+pub proof fn parallel_gates_open_in_order(
+  hypotheses: [Hypothesis],
+  allowance: Fraction,
+  stages: List<Stage>,
+  earlier: Size,
+  later: Size,
+) {
+  require earlier < later < stages.size, not stages[earlier].weights.is_empty()
+
+  claim if decide(hypotheses, allowance, :parallel_gates(stages)) returns report {
+    every label in report.discoveries {
+      if names(stages[later], label) {
+        any entry in stages[earlier].weights { report.discoveries.has(entry.0) }
+      }
+    }
+  }
+
+  parallel_gates_follow_their_definition(hypotheses, allowance, stages)
+  discoveries_come_first(hypotheses, allowance, :parallel_gates(stages))
+  if decide(hypotheses, allowance, :parallel_gates(stages)) returns report
+      and every entry in stages[earlier].weights { not report.discoveries.has(entry.0) } {
+    order = traced(report.trace)
+    prove gatekeeping.are_valid(stages) and is_proper(allowance)
+    prove every at, step in report.trace {
+      if step.is_rejected { not names(stages[later], step.label) }
+    } by {
+      before = labels(order)[..at]
+      prove every label in before { report.discoveries.has(label) }
+      prove within(step.adjusted, allowance)
+      prove gatekeeping.share_in(stages, order, at, at).top > 0
+      gatekeeping.untouched_stage_shuts(stages, before, earlier, later)
+      if names(stages[later], step.label) {
+        gatekeeping.label_is_found(stages, before, later, step.label)
       }
     }
   }

@@ -80,6 +80,19 @@ pub spec fn share_in(stages: [Stage], order: [Hypothesis], now: Int, at: Int) ->
   }
 }
 
+// Whether these are the amounts that reach the stages, once these labels are rejected.
+pub spec fn are_allowances(
+  amounts: [Fraction],
+  stages: [Stage],
+  rejected: [Text],
+  allowance: Fraction,
+) -> Bool {
+  opaque
+  amounts.size == stages.size and every number, amount in amounts {
+    as_ratio(amount).equals(reached(stages, rejected, number).times(as_ratio(allowance)))
+  }
+}
+
 pub spec fn labels(hypotheses: [Hypothesis]) -> [Text] { hypotheses.map(each => each.label) }
 
 pub spec fn names(stage: Stage, label: Text) -> Bool {

@@ -5,7 +5,7 @@ import ./holm
 import ./hypothesis { Hypothesis, check_named }
 import ./problem { Problem }
 import ./ratio { Ratio, ratio }
-import ./report { Step }
+import ./report { Step, traced }
 import ./step_down { Turn, held, share_equally, tested }
 
 pub fn turns(hypotheses: [Hypothesis], stages: [List<Text>]) -> List<Turn> fails Problem {
@@ -66,11 +66,13 @@ pub fn turns(hypotheses: [Hypothesis], stages: [List<Text>]) -> List<Turn> fails
 // Returns the allowance that had reached each stage when the testing in this trace stopped. All of
 // it gets as far as the stage of the first hypothesis that was kept, and none gets further.
 pub fn allowances(stages: [List<Text>], trace: [Step], allowance: Fraction) -> List<Fraction> {
-  kept = trace.first_where(step => not step.is_rejected)
+  claim are_allowances(result, stages, trace, allowance)
+
+  kept = trace.find_where(step => not step.is_rejected)
   var reached = List<Fraction>()
   for stage in stages {
     reached.push(allowance)
-    if kept is some(step) and stage.has(step.label) { break }
+    if kept is some(at) and stage.has(trace[at].label) { break }
   }
 
   reached.grow_to(stages.size, Fraction(0))
@@ -177,6 +179,63 @@ pub spec fn are_turns(turns: [Turn], stages: [List<Text>]) -> Bool {
   every at in 0..turns.size {
     every now in 0..=at {
       held(turns, now, at).equals(share(stages, tested(turns), now, at))
+    }
+  }
+}
+
+// Whether each stage has the allowance, unless the first that was kept is in an earlier one.
+pub spec fn are_allowances(
+  amounts: [Fraction],
+  stages: [List<Text>],
+  trace: [Step],
+  allowance: Fraction,
+) -> Bool {
+  opaque
+  amounts.size == stages.size and every number, amount in amounts {
+    is_shut = trace.find_where(step => not step.is_rejected) is some(at)
+      and any earlier in 0..number { stages[earlier].has(trace[at].label) }
+    if is_shut { amount.top() == 0 } else { amount == allowance }
+  }
+}
+
+// The stages go in order, so one is shut just when an earlier one has something that's kept.
+pub proof fn kept_one_shuts(
+  amounts: [Fraction],
+  stages: [List<Text>],
+  trace: [Step],
+  discoveries: [Text],
+  allowance: Fraction,
+) {
+  require are_allowances(amounts, stages, trace, allowance), keeps_stages(traced(trace), stages)
+  require every step in trace { discoveries.has(step.label) == step.is_rejected }
+  require every step in trace {
+    any stage in stages { stage.has(step.label) }
+  }
+
+  require every stage in stages {
+    every label in stage {
+      any step in trace { step.label == label }
+    }
+  }
+
+  claim amounts.size == stages.size and every number, amount in amounts {
+    is_open = every earlier in 0..number {
+      every label in stages[earlier] { discoveries.has(label) }
+    }
+
+    if is_open { amount == allowance } else { amount.top() == 0 }
+  }
+
+  if trace.find_where(step => not step.is_rejected) is some(at)
+      and stages.find_where(stage => stage.has(trace[at].label)) is some(open) {
+    prove every earlier in 0..open {
+      every label in stages[earlier] {
+        any before in 0..at { traced(trace)[before].label == label }
+      }
+    }
+
+    prove every earlier in 0..open {
+      every label in stages[earlier] { discoveries.has(label) }
     }
   }
 }

@@ -51,11 +51,7 @@ pub fn turns(hypotheses: [Hypothesis], stages: [Stage]) -> List<Turn> fails Prob
 // Returns the allowance that had reached each stage when the testing in this trace stopped.
 pub fn allowances(stages: [Stage], trace: [Step], allowance: Fraction) -> List<Fraction> {
   proved require every stage in stages { is_in_range(stage) }
-  claim result.size == stages.size and every number, amount in result {
-    as_ratio(amount).equals(
-      gatekeeping.reached(stages, rejected_labels(trace), number).times(as_ratio(allowance))
-    )
-  }
+  claim gatekeeping.are_allowances(result, stages, rejected_labels(trace), allowance)
 
   discoveries = trace.filter(step => step.is_rejected).map(step => step.label)
   rejected = Set.of(discoveries)

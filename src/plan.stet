@@ -11,7 +11,7 @@ import ./holm
 import ./hypothesis { Hypothesis, by_p, is_rising }
 import ./parallel_gates
 import ./problem { Problem }
-import ./report { Step, goes_by_thresholds, rises_to_one, traced }
+import ./report { Step, goes_by_thresholds, rejected_labels, rises_to_one, traced }
 import ./stage { Stage }
 import ./step_down { Turn, all_pass, easiest_go_first, shows_shares, tested }
 
@@ -38,6 +38,7 @@ pub fn stage_allowances(
   allowance: Fraction,
 ) -> List<Fraction> {
   proved require if procedure is :parallel_gates(stages) { gatekeeping.are_valid(stages) }
+  claim are_stage_allowances(result, procedure, trace, allowance)
 
   match procedure {
     :holm | :benjamini_hochberg | :graph(_) => []
@@ -139,5 +140,19 @@ pub spec fn Plan.is_shown(self, trace: [Step], allowance: Fraction) -> Bool {
   match self {
     :step_down(turns) => shows_shares(trace, turns, allowance)
     :step_up(_) => shows_ranks(trace, allowance)
+  }
+}
+
+pub spec fn are_stage_allowances(
+  amounts: [Fraction],
+  procedure: Procedure,
+  trace: [Step],
+  allowance: Fraction,
+) -> Bool {
+  match procedure {
+    :holm | :benjamini_hochberg | :graph(_) => amounts.is_empty()
+    :gates(stages) => gates.are_allowances(amounts, stages, trace, allowance)
+    :parallel_gates(stages) =>
+      gatekeeping.are_allowances(amounts, stages, rejected_labels(trace), allowance)
   }
 }

@@ -301,3 +301,25 @@ pub proof fn fit_in_any_order(stages: [Stage], a: [Hypothesis], b: [Hypothesis])
   permutation_has_same_items(a, b)
   prove cover(stages, a) == cover(stages, b)
 }
+
+// Nothing gets past a stage that has hypotheses, until one of them is rejected.
+pub proof fn untouched_stage_shuts(stages: [Stage], rejected: [Text], earlier: Int, later: Int) {
+  require are_valid(stages),
+    0 <= earlier < later <= stages.size,
+    not stages[earlier].weights.is_empty()
+  require every entry in stages[earlier].weights { not rejected.has(entry.0) }
+  decreases later
+
+  claim reached(stages, rejected, later).top == 0
+
+  if later > earlier + 1 {
+    untouched_stage_shuts(stages, rejected, earlier, later - 1)
+  } else {
+    total = left(stages[earlier], [])
+    same_is_left(stages[earlier], rejected, [])
+    zero_sum(weights_left(stages[earlier], []))
+    prove weights_left(stages[earlier], [])[0].top > 0
+    prove total.top > 0 and total.minus(total).top == 0
+    prove part_passed(truncation(stages, earlier), total, total).top == 0
+  }
+}
