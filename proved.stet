@@ -299,8 +299,8 @@ pub proof fn gates_list_their_allowances(
   }
 }
 
-// With parallel gates, the order, the adjusted values, the thresholds and the allowance of each
-// stage are exactly those that the definition's formulas give.
+// With parallel gates, the order and its ties, the adjusted values, the thresholds and the
+// allowance of each stage are exactly those that the definition's formulas give.
 pub proof fn parallel_gates_follow_their_definition(
   hypotheses: [Hypothesis],
   allowance: Fraction,
@@ -311,7 +311,9 @@ pub proof fn parallel_gates_follow_their_definition(
       report.trace,
       allowance,
       (now, at) => gatekeeping.share_in(stages, traced(report.trace), now, at),
-    ) and gatekeeping.are_allowances(report.stage_allowances, stages, report.discoveries, allowance)
+    )
+      and gatekeeping.is_in_order(stages, traced(report.trace))
+      and gatekeeping.are_allowances(report.stage_allowances, stages, report.discoveries, allowance)
   }
 
   if decide(hypotheses, allowance, :parallel_gates(stages)) returns report

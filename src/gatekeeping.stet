@@ -4,6 +4,7 @@ part proofs/gatekeeping
 
 import ./fraction { Fraction, as_ratio }
 import ./hypothesis { Hypothesis, has_label }
+import ./need { goes_first }
 import ./ratio {
   Ratio, equal_sum, equal_product, equals_is_transitive, fit_in_one, part_of_sum, plus_associates,
   times_distributes, plus_undoes_minus, times_undoes_over, ratio, sum_of, sum_of_gains, smaller_sum,
@@ -77,6 +78,21 @@ pub spec fn share_in(stages: [Stage], order: [Hypothesis], now: Int, at: Int) ->
     share(stages, labels(order)[..now], order[at].label)
   } else {
     ratio(0, 1)
+  }
+}
+
+// Whether each turn goes to the lowest p-value for what it holds, with ties by label.
+pub spec fn is_in_order(stages: [Stage], order: [Hypothesis]) -> Bool {
+  opaque
+  every at in 0..order.size {
+    every now in 0..=at {
+      goes_first(
+        order[now],
+        share_in(stages, order, now, now),
+        order[at],
+        share_in(stages, order, now, at),
+      )
+    }
   }
 }
 

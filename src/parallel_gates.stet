@@ -7,23 +7,29 @@ import ./fraction { Fraction, as_ratio, within }
 import ./gatekeeping { are_valid, fit, is_in_range, labels, left, names, truncation }
 import ./gates
 import ./hypothesis { Hypothesis, has_label }
+import ./need {
+  Need, equal_needs_go_alike, first_needs_no_more, goes_first, need_of, one_rate_keeps_order,
+  precedes_is_transitive,
+}
 import ./problem { Problem }
 import ./queue { Member, Queue, goes_before, has_its_need, passes_all_once_empty }
 import ./ratio {
-  Ratio, equal_difference, equal_product, equal_terms_fit, equals_compare_alike,
+  Ratio, equal_difference, equal_product, equal_quotient, equal_terms_fit, equals_compare_alike,
   equals_is_transitive, fit_in_one, minus_undoes_plus, ratio, sum_of,
 }
 import ./report { Step, rejected_labels }
 import ./stage { Balance, Stage, balance_is_exact }
 import ./step_down { Turn, Weighted, easiest_go_first, held, listed_rate, tested }
-import ./threshold { clears, equal_shares_need_alike, needed_allowance, needs_no_more }
+import ./threshold { equal_shares_need_alike, needs_no_more }
 
 pub fn turns(hypotheses: [Hypothesis], stages: [Stage]) -> List<Turn> fails Problem {
   proved require hypotheses.all_distinct(each => each.label)
   claim succeeds == fit(stages, hypotheses)
   claim if succeeds { is_permutation(tested(result), hypotheses) }
   claim if succeeds { easiest_go_first(result) and shares_fit(result) }
-  claim if succeeds { are_turns(result, stages) }
+  claim if succeeds {
+    are_turns(result, stages) and gatekeeping.is_in_order(stages, tested(result))
+  }
 
   check_stages(hypotheses, stages)
   var queues = starting_queues(hypotheses, stages)
@@ -246,23 +252,39 @@ fn first_to_meet(queues: [Queue], rates: Map<Size, Fraction>) -> Size {
 
   var first: Size = 0, least: (Fraction, Text)? = none
   for number, rate in rates {
-    invariant if least is some((so_far, _)) {
+    invariant if least is some((so_far, by)) {
       rates.has(first)
-        and every level: Fraction { within(so_far, level) == is_met(first, queues, rates, level) }
+        and Need { amount: as_ratio(so_far), label: by }.equals(next_need(first, queues, rates))
     }
 
     invariant every done, _ in rates {
-      every level: Fraction {
-        if not _rest.has(done) and is_met(done, queues, rates, level) {
-          least is some((so_far, _)) and within(so_far, level)
-        }
-      }
+      _rest.has(done)
+        or (least is not none
+          and next_need(first, queues, rates).precedes(next_need(done, queues, rates)))
     }
 
     next = queues[number].members.last() else panic("an open stage is empty")
-    need = needed_allowance(next.need, rate)
-    prove every level: Fraction { within(need, level) == is_met(number, queues, rates, level) }
+    need = next.need.div(rate)
     label = next.hypothesis.label
+    spec own = Need { amount: as_ratio(need), label }
+    prove own.equals(next_need(number, queues, rates))
+    prove next_need(number, queues, rates).precedes(next_need(number, queues, rates))
+    proof if least is some((so_far, by)) {
+      best = Need { amount: as_ratio(so_far), label: by }
+      equal_needs_go_alike(
+        best,
+        own,
+        next_need(first, queues, rates),
+        next_need(number, queues, rates),
+      )
+      equal_needs_go_alike(
+        own,
+        best,
+        next_need(number, queues, rates),
+        next_need(first, queues, rates),
+      )
+    }
+
     if least is some((so_far, by)) and goes_before(so_far, by, need, label) { continue }
     first = number
     least = (need, label)

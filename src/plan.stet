@@ -70,8 +70,9 @@ pub fn Plan.new(hypotheses: [Hypothesis], procedure: Procedure) -> Plan fails Pr
       :graph(weights) => result is :step_down(turns)
         and graph.holds_only_what_arrived(turns, weights)
         and graph.are_turns(turns, weights)
-      :parallel_gates(stages) =>
-        result is :step_down(turns) and parallel_gates.are_turns(turns, stages)
+      :parallel_gates(stages) => result is :step_down(turns)
+        and parallel_gates.are_turns(turns, stages)
+        and gatekeeping.is_in_order(stages, tested(turns))
     }
   }
 

@@ -3,6 +3,7 @@
 import ./fraction { Fraction, as_ratio, within }
 import ./gatekeeping { is_in_range, left, names }
 import ./hypothesis { Hypothesis }
+import ./need { Need }
 import ./ratio {
   Ratio, equals_is_transitive, minus_undoes_plus, order_keeps_sum, part_of_sum, ratio, sum_of,
   zero_sum,
@@ -12,13 +13,16 @@ import ./stage { Balance, Stage }
 // `need` is the p-value for each unit of weight.
 pub data Member { hypothesis: Hypothesis, weight: Fraction, need: Fraction }
 
+fn Member.is_easier_than(self, other: Member) -> Bool {
+  claim result or other.as_need().precedes(@as_need())
+
+  goes_before(@need, @hypothesis.label, other.need, other.hypothesis.label)
+}
+
 // The last member goes first.
 pub type Queue { pub readonly members: List<Member>, pub readonly balance: Balance }
   claim every member in @members { has_its_need(member) }
-  claim every at, member in @members {
-    every before in 0..at { within(member.need, @members[before].need) }
-  }
-
+  claim end_with_easiest(@members)
   claim as_ratio(@balance.left).equals(weight_of(@members))
 
 pub fn Queue.new(stage: Stage, truncation: Fraction, p_values: Map<Text, Fraction>) -> Queue {
@@ -58,15 +62,15 @@ pub fn Queue.new(stage: Stage, truncation: Fraction, p_values: Map<Text, Fractio
 
 fn easiest_last(take members: List<Member>) -> List<Member> {
   claim is_permutation(result, old members)
-  claim every at, member in result {
-    every before in 0..at { within(member.need, result[before].need) }
-  }
+  claim end_with_easiest(result)
 
-  members.sort_with((a, b) => goes_before(b.need, b.hypothesis.label, a.need, a.hypothesis.label))
+  members.sort_with((a, b) => b.is_easier_than(a))
 
   // The prover can't follow a sort whose comparison allocates, so the order is checked instead.
   for at in 1..members.size {
-    if not members[at].need.is_at_most(members[at - 1].need) { panic("a stage isn't in order") }
+    invariant end_with_easiest(members[..min(at, members.size)])
+
+    if members[at - 1].is_easier_than(members[at]) { panic("a stage isn't in order") }
   }
 
   members
@@ -94,10 +98,22 @@ pub fn Queue.reject_next(edit self) -> Member {
 }
 
 // The lower need goes first, and ties go by label.
-pub fn goes_before(need: Fraction, label: Str, other_need: Fraction, other_label: Str) -> Bool {
-  claim if result { within(need, other_need) } else { within(other_need, need) }
+pub fn goes_before(need: Fraction, label: Text, other_need: Fraction, other_label: Text) -> Bool {
+  spec own = Need { amount: as_ratio(need), label }
+  spec other = Need { amount: as_ratio(other_need), label: other_label }
+  claim if result { own.precedes(other) } else { other.precedes(own) }
 
   if label < other_label { need.is_at_most(other_need) } else { not other_need.is_at_most(need) }
+}
+
+pub spec fn Member.as_need(self) -> Need {
+  Need { amount: as_ratio(@need), label: @hypothesis.label }
+}
+
+pub spec fn end_with_easiest(members: [Member]) -> Bool {
+  every at, member in members {
+    every before in 0..at { member.as_need().precedes(members[before].as_need()) }
+  }
 }
 
 pub spec fn has_its_need(member: Member) -> Bool {

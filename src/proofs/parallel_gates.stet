@@ -38,18 +38,18 @@ spec fn are_rates(rates: Map<Size, Fraction>, queues: [Queue], count: Int) -> Bo
   }
 }
 
-// Whether the next hypothesis of a stage meets its threshold at this level.
-spec fn is_met(number: Int, queues: [Queue], rates: Map<Size, Fraction>, level: Fraction) -> Bool {
-  0 <= number < queues.size
-    and queues[number].members.last() is some(next)
-    and clears(next.need, listed_rate(rates, number), level)
+// What the next hypothesis of an open stage needs.
+spec fn next_need(number: Int, queues: [Queue], rates: Map<Size, Fraction>) -> Need {
+  if 0 <= number < queues.size and queues[number].members.last() is some(next) {
+    next.as_need().over(listed_rate(rates, number))
+  } else {
+    Need { amount: ratio(0, 1), label: "" }
+  }
 }
 
 spec fn is_easiest(first: Int, queues: [Queue], rates: Map<Size, Fraction>) -> Bool {
   every number, _ in rates {
-    every level: Fraction {
-      if is_met(number, queues, rates, level) { is_met(first, queues, rates, level) }
-    }
+    next_need(first, queues, rates).precedes(next_need(number, queues, rates))
   }
 }
 
@@ -61,6 +61,7 @@ spec fn is_taken(turn: Turn, before: [Queue], after: [Queue]) -> Bool {
 
   (was, is_now) = (before[now.stage], after[now.stage])
   are_rates(now.rates, before, before.size)
+    and listed_rate(now.rates, now.stage).top > 0
     and is_easiest(now.stage, before, now.rates)
     and was.members.last() is some(member)
     and was.members == is_now.members + [member]
@@ -105,25 +106,18 @@ proof fn the_rest_are_shut(rates: Map<Size, Fraction>, queues: [Queue], from: In
   }
 }
 
-// Dividing both the p-value and the share by the weight changes no verdict.
-proof fn need_stands_for_p(member: Member, rate: Ratio, level: Fraction) {
-  require has_its_need(member)
+// It makes no difference whether a p-value is divided by its weight or by its rate first.
+proof fn need_is_exact(member: Member, rate: Ratio, share: Ratio) {
+  require has_its_need(member), rate.times(as_ratio(member.weight)).equals(share)
 
-  claim clears(member.hypothesis.p, rate.times(as_ratio(member.weight)), level)
-    == clears(member.need, rate, level)
+  claim member.as_need().over(rate).equals(need_of(member.hypothesis, share))
+  claim (share.top == 0) == (rate.top == 0)
 
-  (p, w) = (member.hypothesis.p, member.weight)
-  prove member.need.top() * (p.bottom() * w.top()) == (p.top() * w.bottom()) * member.need.bottom()
-  equals_compare_alike(
-    as_ratio(member.need),
-    rate.times(as_ratio(level)),
-    Ratio { top: p.top() * w.bottom(), bottom: p.bottom() * w.top() },
-    rate.times(as_ratio(level)),
-  )
-}
-
-proof fn lower_need_clears(low: Fraction, high: Fraction, rate: Ratio, level: Fraction) {
-  claim if within(low, high) and clears(high, rate, level) { clears(low, rate, level) }
+  (p, weight, amount) =
+    (as_ratio(member.hypothesis.p), as_ratio(member.weight), as_ratio(member.need).over(rate))
+  equal_quotient(amount, as_ratio(member.need), rate, p.over(weight), rate)
+  prove p.over(weight).over(rate) == p.over(rate.times(weight))
+  equal_quotient(amount, p, rate.times(weight), p, share)
 }
 
 // A queue's members are in order, so none in any queue is easier than the easiest next one.
@@ -131,35 +125,42 @@ proof fn none_is_easier(
   first: Int,
   number: Int,
   at: Int,
+  share: Ratio,
+  other_share: Ratio,
   queues: [Queue],
   rates: Map<Size, Fraction>,
 ) {
-  require 0 <= first < queues.size,
-    not queues[first].members.is_empty(),
-    is_easiest(first, queues, rates)
+  require 0 <= first < queues.size, not queues[first].members.is_empty()
+  require listed_rate(rates, first).top > 0, is_easiest(first, queues, rates)
   require 0 <= number < queues.size, 0 <= at < queues[number].members.size
 
   spec next = queues[first].members[queues[first].members.size - 1]
   spec other = queues[number].members[at]
-  claim needs_no_more(
-    next.hypothesis.p,
-    listed_rate(rates, first).times(as_ratio(next.weight)),
-    other.hypothesis.p,
-    listed_rate(rates, number).times(as_ratio(other.weight)),
-  )
 
-  head = queues[number].members[queues[number].members.size - 1]
-  prove within(head.need, other.need)
-  prove every level: Fraction {
-    if clears(other.hypothesis.p, listed_rate(rates, number).times(as_ratio(other.weight)), level) {
-      clears(next.hypothesis.p, listed_rate(rates, first).times(as_ratio(next.weight)), level)
-    }
-  } by {
-    need_stands_for_p(other, listed_rate(rates, number), level)
-    lower_need_clears(head.need, other.need, listed_rate(rates, number), level)
-    prove rates.has(number) and is_met(number, queues, rates, level)
-    prove is_met(first, queues, rates, level)
-    need_stands_for_p(next, listed_rate(rates, first), level)
+  require listed_rate(rates, first).times(as_ratio(next.weight)).equals(share)
+  require listed_rate(rates, number).times(as_ratio(other.weight)).equals(other_share)
+
+  claim goes_first(next.hypothesis, share, other.hypothesis, other_share)
+
+  rate = listed_rate(rates, number)
+  need_is_exact(next, listed_rate(rates, first), share)
+  need_is_exact(other, rate, other_share)
+  if rate.top > 0 {
+    head = queues[number].members[queues[number].members.size - 1]
+    prove head.as_need().precedes(other.as_need())
+    one_rate_keeps_order(head.as_need(), other.as_need(), rate)
+    prove rates.has(number)
+    precedes_is_transitive(
+      next_need(first, queues, rates),
+      next_need(number, queues, rates),
+      other.as_need().over(rate),
+    )
+    equal_needs_go_alike(
+      next_need(first, queues, rates),
+      other.as_need().over(rate),
+      need_of(next.hypothesis, share),
+      need_of(other.hypothesis, other_share),
+    )
   }
 }
 
@@ -202,7 +203,7 @@ spec fn are_queues(
     and every number, each in queues { is_queue(each, number, rejected, hypotheses, stages) }
 }
 
-// Whether the turn has the definition's shares, and no unrejected hypothesis needs less allowance.
+// Whether the turn has the definition's shares, and goes before each unrejected hypothesis.
 spec fn is_turn(turn: Turn, rejected: [Text], hypotheses: [Hypothesis], stages: [Stage]) -> Bool {
   opaque
   :weighted(now) = turn.waiting else return false
@@ -218,10 +219,10 @@ spec fn is_turn(turn: Turn, rejected: [Text], hypotheses: [Hypothesis], stages: 
     })
     and every other in hypotheses {
       rejected.has(other.label)
-        or needs_no_more(
-          turn.hypothesis.p,
+        or goes_first(
+          turn.hypothesis,
           gatekeeping.share(stages, rejected, label),
-          other.p,
+          other,
           gatekeeping.share(stages, rejected, other.label),
         )
     }
@@ -418,16 +419,15 @@ proof fn turn_is_exact(
 
     prove every number, each in before {
       every at, member in each.members {
-        needs_no_more(
-          turn.hypothesis.p,
+        goes_first(
+          turn.hypothesis,
           share,
-          member.hypothesis.p,
+          member.hypothesis,
           gatekeeping.share(stages, rejected, member.hypothesis.label),
         )
       }
     } by {
       prove is_queue(each, number, rejected, hypotheses, stages)
-      none_is_easier(now.stage, number, at, before, now.rates)
       share_is_exact(
         listed_rate(now.rates, number),
         number,
@@ -435,24 +435,20 @@ proof fn turn_is_exact(
         rejected,
         stages,
       )
-      equal_shares_need_alike(
-        turn.hypothesis.p,
-        listed,
-        member.hypothesis.p,
-        listed_rate(now.rates, number).times(as_ratio(member.weight)),
+      none_is_easier(
+        now.stage,
+        number,
+        at,
         share,
         gatekeeping.share(stages, rejected, member.hypothesis.label),
+        before,
+        now.rates,
       )
     }
 
     prove every other in hypotheses {
       if not rejected.has(other.label) {
-        needs_no_more(
-          turn.hypothesis.p,
-          share,
-          other.p,
-          gatekeeping.share(stages, rejected, other.label),
-        )
+        goes_first(turn.hypothesis, share, other, gatekeeping.share(stages, rejected, other.label))
       }
     } by {
       is_waiting(other, before, rejected, hypotheses, stages)
@@ -613,6 +609,7 @@ proof fn turns_are_exact(turns: [Turn], hypotheses: [Hypothesis], stages: [Stage
   require gatekeeping.have_no_repeats(stages), are_turns_so_far(turns, hypotheses, stages)
 
   claim are_turns(turns, stages) and easiest_go_first(turns)
+  claim gatekeeping.is_in_order(stages, tested(turns))
 
   order = tested(turns)
   prove every at in 0..turns.size {
@@ -633,6 +630,22 @@ proof fn turns_are_exact(turns: [Turn], hypotheses: [Hypothesis], stages: [Stage
     }
   }
 
+  prove every at in 0..turns.size {
+    every now in 0..=at {
+      goes_first(
+        order[now],
+        gatekeeping.share_in(stages, order, now, now),
+        order[at],
+        gatekeeping.share_in(stages, order, now, at),
+      )
+    }
+  } by {
+    prove is_turn(turns[now], labels(order)[..now], hypotheses, stages)
+    prove is_turn(turns[at], labels(order)[..at], hypotheses, stages)
+    prove hypotheses.has(order[at]) and not labels(order)[..at].has(order[at].label)
+    prove not labels(order)[..now].has(order[at].label)
+  }
+
   prove every now, turn in turns {
     every at in now + 1..turns.size {
       needs_no_more(
@@ -643,10 +656,12 @@ proof fn turns_are_exact(turns: [Turn], hypotheses: [Hypothesis], stages: [Stage
       )
     }
   } by {
-    prove is_turn(turn, labels(order)[..now], hypotheses, stages)
-    prove is_turn(turns[at], labels(order)[..at], hypotheses, stages)
-    prove hypotheses.has(order[at]) and not labels(order)[..at].has(order[at].label)
-    prove not labels(order)[..now].has(order[at].label)
+    first_needs_no_more(
+      order[now],
+      gatekeeping.share_in(stages, order, now, now),
+      order[at],
+      gatekeeping.share_in(stages, order, now, at),
+    )
     equal_shares_need_alike(
       turn.hypothesis.p,
       held(turns, now, now),
