@@ -4,8 +4,9 @@ import ./manytests { Fraction, Graph, Hypothesis, Procedure, Stage, decide }
 import ./src/bretz
 import ./src/budget { stays_within, thresholds_fit }
 import ./src/definition { follows_its_turns, steps_down }
+import ./src/earlier_stages { differ_only_later, early_ones_fare_alike, fare_alike, is_run }
 import ./src/fraction { is_proper, within }
-import ./src/gatekeeping { labels, names }
+import ./src/gatekeeping { is_early, labels, names }
 import ./src/gates { keeps_stages }
 import ./src/hypothesis { by_label, is_rising }
 import ./src/plan { Plan }
@@ -364,6 +365,67 @@ pub proof fn parallel_gates_open_in_order(
         gatekeeping.label_is_found(stages, before, later, step.label)
       }
     }
+  }
+}
+
+// With parallel gates, changing p-values after the first `count` stages never changes the
+// threshold, the adjusted value or the verdict of a hypothesis in those.
+pub proof fn later_stages_change_nothing_earlier(
+  a: [Hypothesis],
+  b: [Hypothesis],
+  allowance: Fraction,
+  stages: List<Stage>,
+  count: Size,
+) {
+  require differ_only_later(a, b, stages, count)
+
+  claim if decide(a, allowance, :parallel_gates(stages)) returns before
+      and decide(b, allowance, :parallel_gates(stages)) returns after {
+    every step in before.trace {
+      every same in after.trace {
+        if step.label == same.label and is_early(stages, count, step.label) {
+          fare_alike(step, same)
+        }
+      }
+    }
+  }
+
+  parallel_trace_is_a_run(a, allowance, stages)
+  parallel_trace_is_a_run(b, allowance, stages)
+  if decide(a, allowance, :parallel_gates(stages)) returns before
+      and decide(b, allowance, :parallel_gates(stages)) returns after {
+    permutation_has_same_items(traced(before.trace), a)
+    permutation_has_same_items(traced(after.trace), b)
+    prove differ_only_later(traced(before.trace), traced(after.trace), stages, count)
+    prove every i, step in before.trace {
+      every j, same in after.trace {
+        if step.label == same.label and is_early(stages, count, step.label) {
+          fare_alike(step, same)
+        }
+      }
+    } by {
+      early_ones_fare_alike(before.trace, after.trace, i, j, stages, count, allowance)
+    }
+  }
+}
+
+proof fn parallel_trace_is_a_run(
+  hypotheses: [Hypothesis],
+  allowance: Fraction,
+  stages: List<Stage>,
+) {
+  claim if decide(hypotheses, allowance, :parallel_gates(stages)) returns report {
+    is_run(report.trace, stages, allowance)
+  }
+
+  parallel_gates_follow_their_definition(hypotheses, allowance, stages)
+  if decide(hypotheses, allowance, :parallel_gates(stages)) returns report
+      and Plan(by_label(hypotheses), :parallel_gates(stages)) returns :step_down(turns) {
+    gatekeeping.fit_in_any_order(stages, traced(report.trace), hypotheses)
+    prove traced(report.trace).all_distinct(each => each.label)
+    prove shows_shares(report.trace, turns, allowance) and is_proper(allowance)
+    prove every at, step in report.trace { step.is_rejected == (at < rejections(report.trace)) }
+    prove every step in report.trace { step.is_rejected == within(step.adjusted, allowance) }
   }
 }
 

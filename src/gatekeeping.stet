@@ -115,6 +115,12 @@ pub spec fn names(stage: Stage, label: Text) -> Bool {
   any entry in stage.weights { entry.0 == label }
 }
 
+// Whether the label is in one of the first `count` stages.
+pub spec fn is_early(stages: [Stage], count: Int, label: Text) -> Bool {
+  opaque
+  any number, stage in stages { number < count and names(stage, label) }
+}
+
 // This is 0 if the label isn't in the stage.
 pub spec fn weight(stage: Stage, label: Text) -> Ratio {
   opaque

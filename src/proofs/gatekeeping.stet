@@ -157,8 +157,7 @@ proof fn terms_regroup(sum: Ratio, a: Ratio, b: Ratio, c: Ratio, d: Ratio) {
 // A label's share, if it's in one of the first `count` stages, and otherwise 0.
 spec fn early_share(stages: [Stage], rejected: [Text], count: Int, label: Text) -> Ratio {
   opaque
-  is_early = any number, stage in stages { number < count and names(stage, label) }
-  if is_early { share(stages, rejected, label) } else { ratio(0, 1) }
+  if is_early(stages, count, label) { share(stages, rejected, label) } else { ratio(0, 1) }
 }
 
 proof fn one_more_stage(stages: [Stage], rejected: [Text], last: Int, label: Text) {
