@@ -25,7 +25,7 @@ sleep faced 1/40, and adjusts to 0.06
 mood faced 1/40, and adjusts to 0.2
 ```
 
-`stet run demo/main.stet` puts a small trial through all four procedures.
+`stet run demo/main.stet` puts a small trial through all five procedures.
 
 ## Procedures
 
@@ -34,6 +34,7 @@ mood faced 1/40, and adjusts to 0.2
 | `:holm` | Those that are left share the allowance equally, and the smallest p-value goes next. | The chance of any false discovery |
 | `:benjamini_hochberg` | Finds the last rank k of m whose p-value is within k/m of the allowance, and rejects up to there. | The expected share of false discoveries, if the tests are independent or positively dependent |
 | `:gates([["pain"], ["sleep", "mood"]])` | Tests each stage by Holm. The whole allowance passes on once all of a stage is rejected. | The chance of any false discovery |
+| `:parallel_gates(stages)` | Tests each stage by weighted, truncated Holm. Each rejection passes some allowance on, so a later stage can open though an earlier one isn't all rejected. | The chance of any false discovery |
 | `:graph(graph)` | Each hypothesis holds a share of the allowance, and passes it along its edges when it's rejected (Bretz, Maurer, Brannath and Posch, 2009). | The chance of any false discovery |
 
 For a graph, import `Graph` too. Here pain starts with all of the allowance, and passes three quarters to sleep and the rest to mood:
@@ -46,20 +47,72 @@ graph.edges[("pain", "mood")] = Fraction(1, 4)
 report = manytests.decide(hypotheses, Fraction(1, 20), :graph(graph))  // Rejects pain and sleep.
 ```
 
+### Parallel gates
+
+This trial has two primary outcomes and two secondary ones. Function misses, so `:gates` would claim pain alone. Parallel gates claim sleep too:
+
+```stet
+import stats/manytests { Fraction, Hypothesis, Stage }
+
+fn main() {
+  hypotheses = [
+    Hypothesis("pain", "0.01"),
+    Hypothesis("function", "0.06"),
+    Hypothesis("sleep", "0.005"),
+    Hypothesis("mood", "0.02"),
+  ]
+
+  primary = Stage(["pain", "function"], truncation: Fraction(1, 2))
+  secondary = Stage(["sleep", "mood"], truncation: Fraction(1))
+  report = manytests.decide(hypotheses, Fraction(1, 20), :parallel_gates([primary, secondary]))
+
+  Console.print("discoveries: {report.discoveries.join(", ")}")
+  for at, amount in report.stage_allowances { Console.print("stage {at + 1} got {amount}") }
+}
+```
+```
+discoveries: pain, sleep
+stage 1 got 1/20
+stage 2 got 1/80
+```
+
+Labels alone have equal weights. Otherwise give each a weight above 0. They're relative within their stage, so 3 and 1 mean the same as 0.75 and 0.25:
+
+```stet
+primary = Stage {
+  weights: [("pain", Fraction.parse("2.5")), ("function", Fraction(1))],
+  truncation: Fraction(1, 2),
+}
+```
+
+The first stage gets all of the allowance. Say that a stage gets A and has a truncation t, from 0 to 1, that its weights add up to W, and that those not yet rejected add up to L.
+- An unrejected hypothesis of weight w holds A × (t × w/L + (1 − t) × w/W).
+- The stage passes A × (1 − t) × (W − L)/W to the next, or all of A once it's wholly rejected or if it's empty. Nothing flows back. So a higher t favors the stage's own hypotheses, and 1 is all or nothing.
+- The last stage that has any hypotheses uses t = 1, whatever was written. So one stage alone is weighted Holm.
+
+Of those that hold something, in any stage, the one with the lowest p-value for what it holds goes next, with ties by label.
+
 ## What goes in and comes out
 
 Make a `Fraction` with `Fraction(1, 20)`, `Fraction.parse("5e-8")` or `Fraction.from_float(0.05)`, which takes the decimal that an F64 or an F32 prints as. If you have a p-value as a Fraction, write `Hypothesis { label, p }`.
 
-A `Report` has `adjusted`, a Map from each label to its adjusted p-value, `discoveries`, the rejected labels, and `trace`. Each `Step` of the trace has a `label`, `p`, `threshold`, `adjusted` and `is_rejected`. The threshold is the one that settled the hypothesis, and is none if no allowance reached it. So some differ from a textbook's column of thresholds by rank:
-- Once Holm, gates or a graph stop, those that are left face the shares that they held at that point.
+A `Report` has `adjusted`, a Map from each label to its adjusted p-value, `discoveries`, the rejected labels, `trace` and `stage_allowances`. Each `Step` of the trace has a `label`, `p`, `threshold`, `adjusted` and `is_rejected`. The threshold is the one that settled the hypothesis, and is none if no allowance reached it. So some differ from a textbook's column of thresholds by rank:
+- Once Holm, either kind of gates or a graph stop, those that are left face the shares that they held at that point.
 - All of Benjamini-Hochberg's discoveries face the threshold of the last one.
+
+`stage_allowances` lists the allowance that had reached each stage when testing stopped, for both kinds of gates. It has one amount for each stage as written, empty ones too, and 0 for a shut one. For the other procedures it's empty.
 
 `decide` fails with a `Problem` if:
 - the allowance isn't above 0 and below 1, a p-value is above 1, or a label is used twice;
-- gates or a graph name an unknown label or leave a hypothesis out, or gates name one twice;
+- either kind of gates or a graph name an unknown label or leave a hypothesis out, or either kind of gates name one twice;
+- parallel gates have a weight of 0, or a truncation above 1 in any stage;
 - a graph's starting shares, or the edges out of one hypothesis, add up to more than 1, or an edge above 0 leads to its own start.
 
-A million hypotheses take a few seconds and about 1 GB with Holm, Benjamini-Hochberg or gates. Graphs are for smaller jobs. Even with no edges, their time and memory grow with the square of their size, and weights with many digits make them much slower:
+A million hypotheses take a few seconds and about 1 GB with Holm, Benjamini-Hochberg or gates.
+
+With parallel gates, 100,000 hypotheses in three stages take about a second and 150 MB, or 2 seconds if the weights have 17 digits. Time and memory grow with the number of hypotheses times the number of stages that hold allowance at once. Finished and shut stages cost little, but 100,000 hypotheses in a hundred stages that all stay open take 35 seconds and 1.6 GB. Weights with thousands of different denominators, such as 1/k for the kth, make every threshold a very long fraction, so round those to decimals.
+
+Graphs are meant for hundreds of hypotheses. Even with no edges, their time and memory grow with the square of their size, and weights with many digits make them much slower:
 
 | Graph | Short weights, such as 1/4 | Weights of 17 digits, as floats have |
 |-|-|-|
@@ -84,11 +137,17 @@ For every procedure, whenever `decide` returns a report:
 The adjusted values and the thresholds are exactly those of each procedure's definition:
 - For Holm and Benjamini-Hochberg, that's the published one.
 - With gates, those that are left in the open stage share the allowance equally, and the smallest p-value goes next. Later stages hold nothing.
+- With parallel gates, the shares follow the formulas above, as src/gatekeeping.stet writes them out, and the hypothesis that needs the least allowance goes next, with ties by label.
 - In a graph, the shares follow the formulas of Bretz and others, as src/bretz.stet writes them out, and the hypothesis that needs the least allowance goes next.
 
+The allowance that's listed for a stage of gates is all of it if everything in the earlier stages is rejected, and otherwise 0. For parallel gates, it's what the formulas pass on after the discoveries. The other procedures list none.
+
+With parallel gates, changing p-values in later stages never changes the threshold, the adjusted value or the verdict of a hypothesis in an earlier stage.
+
 No allowance is made up, or gets past a gate:
-- With Holm, gates or a graph, no threshold is above the allowance, and those of the hypotheses that weren't rejected add up to no more than it. For gates and graphs, that's also proved of the shares that were held before each rejection. Benjamini-Hochberg doesn't share the allowance out, so its thresholds can add up to more.
+- With Holm, either kind of gates or a graph, no threshold is above the allowance, and those of the hypotheses that weren't rejected add up to no more than it. For both kinds of gates and for graphs, that's also proved of the shares that were held before each rejection. Benjamini-Hochberg doesn't share the allowance out, so its thresholds can add up to more.
 - With gates, nothing in a stage is rejected unless everything in the earlier stages is.
+- With parallel gates, nothing in a stage is rejected unless each earlier stage is empty or has a discovery.
 - In a graph, each discovery either started with some allowance, or has an edge above 0 from an earlier discovery.
 
 Adding, multiplying and dividing fractions are exact, and so is comparing them with `is_at_most`. No index or division in the package's own code can fail, unless you give a Fraction a negative number or a zero divisor.
@@ -97,17 +156,18 @@ The proofs start from p-values that are already Fractions, and cover the calls t
 
 ## What's checked on every call
 
-- That the p-values were sorted, for Holm, Benjamini-Hochberg and each stage of gates.
+- That the p-values were sorted, for Holm, Benjamini-Hochberg and each stage of either kind of gates.
 - That a common factor divides exactly.
 
 If either check failed, the call would panic.
 
 ## What's only tested
 
-- That ties go by label.
+- That ties go by label, other than in parallel gates.
+- That parallel gates with equal weights and every truncation 1 give exactly the report of gates, and that scaling a stage's weights changes nothing.
 - That it makes no difference in which order you write a stage's labels, or a graph's shares and edges.
-- Which `Problem` a refusal gives, the label that it names, and its wording.
+- Which `Problem` a refusal gives, the label or the stage that it names, and its wording.
 - Reading and printing fractions, converting them to and from floats, and keeping them in lowest terms, which `==` relies on.
-- That a graph's formulas give the same answers as testing every set of hypotheses. That's compared with a slow model on graphs of five.
+- That the formulas of a graph or of parallel gates give the same answers as testing every set of hypotheses. That's compared with slow models, on graphs of five and on parallel gates of up to eight.
 
 That these procedures control error rates is the published theory, and isn't proved here.

@@ -1,6 +1,6 @@
 // A trial of two doses of a painkiller. Each dose has a main outcome (pain) and a second one
 // (sleep). The same four p-values go through each procedure.
-import manytests { Fraction, Graph, Hypothesis, Report }
+import manytests { Fraction, Graph, Hypothesis, Report, Stage }
 
 fn main() {
   hypotheses = [
@@ -19,6 +19,19 @@ fn main() {
     ["sleep, high dose", "sleep, low dose"],
   ]
   show("Gates: pain, then sleep", manytests.decide(hypotheses, allowance, :gates(stages)))
+
+  // Pain at the high dose has three times the weight of pain at the low one.
+  weighted: List<Stage> = [
+    Stage {
+      weights: [("pain, high dose", Fraction(3)), ("pain, low dose", Fraction(1))],
+      truncation: Fraction(1, 4),
+    },
+    Stage(["sleep, high dose", "sleep, low dose"], Fraction(1)),
+  ]
+  show(
+    "Parallel gates: pain, then sleep",
+    manytests.decide(hypotheses, allowance, :parallel_gates(weighted)),
+  )
   show("Graph: each dose on its own", manytests.decide(hypotheses, allowance, :graph(by_dose())))
 }
 
@@ -42,6 +55,10 @@ fn show(title: Str, report: Report) {
     verdict = if step.is_rejected { "rejected" } else { "kept" }
     numbers = "p {rounded(step.p)}  threshold {faced}  adjusted {rounded(step.adjusted)}"
     Console.print("  {step.label.pad_end(16)}  {numbers}  {verdict}")
+  }
+
+  if not report.stage_allowances.is_empty() {
+    Console.print("  The stages got {report.stage_allowances.map(rounded).join(" and ")}")
   }
 }
 
