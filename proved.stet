@@ -391,12 +391,12 @@ pub proof fn later_stages_change_nothing_earlier(
   }
 
   parallel_trace_is_a_run(a, allowance, stages)
+
+  // The same holds for the changed p-values.
   parallel_trace_is_a_run(b, allowance, stages)
   if decide(a, allowance, :parallel_gates(stages)) returns before
       and decide(b, allowance, :parallel_gates(stages)) returns after {
-    permutation_has_same_items(traced(before.trace), a)
     permutation_has_same_items(traced(after.trace), b)
-    prove differ_only_later(traced(before.trace), traced(after.trace), stages, count)
     prove every i, step in before.trace {
       every j, same in after.trace {
         if step.label == same.label and is_early(stages, count, step.label) {
@@ -424,8 +424,6 @@ proof fn parallel_trace_is_a_run(
     gatekeeping.fit_in_any_order(stages, traced(report.trace), hypotheses)
     prove traced(report.trace).all_distinct(each => each.label)
     prove shows_shares(report.trace, turns, allowance) and is_proper(allowance)
-    prove every at, step in report.trace { step.is_rejected == (at < rejections(report.trace)) }
-    prove every step in report.trace { step.is_rejected == within(step.adjusted, allowance) }
   }
 }
 

@@ -5,7 +5,7 @@ import ./fraction { Fraction, as_ratio, is_proper, within }
 import ./gatekeeping { fit, is_early, is_in_order, labels, names, reached, share, share_in }
 import ./hypothesis { Hypothesis, has_label }
 import ./need { first_needs_no_more, goes_first, only_one_goes_first }
-import ./ratio { Ratio, equals_is_transitive }
+import ./ratio { Ratio }
 import ./report { Step, rejections, traced }
 import ./stage { Stage }
 import ./threshold { clears, is_threshold }
@@ -77,7 +77,6 @@ proof fn reach_alike(a: [Text], b: [Text], stages: [Stage], count: Int, number: 
 
   prove every entry in stages[number].weights { is_early(stages, count, entry.0) }
 
-  gatekeeping.same_is_left(stages[number], a, b)
   if number > 0 { reach_alike(a, b, stages, count, number - 1) }
 }
 
@@ -110,10 +109,7 @@ proof fn next_goes_first(
   share_alike(labels(a)[..i], labels(b)[..j], stages, count, label)
   early_is_present(a, stages, count, label)
   prove not labels(b)[..j].has(label)
-  prove not labels(a)[..i].has(label)
   if a.find_where(each => each.label == label) is some(at) {
-    prove labels(a)[at] == label and at >= i
-    prove a[at] == b[j]
     prove goes_first(a[i], share_in(stages, a, i, i), a[at], share_in(stages, a, i, at))
   }
 }
@@ -130,8 +126,6 @@ proof fn keep_agreeing(a: [Text], b: [Text], i: Int, j: Int, stages: [Stage], co
   claim is_early(stages, count, a[i]) or agree(a[..i + 1], b[..j], stages, count)
   claim is_early(stages, count, b[j]) or agree(a[..i], b[..j + 1], stages, count)
   claim a[i] != b[j] or agree(a[..i + 1], b[..j + 1], stages, count)
-
-  prove a[..i + 1] == a[..i] + [a[i]] and b[..j + 1] == b[..j] + [b[j]]
 }
 
 // Both orders take the early hypotheses in the same sequence. This walks along them from i and j.
@@ -160,8 +154,9 @@ proof fn stay_in_step(
   } else {
     next_goes_first(a, b, i, j, stages, count)
     next_goes_first(b, a, j, i, stages, count)
+
+    // Each goes before the other, so they're the same hypothesis.
     only_one_goes_first(a[i], share_in(stages, a, i, i), b[j], share_in(stages, b, j, j))
-    prove (i == at) == (j == same)
     if i < at { stay_in_step(a, b, i + 1, j + 1, at, same, stages, count) }
   }
 }
@@ -206,8 +201,6 @@ proof fn later_ones_pass(
   claim passes(order, now, stages, level)
 
   all = labels(order)
-  prove all[..next] == all[..now] + all[now..next]
-  prove every label in all[now..next] { not is_early(stages, count, label) }
   share_alike(all[..now], all[..next], stages, count, order[next].label)
   first_needs_no_more(
     order[now],
@@ -238,7 +231,6 @@ proof fn pass_alike(
   } by {
     if k < same {
       prove labels(b)[..same][k] == b[k].label
-      prove labels(a)[..at].has(b[k].label)
       if labels(a)[..at].find_where(label => label == b[k].label) is some(twin) {
         turns_alike(a, b, twin, k, stages, count)
       }
@@ -271,8 +263,6 @@ proof fn adjust_alike(
   claim within(a[at].adjusted, level) == within(b[same].adjusted, level)
 
   (first, second) = (traced(a), traced(b))
-  prove within(a[at].adjusted, level) == every k in 0..=at { passes(first, k, stages, level) }
-  prove within(b[same].adjusted, level) == every k in 0..=same { passes(second, k, stages, level) }
   if within(a[at].adjusted, level) { pass_alike(first, second, at, same, stages, count, level) }
   if within(b[same].adjusted, level) { pass_alike(second, first, same, at, stages, count, level) }
 }
@@ -295,7 +285,6 @@ proof fn discovered_alike(
   if labels(traced(a))[..rejections(a)].find_where(each => each == label) is some(at)
       and traced(b).find_where(each => each.label == label) is some(same) {
     adjust_alike(a, b, at, same, stages, count, allowance, allowance)
-    prove same < rejections(b) and labels(traced(b))[..rejections(b)][same] == label
   }
 }
 
@@ -306,10 +295,6 @@ proof fn face_alike(a: Fraction?, b: Fraction?, held: Ratio, allowance: Fraction
     b is some(other) and as_ratio(own).equals(as_ratio(other))
   } else {
     b is none
-  }
-
-  if a is some(own) and b is some(other) {
-    equals_is_transitive(as_ratio(own), held.times(as_ratio(allowance)), as_ratio(other))
   }
 }
 
@@ -332,7 +317,6 @@ pub proof fn early_ones_fare_alike(
 
   // The two adjusted values are within the same levels, and each is a level unless it's 1.
   (own, other) = (a[at].adjusted, b[same].adjusted)
-  adjust_alike(a, b, at, same, stages, count, allowance, allowance)
   if is_proper(own) { adjust_alike(a, b, at, same, stages, count, allowance, own) }
   if is_proper(other) {
     adjust_alike(a, b, at, same, stages, count, allowance, other)

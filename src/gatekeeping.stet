@@ -6,9 +6,9 @@ import ./fraction { Fraction, as_ratio }
 import ./hypothesis { Hypothesis, has_label }
 import ./need { goes_first }
 import ./ratio {
-  Ratio, equal_sum, equal_product, equals_is_transitive, fit_in_one, part_of_sum, plus_associates,
-  times_distributes, plus_undoes_minus, times_undoes_over, ratio, sum_of, sum_of_gains, smaller_sum,
-  sum_without, zero_sum,
+  Ratio, equal_product, equal_sum, equals_is_transitive, fit_in_one, part_of_sum, plus_associates,
+  plus_undoes_minus, ratio, smaller_sum, sum_of, sum_of_gains, sum_without, times_distributes,
+  times_undoes_over, zero_sum,
 }
 import ./stage { Stage }
 

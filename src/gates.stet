@@ -233,10 +233,6 @@ pub proof fn kept_one_shuts(
         any before in 0..at { traced(trace)[before].label == label }
       }
     }
-
-    prove every earlier in 0..open {
-      every label in stages[earlier] { discoveries.has(label) }
-    }
   }
 }
 

@@ -1,7 +1,7 @@
 // Which of two hypotheses goes first, ties included. This is only for claims.
 import ./fraction { Fraction, as_ratio }
 import ./hypothesis { Hypothesis }
-import ./ratio { Ratio, equal_quotient, equals_compare_alike }
+import ./ratio { Ratio }
 import ./threshold { clears, needs_no_more }
 
 // The amount is a p-value over what it holds.
@@ -44,9 +44,6 @@ pub proof fn equal_needs_go_alike(a: Need, b: Need, same_a: Need, same_b: Need) 
   require a.equals(same_a), b.equals(same_b)
 
   claim a.precedes(b) == same_a.precedes(same_b)
-
-  equals_compare_alike(a.amount, b.amount, same_a.amount, same_b.amount)
-  equals_compare_alike(b.amount, a.amount, same_b.amount, same_a.amount)
 }
 
 pub proof fn one_rate_keeps_order(a: Need, b: Need, rate: Ratio) {
@@ -55,7 +52,6 @@ pub proof fn one_rate_keeps_order(a: Need, b: Need, rate: Ratio) {
   claim a.over(rate).precedes(b.over(rate))
 
   prove a.amount.over(rate).is_at_most(b.amount.over(rate)) == a.amount.is_at_most(b.amount)
-  prove b.amount.over(rate).is_at_most(a.amount.over(rate)) == b.amount.is_at_most(a.amount)
 }
 
 pub proof fn only_one_goes_first(a: Hypothesis, share: Ratio, b: Hypothesis, other: Ratio) {
@@ -75,7 +71,6 @@ pub proof fn first_needs_no_more(a: Hypothesis, share: Ratio, b: Hypothesis, oth
     need_is_lowest_level(a.p, share, level)
     need_is_lowest_level(b.p, other, level)
     prove as_ratio(a.p).over(share).is_at_most(as_ratio(b.p).over(other))
-    at_most_is_transitive(as_ratio(a.p).over(share), as_ratio(b.p).over(other), as_ratio(level))
   }
 }
 
@@ -83,8 +78,4 @@ proof fn need_is_lowest_level(p: Fraction, share: Ratio, level: Fraction) {
   require share.top > 0
 
   claim clears(p, share, level) == as_ratio(p).over(share).is_at_most(as_ratio(level))
-}
-
-proof fn at_most_is_transitive(a: Ratio, b: Ratio, c: Ratio) {
-  claim if a.is_at_most(b) and b.is_at_most(c) { a.is_at_most(c) }
 }

@@ -3,10 +3,10 @@
 part proofs/parallel_gates
 
 import ./budget { held_at, shares_fit }
-import ./fraction { Fraction, as_ratio, within }
-import ./gatekeeping { are_valid, fit, is_in_range, labels, left, names, truncation }
+import ./fraction { Fraction, as_ratio }
+import ./gatekeeping { fit, is_in_range, labels, left, names, truncation }
 import ./gates
-import ./hypothesis { Hypothesis, has_label }
+import ./hypothesis { Hypothesis }
 import ./need {
   Need, equal_needs_go_alike, first_needs_no_more, goes_first, need_of, one_rate_keeps_order,
   precedes_is_transitive,
@@ -14,8 +14,8 @@ import ./need {
 import ./problem { Problem }
 import ./queue { Member, Queue, goes_before, has_its_need, passes_all_once_empty }
 import ./ratio {
-  Ratio, equal_difference, equal_product, equal_quotient, equal_terms_fit, equals_compare_alike,
-  equals_is_transitive, fit_in_one, minus_undoes_plus, ratio, sum_of,
+  Ratio, equal_product, equal_quotient, equal_terms_fit, equals_is_transitive, fit_in_one,
+  minus_undoes_plus, ratio,
 }
 import ./report { Step, rejected_labels }
 import ./stage { Balance, Stage, balance_is_exact }
@@ -36,8 +36,10 @@ pub fn turns(hypotheses: [Hypothesis], stages: [Stage]) -> List<Turn> fails Prob
   var unfinished = unfinished_stages(queues)
   var all = List<Turn>()
   while not unfinished.is_empty() {
+    // The queues hold just those that haven't had a turn.
     invariant are_queues(queues, labels(tested(all)), hypotheses, stages)
-    invariant are_unfinished(unfinished, queues)
+
+    // Each turn had the definition's shares, and went to the one that needed the least allowance.
     invariant are_turns_so_far(all, hypotheses, stages)
 
     spec before = queues

@@ -1,7 +1,7 @@
 // The hypotheses of one stage that wait for their turns. Each holds a share in proportion to its
 // weight, so their order is the same whatever has been rejected, and they're only sorted once.
-import ./fraction { Fraction, as_ratio, within }
-import ./gatekeeping { is_in_range, left, names }
+import ./fraction { Fraction, as_ratio }
+import ./gatekeeping { is_in_range, left }
 import ./hypothesis { Hypothesis }
 import ./need { Need }
 import ./ratio {
@@ -48,10 +48,8 @@ pub fn Queue.new(stage: Stage, truncation: Fraction, p_values: Map<Text, Fractio
   balance = Balance.of(stage, truncation, nobody)
 
   prove given.map(member => (member.hypothesis.label, member.weight)) == stage.weights
-  proof permutation_map(members, given, member => (member.hypothesis.label, member.weight))
   prove nobody.keys() == []
   prove weight_of(given) == left(stage, [])
-  proof permutation_map(given, members, member => as_ratio(member.weight))
   proof order_keeps_sum(
     given.map(member => as_ratio(member.weight)),
     members.map(member => as_ratio(member.weight)),
@@ -68,8 +66,6 @@ fn easiest_last(take members: List<Member>) -> List<Member> {
 
   // The prover can't follow a sort whose comparison allocates, so the order is checked instead.
   for at in 1..members.size {
-    invariant end_with_easiest(members[..min(at, members.size)])
-
     if members[at - 1].is_easier_than(members[at]) { panic("a stage isn't in order") }
   }
 
@@ -85,7 +81,6 @@ pub fn Queue.reject_next(edit self) -> Member {
 
   spec before = as_ratio(@balance.left)
   member = @members.remove(@members.size - 1)
-  prove weight_of(old @members) == weight_of(@members).plus(as_ratio(member.weight))
   proof part_of_sum(before, weight_of(@members), as_ratio(member.weight))
   @balance = @balance.without(member.weight)
   proof minus_undoes_plus(
@@ -131,5 +126,4 @@ pub proof fn passes_all_once_empty(queue: Queue) {
   claim if queue.members.is_empty() { as_ratio(queue.balance.passed).equals(ratio(1, 1)) }
 
   zero_sum(queue.members.map(member => as_ratio(member.weight)))
-  prove (queue.balance.left.top() == 0) == queue.members.is_empty()
 }

@@ -98,7 +98,6 @@ pub proof fn order_keeps_sum(a: [Ratio], b: [Ratio]) {
   bottoms_divide(a)
   sum_of_parts(a, a.map(each => each.top * (whole / each.bottom)), whole)
   sum_of_parts(b, b.map(each => each.top * (whole / each.bottom)), whole)
-  permutation_sum(a, b, each => each.top * (whole / each.bottom))
 }
 
 pub proof fn smaller_sum(a: [Ratio], b: [Ratio]) {
@@ -160,8 +159,6 @@ pub proof fn sum_without(all: [Ratio], rest: [Ratio], gone: Int) {
   if gone < last {
     sum_without(all[..last], rest[..last], gone)
     terms_swap(sum_of(all[..last]), sum_of(rest[..last]), all[gone], all[last])
-  } else {
-    prove all[..last] == rest[..last]
   }
 }
 

@@ -84,6 +84,9 @@ pub fn Balance.new(
   proof equal_quotient(as_ratio(fixed_rate), as_ratio(free), w, ratio(1, 1).minus(t), w)
   proof equal_sum(as_ratio(rate), as_ratio(moving_rate), as_ratio(fixed_rate), t.over(l), fixed)
   proof equal_product(as_ratio(passed), as_ratio(fixed_rate), as_ratio(spent), fixed, w.minus(l))
+
+  // Either t or 1 - t is above 0. Saying so spares the prover a long search.
+  prove moving_rate.top() > 0 or fixed_rate.top() > 0
   Balance { truncation, total, left, rate, passed }
 }
 
@@ -97,7 +100,6 @@ pub fn Balance.of(stage: Stage, truncation: Fraction, rejected: Set<Text>) -> Ba
   nobody = Set<Text>()
   total = stage.weight_left(nobody)
   left = stage.weight_left(rejected)
-  prove nobody.keys() == []
   proof gatekeeping.less_is_left(stage, [], rejected.keys())
   proof equals_compare_alike(as_ratio(left), as_ratio(total), unrejected, all)
   Balance(truncation, total, left)
@@ -112,7 +114,6 @@ pub fn Balance.without(take self, weight: Fraction) -> Balance {
   Balance { truncation, total, left, .. } = take self
   rest = left.sub(weight)
   proof difference_is_smaller(as_ratio(rest), as_ratio(left), as_ratio(weight))
-  prove within(rest, left) and within(left, total)
   Balance(truncation, total, rest)
 }
 
@@ -134,7 +135,6 @@ pub proof fn balance_is_exact(balance: Balance, truncation: Ratio, total: Ratio,
   if left.top > 0 {
     one = ratio(1, 1)
     prove l.top > 0
-    prove part_passed(t, w, l) == one.minus(t).over(w).times(w.minus(l))
     fixed = one.minus(truncation).over(total)
     equal_difference(one.minus(t), one, t, one, truncation)
     equal_quotient(one.minus(t).over(w), one.minus(t), w, one.minus(truncation), total)

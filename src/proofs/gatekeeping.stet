@@ -8,18 +8,6 @@ pub proof fn label_is_found(stages: [Stage], rejected: [Text], number: Int, labe
   claim share(stages, rejected, label)
     == rate(stages, rejected, number).times(weight(stages[number], label))
   claim every other, stage in stages { other == number or not names(stage, label) }
-
-  prove every other, stage in stages { other == number or not names(stage, label) }
-  prove stages.find_where(stage => names(stage, label)) is some(found) and found == number
-}
-
-pub proof fn weight_is_found(stages: [Stage], number: Int, label: Text, given: Fraction) {
-  require have_no_repeats(stages), 0 <= number < stages.size
-  require any entry in stages[number].weights { entry.0 == label and entry.1 == given }
-
-  claim weight(stages[number], label) == as_ratio(given)
-
-  prove stages[number].weights.all_distinct(entry => entry.0)
 }
 
 // A rejection takes its own weight out of L, and nothing out of any other stage.
@@ -30,7 +18,6 @@ pub proof fn one_less_is_left(stages: [Stage], number: Int, rejected: [Text], la
   claim left(stage, rejected).equals(left(stage, rejected + [label]).plus(weight(stage, label)))
   claim names(stage, label) or left(stage, rejected + [label]) == left(stage, rejected)
 
-  prove stage.weights.all_distinct(entry => entry.0)
   if stage.weights.find_where(entry => entry.0 == label) is some(at) {
     sum_without(weights_left(stage, rejected), weights_left(stage, rejected + [label]), at)
   } else {
@@ -65,8 +52,6 @@ proof fn nothing_is_made_up(t: Ratio, w: Ratio, l: Ratio) {
   if l.top > 0 {
     free = ratio(1, 1).minus(t)
     (moving, fixed, spent) = (t.over(l), free.over(w), w.minus(l))
-    prove w.top > 0
-    times_undoes_over(t, l)
     times_undoes_over(free, w)
     plus_undoes_minus(w, l)
     plus_undoes_minus(ratio(1, 1), t)
@@ -77,7 +62,6 @@ proof fn nothing_is_made_up(t: Ratio, w: Ratio, l: Ratio) {
     equal_product(fixed.times(l.plus(spent)), fixed, l.plus(spent), fixed, w)
     equals_is_transitive(fixed.times(l.plus(spent)), fixed.times(w), free)
     equal_sum(total, moving.times(l), fixed.times(l.plus(spent)), t, free)
-    equals_is_transitive(total, t.plus(free), ratio(1, 1))
   }
 }
 
@@ -85,13 +69,8 @@ proof fn parts_regroup(a: Ratio, b: Ratio, c: Ratio, d: Ratio) {
   claim a.plus(b).times(c).plus(b.times(d)).equals(a.times(c).plus(b.times(c.plus(d))))
 
   total = a.plus(b).times(c).plus(b.times(d))
-  prove a.plus(b).times(c) == c.times(a.plus(b))
-    and a.times(c) == c.times(a)
-    and b.times(c) == c.times(b)
-  times_distributes(c, a, b)
   equal_sum(total, a.plus(b).times(c), b.times(d), a.times(c).plus(b.times(c)), b.times(d))
   plus_associates(a.times(c), b.times(c), b.times(d))
-  times_distributes(b, c, d)
   equal_sum(total, a.times(c), b.times(c).plus(b.times(d)), a.times(c), b.times(c.plus(d)))
 }
 
@@ -102,7 +81,6 @@ proof fn factor_out(base: Ratio, factor: Ratio, a: Ratio, b: Ratio, c: Ratio) {
     .equals(base.plus(factor.times(a.times(b).plus(c))))
 
   (first, second) = (factor.times(a.times(b)), factor.times(c))
-  prove factor.times(a).times(b) == first
   plus_associates(base, first, second)
   times_distributes(factor, a.times(b), c)
   equal_sum(
@@ -166,17 +144,6 @@ proof fn one_more_stage(stages: [Stage], rejected: [Text], last: Int, label: Tex
   spec gain = rate(stages, rejected, last).times(weight(stages[last], label))
   claim early_share(stages, rejected, last + 1, label)
     .equals(early_share(stages, rejected, last, label).plus(gain))
-
-  if names(stages[last], label) {
-    label_is_found(stages, rejected, last, label)
-    prove early_share(stages, rejected, last + 1, label) == gain
-    prove early_share(stages, rejected, last, label) == ratio(0, 1)
-  } else {
-    prove weight(stages[last], label) == ratio(0, 1)
-    prove gain.top == 0
-    prove early_share(stages, rejected, last + 1, label)
-      == early_share(stages, rejected, last, label)
-  }
 }
 
 // What the first `count` stages hold and what gets past them add up to exactly the allowance.
@@ -254,9 +221,7 @@ proof fn total_is_kept(
     before.plus(got.times(part).times(l)).plus(got.times(passed)),
     before.plus(got.times(whole)),
   )
-  prove got.times(whole).equals(got)
   equal_sum(total, before, got.times(whole), before, got)
-  equals_is_transitive(total, before.plus(got), ratio(1, 1))
 }
 
 // However many are rejected, the shares of the rest add up to at most 1.
@@ -296,9 +261,6 @@ pub proof fn fit_in_any_order(stages: [Stage], a: [Hypothesis], b: [Hypothesis])
   require is_permutation(a, b)
 
   claim fit(stages, a) == fit(stages, b)
-
-  permutation_has_same_items(a, b)
-  prove cover(stages, a) == cover(stages, b)
 }
 
 // Nothing gets past a stage that has hypotheses, until one of them is rejected.
@@ -319,6 +281,5 @@ pub proof fn untouched_stage_shuts(stages: [Stage], rejected: [Text], earlier: I
     zero_sum(weights_left(stages[earlier], []))
     prove weights_left(stages[earlier], [])[0].top > 0
     prove total.top > 0 and total.minus(total).top == 0
-    prove part_passed(truncation(stages, earlier), total, total).top == 0
   }
 }

@@ -86,9 +86,6 @@ proof fn finished_are_skipped(rates: Map<Size, Fraction>, queues: [Queue], from:
     finished_are_skipped(rates, queues, from, to - 1)
     passes_all_once_empty(queues[to - 1])
     prove arriving(queues, to - 1).equals(arriving(queues, to))
-    equals_is_transitive(arriving(queues, from), arriving(queues, to - 1), arriving(queues, to))
-    prove listed_rate(rates, to - 1) == ratio(0, 1)
-    prove ratio(0, 1).equals(arriving(queues, to - 1).times(as_ratio(queues[to - 1].balance.rate)))
   }
 }
 
@@ -99,11 +96,7 @@ proof fn the_rest_are_shut(rates: Map<Size, Fraction>, queues: [Queue], from: In
 
   claim are_rates(rates, queues, queues.size)
 
-  if from < queues.size {
-    prove listed_rate(rates, from) == ratio(0, 1)
-    prove ratio(0, 1).equals(arriving(queues, from).times(as_ratio(queues[from].balance.rate)))
-    the_rest_are_shut(rates, queues, from + 1)
-  }
+  if from < queues.size { the_rest_are_shut(rates, queues, from + 1) }
 }
 
 // It makes no difference whether a p-value is divided by its weight or by its rate first.
@@ -147,9 +140,7 @@ proof fn none_is_easier(
   need_is_exact(other, rate, other_share)
   if rate.top > 0 {
     head = queues[number].members[queues[number].members.size - 1]
-    prove head.as_need().precedes(other.as_need())
     one_rate_keeps_order(head.as_need(), other.as_need(), rate)
-    prove rates.has(number)
     precedes_is_transitive(
       next_need(first, queues, rates),
       next_need(number, queues, rates),
@@ -242,17 +233,6 @@ proof fn fit_as_gates(named: [List<Text>], hypotheses: [Hypothesis], stages: [St
 
   claim gates.fit(named, hypotheses)
     == (gatekeeping.have_no_repeats(stages) and gatekeeping.cover(stages, hypotheses))
-
-  prove every number, stage in stages {
-    every label: Text { named[number].has(label) == names(stage, label) }
-  }
-
-  prove every number, stage in stages {
-    named[number].size == stage.weights.size
-      and every at, entry in stage.weights { named[number][at] == entry.0 }
-  }
-
-  prove gates.have_no_repeats(named) == gatekeeping.have_no_repeats(stages)
 }
 
 proof fn queue_starts(queue: Queue, number: Int, hypotheses: [Hypothesis], stages: [Stage]) {
@@ -271,19 +251,7 @@ proof fn queue_starts(queue: Queue, number: Int, hypotheses: [Hypothesis], stage
   claim is_queue(queue, number, [], hypotheses, stages)
 
   entries = queue.members.map(member => (member.hypothesis.label, member.weight))
-  permutation_has_same_items(entries, stages[number].weights)
   permutation_distinct(entries, stages[number].weights, entry => entry.0)
-  prove entries.all_distinct(entry => entry.0)
-  prove every at, member in queue.members {
-    entries[at].0 == member.hypothesis.label and entries[at].1 == member.weight
-  }
-
-  prove every member in queue.members {
-    names(stages[number], member.hypothesis.label)
-      and gatekeeping.weight(stages[number], member.hypothesis.label) == as_ratio(member.weight)
-  } by {
-    gatekeeping.weight_is_found(stages, number, member.hypothesis.label, member.weight)
-  }
 }
 
 proof fn arriving_is_exact(
@@ -348,15 +316,7 @@ proof fn share_is_exact(rate: Ratio, number: Int, label: Text, rejected: [Text],
   claim rate.times(gatekeeping.weight(stages[number], label))
     .equals(gatekeeping.share(stages, rejected, label))
 
-  weight = gatekeeping.weight(stages[number], label)
   gatekeeping.label_is_found(stages, rejected, number, label)
-  equal_product(
-    rate.times(weight),
-    rate,
-    weight,
-    gatekeeping.rate(stages, rejected, number),
-    weight,
-  )
 }
 
 // Each unrejected hypothesis waits in some queue.
@@ -376,12 +336,8 @@ proof fn is_waiting(
     any member in each.members { member.hypothesis == other }
   }
 
-  prove any stage in stages { names(stage, other.label) }
-
   if stages.find_where(stage => names(stage, other.label)) is some(number) {
     prove is_queue(queues[number], number, rejected, hypotheses, stages)
-    prove any member in queues[number].members { member.hypothesis.label == other.label }
-    prove any member in queues[number].members { member.hypothesis == other }
   }
 }
 
@@ -478,7 +434,6 @@ proof fn queues_stay_exact(
     prove not rejected.has(label)
       and names(stages[now.stage], label)
       and gatekeeping.weight(stages[now.stage], label) == as_ratio(now.weight)
-    gatekeeping.label_is_found(stages, rejected, now.stage, label)
     prove every number, each in after {
       is_queue(each, number, rejected + [label], hypotheses, stages)
     } by {
@@ -559,9 +514,6 @@ proof fn one_more_turn(before: [Turn], turn: Turn, hypotheses: [Hypothesis], sta
   claim labels(tested(before + [turn])) == labels(tested(before)) + [turn.hypothesis.label]
 
   prove labels(tested(before + [turn])) == labels(tested(before)) + [turn.hypothesis.label]
-  prove every now in 0..=before.size {
-    labels(tested(before + [turn]))[..now] == labels(tested(before))[..now]
-  }
 }
 
 proof fn all_had_a_turn(turns: [Turn], queues: [Queue], hypotheses: [Hypothesis], stages: [Stage]) {
@@ -575,34 +527,9 @@ proof fn all_had_a_turn(turns: [Turn], queues: [Queue], hypotheses: [Hypothesis]
   order = tested(turns)
   prove every now, each in order {
     hypotheses.has(each) and not labels(order)[..now].has(each.label)
-  } by {
-    prove is_turn(turns[now], labels(order)[..now], hypotheses, stages)
-  }
-
-  prove every now in 0..order.size {
-    every before in 0..now { labels(order)[..now][before] == order[before].label }
-  }
-
-  prove order.all_distinct(each => each.label)
-  prove every other in hypotheses { labels(order).has(other.label) } by {
-    if not labels(order).has(other.label) {
-      is_waiting(other, queues, labels(order), hypotheses, stages)
-    }
   }
 
   prove every other in hypotheses { order.has(other) }
-  prove every each in order + hypotheses {
-    order.count_of(each) == 1 and hypotheses.count_of(each) == 1
-  } by {
-    counted_once(order, each)
-    counted_once(hypotheses, each)
-  }
-}
-
-proof fn counted_once(hypotheses: [Hypothesis], one: Hypothesis) {
-  require hypotheses.all_distinct(each => each.label)
-
-  claim hypotheses.count_of(one) == if hypotheses.has(one) { 1 } else { 0 }
 }
 
 proof fn turns_are_exact(turns: [Turn], hypotheses: [Hypothesis], stages: [Stage]) {
@@ -642,7 +569,6 @@ proof fn turns_are_exact(turns: [Turn], hypotheses: [Hypothesis], stages: [Stage
   } by {
     prove is_turn(turns[now], labels(order)[..now], hypotheses, stages)
     prove is_turn(turns[at], labels(order)[..at], hypotheses, stages)
-    prove hypotheses.has(order[at]) and not labels(order)[..at].has(order[at].label)
     prove not labels(order)[..now].has(order[at].label)
   }
 
