@@ -21,7 +21,5 @@ None.
 - Adjusted values stop at 1. A hypothesis that no allowance can ever reach adjusts to 1.
 - Shares or edges may add up to less than 1, and the rest goes unused. A share or an edge of 0 names a hypothesis, but carries nothing.
 - An empty stage of either kind of gates passes on all that it gets. No hypotheses give an empty report, except that each stage is still listed, with the whole allowance.
-- A stage of parallel gates that gets A, with weights that add up to W, of which L isn't yet rejected, gives a hypothesis of weight w the threshold A × (t × w/L + (1 − t) × w/W). It passes on A × (1 − t) × (W − L)/W, or all of A once it's wholly rejected. The last stage that has any hypotheses uses t = 1.
-- For both kinds of gates, the report lists the allowance that had reached each stage as written when testing stopped, with 0 for a shut one. For the other procedures, that list is empty.
-- Parallel gates refuse what gates do, a weight of 0, and a truncation above 1, even in a stage that's empty or last. That refusal counts the stages from 1, empty ones included.
+- A truncation above 1 is refused even in a stage that's empty or last. The refusal counts the stages from 1, empty ones included. A fault in the labels is reported before one in the weights or truncations.
 - `Fraction.parse` refuses a number with over 5,000 significant digits, or whose last one is over 5,000 places from the units, unless the caller raises `max_digits`. So it reads 1e-5000, and refuses 1.5e-5000.

@@ -110,7 +110,7 @@ A `Report` has `adjusted`, a Map from each label to its adjusted p-value, `disco
 
 A million hypotheses take a few seconds and about 1 GB with Holm, Benjamini-Hochberg or gates.
 
-With parallel gates, 100,000 hypotheses in three stages take about a second and 150 MB, or 2 seconds if the weights have 17 digits. Time and memory grow with the number of hypotheses times the number of stages that hold allowance at once. Finished and shut stages cost little, but 100,000 hypotheses in a hundred stages that all stay open take 35 seconds and 1.6 GB. Weights with thousands of different denominators, such as 1/k for the kth, make every threshold a very long fraction, so round those to decimals.
+With parallel gates, 100,000 hypotheses in three stages take about a second and 150 MB, or 2 to 3 seconds if the weights have 17 digits. Time and memory grow with the number of hypotheses times the number of stages that hold allowance at once. Finished and shut stages cost little, but 100,000 hypotheses in a hundred stages that all stay open take 40 seconds and 1.6 GB. Weights with thousands of different denominators, such as 1/k for the kth, make every threshold a very long fraction, so round those to decimals.
 
 Graphs are meant for hundreds of hypotheses. Even with no edges, their time and memory grow with the square of their size, and weights with many digits make them much slower:
 
