@@ -85,8 +85,8 @@ pub fn Balance.new(
   proof equal_sum(as_ratio(rate), as_ratio(moving_rate), as_ratio(fixed_rate), t.over(l), fixed)
   proof equal_product(as_ratio(passed), as_ratio(fixed_rate), as_ratio(spent), fixed, w.minus(l))
 
-  // Either t or 1 - t is above 0. Saying so spares the prover a long search.
-  prove moving_rate.top() > 0 or fixed_rate.top() > 0
+  // This spares the prover a long search.
+  proof something_is_held(as_ratio(rate), t, w, l)
   Balance { truncation, total, left, rate, passed }
 }
 
@@ -149,4 +149,15 @@ pub proof fn balance_is_exact(balance: Balance, truncation: Ratio, total: Ratio,
       total.minus(left),
     )
   }
+}
+
+// Either t or 1 - t is above 0, so whatever is left holds something.
+proof fn something_is_held(rate: Ratio, t: Ratio, w: Ratio, l: Ratio) {
+  require w.top > 0, l.top > 0, rate.equals(t.over(l).plus(ratio(1, 1).minus(t).over(w)))
+
+  claim rate.top > 0
+
+  (moving, fixed) = (t.over(l), ratio(1, 1).minus(t).over(w))
+  prove moving.top > 0 or fixed.top > 0
+  prove moving.plus(fixed).top > 0
 }
