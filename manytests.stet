@@ -19,6 +19,7 @@ import ./src/problem
 import ./src/report {
   goes_by_thresholds, rejected_labels, rises_to_one, summarize, sums_up_its_trace, traced,
 }
+import ./src/rounding { Places, round_adjusted }
 import ./src/stage
 
 // An exact fraction of any size, which is never negative.
@@ -49,8 +50,15 @@ pub type Problem = problem.Problem
 pub type Procedure = plan.Procedure
 
 // Tests the hypotheses, whose labels must all differ, with an allowance above 0 and below 1.
-pub fn decide(hypotheses: [Hypothesis], allowance: Fraction, procedure: Procedure) -> Report
-    fails Problem {
+//
+// `places`, from 1 to 15, rounds each adjusted value to the nearest number with that many decimal
+// places, and a half goes up. A value that would cross the allowance is rounded the other way.
+pub fn decide(
+  hypotheses: [Hypothesis],
+  allowance: Fraction,
+  procedure: Procedure,
+  places: Int? = none,
+) -> Report fails Problem {
   // Each hypothesis is in the trace once.
   claim if succeeds { is_permutation(traced(result.trace), hypotheses) }
 
@@ -103,6 +111,7 @@ pub fn decide(hypotheses: [Hypothesis], allowance: Fraction, procedure: Procedur
   // At 1, every adjusted value would be within the allowance, even behind a closed gate. At 0, a
   // p-value of 0 would be rejected with no allowance at all.
   if allowance.is_zero() or not allowance.is_below_one() { fail :allowance_out_of_range(allowance) }
+  if places is some(count) and Places.of(count) is none { fail :places_out_of_range(count) }
 
   sorted = by_label(hypotheses)
   proof if procedure is :graph(weights) { bretz.fits_in_any_order(weights, sorted, hypotheses) }
@@ -110,12 +119,13 @@ pub fn decide(hypotheses: [Hypothesis], allowance: Fraction, procedure: Procedur
     gatekeeping.fit_in_any_order(stages, sorted, hypotheses)
   }
 
-  trace = Plan(sorted, procedure).trace(allowance)
+  var trace = Plan(sorted, procedure).trace(allowance)
   prove traced(trace).all_distinct(each => each.label)
   prove every given in hypotheses {
     any step in trace { step.label == given.label }
   }
 
   reached = stage_allowances(procedure, trace, allowance)
+  if places is some(count) { round_adjusted(edit trace, count, allowance) }
   summarize(trace, reached)
 }

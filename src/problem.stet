@@ -15,6 +15,7 @@ pub type Problem =
   | shares_above_one
   | edges_above_one(Text)
   | edge_to_itself(Text)
+  | places_out_of_range(Int)
 
 pub Problem is Shown {
   fn text(self) -> LogLine {
@@ -30,6 +31,7 @@ pub Problem is Shown {
       :shares_above_one => "the graph's starting shares add up to more than 1"
       :edges_above_one(label) => "the edges out of {label} add up to more than 1"
       :edge_to_itself(label) => "the graph has an edge from {label} to itself"
+      :places_out_of_range(given) => "the number of places must be from 1 to 15, not {given}"
     }
   }
 }

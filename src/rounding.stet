@@ -1,12 +1,17 @@
 // Rounds adjusted values for a paper, without making any of them contradict its verdict.
 import big { Nat }
 import ./fraction { Fraction }
+import ./report { Step }
 
 pub type Places = Int where 1 <= it <= 15
 
+pub fn round_adjusted(edit trace: List<Step>, places: Places, allowance: Fraction) {
+  for edit step in trace { step.adjusted = round(step.adjusted, places, allowance) }
+}
+
 // Returns the nearest number with this many decimal places, and a half goes up. But if that's
 // across the allowance from the value, it rounds the other way.
-pub fn round(value: Fraction, places: Places, allowance: Fraction) -> Fraction {
+fn round(value: Fraction, places: Places, allowance: Fraction) -> Fraction {
   scale = Nat.from_u64(u64(10.pow(places)))
   units = value.numerator.mul(scale).div_rem(value.denominator) else panic("a denominator is zero")
   down = units.quotient

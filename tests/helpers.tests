@@ -1,5 +1,5 @@
 // What the tests of every procedure share.
-import manytests { Fraction, Graph, Hypothesis, Procedure, Report, Stage }
+import manytests { Fraction, Graph, Hypothesis, Procedure, Report, Stage, Step }
 import random
 
 // Drawn numbers are coarse, so that ties, zeros and p-values exactly on a threshold are common.
@@ -34,10 +34,32 @@ pub fn reached(text: Str, procedure: Procedure) -> Text {
   report.stage_allowances.map(amount => "{amount}").join(" ")
 }
 
-// Checks the rules that hold for every procedure, and returns the report.
+// Checks the rules that hold for every procedure, rounded or not, and returns the exact report.
 pub fn checked(hypotheses: [Hypothesis], sixtieths: Allowance, procedure: Procedure) -> Report {
+  exact = checked_at(hypotheses, sixtieths, procedure, none)
+
+  // At one place, the nearest number is often across the allowance.
+  rounded = checked_at(hypotheses, sixtieths, procedure, 1)
+  expect_same_but_adjusted(rounded, exact)
+  exact
+}
+
+pub fn expect_same_but_adjusted(rounded: Report, exact: Report) {
+  trace = rounded.trace.map(step => {
+    Step { ..step, adjusted: exact.adjusted.get(step.label) else panic("no exact value") }
+  })
+
+  expect Report { ..rounded, trace, adjusted: exact.adjusted } == exact
+}
+
+fn checked_at(
+  hypotheses: [Hypothesis],
+  sixtieths: Allowance,
+  procedure: Procedure,
+  places: Int?,
+) -> Report {
   allowance = Fraction(sixtieths, 60)
-  report = manytests.decide(hypotheses, allowance, procedure)
+  report = manytests.decide(hypotheses, allowance, procedure, places)
   expect report.trace.size == hypotheses.size and report.adjusted.size == hypotheses.size
   for hypothesis in hypotheses {
     step = report.trace.first_where(step => step.label == hypothesis.label) else panic("no step")
@@ -65,12 +87,14 @@ pub fn checked(hypotheses: [Hypothesis], sixtieths: Allowance, procedure: Proced
 
   var shuffled = copy hypotheses, rng = random.new(u64(sixtieths))
   rng.shuffle(edit shuffled)
-  expect manytests.decide(shuffled, allowance, procedure) == report
-  expect manytests.decide(hypotheses, allowance, written_backward(procedure)) == report
+  expect manytests.decide(shuffled, allowance, procedure, places) == report
+  expect manytests.decide(hypotheses, allowance, written_backward(procedure), places) == report
 
-  raised = manytests.decide(hypotheses, allowance.add(Fraction(1, 61)), procedure)
-  expect raised.adjusted == report.adjusted
+  raised = manytests.decide(hypotheses, allowance.add(Fraction(1, 61)), procedure, places)
   expect report.discoveries.all(label => raised.discoveries.has(label))
+
+  // Only a rounded value can depend on the allowance.
+  expect places is not none or raised.adjusted == report.adjusted
   report
 }
 

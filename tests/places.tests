@@ -1,0 +1,106 @@
+import manytests { Fraction, Graph, Procedure, Report, Stage }
+import ./helpers { expect_same_but_adjusted, given }
+
+// Decides with an allowance of 0.05, and checks that rounding changed only the adjusted values.
+fn decided(text: Str, procedure: Procedure, places: Int?) -> Report {
+  report = manytests.decide(given(text), Fraction(1, 20), procedure, places)
+  expect_same_but_adjusted(report, manytests.decide(given(text), Fraction(1, 20), procedure))
+  report
+}
+
+// Reads "a=0.01 b=1" as the adjusted values, both in the trace's order and by label.
+fn expect_adjusted(report: Report, text: Str) {
+  expected = given(text).map(entry => (entry.label, entry.p))
+  expect report.trace.map(step => (step.label, step.adjusted)) == expected
+  expect report.adjusted == Map.of_pairs(expected)
+}
+
+fn thresholds(report: Report) -> Text {
+  report.trace.map(step => if step.threshold is some(faced) { "{faced}" } else { "none" }).join(" ")
+}
+
+const trial = "pain=0.0123 sleep=0.0317 mood=0.2"
+
+test "Holm rounds to the places that are given, and otherwise not at all" {
+  expect_adjusted(decided(trial, :holm, places: 3), "pain=0.037 sleep=0.063 mood=0.2")
+  expect_adjusted(decided(trial, :holm, places: 1), "pain=0 sleep=0.1 mood=0.2")
+  expect_adjusted(decided(trial, :holm, places: none), "pain=0.0369 sleep=0.0634 mood=0.2")
+
+  report = decided(trial, :holm, places: each(some(3), some(1), none))
+  expect report.discoveries == ["pain"] and thresholds(report) == "1/60 1/40 1/40"
+}
+
+test "Benjamini-Hochberg rounds to as many as 15 places" {
+  (places, c) = each((3, "0.027"), (15, "0.026666666666667"))
+  report = decided("a=0.001 b=0.011 c=0.02 d=0.3", :benjamini_hochberg, places)
+  expect_adjusted(report, "a=0.004 b=0.022 c={c} d=0.3")
+  expect report.discoveries == ["a", "b", "c"]
+}
+
+test "a half goes up, and a hair less goes down" {
+  (p, adjusted) = each(("0.1245", "0.125"), ("0.12449999999999999999", "0.124"))
+  report = decided("a=0.00625 b={p}", :holm, places: 3)
+  expect_adjusted(report, "a=0.013 b={adjusted}")
+  expect report.discoveries == ["a"]
+}
+
+test "values that become equal keep their order" {
+  report = decided("z=0.004 a=0.007 m=0.9", :holm, places: 2)
+  expect_adjusted(report, "z=0.01 a=0.01 m=0.9")
+  expect report.discoveries == ["z", "a"]
+}
+
+test "with gates, a value can round to 0 or to 1" {
+  report = decided("a=0.0001 b=0.9996 c=0", :gates([["a", "b"], ["c"]]), places: 3)
+  expect_adjusted(report, "a=0 b=1 c=1")
+  expect report.discoveries == ["a"] and thresholds(report) == "1/40 1/20 none"
+  expect report.stage_allowances == [Fraction(1, 20), Fraction(0)]
+}
+
+test "parallel gates keep their thresholds and allowances exact" {
+  primary = Stage {
+    weights: [("breathing", Fraction(9)), ("survival", Fraction(1))],
+    truncation: Fraction(0),
+  }
+
+  procedure = Procedure.parallel_gates([primary, Stage(["stay", "comfort"], Fraction(1))])
+  report = decided("breathing=0.048 survival=0.003 stay=0.026 comfort=0.002", procedure, places: 3)
+  expect_adjusted(report, "survival=0.03 comfort=0.04 breathing=0.053 stay=0.053")
+  expect thresholds(report) == "1/200 1/400 9/200 1/200"
+  expect report.discoveries == ["survival", "comfort"]
+  expect report.stage_allowances == [Fraction(1, 20), Fraction(1, 200)]
+}
+
+test "a graph keeps its thresholds exact" {
+  var graph = Graph {}
+  for share in given("a=3/4 b=1/4 c=0") { graph.shares[share.label] = share.p }
+  graph.edges[("a", "b")] = Fraction(1, 2)
+
+  report = decided("a=0.01 b=0.0777 c=0", :graph(graph), places: 3)
+  expect_adjusted(report, "a=0.013 b=0.124 c=1")
+  expect report.discoveries == ["a"] and thresholds(report) == "3/80 1/32 none"
+}
+
+test "a near miss isn't rounded down to the allowance" {
+  report = decided("a=0.0248 b=0.0504", each(:holm, :benjamini_hochberg), places: 3)
+  expect_adjusted(report, "a=0.05 b=0.051")
+  expect report.discoveries == ["a"]
+}
+
+test "a discovery isn't rounded up past the allowance" {
+  report = decided("a=0.05", :holm, places: 1)
+  expect_adjusted(report, "a=0")
+  expect report.discoveries == ["a"]
+}
+
+test "a number of places that isn't from 1 to 15 is refused" {
+  places = each(0, 16, -1, Int.min_value(), Int.max_value())
+  expect manytests.decide(given(each(trial, "")), Fraction(1, 20), :holm, places) fails problem
+    and problem == :places_out_of_range(places)
+    and "{problem}" == "the number of places must be from 1 to 15, not {places}"
+}
+
+test "bad places are reported after a bad allowance, and before a bad p-value" {
+  expect manytests.decide(given("a=2"), Fraction(1), :holm, 0) fails :allowance_out_of_range(_)
+  expect manytests.decide(given("a=2"), Fraction(1, 20), :holm, 0) fails :places_out_of_range(0)
+}
