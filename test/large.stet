@@ -54,6 +54,7 @@ fn dealt(hypotheses: [Hypothesis]) -> List<Stage> {
 data WrongDiscoveries { procedure: Text }
 data WrongThreshold { procedure: Text, label: Text }
 data WrongTotal { held: Text }
+data WrongAdjusted { label: Text }
 
 // `is_right` judges the threshold of each hypothesis that's kept, given its position in the trace.
 fn run(
@@ -81,7 +82,33 @@ fn run(
   report
 }
 
+// Benjamini-Hochberg adjusts the kth of these p-values to k millionths.
+fn round_a_million() {
+  count = 1_000_000
+  hypotheses = List.filled_by(count, at => {
+    Hypothesis { label: "gene {at}", p: Fraction((at + 1) * (at + 1), count * count) }
+  })
+
+  start = Clock.monotonic()
+  report = manytests.decide(hypotheses, Fraction(1, 20), :benjamini_hochberg, places: 3)
+  Console.print("three places: {count} hypotheses in {Clock.monotonic() - start}")
+  if report.discoveries.size != 50_000 or report.trace.size != count {
+    fail WrongDiscoveries { procedure: "three places" }
+  }
+
+  for at, step in report.trace {
+    millionths = at + 1
+    thousandths = if 50_000 < millionths < 50_500 { 51 } else { (millionths + 500) / 1000 }
+    expected = Fraction(thousandths, 1000)
+    if step.adjusted != expected or report.adjusted.get(step.label) != expected {
+      fail WrongAdjusted { label: step.label }
+    }
+  }
+}
+
 fn main() {
+  round_a_million()
+
   count = 200_000
   hypotheses = screen(count)
   run("Holm", hypotheses, :holm, (_, step) => step.threshold == Fraction(1, 20 * (count - planted)))
