@@ -19,7 +19,7 @@ import ./src/problem
 import ./src/report {
   goes_by_thresholds, rejected_labels, rises_to_one, summarize, sums_up_its_trace, traced,
 }
-import ./src/rounding { Places, round_adjusted }
+import ./src/rounding { Places, is_rounded, round_adjusted }
 import ./src/stage
 
 // An exact fraction of any size, which is never negative.
@@ -83,13 +83,24 @@ pub fn decide(
   // The trace goes from the lowest adjusted value to the highest, and none is above 1.
   claim if succeeds { rises_to_one(result.trace) }
 
-  // The trace follows a plan that's the same for every allowance. proved.stet builds on this.
+  // The trace is the exact one, except that any places round its adjusted values.
   claim if succeeds {
+    exact = Plan(by_label(hypotheses), procedure).trace(allowance)
+    result.stage_allowances == stage_allowances(procedure, exact, allowance)
+      and if places is some(count) {
+        is_rounded(exact, result.trace, count, allowance)
+      } else {
+        result.trace == exact
+      }
+  }
+
+  // The exact trace follows a plan that's the same for every allowance. proved.stet builds on this.
+  claim if succeeds and places is none {
     Plan(by_label(hypotheses), procedure).is_followed(result.trace, allowance)
   }
 
   // Its thresholds are that plan's shares of the allowance.
-  claim if succeeds {
+  claim if succeeds and places is none {
     Plan(by_label(hypotheses), procedure).is_shown(result.trace, allowance)
   }
 
@@ -99,7 +110,10 @@ pub fn decide(
   }
 
   // A request is refused exactly when it isn't valid.
-  spec is_sound = allowance.top() > 0 and is_proper(allowance) and are_valid(hypotheses)
+  spec is_sound = allowance.top() > 0
+    and is_proper(allowance)
+    and are_valid(hypotheses)
+    and if places is some(count) { 1 <= count <= 15 }
   claim if succeeds { is_sound }
   claim if is_sound and procedure is :holm | :benjamini_hochberg { succeeds }
   claim if is_sound and procedure is :gates(stages) { succeeds == gates.fit(stages, hypotheses) }
@@ -126,6 +140,12 @@ pub fn decide(
   }
 
   reached = stage_allowances(procedure, trace, allowance)
-  if places is some(count) { round_adjusted(edit trace, count, allowance) }
+  if places is some(count) {
+    spec exact = trace
+    round_adjusted(edit trace, count, allowance)
+    proof rounding.keeps_the_rules(exact, trace, count, allowance)
+    proof rounding.keeps_the_discoveries(exact, trace, count, allowance)
+  }
+
   summarize(trace, reached)
 }

@@ -1,6 +1,6 @@
 // Rules about `decide` that compare two calls, or hold for one procedure. This file is only here
 // for its proofs, and the package's users can't import it.
-import ./manytests { Fraction, Graph, Hypothesis, Procedure, Stage, decide }
+import ./manytests { Fraction, Graph, Hypothesis, Procedure, Stage, Step, decide }
 import ./src/bretz
 import ./src/budget { stays_within, thresholds_fit }
 import ./src/definition { follows_its_turns, steps_down }
@@ -12,8 +12,30 @@ import ./src/hypothesis { by_label, is_rising }
 import ./src/plan { Plan }
 import ./src/ratio { ratio }
 import ./src/report { rejections, traced }
+import ./src/rounding { is_rounded, keeps_order, keeps_the_discoveries, rounds_to }
 import ./src/step_down { all_pass, held, shows_shares, tested }
 import ./src/threshold { equal_shares_face_alike, is_threshold, is_within_share, passes, passes_as }
+
+// Giving a number of places rounds each adjusted value, and changes nothing else in the report. So
+// what the rules below say of discoveries, thresholds and allowances holds with places too.
+pub proof fn places_change_only_adjusted_values(
+  hypotheses: [Hypothesis],
+  allowance: Fraction,
+  procedure: Procedure,
+  places: Int,
+) {
+  claim if decide(hypotheses, allowance, procedure, places) returns rounded
+      and decide(hypotheses, allowance, procedure) returns exact {
+    is_rounded(exact.trace, rounded.trace, places, allowance)
+      and rounded.discoveries == exact.discoveries
+      and rounded.stage_allowances == exact.stage_allowances
+  }
+
+  if decide(hypotheses, allowance, procedure, places) returns rounded
+      and decide(hypotheses, allowance, procedure) returns exact {
+    keeps_the_discoveries(exact.trace, rounded.trace, places, allowance)
+  }
+}
 
 // Listing the hypotheses in another order changes nothing in the report.
 pub proof fn order_changes_nothing(
@@ -21,11 +43,12 @@ pub proof fn order_changes_nothing(
   b: [Hypothesis],
   allowance: Fraction,
   procedure: Procedure,
+  places: Int?,
 ) {
   require is_permutation(a, b)
 
-  claim if decide(a, allowance, procedure) returns report {
-    decide(b, allowance, procedure) == report
+  claim if decide(a, allowance, procedure, places) returns report {
+    decide(b, allowance, procedure, places) == report
   }
 
   same_once_sorted(a, b)
@@ -407,6 +430,26 @@ pub proof fn later_stages_change_nothing_earlier(
       early_ones_fare_alike(before.trace, after.trace, i, j, stages, count, allowance)
     }
   }
+}
+
+// That holds with places too, since two steps that fare alike still do once they're rounded.
+pub proof fn rounded_steps_fare_alike(
+  a: Step,
+  b: Step,
+  rounded_a: Fraction,
+  rounded_b: Fraction,
+  places: Int,
+  allowance: Fraction,
+) {
+  require fare_alike(a, b)
+  require rounds_to(a.adjusted, rounded_a, places, allowance)
+  require rounds_to(b.adjusted, rounded_b, places, allowance)
+
+  claim fare_alike(Step { ..a, adjusted: rounded_a }, Step { ..b, adjusted: rounded_b })
+
+  // Each value is at most the other, and rounding keeps that.
+  keeps_order(a.adjusted, b.adjusted, rounded_a, rounded_b, places, allowance)
+  keeps_order(b.adjusted, a.adjusted, rounded_b, rounded_a, places, allowance)
 }
 
 proof fn parallel_trace_is_a_run(

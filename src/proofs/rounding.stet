@@ -69,7 +69,7 @@ proof fn stops_at_one(exact: Fraction, rounded: Fraction, places: Int, allowance
   prove whole_units(allowance, scale) < scale
 }
 
-proof fn keeps_order(
+pub proof fn keeps_order(
   a: Fraction,
   b: Fraction,
   rounded_a: Fraction,
