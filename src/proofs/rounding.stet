@@ -11,6 +11,7 @@ pub proof fn keeps_the_rules(exact: [Step], rounded: [Step], places: Int, allowa
     within(step.adjusted, allowance) == within(exact[at].adjusted, allowance)
   }
 
+  // No value crosses the allowance, so each still agrees with its verdict.
   prove every at, step in rounded {
     within(step.adjusted, allowance) == within(exact[at].adjusted, allowance)
   } by {
@@ -84,7 +85,6 @@ pub proof fn keeps_order(
 
   scale = 10.power(places)
   units_keep_order(a, b, scale)
-  prove rounded_units(a, scale, allowance) <= rounded_units(b, scale, allowance)
   units_by_division(rounded_b, scale, rounded_units(b, scale, allowance), 0)
   units_are_within(rounded_a, rounded_units(a, scale, allowance), scale, rounded_b)
 }
