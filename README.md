@@ -92,6 +92,33 @@ The first stage gets all of the allowance. Say that a stage gets A and has a tru
 
 Of those that hold something, in any stage, the one with the lowest p-value for what it holds goes next, with ties by label.
 
+## Rounding for a paper
+
+With any procedure, give `places`, from 1 to 15, to round the adjusted values. With the first example's hypotheses:
+
+```stet
+report = manytests.decide(hypotheses, Fraction(1, 20), :holm, places: 2)
+for step in report.trace { Console.print("{step.label} {step.adjusted.to_float().to_fixed(2)}") }
+```
+```
+pain 0.04
+sleep 0.06
+mood 0.20
+```
+
+Each adjusted value, by label and in the trace, is rounded once from its exact value to the nearest number with that many places, and a half goes up. It's still a Fraction, and may become 0 or 1. Nothing else in the report changes. Without `places`, nothing is rounded.
+
+**A value is never rounded across the allowance,** since your table would then contradict your discoveries. Where the nearest number is on the wrong side, the value is rounded the other way:
+
+| Allowance | Places | Exact value | Rejected | Nearest | You get |
+|-|-|-|-|-|-|
+| 0.05 | 3 | 0.0496 | Yes | 0.050 | 0.050 |
+| 0.05 | 3 | 0.0504 | No | 0.050 | 0.051 |
+| 0.025 | 2 | 0.025 | Yes | 0.03 | 0.02 |
+| 5e-8 | 3 | 1e-7 | No | 0.000 | 0.001 |
+
+That protects only the allowance that you gave. To compare adjusted values with another, use the exact ones.
+
 ## What goes in and comes out
 
 Make a `Fraction` with `Fraction(1, 20)`, `Fraction.parse("5e-8")` or `Fraction.from_float(0.05)`, which takes the decimal that an F64 or an F32 prints as. If you have a p-value as a Fraction, write `Hypothesis { label, p }`.
@@ -104,11 +131,12 @@ A `Report` has `adjusted`, a Map from each label to its adjusted p-value, `disco
 
 `decide` fails with a `Problem` if:
 - the allowance isn't above 0 and below 1, a p-value is above 1, or a label is used twice;
+- `places` is given, and isn't from 1 to 15;
 - either kind of gates or a graph name an unknown label or leave a hypothesis out, or either kind of gates name one twice;
 - parallel gates have a weight of 0, or a truncation above 1 in any stage;
 - a graph's starting shares, or the edges out of one hypothesis, add up to more than 1, or an edge above 0 leads to its own start.
 
-A million hypotheses take a few seconds and about 1 GB with Holm, Benjamini-Hochberg or gates.
+A million hypotheses take a few seconds and about 1 GB with Holm, Benjamini-Hochberg or gates, with or without `places`.
 
 With parallel gates, 100,000 hypotheses in three stages take about a second and 150 MB, or 2 to 3 seconds if the weights have 17 digits. Time and memory grow with the number of hypotheses times the number of stages that hold allowance at once. Finished and shut stages cost little, but 100,000 hypotheses in a hundred stages that all stay open take 40 seconds and 1.6 GB. Weights with thousands of different denominators, such as 1/k for the kth, make every threshold a very long fraction, so round those to decimals.
 
@@ -127,14 +155,16 @@ Graphs are meant for hundreds of hypotheses. Even with no edges, their time and 
 
 `decide` refuses a request exactly when it has one of the faults listed above.
 
-For every procedure, whenever `decide` returns a report:
+For every procedure, with or without `places`, whenever `decide` returns a report:
 - A hypothesis is rejected exactly when its adjusted value is within the allowance, and exactly when its p-value is within the threshold that it faced.
 - Listing the hypotheses in another order, with the same procedure, changes nothing in the report.
 - Raising the allowance never removes a discovery.
 - Each hypothesis is in the trace once. The trace goes from the lowest adjusted value to the highest, and none is above 1.
 - The report's adjusted values are those of the trace, and its discoveries are the trace's rejected labels, each once and in that order.
 
-The adjusted values and the thresholds are exactly those of each procedure's definition:
+With `places`, each adjusted value is the number with that many places that's nearest to the exact value on its side of the allowance, and a half goes up. Nothing else in the report changes.
+
+The thresholds, and the adjusted values before any rounding, are exactly those of each procedure's definition:
 - For Holm and Benjamini-Hochberg, that's the published one.
 - With gates, those that are left in the open stage share the allowance equally, and the smallest p-value goes next. Later stages hold nothing.
 - With parallel gates, the shares follow the formulas above, as src/gatekeeping.stet writes them out, and the hypothesis that needs the least allowance goes next, with ties by label.

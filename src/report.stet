@@ -8,7 +8,8 @@ pub data Step {
   p: Fraction,
   // The p-value had to be at most this. It's none if no allowance reached the hypothesis.
   threshold: Fraction?,
-  // The lowest allowance that rejects the hypothesis, or 1 if none below 1 does.
+  // The lowest allowance that rejects the hypothesis, or 1 if none below 1 does. It's rounded if
+  // `decide` was given a number of places.
   adjusted: Fraction,
   is_rejected: Bool,
 }

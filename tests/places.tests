@@ -81,6 +81,12 @@ test "a graph keeps its thresholds exact" {
   expect report.discoveries == ["a"] and thresholds(report) == "3/80 1/32 none"
 }
 
+test "a rounded value prints as README.md shows" {
+  report = decided("pain=0.012 sleep=0.03 mood=0.2", :holm, places: 2)
+  expect report.trace.map(step => "{step.label} {step.adjusted.to_float().to_fixed(2)}")
+    == ["pain 0.04", "sleep 0.06", "mood 0.20"]
+}
+
 test "a near miss isn't rounded down to the allowance" {
   report = decided("a=0.0248 b=0.0504", each(:holm, :benjamini_hochberg), places: 3)
   expect_adjusted(report, "a=0.05 b=0.051")
