@@ -13,3 +13,16 @@ I read the code and its claims, and called the package from a separate project. 
 - **An allowance of 0 or 1 is refused.** Someone who only wants adjusted values may try 1. Any allowance between gives the same ones. NOTES.md says why accepting it would break a rule.
 - **Gates open only when a whole stage is rejected.** If "pass their allowance onward" means that each rejection passes its own share, gates find fewer discoveries than you meant, and that needs a graph. NOTES.md has the question.
 - **A p-value below 1e-5000 is refused** by `Hypothesis(label, text)`, and the largest genetic studies can report one. The caller has to use `Fraction.parse` with a higher `max_digits`, as the message hints.
+
+## 2027-01-06: second review, after parallel gates and rounding
+
+**I found no bug.** I read the code and its claims, and called the package from a separate project.
+- Whole reports matched a model in Python's exact fractions on 40,000 random requests, with all five procedures, with and without `places`. They had ties, zeros, halves, p-values a hair from their thresholds, empty stages, 30-digit weights and odd labels. For 13,000 small gates of either kind, the adjusted values also matched testing every set of hypotheses.
+- README.md's examples and its table of rounding are right, and 100,000 numbers of 1 to 15 places printed exactly by `to_float().to_fixed(places)`.
+- Bad places, weights, truncations and numbers, and several faults at once, were refused as the notes say.
+- With `places`, a million hypotheses took 1 to 5 seconds by Holm, Benjamini-Hochberg or gates. 100,000 in three parallel gates took from half a second to 4.
+
+### For the owner to decide
+- **Near the allowance, a rounded value isn't the nearest, and the report doesn't mark it.** This is NOTES.md's open question. At three places, a lone p-value of 0.0504 adjusts to 0.051 at an allowance of 0.05, and 1e-7 adjusts to 0.001 at 5e-8. The ticket asks for 0.050 and 0. It can also make a discovery look stronger: at 1/60 and two places, 0.0166 becomes 0.01. A reader who checks the table with another tool will get other numbers.
+- **Shut stages of parallel gates can cost as much as open ones,** though README.md says that they cost little. I put a stage with one p-value of 0.9 before 200 stages of 50, with truncations of 1/2, weights of 17 digits, and one p-value of 0 in each. All 200 were reported shut, yet the call took 2 minutes and 1.2 GB. The same 10,000 in 100 stages took 28 seconds, so time grew with the square of the stages, and not in proportion. With equal weights, 200 stages took a second. I don't count it as a bug, since a study is unlikely to have so many stages.
+- **Weights with many different denominators are slow.** README.md warns of long fractions, but gives no time. One stage of 20,000, each weighted 1/k for a k from 500 to 10,000, took 58 seconds. With such weights as decimals, it took 0.3.
