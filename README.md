@@ -162,10 +162,10 @@ For every procedure, with or without `places`, whenever `decide` returns a repor
 - Each hypothesis is in the trace once. The trace goes from the lowest adjusted value to the highest, and none is above 1.
 - The report's adjusted values are those of the trace, and its discoveries are the trace's rejected labels, each once and in that order.
 
-With `places`, each adjusted value is the number with that many places that's nearest to the exact value on its side of the allowance, and a half goes up. Nothing else in the report changes.
+With `places`, each adjusted value is rounded to the nearest number with that many places, and a half goes up. If that would cross the allowance, it's rounded the other way. Nothing else in the report changes.
 
 The thresholds, and the adjusted values before any rounding, are exactly those of each procedure's definition:
-- For Holm and Benjamini-Hochberg, that's the published one.
+- For Holm and Benjamini-Hochberg, the adjusted values are the published ones. The thresholds are those described above, so some differ from a textbook's.
 - With gates, those that are left in the open stage share the allowance equally, and the smallest p-value goes next. Later stages hold nothing.
 - With parallel gates, the shares follow the formulas above, as src/gatekeeping.stet writes them out, and the hypothesis that needs the least allowance goes next, with ties by label.
 - In a graph, the shares follow the formulas of Bretz and others, as src/bretz.stet writes them out, and the hypothesis that needs the least allowance goes next.
@@ -180,16 +180,17 @@ No allowance is made up, or gets past a gate:
 - With parallel gates, nothing in a stage is rejected unless each earlier stage is empty or has a discovery.
 - In a graph, each discovery either started with some allowance, or has an edge above 0 from an earlier discovery.
 
-Adding, multiplying and dividing fractions are exact, and so is comparing them with `is_at_most`. No index or division in the package's own code can fail, unless you give a Fraction a negative number or a zero divisor.
+Adding, multiplying and dividing fractions are exact, and so is comparing them with `is_at_most`. No index in the package's own code can be out of range.
 
-The proofs start from p-values that are already Fractions, and cover the calls that return, so they say nothing about time or memory. They rely on what Stet's own libraries claim, and not all of that is proved.
+The proofs start from numbers that are already Fractions, and cover the calls that end in an answer or a refusal. So they don't rule out a panic from the checks below, and say nothing about time or memory. They rely on what Stet's own libraries claim, and not all of that is proved.
 
 ## What's checked on every call
 
-- That the p-values were sorted, for Holm, Benjamini-Hochberg and each stage of either kind of gates.
-- That a common factor divides exactly.
+- That the hypotheses were sorted by p-value, for Holm, Benjamini-Hochberg and each stage of gates.
+- That each stage of parallel gates was sorted by p-value over weight, with ties by label, and that there's always a next hypothesis to test until all have had a turn.
+- That no divisor is 0, and that a common factor divides exactly.
 
-If either check failed, the call would panic.
+If a check failed, the call would panic. It also panics if you call `Fraction(a, b)` with a negative number or a b of 0, or divide a Fraction by 0.
 
 ## What's only tested
 
