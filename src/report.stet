@@ -24,6 +24,9 @@ pub data Report {
   // The allowance that had reached each stage of gates when testing stopped, which is 0 for a shut
   // one. It's empty if the procedure has no stages.
   stage_allowances: List<Fraction> = [],
+  // The labels whose adjusted value isn't the nearest number, since that's across the allowance, in
+  // the order of the trace. It's empty unless `decide` was given a number of places.
+  rounded_other_way: List<Text> = [],
 }
 
 pub fn summarize(take trace: List<Step>, take stage_allowances: List<Fraction>) -> Report {

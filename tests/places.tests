@@ -99,6 +99,39 @@ test "a discovery isn't rounded up past the allowance" {
   expect report.discoveries == ["a"]
 }
 
+test "values that were rounded up, away from the allowance, are listed" {
+  hypotheses = given("a=0.0168 b=0.02 c=0.3")
+  report = manytests.decide(hypotheses, Fraction(1, 20), :holm, places: 3)
+  expect_adjusted(report, "a=0.051 b=0.051 c=0.3")
+  expect report.rounded_other_way == ["a", "b"] and report.discoveries.is_empty()
+
+  finer = manytests.decide(hypotheses, Fraction(1, 20), :holm, places: each(some(4), none))
+  expect_adjusted(finer, "a=0.0504 b=0.0504 c=0.3")
+  expect finer.rounded_other_way.is_empty()
+}
+
+test "a value that's near the allowance isn't listed if it's the nearest number" {
+  (p, adjusted) = each(("0.051", "0.051"), ("0.0505", "0.051"), ("0.0495", "0.05"))
+  report = decided("a={p}", :holm, places: 3)
+  expect_adjusted(report, "a={adjusted}")
+  expect report.rounded_other_way.is_empty() and report.discoveries.has("a") == (p == "0.0495")
+}
+
+test "values that were rounded down are listed in the order of the trace" {
+  hypotheses = given("a=0.0166 z=0.0083")
+  report = manytests.decide(hypotheses, Fraction(1, 60), :benjamini_hochberg, places: 2)
+  expect_adjusted(report, "z=0.01 a=0.01")
+  expect report.discoveries == ["z", "a"] and report.rounded_other_way == ["z", "a"]
+}
+
+test "with a tiny allowance, a value behind a closed gate is listed too" {
+  gates = Procedure.gates([["g"], ["h"], ["k"]])
+  report = manytests.decide(given("g=1e-8 h=1e-7 k=0"), Fraction.parse("5e-8"), gates, places: 3)
+  expect_adjusted(report, "g=0 h=0.001 k=0.001")
+  expect report.discoveries == ["g"] and report.trace[2].threshold is none
+  expect report.rounded_other_way == ["h", "k"]
+}
+
 test "a number of places that isn't from 1 to 15 is refused" {
   places = each(0, 16, -1, Int.min_value(), Int.max_value())
   expect manytests.decide(given(each(trial, "")), Fraction(1, 20), :holm, places) fails problem
