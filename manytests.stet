@@ -19,7 +19,7 @@ import ./src/problem
 import ./src/report {
   goes_by_thresholds, rejected_labels, rises_to_one, summarize, sums_up_its_trace, traced,
 }
-import ./src/rounding { Places, is_rounded, round_adjusted }
+import ./src/rounding { Places, is_rounded, not_nearest, round_adjusted }
 import ./src/stage
 
 // An exact fraction of any size, which is never negative.
@@ -92,6 +92,16 @@ pub fn decide(
       } else {
         result.trace == exact
       }
+  }
+
+  // The report lists the labels whose rounded value isn't the nearest number to the exact one.
+  claim if succeeds {
+    exact = Plan(by_label(hypotheses), procedure).trace(allowance)
+    if places is some(count) {
+      result.rounded_other_way == not_nearest(exact, result.trace, count)
+    } else {
+      result.rounded_other_way.is_empty()
+    }
   }
 
   // The exact trace follows a plan that's the same for every allowance. proved.stet builds on this.

@@ -55,6 +55,23 @@ pub spec fn rounds_to(
   is_units(rounded, rounded_units(exact, scale, allowance), scale)
 }
 
+// The labels whose rounded value isn't the nearest number, in the order of the trace.
+pub spec fn not_nearest(exact: [Step], rounded: [Step], places: Int) -> [Text] {
+  last = min(exact.size, rounded.size) - 1
+  if last < 0 { return [] }
+
+  before = not_nearest(exact[..last], rounded[..last], places)
+  if is_nearest(exact[last].adjusted, rounded[last].adjusted, places) { return before }
+  before + [rounded[last].label]
+}
+
+// Whether this is the nearest number with so many places, where a half goes up.
+pub spec fn is_nearest(exact: Fraction, rounded: Fraction, places: Int) -> Bool {
+  opaque
+  scale = 10.power(places)
+  is_units(rounded, nearest_units(exact, scale), scale)
+}
+
 // These count in units of 1/scale.
 
 // The nearest whole number of units that's on the value's side of the allowance.

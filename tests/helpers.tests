@@ -40,16 +40,33 @@ pub fn checked(hypotheses: [Hypothesis], sixtieths: Allowance, procedure: Proced
 
   // At one place, the nearest number is often across the allowance.
   rounded = checked_at(hypotheses, sixtieths, procedure, 1)
-  expect_same_but_adjusted(rounded, exact)
+  expect_only_rounded(rounded, exact, 1)
   exact
 }
 
-pub fn expect_same_but_adjusted(rounded: Report, exact: Report) {
+// Checks that any places changed only the adjusted values, and listed those that aren't the
+// nearest.
+pub fn expect_only_rounded(rounded: Report, exact: Report, places: Int?) {
   trace = rounded.trace.map(step => {
     Step { ..step, adjusted: exact.adjusted.get(step.label) else panic("no exact value") }
   })
 
-  expect Report { ..rounded, trace, adjusted: exact.adjusted } == exact
+  expect Report { ..rounded, trace, adjusted: exact.adjusted, rounded_other_way: [] } == exact
+
+  var far = List<Text>()
+  for at, step in rounded.trace {
+    if places is some(count) and not is_nearest(step.adjusted, trace[at].adjusted, count) {
+      far.push(step.label)
+    }
+  }
+
+  expect rounded.rounded_other_way == far
+}
+
+// The nearest number is at most half a unit above the exact value, and less than half a unit below.
+fn is_nearest(rounded: Fraction, exact: Fraction, places: Int) -> Bool {
+  half = Fraction(1, 2 * 10.pow(places))
+  rounded.is_at_most(exact.add(half)) and not rounded.add(half).is_at_most(exact)
 }
 
 fn checked_at(

@@ -1,10 +1,10 @@
 import manytests { Fraction, Graph, Procedure, Report, Stage }
-import ./helpers { expect_same_but_adjusted, given }
+import ./helpers { expect_only_rounded, given }
 
-// Decides with an allowance of 0.05, and checks that rounding changed only the adjusted values.
+// Decides with an allowance of 0.05, and checks that rounding changed no more than it should.
 fn decided(text: Str, procedure: Procedure, places: Int?) -> Report {
   report = manytests.decide(given(text), Fraction(1, 20), procedure, places)
-  expect_same_but_adjusted(report, manytests.decide(given(text), Fraction(1, 20), procedure))
+  expect_only_rounded(report, manytests.decide(given(text), Fraction(1, 20), procedure), places)
   report
 }
 
