@@ -1,8 +1,5 @@
 # Notes
 
-## Open questions
-- **Is it right that rounding never carries an adjusted value across the allowance?** You asked for the nearest number, but close to the allowance that would break rule 1. At 0.05 and three places, 0.0504 isn't rejected, yet would show as 0.05. At 0.025 and two places, 0.025 is rejected, yet would show as 0.03. So just those values are rounded the other way, to 0.051 and 0.02, and a table may need a footnote. To have the nearest number there too, rule 1 would have to be about the unrounded value.
-
 ## What must always hold
 1. A hypothesis is rejected exactly when its adjusted value is within the allowance.
 2. The order in which I list my hypotheses never changes the discoveries.
@@ -15,7 +12,8 @@
 9. A request is refused only for a fault that README.md lists, and always for one of those.
 10. With parallel gates, changing a p-value in a later stage never changes the threshold, the adjusted value or the verdict of a hypothesis in an earlier stage.
 11. With equal weights and every truncation 1, parallel gates give exactly the report of gates.
-12. Giving a number of places changes nothing in the report but the adjusted values.
+12. Giving a number of places changes nothing in the report but the adjusted values and the list of those that were rounded the other way.
+13. A label is in that list exactly when its reported value isn't its exact value rounded to the nearest number. Each is listed once, in the order of the trace.
 
 ## Other rules
 - Labels are compared byte for byte, and hypotheses that tie go in the order of their labels. A tie is an equal p-value, or in a graph or parallel gates an equal p-value for the share that's held, whichever stages they're in. Equal adjusted values alone aren't one.

@@ -106,7 +106,7 @@ sleep 0.06
 mood 0.20
 ```
 
-Each adjusted value, by label and in the trace, is rounded once from its exact value to the nearest number with that many places, and a half goes up. It's still a Fraction, and may become 0 or 1. Nothing else in the report changes. Without `places`, nothing is rounded.
+Each adjusted value, by label and in the trace, is rounded once from its exact value to the nearest number with that many places, and a half goes up. It's still a Fraction, and may become 0 or 1. Nothing else in the report changes, except the list `rounded_other_way`. Without `places`, nothing is rounded, and that list is empty.
 
 **A value is never rounded across the allowance,** since your table would then contradict your discoveries. Where the nearest number is on the wrong side, the value is rounded the other way:
 
@@ -117,13 +117,29 @@ Each adjusted value, by label and in the trace, is rounded once from its exact v
 | 0.025 | 2 | 0.025 | Yes | 0.03 | 0.02 |
 | 5e-8 | 3 | 1e-7 | No | 0.000 | 0.001 |
 
-That protects only the allowance that you gave. To compare adjusted values with another, use the exact ones.
+`report.rounded_other_way` lists the labels of those values, once each and in the order of the trace, so you know which need a footnote:
+
+```stet
+close = [Hypothesis("a", "0.0168"), Hypothesis("b", "0.02"), Hypothesis("c", "0.3")]
+report = manytests.decide(close, Fraction(1, 20), :holm, places: 3)
+for step in report.trace {
+  mark = if report.rounded_other_way.has(step.label) { "*" } else { "" }
+  Console.print("{step.label} {step.adjusted.to_float().to_fixed(3)}{mark}")
+}
+```
+```
+a 0.051*
+b 0.051*
+c 0.300
+```
+
+Rounding protects only the allowance that you gave. To compare adjusted values with another, use the exact ones.
 
 ## What goes in and comes out
 
 Make a `Fraction` with `Fraction(1, 20)`, `Fraction.parse("5e-8")` or `Fraction.from_float(0.05)`, which takes the decimal that an F64 or an F32 prints as. If you have a p-value as a Fraction, write `Hypothesis { label, p }`.
 
-A `Report` has `adjusted`, a Map from each label to its adjusted p-value, `discoveries`, the rejected labels, `trace` and `stage_allowances`. Each `Step` of the trace has a `label`, `p`, `threshold`, `adjusted` and `is_rejected`. The threshold is the one that settled the hypothesis, and is none if no allowance reached it. So some differ from a textbook's column of thresholds by rank:
+A `Report` has `adjusted`, a Map from each label to its adjusted p-value, `discoveries`, the rejected labels, `trace`, `stage_allowances` and `rounded_other_way`. Each `Step` of the trace has a `label`, `p`, `threshold`, `adjusted` and `is_rejected`. The threshold is the one that settled the hypothesis, and is none if no allowance reached it. So some differ from a textbook's column of thresholds by rank:
 - Once Holm, either kind of gates or a graph stop, those that are left face the shares that they held at that point.
 - All of Benjamini-Hochberg's discoveries face the threshold of the last one.
 

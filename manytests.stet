@@ -37,7 +37,8 @@ pub type Graph = graph.Graph
 // One stage of parallel gates: its weighted labels and its truncation.
 pub type Stage = stage.Stage
 
-// The adjusted p-values, the discoveries, the trace and the allowance that reached each stage.
+// The adjusted p-values, the discoveries, the trace, the allowance that reached each stage and the
+// labels that were rounded the other way.
 pub type Report = report.Report
 
 // One hypothesis in a trace, with the threshold that it faced.
@@ -52,7 +53,8 @@ pub type Procedure = plan.Procedure
 // Tests the hypotheses, whose labels must all differ, with an allowance above 0 and below 1.
 //
 // `places`, from 1 to 15, rounds each adjusted value to the nearest number with that many decimal
-// places, and a half goes up. A value that would cross the allowance is rounded the other way.
+// places, and a half goes up. A value that would cross the allowance is rounded the other way, and
+// its label is listed in the report's `rounded_other_way`.
 pub fn decide(
   hypotheses: [Hypothesis],
   allowance: Fraction,
@@ -150,12 +152,13 @@ pub fn decide(
   }
 
   reached = stage_allowances(procedure, trace, allowance)
+  var other_way = List<Text>()
   if places is some(count) {
     spec exact = trace
-    round_adjusted(edit trace, count, allowance)
+    other_way = round_adjusted(edit trace, count, allowance)
     proof rounding.keeps_the_rules(exact, trace, count, allowance)
     proof rounding.keeps_the_discoveries(exact, trace, count, allowance)
   }
 
-  summarize(trace, reached)
+  summarize(trace, reached, other_way)
 }

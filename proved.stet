@@ -16,8 +16,9 @@ import ./src/rounding { is_rounded, keeps_order, keeps_the_discoveries, rounds_t
 import ./src/step_down { all_pass, held, shows_shares, tested }
 import ./src/threshold { equal_shares_face_alike, is_threshold, is_within_share, passes, passes_as }
 
-// Giving a number of places rounds each adjusted value, and changes nothing else in the report. So
-// what the rules below say of discoveries, thresholds and allowances holds with places too.
+// Giving a number of places rounds each adjusted value, and changes nothing else in the report but
+// its list of those that went the other way. So what the rules below say of discoveries, thresholds
+// and allowances holds with places too.
 pub proof fn places_change_only_adjusted_values(
   hypotheses: [Hypothesis],
   allowance: Fraction,

@@ -29,8 +29,13 @@ pub data Report {
   rounded_other_way: List<Text> = [],
 }
 
-pub fn summarize(take trace: List<Step>, take stage_allowances: List<Fraction>) -> Report {
+pub fn summarize(
+  take trace: List<Step>,
+  take stage_allowances: List<Fraction>,
+  take rounded_other_way: List<Text>,
+) -> Report {
   claim result.trace == old trace and result.stage_allowances == old stage_allowances
+  claim result.rounded_other_way == old rounded_other_way
   claim if (old trace).all_distinct(step => step.label) { sums_up_its_trace(result) }
   claim result.discoveries == rejected_labels(old trace)
   claim if (old trace).all_distinct(step => step.label) {
@@ -39,7 +44,7 @@ pub fn summarize(take trace: List<Step>, take stage_allowances: List<Fraction>) 
 
   adjusted = Map.of(trace, step => (step.label, step.adjusted))
   discoveries = trace.filter(step => step.is_rejected).map(step => step.label)
-  Report { adjusted, discoveries, trace, stage_allowances }
+  Report { adjusted, discoveries, trace, stage_allowances, rounded_other_way }
 }
 
 // The hypotheses that these steps are about.

@@ -7,16 +7,28 @@ import ./report { Step, goes_by_thresholds, rejected_labels, rises_to_one, trace
 
 pub type Places = Int where 1 <= it <= 15
 
-pub fn round_adjusted(edit trace: List<Step>, places: Places, allowance: Fraction) {
+// Returns the labels of the values that were rounded the other way.
+pub fn round_adjusted(edit trace: List<Step>, places: Places, allowance: Fraction) -> List<Text> {
   claim is_rounded(old trace, trace, places, allowance)
+  claim result == not_nearest(old trace, trace, places)
 
-  for edit step in trace { step.adjusted = round(step.adjusted, places, allowance) }
+  var other_way = List<Text>()
+  for edit step in trace {
+    rounded = round(step.adjusted, places, allowance)
+    if not rounded.is_nearest { other_way.push(step.label) }
+    step.adjusted = rounded.value
+  }
+
+  other_way
 }
+
+data Rounded { value: Fraction, is_nearest: Bool }
 
 // Returns the nearest number with this many decimal places, and a half goes up. But if that's
 // across the allowance from the value, it rounds the other way.
-fn round(value: Fraction, places: Places, allowance: Fraction) -> Fraction {
-  claim rounds_to(value, result, places, allowance)
+fn round(value: Fraction, places: Places, allowance: Fraction) -> Rounded {
+  claim rounds_to(value, result.value, places, allowance)
+  claim result.is_nearest == is_nearest(value, result.value, places)
 
   scale = Nat.from_u64(u64(10.pow(places)))
   units = value.numerator.mul(scale).div_rem(value.denominator) else panic("a denominator is zero")
@@ -32,8 +44,11 @@ fn round(value: Fraction, places: Places, allowance: Fraction) -> Fraction {
 
   nearest = Fraction.of(if goes_up { up } else { down }, scale)
   proof units_are_within(nearest, nearest_units(value, scale.value()), scale.value(), allowance)
-  if nearest.is_at_most(allowance) == value.is_at_most(allowance) { return nearest }
-  Fraction.of(if goes_up { down } else { up }, scale)
+  if nearest.is_at_most(allowance) == value.is_at_most(allowance) {
+    return Rounded { value: nearest, is_nearest: true }
+  }
+
+  Rounded { value: Fraction.of(if goes_up { down } else { up }, scale), is_nearest: false }
 }
 
 // Whether each adjusted value is rounded, and nothing else has changed.

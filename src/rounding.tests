@@ -1,5 +1,5 @@
 fn rounds(value: Str, places: Places, allowance: Str, to: Str) -> Bool {
-  round(Fraction.parse(value), places, Fraction.parse(allowance)) == Fraction.parse(to)
+  round(Fraction.parse(value), places, Fraction.parse(allowance)).value == Fraction.parse(to)
 }
 
 test "a value goes to the nearest number, and a half goes up" {
@@ -40,7 +40,8 @@ fn closest_hundredth(value: Int, allowance: Int) -> Int {
 test "rounding agrees with a search of the value's side of the allowance" {
   allowance = each(1, 29, 30, 31, 32, 33, 34, 599)
   for value in 0..=600 {
+    closest = closest_hundredth(value, allowance)
     expect round(Fraction(value, 600), 2, Fraction(allowance, 600))
-      == Fraction(closest_hundredth(value, allowance), 600)
+      == Rounded { value: Fraction(closest, 600), is_nearest: -3 < closest - value <= 3 }
   }
 }

@@ -55,6 +55,7 @@ data WrongDiscoveries { procedure: Text }
 data WrongThreshold { procedure: Text, label: Text }
 data WrongTotal { held: Text }
 data WrongAdjusted { label: Text }
+data WrongList { size: Int }
 
 // `is_right` judges the threshold of each hypothesis that's kept, given its position in the trace.
 fn run(
@@ -103,6 +104,10 @@ fn round_a_million() {
     if step.adjusted != expected or report.adjusted.get(step.label) != expected {
       fail WrongAdjusted { label: step.label }
     }
+  }
+
+  if report.rounded_other_way != List.filled_by(499, at => "gene {50_000 + at}") {
+    fail WrongList { size: report.rounded_other_way.size }
   }
 }
 
