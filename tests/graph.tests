@@ -57,6 +57,15 @@ test "an edge too thin for a float still carries its allowance" {
   expect traced("a=0.01 b=0.01 c=0.05", :graph(graph))[2] == "c met 1/20, adjusted 1/20"
 }
 
+test "the rest of the allowance makes a discovery that a float's rest misses" {
+  rest = Fraction(1).sub(Fraction.parse("0.8"))
+  expect traced("a=0.5 b=0.01", drawn("a=0.8 b={rest}"))
+    == ["b met 1/100, adjusted 1/20", "a missed 1/25, adjusted 5/8"]
+
+  short = drawn("a=0.8 b=0.19999999999999996")
+  expect manytests.decide(given("a=0.5 b=0.01"), Fraction(1, 20), short).discoveries.is_empty()
+}
+
 fn decide_two(graph: Str) -> manytests.Report {
   manytests.decide(given("a=0.01 b=0.02"), Fraction(1, 20), drawn(graph))
 }
