@@ -14,6 +14,7 @@
 11. With equal weights and every truncation 1, parallel gates give exactly the report of gates.
 12. Giving a number of places changes nothing in the report but the adjusted values and the list of those that were rounded the other way.
 13. A label is in that list exactly when its reported value isn't its exact value rounded to the nearest number. Each is listed once, in the order of the trace.
+14. Subtracting fractions is exact, and is refused exactly when the answer would be negative.
 
 ## Other rules
 - Labels are compared byte for byte, and hypotheses that tie go in the order of their labels. A tie is an equal p-value, or in a graph or parallel gates an equal p-value for the share that's held, whichever stages they're in. Equal adjusted values alone aren't one.

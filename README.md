@@ -139,6 +139,8 @@ Rounding protects only the allowance that you gave. To compare adjusted values w
 
 Make a `Fraction` with `Fraction(1, 20)`, `Fraction.parse("5e-8")` or `Fraction.from_float(0.05)`, which takes the decimal that an F64 or an F32 prints as. If you have a p-value as a Fraction, write `Hypothesis { label, p }`.
 
+`add`, `sub`, `mul` and `div` are exact. A Fraction is never negative, so `a.sub(b)` fails with the `BadNumber` `:negative` if b is larger than a. Handle that with `catch`, as in `a.sub(b) catch e { … }`.
+
 A `Report` has `adjusted`, a Map from each label to its adjusted p-value, `discoveries`, the rejected labels, `trace`, `stage_allowances` and `rounded_other_way`. Each `Step` of the trace has a `label`, `p`, `threshold`, `adjusted` and `is_rejected`. The threshold is the one that settled the hypothesis, and is none if no allowance reached it. So some differ from a textbook's column of thresholds by rank:
 - Once Holm, either kind of gates or a graph stop, those that are left face the shares that they held at that point.
 - All of Benjamini-Hochberg's discoveries face the threshold of the last one.

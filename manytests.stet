@@ -25,7 +25,7 @@ import ./src/stage
 // An exact fraction of any size, which is never negative.
 pub type Fraction = fraction.Fraction
 
-// Why Fraction.parse or Fraction.from_float refused a number.
+// Why Fraction.parse, Fraction.from_float or Fraction.sub refused a number.
 pub type BadNumber = fraction.BadNumber
 
 // A label and a p-value.

@@ -96,8 +96,19 @@ pub fn Fraction.add(self, other: Fraction) -> Fraction {
   )
 }
 
-// A fraction is never negative, so the other can't be larger than this one.
-internal fn Fraction.sub(self, other: Fraction) -> Fraction {
+// A fraction is never negative, so this fails with :negative if the other is larger.
+pub fn Fraction.sub(self, other: Fraction) -> Fraction fails BadNumber {
+  claim succeeds == within(other, self)
+  claim if succeeds {
+    as_ratio(result).plus(as_ratio(other)).equals(as_ratio(self))
+  }
+
+  if not other.is_at_most(self) { fail BadNumber.negative("{self} - {other}") }
+  @sub_part(other)
+}
+
+// Subtracts a fraction that's proved to be no larger than this one, and so can't fail.
+internal fn Fraction.sub_part(self, other: Fraction) -> Fraction {
   proved require within(other, self)
   claim as_ratio(result).equals(as_ratio(self).minus(as_ratio(other)))
 
@@ -127,7 +138,7 @@ pub fn Fraction.to_float(self) -> F64 {
   @numerator.to_integer().divide_to_float(@denominator.to_integer()) else F64.infinity()
 }
 
-// Why some text or a float can't be read as a fraction. Each case holds what was given.
+// Why some text, a float or a difference can't be a fraction. Each case holds what was given.
 pub type BadNumber = not_a_number(Text) | negative(Text) | too_many_digits(Text)
 
 pub BadNumber is Shown {

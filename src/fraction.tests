@@ -9,7 +9,7 @@ test "arithmetic agrees with whole numbers" (a: u16, b: Positive, c: Positive, d
   x = Fraction(a, b)
   y = Fraction(c, d)
   expect x.add(y) == Fraction(Int(a) * d + Int(c) * b, Int(b) * d)
-  expect x.add(y).sub(y) == x and y.sub(y) == Fraction(0)
+  expect x.add(y).sub_part(y) == x and y.sub_part(y) == Fraction(0)
   expect x.mul(y) == Fraction(Int(a) * c, Int(b) * d)
   expect x.div(y) == Fraction(Int(a) * d, Int(b) * c)
   expect x.is_at_most(y) == (Int(a) * d <= Int(c) * b)

@@ -72,10 +72,10 @@ pub fn Balance.new(
     return Balance { truncation, total, left, rate: Fraction(0), passed: Fraction(1) }
   }
 
-  free = Fraction(1).sub(truncation)
+  free = Fraction(1).sub_part(truncation)
   fixed_rate = free.div(total)
   moving_rate = truncation.div(left)
-  spent = total.sub(left)
+  spent = total.sub_part(left)
   rate = moving_rate.add(fixed_rate)
   passed = fixed_rate.mul(spent)
 
@@ -112,7 +112,7 @@ pub fn Balance.without(take self, weight: Fraction) -> Balance {
   claim as_ratio(result.left).equals(as_ratio(old @left).minus(as_ratio(weight)))
 
   Balance { truncation, total, left, .. } = take self
-  rest = left.sub(weight)
+  rest = left.sub_part(weight)
   proof difference_is_smaller(as_ratio(rest), as_ratio(left), as_ratio(weight))
   Balance(truncation, total, rest)
 }
