@@ -91,6 +91,39 @@ test "the edges out of one hypothesis are added up, and those into it aren't" {
   expect manytests.decide(hypotheses, allowance, drawn("a=1 b>a=1 c>a=1")).discoveries == ["a"]
 }
 
+fn decide_shares(shares: [Fraction]) -> manytests.Report {
+  hypotheses = labeled(List.filled(shares.size, 1))
+  var graph = Graph {}
+  for at, share in shares { graph.shares[hypotheses[at].label] = share }
+  manytests.decide(hypotheses, Fraction(1, 20), :graph(graph))
+}
+
+const too_much_in_shares = "the graph's starting shares add up to more than 1, by"
+
+test "a refusal of the shares tells a typing mistake from a hair's excess" {
+  expect decide_two("a=1/2 b=0.5001") fails mistake
+    and "{mistake}" == "{too_much_in_shares} 1/10000"
+  expect decide_shares(List.filled(11, Fraction.from_float(1.0 / 11.0))) fails hair
+    and "{hair}" == "{too_much_in_shares} 1/100000000000000000"
+}
+
+test "floats that are divided by their sum as fractions are accepted" {
+  weights = List.filled(11, Fraction.parse("0.09090909090909091"))
+  var total = Fraction(0)
+  for weight in weights { total = total.add(weight) }
+  shares = weights.map(weight => weight.div(total))
+  expect shares == List.filled(11, Fraction(1, 11)) and decide_shares(shares).trace.size == 11
+}
+
+test "a refusal of the edges names their start, and gives the excess" {
+  (graph, excess) = each(("x=1 x>y=3/4 x>z=1/3", "1/12"), ("x=1 z=0 x>y=1.1", "1/10"))
+  expect manytests.decide(
+    given("x=0.01 y=0.02 z=0.03"),
+    Fraction(1, 20),
+    drawn(graph),
+  ) fails problem and "{problem}" == "the edges out of x add up to more than 1, by {excess}"
+}
+
 test "equal shares and equal edges are Holm's procedure" (p_values: Few, allowance: Allowance) {
   hypotheses = labeled(p_values)
   var graph = Graph {}
