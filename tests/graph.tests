@@ -98,6 +98,14 @@ fn decide_shares(shares: [Fraction]) -> manytests.Report {
   manytests.decide(hypotheses, Fraction(1, 20), :graph(graph))
 }
 
+// The edges all lead out of a hypothesis called hub.
+fn decide_edges(edges: [Fraction]) -> manytests.Report {
+  hypotheses = labeled(List.filled(edges.size, 1))
+  var graph = Graph {}
+  for at, edge in edges { graph.edges[("hub", hypotheses[at].label)] = edge }
+  manytests.decide(hypotheses + given("hub=0.01"), Fraction(1, 20), :graph(graph))
+}
+
 const too_much_in_shares = "the graph's starting shares add up to more than 1, by"
 
 test "a refusal of the shares tells a typing mistake from a hair's excess" {
@@ -122,6 +130,26 @@ test "a refusal of the edges names their start, and gives the excess" {
     Fraction(1, 20),
     drawn(graph),
   ) fails problem and "{problem}" == "the edges out of x add up to more than 1, by {excess}"
+}
+
+type Weights = List<Allowance> where 1 <= it.size <= 6
+
+// The last size of excess has more digits than a log line shows of one value.
+test "parts that add up to 1 are accepted, and any more is given as the excess" (
+  weights: Weights,
+  extra: Allowance,
+  lucky: u8,
+) {
+  var parts = weights.map(weight => Fraction(weight, weights.sum(each => Int(each))))
+  expect decide_shares(parts).trace.size == parts.size
+  expect decide_edges(parts).trace.size == parts.size + 1
+
+  excess = Fraction(extra, 7).mul(Fraction.parse(each("1", "1e-17", "1e-400", "1e-1200")))
+  edit part = parts[lucky % parts.size]
+  part = part.add(excess)
+  expect decide_shares(parts) fails shares and "{shares}" == "{too_much_in_shares} {excess}"
+  expect decide_edges(parts) fails edges
+    and "{edges}" == "the edges out of hub add up to more than 1, by {excess}"
 }
 
 test "equal shares and equal edges are Holm's procedure" (p_values: Few, allowance: Allowance) {
