@@ -15,6 +15,7 @@
 12. Giving a number of places changes nothing in the report but the adjusted values and the list of those that were rounded the other way.
 13. A label is in that list exactly when its reported value isn't its exact value rounded to the nearest number. Each is listed once, in the order of the trace.
 14. Subtracting fractions is exact, and is refused exactly when the answer would be negative.
+15. When a graph's shares, or the edges out of a hypothesis, add up to more than 1, the refusal and its message give exactly the sum less 1. However small that is, they're refused.
 
 ## Other rules
 - Labels are compared byte for byte, and hypotheses that tie go in the order of their labels. A tie is an equal p-value, or in a graph or parallel gates an equal p-value for the share that's held, whichever stages they're in. Equal adjusted values alone aren't one.
@@ -22,5 +23,6 @@
 - Shares or edges may add up to less than 1, and the rest goes unused. A share or an edge of 0 names a hypothesis, but carries nothing.
 - An empty stage of either kind of gates passes on all that it gets. No hypotheses give an empty report, except that each stage is still listed, with the whole allowance.
 - A truncation above 1 is refused even in a stage that's empty or last. The refusal counts the stages from 1, empty ones included. A fault in the labels is reported before one in the weights or truncations.
+- A refusal gives only one excess. That of the shares comes first, and otherwise it's for the edges out of the first label that has too much.
 - A bad number of places is refused even with no hypotheses. It's reported after a bad allowance, and before any other fault.
 - `Fraction.parse` refuses a number with over 5,000 significant digits, or whose last one is over 5,000 places from the units, unless the caller raises `max_digits`. So it reads 1e-5000, and refuses 1.5e-5000.

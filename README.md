@@ -154,6 +154,8 @@ A `Report` has `adjusted`, a Map from each label to its adjusted p-value, `disco
 - parallel gates have a weight of 0, or a truncation above 1 in any stage;
 - a graph's starting shares, or the edges out of one hypothesis, add up to more than 1, or an edge above 0 leads to its own start.
 
+The refusals for adding up to more than 1 are `:shares_above_one(excess)` and `:edges_above_one(label, excess)`. The excess is the sum less 1, as an exact Fraction, and the message gives it in full.
+
 A million hypotheses take a few seconds and about 1 GB with Holm, Benjamini-Hochberg or gates, with or without `places`.
 
 With parallel gates, 100,000 hypotheses in three stages take about a second and 150 MB, or 2 to 3 seconds if the weights have 17 digits. Time and memory grow with the number of hypotheses times the number of stages that hold allowance at once. Finished and shut stages cost little, but 100,000 hypotheses in a hundred stages that all stay open take 40 seconds and 1.6 GB. Weights with thousands of different denominators, such as 1/k for the kth, make every threshold a very long fraction, so round those to decimals.

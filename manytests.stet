@@ -134,6 +134,11 @@ pub fn decide(
     succeeds == gatekeeping.fit(stages, hypotheses)
   }
 
+  // If a graph is refused for adding up to more than 1, the excess is exactly the sum less 1.
+  claim if procedure is :graph(weights) and fails problem {
+    bretz.gives_exact_excess(problem, weights, hypotheses)
+  }
+
   // At 1, every adjusted value would be within the allowance, even behind a closed gate. At 0, a
   // p-value of 0 would be rejected with no allowance at all.
   if allowance.is_zero() or not allowance.is_below_one() { fail :allowance_out_of_range(allowance) }

@@ -3,7 +3,8 @@
 import ./fraction { as_ratio }
 import ./graph { Graph }
 import ./hypothesis { Hypothesis, has_label }
-import ./ratio { Ratio, fit_in_one, order_keeps_fit, ratio }
+import ./problem { Problem }
+import ./ratio { Ratio, exceed_one_by, fit_in_one, order_keeps_fit, ratio }
 
 pub spec fn given_share(graph: Graph, label: Text) -> Ratio {
   if graph.shares.get(label) is some(share) { as_ratio(share) } else { ratio(0, 1) }
@@ -73,6 +74,17 @@ pub spec fn shares_fit(graph: Graph, hypotheses: [Hypothesis]) -> Bool {
 
 pub spec fn edges_fit(graph: Graph, from: Text, hypotheses: [Hypothesis]) -> Bool {
   fit_in_one(hypotheses.map(to => given_edge(graph, from, to.label)))
+}
+
+// Whether any excess that this refusal gives is the sum of those shares or edges, less 1.
+pub spec fn gives_exact_excess(problem: Problem, graph: Graph, hypotheses: [Hypothesis]) -> Bool {
+  match problem {
+    :shares_above_one(excess) =>
+      exceed_one_by(hypotheses.map(to => given_share(graph, to.label)), as_ratio(excess))
+    :edges_above_one(from, excess) =>
+      exceed_one_by(hypotheses.map(to => given_edge(graph, from, to.label)), as_ratio(excess))
+    else => true
+  }
 }
 
 pub proof fn fits_in_any_order(graph: Graph, a: [Hypothesis], b: [Hypothesis]) {

@@ -29,6 +29,7 @@ pub data Graph {
 pub fn turns(hypotheses: [Hypothesis], graph: Graph) -> List<Turn> fails Problem {
   proved require hypotheses.all_distinct(each => each.label)
   claim succeeds == bretz.fits(graph, hypotheses)
+  claim if fails problem { bretz.gives_exact_excess(problem, graph, hypotheses) }
   claim if succeeds { easiest_go_first(result) and shares_fit(result) }
   claim if succeeds { is_permutation(tested(result), hypotheses) }
   claim if succeeds { are_turns(result, graph) }
@@ -135,6 +136,7 @@ fn check_labels(hypotheses: [Hypothesis], graph: Graph) fails Problem {
 
 fn starting_shares(hypotheses: [Hypothesis], graph: Graph) -> Split fails Problem {
   claim succeeds == bretz.shares_fit(graph, hypotheses)
+  claim if fails problem { bretz.gives_exact_excess(problem, graph, hypotheses) }
   claim if succeeds { are_shares(result, [], hypotheses, graph) }
   claim if succeeds {
     result.parts.size == hypotheses.size
@@ -144,11 +146,12 @@ fn starting_shares(hypotheses: [Hypothesis], graph: Graph) -> Split fails Proble
   shares = hypotheses.map(hypothesis => graph.shares.get(hypothesis.label) else Fraction(0))
   prove shares.map(share => as_ratio(share))
     == hypotheses.map(to => bretz.given_share(graph, to.label))
-  Split.of(shares) else fail :shares_above_one
+  Split.of(shares) catch excess { fail :shares_above_one(excess.amount) }
 }
 
 fn starting_edges(hypotheses: [Hypothesis], graph: Graph) -> List<Split> fails Problem {
   claim succeeds == every from in hypotheses { bretz.edges_fit(graph, from.label, hypotheses) }
+  claim if fails problem { bretz.gives_exact_excess(problem, graph, hypotheses) }
   claim if succeeds {
     result.size == hypotheses.size and every from, row in result {
       are_edges(row, from, [], hypotheses, graph)
@@ -161,6 +164,7 @@ fn starting_edges(hypotheses: [Hypothesis], graph: Graph) -> List<Split> fails P
 
 fn edges_from(from: Text, hypotheses: [Hypothesis], graph: Graph) -> Split fails Problem {
   claim succeeds == bretz.edges_fit(graph, from, hypotheses)
+  claim if fails problem { bretz.gives_exact_excess(problem, graph, hypotheses) }
   claim if succeeds {
     every at, to in hypotheses {
       result.part(at).equals(bretz.given_edge(graph, from, to.label))
@@ -175,7 +179,7 @@ fn edges_from(from: Text, hypotheses: [Hypothesis], graph: Graph) -> Split fails
   edges = hypotheses.map(to => graph.edges.get((from, to.label)) else Fraction(0))
   prove edges.map(edge => as_ratio(edge))
     == hypotheses.map(to => bretz.given_edge(graph, from, to.label))
-  Split.of(edges) else fail :edges_above_one(from)
+  Split.of(edges) catch excess { fail :edges_above_one(from, excess.amount) }
 }
 
 // Returns the position in `left` of the hypothesis that needs the least allowance. If any can be

@@ -59,6 +59,10 @@ pub fn Plan.new(hypotheses: [Hypothesis], procedure: Procedure) -> Plan fails Pr
   claim if procedure is :holm | :benjamini_hochberg { succeeds }
   claim if procedure is :gates(stages) { succeeds == gates.fit(stages, hypotheses) }
   claim if procedure is :graph(weights) { succeeds == bretz.fits(weights, hypotheses) }
+  claim if procedure is :graph(weights) and fails problem {
+    bretz.gives_exact_excess(problem, weights, hypotheses)
+  }
+
   claim if procedure is :parallel_gates(stages) { succeeds == gatekeeping.fit(stages, hypotheses) }
   claim if succeeds {
     match procedure {

@@ -57,6 +57,12 @@ pub spec fn fit_in_one(ratios: [Ratio]) -> Bool {
   sum_of(ratios).top <= sum_of(ratios).bottom
 }
 
+// Whether the ratios add up to more than 1, by exactly this excess.
+pub spec fn exceed_one_by(ratios: [Ratio], excess: Ratio) -> Bool {
+  opaque
+  excess.top > 0 and sum_of(ratios).equals(ratio(1, 1).plus(excess))
+}
+
 pub proof fn equals_is_transitive(a: Ratio, b: Ratio, c: Ratio) {
   claim if a.equals(b) and b.equals(c) { a.equals(c) }
 }

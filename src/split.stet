@@ -7,22 +7,28 @@ part proofs/split
 
 import big { Nat }
 import ./fraction { Fraction, as_ratio, divide_exactly }
-import ./ratio { Ratio, fit_in_one, ratio, sum_of_parts }
+import ./ratio { Ratio, exceed_one_by, fit_in_one, ratio, sum_of_parts }
 
 pub type Split { pub readonly parts: List<Nat>, unused: Nat, pub readonly whole: Nat }
   // The parts never add up to more than the whole.
   claim @whole.value() > 0 and @whole.value() == value_of(@parts) + @unused.value()
 
-// Returns none if the shares add up to more than 1.
-pub fn Split.of(shares: [Fraction]) -> Split? {
-  claim (result is not none) == fit_in_one(shares.map(share => as_ratio(share)))
-  claim if result is some(split) {
-    every at, share in shares { split.part(at).equals(as_ratio(share)) }
+// How far some shares add up to more than 1.
+pub data Excess { amount: Fraction }
+
+pub fn Split.of(shares: [Fraction]) -> Split fails Excess {
+  claim succeeds == fit_in_one(shares.map(share => as_ratio(share)))
+  claim if fails Excess { amount } {
+    exceed_one_by(shares.map(share => as_ratio(share)), as_ratio(amount))
   }
 
-  claim if result is some(split) {
-    split.parts.size == shares.size
-      and every at, share in shares { split.holds(at) == (share.top() > 0) }
+  claim if succeeds {
+    every at, share in shares { result.part(at).equals(as_ratio(share)) }
+  }
+
+  claim if succeeds {
+    result.parts.size == shares.size
+      and every at, share in shares { result.holds(at) == (share.top() > 0) }
   }
 
   var whole = Nat.from_u64(1)
@@ -42,7 +48,9 @@ pub fn Split.of(shares: [Fraction]) -> Split? {
     parts.map(part => part.value()),
     whole.value(),
   )
-  unused = try whole.checked_sub(total(parts))
+  used = total(parts)
+  unused = whole.checked_sub(used)
+    else fail Excess { amount: Fraction.of(used, whole).sub_part(Fraction(1)) }
   Split { parts, unused, whole }
 }
 

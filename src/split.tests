@@ -1,10 +1,8 @@
-fn split(shares: Str) -> Split {
-  Split.of(shares.words().map(share => Fraction.parse(share))) else panic("more than the whole")
-}
+fn split(shares: Str) -> Split { Split.of(shares.words().map(share => Fraction.parse(share))) }
 
 test "shares may add up to 1, and not a hair more" {
   expect split("1/2 1/3 1/6").share(1) == Fraction(1, 3)
-  expect Split.of([Fraction(1, 2), Fraction(1, 3), Fraction(1, 6), Fraction.parse("1e-40")]) is none
+  expect split("1/2 1/3 1/6 1e-40") fails Excess { amount } and amount == Fraction.parse("1e-40")
 }
 
 test "what a place held is added to where its edges lead" {

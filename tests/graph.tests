@@ -1,4 +1,4 @@
-import manytests { Fraction, Graph, Procedure }
+import manytests { Fraction, Graph, Hypothesis, Procedure }
 import ./helpers { Allowance, Few, checked, given, labeled, traced }
 
 // Reads "a=1/2 a>b=1" as a starting share and an edge.
@@ -70,8 +70,8 @@ fn decide_two(graph: Str) -> manytests.Report {
   manytests.decide(given("a=0.01 b=0.02"), Fraction(1, 20), drawn(graph))
 }
 
-expect decide_two("a=1/2 b=0.5001") fails :shares_above_one
-expect decide_two("a=1 a>b=1.1") fails :edges_above_one("a")
+expect decide_two("a=1/2 b=0.5001") fails :shares_above_one(excess) and excess == Fraction(1, 10000)
+expect decide_two("a=1 a>b=1.1") fails :edges_above_one("a", excess) and excess == Fraction(1, 10)
 expect decide_two("a=1 a>b=1/2 a>a=1/2") fails :edge_to_itself("a")
 expect decide_two("a=1 b>b=1e-40") fails :edge_to_itself("b")
 expect decide_two("a=1 a>b=1 c>c=0") fails :unknown_label("c")
@@ -87,8 +87,14 @@ test "the edges out of one hypothesis are added up, and those into it aren't" {
     hypotheses,
     allowance,
     drawn("a=1 c>a=1/2 c>b=0.5001"),
-  ) fails :edges_above_one("c")
+  ) fails :edges_above_one("c", excess) and excess == Fraction(1, 10000)
   expect manytests.decide(hypotheses, allowance, drawn("a=1 b>a=1 c>a=1")).discoveries == ["a"]
+}
+
+test "a refusal gives the excess of the shares first, and then that of the first label" {
+  expect decide_two("a=1 b=1/2 b>a=3 a>b=2") fails :shares_above_one(shares)
+    and shares == Fraction(1, 2)
+  expect decide_two("b=1 b>a=3 a>b=2") fails :edges_above_one("a", edges) and edges == Fraction(1)
 }
 
 fn decide_shares(shares: [Fraction]) -> manytests.Report {
@@ -103,7 +109,8 @@ fn decide_edges(edges: [Fraction]) -> manytests.Report {
   hypotheses = labeled(List.filled(edges.size, 1))
   var graph = Graph {}
   for at, edge in edges { graph.edges[("hub", hypotheses[at].label)] = edge }
-  manytests.decide(hypotheses + given("hub=0.01"), Fraction(1, 20), :graph(graph))
+  hub = Hypothesis { label: "hub", p: Fraction(1, 100) }
+  manytests.decide(hypotheses + [hub], Fraction(1, 20), :graph(graph))
 }
 
 const too_much_in_shares = "the graph's starting shares add up to more than 1, by"
@@ -147,8 +154,11 @@ test "parts that add up to 1 are accepted, and any more is given as the excess" 
   excess = Fraction(extra, 7).mul(Fraction.parse(each("1", "1e-17", "1e-400", "1e-1200")))
   edit part = parts[lucky % parts.size]
   part = part.add(excess)
-  expect decide_shares(parts) fails shares and "{shares}" == "{too_much_in_shares} {excess}"
+  expect decide_shares(parts) fails shares
+    and shares == :shares_above_one(excess)
+    and "{shares}" == "{too_much_in_shares} {excess}"
   expect decide_edges(parts) fails edges
+    and edges == :edges_above_one("hub", excess)
     and "{edges}" == "the edges out of hub add up to more than 1, by {excess}"
 }
 
