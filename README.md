@@ -47,6 +47,41 @@ graph.edges[("pain", "mood")] = Fraction(1, 4)
 report = manytests.decide(hypotheses, Fraction(1, 20), :graph(graph))  // Rejects pain and sleep.
 ```
 
+### Shares that add up to exactly 1
+
+**Shares and edges that you work out in floats can be refused, or fall short.** A float is taken as the decimal that it prints as, and the package never guesses what it was meant to be.
+- Eleven shares of the float 1/11 add up to a hair more than 1, and are refused: "the graph's starting shares add up to more than 1, by 1/100000000000000000". So are about half of all sets of floats that are each divided by their sum.
+- The float 1 − 0.8 is 0.19999999999999996. That's accepted without a word, but as a share of 0.05 it misses a p-value of 0.01, which a fifth would reject.
+
+So do that arithmetic in Fractions, for edges as well as shares. Subtract to get the rest, and divide weights by their sum:
+
+```stet
+import stats/manytests { Fraction, Graph, Hypothesis }
+
+fn main() {
+  // Pain starts with 0.8 of the allowance, and sleep with the rest.
+  var graph = Graph {}
+  most = Fraction.from_float(0.8)
+  graph.shares["pain"] = most
+  graph.shares["sleep"] = Fraction(1).sub(most)
+
+  hypotheses = [Hypothesis("pain", "0.5"), Hypothesis("sleep", "0.01")]
+  report = manytests.decide(hypotheses, Fraction(1, 20), :graph(graph))
+  Console.print("discoveries: {report.discoveries.join(", ")}")
+
+  // Any weights will do, even floats, so long as they aren't all 0.
+  weights = [0.1, 0.2, 0.4].map(weight => Fraction.from_float(weight))
+  var total = Fraction(0)
+  for weight in weights { total = total.add(weight) }
+  shares = weights.map(weight => weight.div(total))
+  Console.print("shares: {shares.map(share => "{share}").join(", ")}")
+}
+```
+```
+discoveries: sleep
+shares: 1/7, 2/7, 4/7
+```
+
 ### Parallel gates
 
 This trial has two primary outcomes and two secondary ones. Function misses, so `:gates` would claim pain alone. Parallel gates claim sleep too:
