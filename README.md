@@ -208,7 +208,7 @@ Graphs are meant for hundreds of hypotheses. Even with no edges, their time and 
 
 ## What's proved
 
-`decide` refuses a request exactly when it has one of the faults listed above.
+`decide` refuses a request exactly when it has one of the faults listed above. If it refuses a graph with an excess, that's above 0, and is exactly 1 less than the sum of the shares, or of the edges out of the label that it names.
 
 For every procedure, with or without `places`, whenever `decide` returns a report:
 - A hypothesis is rejected exactly when its adjusted value is within the allowance, and exactly when its p-value is within the threshold that it faced.
@@ -217,7 +217,7 @@ For every procedure, with or without `places`, whenever `decide` returns a repor
 - Each hypothesis is in the trace once. The trace goes from the lowest adjusted value to the highest, and none is above 1.
 - The report's adjusted values are those of the trace, and its discoveries are the trace's rejected labels, each once and in that order.
 
-With `places`, each adjusted value is rounded to the nearest number with that many places, and a half goes up. If that would cross the allowance, it's rounded the other way. Nothing else in the report changes.
+With `places`, each adjusted value is rounded to the nearest number with that many places, and a half goes up. If that would cross the allowance, it's rounded the other way. `rounded_other_way` lists exactly the labels whose value isn't the nearest number, once each and in the order of the trace, and is empty without `places`. Nothing else in the report changes.
 
 The thresholds, and the adjusted values before any rounding, are exactly those of each procedure's definition:
 - For Holm and Benjamini-Hochberg, the adjusted values are the published ones. The thresholds are those described above, so some differ from a textbook's.
@@ -235,7 +235,7 @@ No allowance is made up, or gets past a gate:
 - With parallel gates, nothing in a stage is rejected unless each earlier stage is empty or has a discovery.
 - In a graph, each discovery either started with some allowance, or has an edge above 0 from an earlier discovery.
 
-Adding, multiplying and dividing fractions are exact, and so is comparing them with `is_at_most`. No index in the package's own code can be out of range.
+Adding, subtracting, multiplying and dividing fractions are exact, and so is comparing them with `is_at_most`. Subtracting is refused exactly when the answer would be negative. No index in the package's own code can be out of range.
 
 The proofs start from numbers that are already Fractions, and cover the calls that end in an answer or a refusal. So they don't rule out a panic from the checks below, and say nothing about time or memory. They rely on what Stet's own libraries claim, and not all of that is proved.
 
@@ -252,7 +252,7 @@ If a check failed, the call would panic. It also panics if you call `Fraction(a,
 - That ties go by label, other than in parallel gates.
 - That parallel gates with equal weights and every truncation 1 give exactly the report of gates, and that scaling a stage's weights changes nothing.
 - That it makes no difference in which order you write a stage's labels, or a graph's shares and edges.
-- Which `Problem` a refusal gives, the label or the stage that it names, and its wording.
+- Which `Problem` a refusal gives, the label or the stage that it names, and its wording, including that the message has the whole excess.
 - Reading and printing fractions, converting them to and from floats, and keeping them in lowest terms, which `==` relies on.
 - That the formulas of a graph or of parallel gates give the same answers as testing every set of hypotheses. That's compared with slow models, on graphs of five and on parallel gates of up to eight.
 

@@ -145,7 +145,11 @@ pub fn decide(
   if places is some(count) and Places.of(count) is none { fail :places_out_of_range(count) }
 
   sorted = by_label(hypotheses)
-  proof if procedure is :graph(weights) { bretz.fits_in_any_order(weights, sorted, hypotheses) }
+  proof if procedure is :graph(weights) {
+    bretz.fits_in_any_order(weights, sorted, hypotheses)
+    bretz.excess_in_any_order(weights, sorted, hypotheses)
+  }
+
   proof if procedure is :parallel_gates(stages) {
     gatekeeping.fit_in_any_order(stages, sorted, hypotheses)
   }
@@ -163,6 +167,7 @@ pub fn decide(
     other_way = round_adjusted(edit trace, count, allowance)
     proof rounding.keeps_the_rules(exact, trace, count, allowance)
     proof rounding.keeps_the_discoveries(exact, trace, count, allowance)
+    proof plan.verdicts_settle_allowances(reached, procedure, exact, trace, allowance)
   }
 
   summarize(trace, reached, other_way)

@@ -12,7 +12,10 @@ import ./src/hypothesis { by_label, is_rising }
 import ./src/plan { Plan }
 import ./src/ratio { ratio }
 import ./src/report { rejections, traced }
-import ./src/rounding { is_rounded, keeps_order, keeps_the_discoveries, rounds_to }
+import ./src/rounding {
+  each_is_listed_once, is_nearest, is_rounded, keeps_order, keeps_the_discoveries, not_nearest,
+  rounds_to,
+}
 import ./src/step_down { all_pass, held, shows_shares, tested }
 import ./src/threshold { equal_shares_face_alike, is_threshold, is_within_share, passes, passes_as }
 
@@ -35,6 +38,31 @@ pub proof fn places_change_only_adjusted_values(
   if decide(hypotheses, allowance, procedure, places) returns rounded
       and decide(hypotheses, allowance, procedure) returns exact {
     keeps_the_discoveries(exact.trace, rounded.trace, places, allowance)
+  }
+}
+
+// A label is listed as rounded the other way exactly when its reported value isn't the nearest
+// number to its exact one. None is listed twice, and they're in the order of the trace.
+pub proof fn those_rounded_the_other_way_are_listed(
+  hypotheses: [Hypothesis],
+  allowance: Fraction,
+  procedure: Procedure,
+  places: Int,
+) {
+  claim if decide(hypotheses, allowance, procedure, places) returns rounded
+      and decide(hypotheses, allowance, procedure) returns exact {
+    rounded.rounded_other_way == not_nearest(exact.trace, rounded.trace, places)
+      and rounded.rounded_other_way.all_distinct(label => label)
+      and every at, step in rounded.trace {
+        rounded.rounded_other_way.has(step.label)
+          == not is_nearest(exact.trace[at].adjusted, step.adjusted, places)
+      }
+  }
+
+  if decide(hypotheses, allowance, procedure, places) returns rounded
+      and decide(hypotheses, allowance, procedure) returns exact {
+    prove traced(rounded.trace).all_distinct(each => each.label)
+    each_is_listed_once(exact.trace, rounded.trace, places)
   }
 }
 

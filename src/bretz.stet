@@ -4,7 +4,7 @@ import ./fraction { as_ratio }
 import ./graph { Graph }
 import ./hypothesis { Hypothesis, has_label }
 import ./problem { Problem }
-import ./ratio { Ratio, exceed_one_by, fit_in_one, order_keeps_fit, ratio }
+import ./ratio { Ratio, exceed_one_by, fit_in_one, order_keeps_excess, order_keeps_fit, ratio }
 
 pub spec fn given_share(graph: Graph, label: Text) -> Ratio {
   if graph.shares.get(label) is some(share) { as_ratio(share) } else { ratio(0, 1) }
@@ -105,5 +105,29 @@ pub proof fn fits_in_any_order(graph: Graph, a: [Hypothesis], b: [Hypothesis]) {
       a.map(to => given_edge(graph, from.label, to.label)),
       b.map(to => given_edge(graph, from.label, to.label)),
     )
+  }
+}
+
+pub proof fn excess_in_any_order(graph: Graph, a: [Hypothesis], b: [Hypothesis]) {
+  require is_permutation(a, b)
+
+  claim every problem: Problem {
+    if gives_exact_excess(problem, graph, a) { gives_exact_excess(problem, graph, b) }
+  } by {
+    if problem is :shares_above_one(excess) {
+      order_keeps_excess(
+        a.map(to => given_share(graph, to.label)),
+        b.map(to => given_share(graph, to.label)),
+        as_ratio(excess),
+      )
+    }
+
+    if problem is :edges_above_one(from, excess) {
+      order_keeps_excess(
+        a.map(to => given_edge(graph, from, to.label)),
+        b.map(to => given_edge(graph, from, to.label)),
+        as_ratio(excess),
+      )
+    }
   }
 }

@@ -43,11 +43,14 @@ pub Problem is Shown {
 // goes in as single digits, which are joined by halves to save copying.
 fn in_full(printed: [u8]) -> LogLine {
   require not printed.is_empty()
+  claim terminates
 
   if printed.size == 1 {
     return if printed[0].to_digit(10) is some(digit) { "{digit}" } else { "/" }
   }
 
   half = printed.size / 2
+
+  // allow(deep-input): each level halves the text, so a million digits take 20 levels.
   "{in_full(printed[..half])}{in_full(printed[half..])}"
 }

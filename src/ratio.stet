@@ -80,6 +80,14 @@ pub proof fn sum_of_parts(ratios: [Ratio], parts: [Int], whole: Int) {
   }
 }
 
+// If those parts add up to more than the whole, what's over is the ratios' excess.
+pub proof fn excess_of_parts(ratios: [Ratio], used: Int, whole: Int, excess: Ratio) {
+  require used > whole > 0, sum_of(ratios).top * whole == used * sum_of(ratios).bottom
+  require excess.top * whole == (used - whole) * excess.bottom
+
+  claim exceed_one_by(ratios, excess)
+}
+
 // The order of the terms doesn't change a sum.
 pub proof fn order_keeps_fit(a: [Ratio], b: [Ratio]) {
   require is_permutation(a, b)
@@ -104,6 +112,15 @@ pub proof fn order_keeps_sum(a: [Ratio], b: [Ratio]) {
   bottoms_divide(a)
   sum_of_parts(a, a.map(each => each.top * (whole / each.bottom)), whole)
   sum_of_parts(b, b.map(each => each.top * (whole / each.bottom)), whole)
+}
+
+pub proof fn order_keeps_excess(a: [Ratio], b: [Ratio], excess: Ratio) {
+  require is_permutation(a, b)
+
+  claim if exceed_one_by(a, excess) { exceed_one_by(b, excess) }
+
+  order_keeps_sum(b, a)
+  equals_is_transitive(sum_of(b), sum_of(a), ratio(1, 1).plus(excess))
 }
 
 pub proof fn smaller_sum(a: [Ratio], b: [Ratio]) {

@@ -7,7 +7,7 @@ part proofs/split
 
 import big { Nat }
 import ./fraction { Fraction, as_ratio, divide_exactly }
-import ./ratio { Ratio, exceed_one_by, fit_in_one, ratio, sum_of_parts }
+import ./ratio { Ratio, exceed_one_by, excess_of_parts, fit_in_one, ratio, sum_of_parts }
 
 pub type Split { pub readonly parts: List<Nat>, unused: Nat, pub readonly whole: Nat }
   // The parts never add up to more than the whole.
@@ -49,8 +49,17 @@ pub fn Split.of(shares: [Fraction]) -> Split fails Excess {
     whole.value(),
   )
   used = total(parts)
-  unused = whole.checked_sub(used)
-    else fail Excess { amount: Fraction.of(used, whole).sub_part(Fraction(1)) }
+  unused = whole.checked_sub(used) else {
+    amount = Fraction.of(used.checked_sub(whole) else panic("neither number is larger"), whole)
+    proof excess_of_parts(
+      shares.map(share => as_ratio(share)),
+      used.value(),
+      whole.value(),
+      as_ratio(amount),
+    )
+    fail Excess { amount }
+  }
+
   Split { parts, unused, whole }
 }
 

@@ -50,6 +50,23 @@ pub proof fn keeps_the_discoveries(
   }
 }
 
+pub proof fn each_is_listed_once(exact: [Step], rounded: [Step], places: Int) {
+  require exact.size == rounded.size, rounded.all_distinct(step => step.label)
+
+  spec listed = not_nearest(exact, rounded, places)
+  claim listed.all_distinct(label => label)
+  claim every label in listed {
+    any step in rounded { step.label == label }
+  }
+
+  claim every at, step in rounded {
+    listed.has(step.label) == not is_nearest(exact[at].adjusted, step.adjusted, places)
+  }
+
+  last = exact.size - 1
+  if last >= 0 { each_is_listed_once(exact[..last], rounded[..last], places) }
+}
+
 proof fn keeps_its_side(exact: Fraction, rounded: Fraction, places: Int, allowance: Fraction) {
   require rounds_to(exact, rounded, places, allowance)
 
