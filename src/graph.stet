@@ -122,6 +122,7 @@ pub fn turns(hypotheses: [Hypothesis], graph: Graph) -> List<Turn> fails Problem
 
 fn check_labels(hypotheses: [Hypothesis], graph: Graph) fails Problem {
   claim succeeds == bretz.names(graph, hypotheses)
+  claim if fails problem { problem is not :shares_above_one(_) | :edges_above_one(_, _) }
 
   var named = graph.shares.keys()
   for (from, to), edge in graph.edges {

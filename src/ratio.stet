@@ -120,7 +120,6 @@ pub proof fn order_keeps_excess(a: [Ratio], b: [Ratio], excess: Ratio) {
   claim if exceed_one_by(a, excess) { exceed_one_by(b, excess) }
 
   order_keeps_sum(b, a)
-  equals_is_transitive(sum_of(b), sum_of(a), ratio(1, 1).plus(excess))
 }
 
 pub proof fn smaller_sum(a: [Ratio], b: [Ratio]) {
