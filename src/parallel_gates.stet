@@ -197,7 +197,8 @@ fn take_turn(edit queues: List<Queue>, edit unfinished: List<Size>) -> Turn {
 
 // Returns the share of the whole allowance that a unit of weight holds in each open stage. A
 // finished stage passes on all that it gets, and nothing gets past a stage that passes nothing, so
-// only the open ones cost any time.
+// only the open ones cost any time. The turns go on past where testing stops, so those may include
+// stages that the report shows as shut.
 fn open_rates(queues: [Queue], unfinished: [Size]) -> Map<Size, Fraction> {
   proved require are_unfinished(unfinished, queues)
   claim are_open(result, queues) and (unfinished.is_empty() or not result.is_empty())
