@@ -55,3 +55,24 @@ test "a refusal says what was wrong" {
   expect Hypothesis("pain", "<0.001") fails number
     and "{number}" == "\"<0.001\" isn't a number such as 0.05, 5e-8 or 1/20"
 }
+
+fn refusal(hypotheses: [Hypothesis], allowance: Fraction, procedure: Procedure) -> Text {
+  _ = decide(hypotheses, allowance, procedure) catch problem { return "{problem}" }
+  "no refusal"
+}
+
+test "each fault in the allowance, the hypotheses or their labels has its own words" {
+  (a, b, allowance) = (Hypothesis("a", "0.01"), Hypothesis("b", "0.02"), Fraction(1, 20))
+  expect refusal([a], Fraction(1), :holm) == "the allowance must be above 0 and below 1, not 1"
+  expect refusal([a, Hypothesis("b", "1.5")], allowance, :holm) == "the p-value of b is above 1"
+  expect refusal([a, a], allowance, :holm) == "more than one hypothesis has the label a"
+  expect refusal([a, b], allowance, :gates([["a"]]))
+    == "the procedure doesn't name the hypothesis b"
+  expect refusal([a, b], allowance, :gates([["a", "b"], ["a"]]))
+    == "the gates name a more than once"
+
+  var graph = Graph {}
+  graph.shares["a"] = Fraction(1)
+  graph.edges[("a", "a")] = Fraction(1, 2)
+  expect refusal([a], allowance, :graph(graph)) == "the graph has an edge from a to itself"
+}

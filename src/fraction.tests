@@ -61,6 +61,12 @@ test "a number may have 5,000 digits, or move its point that far, and no more" {
   expect Fraction.parse("7".repeat(5001)) fails :too_many_digits(_)
 }
 
+test "it's the last significant digit that has to be within 5,000 places" {
+  expect Fraction.parse("1.5e-5000") fails :too_many_digits(_)
+  expect Fraction.parse("1.5e-4999") == Fraction.of(Nat.from_u64(15), Nat.from_u64(10).pow(5000))
+  expect Fraction.parse("10e-5001") == Fraction.parse("1e-5000")
+}
+
 expect Fraction.from_float(0.01) == Fraction(1, 100)
 expect Fraction.from_float(5e-324) == Fraction.parse("5e-324")
 expect Fraction.from_float(F32(0.05)) == Fraction(1, 20)

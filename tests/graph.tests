@@ -32,6 +32,13 @@ test "those that are left face the shares that they held when testing stopped" {
   ]
 }
 
+test "different p-values that need the same allowance go by label" {
+  graph = drawn("z=1/4 a=3/4 z>a=1 a>z=1")
+  expect traced("z=0.01 a=0.03", graph)
+    == ["a met 3/80, adjusted 1/25", "z met 1/20, adjusted 1/25"]
+  expect manytests.decide(given("z=0.01 a=0.03"), Fraction(1, 20), graph).discoveries == ["a", "z"]
+}
+
 test "allowance flows through a hypothesis that's already rejected" {
   expect traced("a=0.02 b=0.001 c=0.05", drawn("a=1/2 b=1/2 a>b=1 b>c=1"))[2]
     == "c met 1/20, adjusted 1/20"
@@ -114,6 +121,11 @@ fn decide_edges(edges: [Fraction]) -> manytests.Report {
 }
 
 const too_much_in_shares = "the graph's starting shares add up to more than 1, by"
+
+test "an unknown label is reported before an excess" {
+  expect decide_two("a=2 b=1 c=0") fails :unknown_label("c")
+  expect decide_two("a=2 b=1") fails problem and "{problem}" == "{too_much_in_shares} 2"
+}
 
 test "a refusal of the shares tells a typing mistake from a hair's excess" {
   expect decide_two("a=1/2 b=0.5001") fails mistake

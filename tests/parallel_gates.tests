@@ -139,3 +139,13 @@ test "the stages must name each hypothesis once" {
   expect decide_in(weighted("a=3 b=1 b=2", "0"), weighted("c=1", "1")) fails :repeated_in_gates("b")
   expect decide_in(all, weighted("d=1", "1")) fails :unknown_label("d")
 }
+
+fn decide_two(stages: List<Stage>) -> manytests.Report {
+  manytests.decide(given("a=0.01 b=0.02"), Fraction(1, 20), :parallel_gates(stages))
+}
+
+test "of several faults, the labels' come first, and then each stage's truncation and weights" {
+  expect decide_two([weighted("a=0", "2")]) fails :left_out("b")
+  expect decide_two([weighted("a=0", "2"), weighted("b=1", "1")]) fails :truncation_above_one(1)
+  expect decide_two([weighted("a=0", "1/2"), weighted("b=1", "2")]) fails :zero_weight("a")
+}

@@ -132,6 +132,28 @@ test "with a tiny allowance, a value behind a closed gate is listed too" {
   expect report.rounded_other_way == ["h", "k"]
 }
 
+test "in a graph, a value that no allowance reached can be rounded the other way" {
+  var graph = Graph {}
+  for share in given("a=3/4 c=0") { graph.shares[share.label] = share.p }
+  graph.edges[("a", "b")] = Fraction(1)
+
+  report = decided("a=0.0378 b=0.001 c=0", :graph(graph), places: 3)
+  expect_adjusted(report, "a=0.051 b=0.051 c=1")
+  expect thresholds(report) == "3/80 none none"
+  expect report.discoveries.is_empty() and report.rounded_other_way == ["a", "b"]
+}
+
+test "in parallel gates, values in either stage can be rounded the other way" {
+  primary = Stage(["pain", "function"], Fraction(1, 2))
+  procedure = Procedure.parallel_gates([primary, Stage(["sleep", "mood"], Fraction(1))])
+  report = decided("pain=0.01 function=0.0378 sleep=0.005 mood=0.02", procedure, places: 3)
+  expect_adjusted(report, "pain=0.02 sleep=0.04 function=0.051 mood=0.051")
+  expect thresholds(report) == "1/40 1/160 3/80 1/80"
+  expect report.discoveries == ["pain", "sleep"]
+  expect report.stage_allowances == [Fraction(1, 20), Fraction(1, 80)]
+  expect report.rounded_other_way == ["function", "mood"]
+}
+
 test "a number of places that isn't from 1 to 15 is refused" {
   places = each(0, 16, -1, Int.min_value(), Int.max_value())
   expect manytests.decide(given(each(trial, "")), Fraction(1, 20), :holm, places) fails problem
