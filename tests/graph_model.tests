@@ -1,26 +1,11 @@
 // Compares graphs with a slow model: the closed test that the graphical procedure is a shortcut
-// for. The model has its own arithmetic, and follows the formulas of Bretz and others (2009).
+// for. The model follows the formulas of Bretz and others (2009).
 import manytests { Fraction, Graph, Hypothesis }
 import random
 import ./helpers { Allowance, Few, Sixtieths, checked, labeled }
+import ./model_arithmetic { Ratio, ratio }
 
 const count = 5
-
-data Ratio { top: Int, bottom: Int }
-
-fn ratio(top: Int, bottom: Int) -> Ratio {
-  common = top.gcd(bottom)
-  Ratio { top: top / common, bottom: bottom / common }
-}
-
-fn Ratio.plus(self, b: Ratio) -> Ratio {
-  ratio(@top * b.bottom + b.top * @bottom, @bottom * b.bottom)
-}
-
-fn Ratio.times(self, b: Ratio) -> Ratio { ratio(@top * b.top, @bottom * b.bottom) }
-fn Ratio.over(self, b: Ratio) -> Ratio { ratio(@top * b.bottom, @bottom * b.top) }
-fn Ratio.is_below(self, b: Ratio) -> Bool { @top * b.bottom < b.top * @bottom }
-fn Ratio.fraction(self) -> Fraction { Fraction(@top, @bottom) }
 
 data Model { weights: List<Ratio>, edges: List<List<Ratio>> }
 

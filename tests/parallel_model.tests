@@ -1,8 +1,9 @@
 // Compares parallel gates with two slow models, and tests the rules that compare two calls. The
-// models have their own arithmetic, and follow the formulas in README.md.
+// models follow the formulas in README.md.
 import big { Nat }
 import manytests { Fraction, Hypothesis, Report, Stage, Step }
 import ./helpers { Allowance, checked }
+import ./model_arithmetic { Ratio, ratio }
 
 type Number = Int where 0 <= it <= 3
 type Weight = Int where 1 <= it <= 3
@@ -31,21 +32,6 @@ fn Study.stages(self) -> List<Stage> {
 fn Study.report(self, allowance: Allowance) -> Report {
   checked(@hypotheses(), allowance, :parallel_gates(@stages()))
 }
-
-data Ratio { top: Int, bottom: Int }
-
-fn ratio(top: Int, bottom: Int) -> Ratio {
-  common = top.gcd(bottom)
-  Ratio { top: top / common, bottom: bottom / common }
-}
-
-fn Ratio.plus(self, b: Ratio) -> Ratio {
-  ratio(@top * b.bottom + b.top * @bottom, @bottom * b.bottom)
-}
-
-fn Ratio.times(self, b: Ratio) -> Ratio { ratio(@top * b.top, @bottom * b.bottom) }
-fn Ratio.is_below(self, b: Ratio) -> Bool { @top * b.bottom < b.top * @bottom }
-fn Ratio.fraction(self) -> Fraction { Fraction(@top, @bottom) }
 
 fn Study.weight_in(self, stage: Int, among: [Int]) -> Int {
   among.sum(at => if @outcomes[at].stage == stage { Int(@outcomes[at].weight) } else { 0 })
