@@ -1,5 +1,5 @@
 import manytests { Fraction }
-import ./helpers { Allowance, Few, checked, given, labeled, traced }
+import ./helpers { Allowance, Few, checked, labeled, read_hypotheses, traced }
 
 test "a larger p-value that meets its threshold carries the smaller ones" {
   // On its own, b would miss 2/4 of the allowance.
@@ -17,7 +17,7 @@ test "with no discoveries, each hypothesis faces the threshold of its rank" {
 }
 
 test "the example in Benjamini and Hochberg (1995) has four discoveries, where Holm has three" {
-  hypotheses = given("""
+  hypotheses = read_hypotheses("""
     a=0.0001 b=0.0004 c=0.0019 d=0.0095 e=0.0201 f=0.0278 g=0.0298 h=0.0344
     i=0.0459 j=0.3240 k=0.4262 l=0.5719 m=0.6528 n=0.7590 o=1.000
     """)

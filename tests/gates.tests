@@ -1,5 +1,5 @@
 import manytests { Fraction }
-import ./helpers { Allowance, Sixtieths, checked, given, labeled, reached, traced }
+import ./helpers { Allowance, Sixtieths, checked, labeled, reached, read_hypotheses, traced }
 
 test "a fixed sequence passes the whole allowance on, until one misses" {
   expect traced("a=0.04 b=0.01 c=0.06 d=0", :gates([["a"], ["b"], ["c"], ["d"]])) == [
@@ -33,7 +33,7 @@ test "the report lists the allowance that reached each stage, empty ones too" {
 }
 
 test "the gates must name each hypothesis once" {
-  hypotheses = given("a=0.01 b=0.02")
+  hypotheses = read_hypotheses("a=0.01 b=0.02")
   allowance = Fraction(1, 20)
   expect manytests.decide(hypotheses, allowance, :gates([["a"]])) fails :left_out("b")
   expect manytests.decide(hypotheses, allowance, :gates([["a"], ["B"]])) fails :unknown_label("B")
@@ -45,9 +45,8 @@ test "the gates must name each hypothesis once" {
 
 test "a repeat inside one stage is refused" {
   gates = manytests.Procedure.gates([["a", "a"], ["b"]])
-  expect manytests.decide(given("a=0.01 b=0.02"), Fraction(1, 20), gates) fails :repeated_in_gates(
-    "a"
-  )
+  hypotheses = read_hypotheses("a=0.01 b=0.02")
+  expect manytests.decide(hypotheses, Fraction(1, 20), gates) fails :repeated_in_gates("a")
 }
 
 type Stage = Int where 0 <= it <= 3

@@ -1,21 +1,8 @@
 import manytests { Fraction, Graph, Hypothesis, Procedure }
-import ./helpers { Allowance, Few, checked, given, labeled, traced }
-
-// Reads "a=1/2 a>b=1" as a starting share and an edge.
-fn drawn(text: Str) -> Procedure {
-  var graph = Graph {}
-  for entry in given(text) {
-    match entry.label.cut('>') {
-      (from, some(to)) => graph.edges[(from, to)] = entry.p
-      (label, none) => graph.shares[label] = entry.p
-    }
-  }
-
-  :graph(graph)
-}
+import ./helpers { Allowance, Few, checked, labeled, read_graph, read_hypotheses, traced }
 
 test "two doses, each with a second outcome that passes its allowance to the other dose" {
-  graph = drawn("low=1/2 high=1/2 low>low2=1 high>high2=1 low2>high=1 high2>low=1")
+  graph = read_graph("low=1/2 high=1/2 low>low2=1 high>high2=1 low2>high=1 high2>low=1")
   expect traced("low=0.04 high=0.01 low2=0.3 high2=0.02", graph) == [
     "high met 1/40, adjusted 1/50",
     "high2 met 1/40, adjusted 1/25",
@@ -25,7 +12,7 @@ test "two doses, each with a second outcome that passes its allowance to the oth
 }
 
 test "those that are left face the shares that they held when testing stopped" {
-  expect traced("a=0.04 b=0.02 c=0", drawn("a=3/4 b=1/4 a>b=1 b>c=1")) == [
+  expect traced("a=0.04 b=0.02 c=0", read_graph("a=3/4 b=1/4 a>b=1 b>c=1")) == [
     "a missed 3/80, adjusted 4/75",
     "b missed 1/80, adjusted 4/75",
     "c missed nothing, adjusted 4/75",
@@ -33,24 +20,26 @@ test "those that are left face the shares that they held when testing stopped" {
 }
 
 test "different p-values that need the same allowance go by label" {
-  graph = drawn("z=1/4 a=3/4 z>a=1 a>z=1")
+  graph = read_graph("z=1/4 a=3/4 z>a=1 a>z=1")
   expect traced("z=0.01 a=0.03", graph)
     == ["a met 3/80, adjusted 1/25", "z met 1/20, adjusted 1/25"]
-  expect manytests.decide(given("z=0.01 a=0.03"), Fraction(1, 20), graph).discoveries == ["a", "z"]
+
+  report = manytests.decide(read_hypotheses("z=0.01 a=0.03"), Fraction(1, 20), graph)
+  expect report.discoveries == ["a", "z"]
 }
 
 test "allowance flows through a hypothesis that's already rejected" {
-  expect traced("a=0.02 b=0.001 c=0.05", drawn("a=1/2 b=1/2 a>b=1 b>c=1"))[2]
+  expect traced("a=0.02 b=0.001 c=0.05", read_graph("a=1/2 b=1/2 a>b=1 b>c=1"))[2]
     == "c met 1/20, adjusted 1/20"
 }
 
 test "a p-value of 0 isn't rejected if no allowance can reach it" {
-  graph = drawn(each("a=1 a>b=1 b>a=1 c>a=1", "a=1 a>b=1 b>c=0", "a=1/2 b=1/2 c=0"))
+  graph = read_graph(each("a=1 a>b=1 b>a=1 c>a=1", "a=1 a>b=1 b>c=0", "a=1/2 b=1/2 c=0"))
   expect traced("a=0 b=0 c=0", graph)[2] == "c missed nothing, adjusted 1"
 }
 
 test "edges can be copied from a matrix, with the zeros on its diagonal" {
-  graph = drawn("a=1  a>a=0 a>b=1  b>a=1 b>b=0")
+  graph = read_graph("a=1  a>a=0 a>b=1  b>a=1 b>b=0")
   expect traced("a=0.01 b=0.05", graph)
     == ["a met 1/20, adjusted 1/100", "b met 1/20, adjusted 1/20"]
 }
@@ -66,15 +55,16 @@ test "an edge too thin for a float still carries its allowance" {
 
 test "the rest of the allowance makes a discovery that a float's rest misses" {
   rest = Fraction(1).sub(Fraction.parse("0.8"))
-  expect traced("a=0.5 b=0.01", drawn("a=0.8 b={rest}"))
+  expect traced("a=0.5 b=0.01", read_graph("a=0.8 b={rest}"))
     == ["b met 1/100, adjusted 1/20", "a missed 1/25, adjusted 5/8"]
 
-  short = drawn("a=0.8 b=0.19999999999999996")
-  expect manytests.decide(given("a=0.5 b=0.01"), Fraction(1, 20), short).discoveries.is_empty()
+  short = read_graph("a=0.8 b=0.19999999999999996")
+  report = manytests.decide(read_hypotheses("a=0.5 b=0.01"), Fraction(1, 20), short)
+  expect report.discoveries.is_empty()
 }
 
 fn decide_two(graph: Str) -> manytests.Report {
-  manytests.decide(given("a=0.01 b=0.02"), Fraction(1, 20), drawn(graph))
+  manytests.decide(read_hypotheses("a=0.01 b=0.02"), Fraction(1, 20), read_graph(graph))
 }
 
 expect decide_two("a=1/2 b=0.5001") fails :shares_above_one(excess) and excess == Fraction(1, 10000)
@@ -88,14 +78,14 @@ expect decide_two("a=1 a>b=1/2 a>c=1/2") fails :unknown_label("c")
 expect decide_two("a=1 a>b=1 c>a=1") fails :unknown_label("c")
 
 test "the edges out of one hypothesis are added up, and those into it aren't" {
-  hypotheses = given("a=0.01 b=0.02 c=0.03")
+  hypotheses = read_hypotheses("a=0.01 b=0.02 c=0.03")
   allowance = Fraction(1, 20)
   expect manytests.decide(
     hypotheses,
     allowance,
-    drawn("a=1 c>a=1/2 c>b=0.5001"),
+    read_graph("a=1 c>a=1/2 c>b=0.5001"),
   ) fails :edges_above_one("c", excess) and excess == Fraction(1, 10000)
-  expect manytests.decide(hypotheses, allowance, drawn("a=1 b>a=1 c>a=1")).discoveries == ["a"]
+  expect manytests.decide(hypotheses, allowance, read_graph("a=1 b>a=1 c>a=1")).discoveries == ["a"]
 }
 
 test "a refusal gives the excess of the shares first, and then that of the first label" {
@@ -145,9 +135,9 @@ test "floats that are divided by their sum as fractions are accepted" {
 test "a refusal of the edges names their start, and gives the excess" {
   (graph, excess) = each(("x=1 x>y=3/4 x>z=1/3", "1/12"), ("x=1 z=0 x>y=1.1", "1/10"))
   expect manytests.decide(
-    given("x=0.01 y=0.02 z=0.03"),
+    read_hypotheses("x=0.01 y=0.02 z=0.03"),
     Fraction(1, 20),
-    drawn(graph),
+    read_graph(graph),
   ) fails problem and "{problem}" == "the edges out of x add up to more than 1, by {excess}"
 }
 

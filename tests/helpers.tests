@@ -13,16 +13,37 @@ pub fn labeled(p_values: [Sixtieths]) -> List<Hypothesis> {
 }
 
 // Reads "a=0.01 b=1/3".
-pub fn given(text: Str) -> List<Hypothesis> {
-  text.words().map(word => {
-    (label, p) = word.cut('=')
-    Hypothesis(label, p else panic("{word} has no p-value"))
-  })
+pub fn read_numbers(text: Str) -> List<(Text, Fraction)> {
+  var numbers = List<(Text, Fraction)>()
+  for word in text.words() {
+    (label, number) = word.cut('=')
+    numbers.push((label, Fraction.parse(number else panic("{word} has no number"))))
+  }
+
+  numbers
+}
+
+// Reads "a=0.01 b=1/3" as p-values.
+pub fn read_hypotheses(text: Str) -> List<Hypothesis> {
+  read_numbers(text).map(((label, p)) => Hypothesis { label, p })
+}
+
+// Reads "a=1/2 a>b=1" as a starting share and an edge.
+pub fn read_graph(text: Str) -> Procedure {
+  var graph = Graph {}
+  for (name, number) in read_numbers(text) {
+    match name.cut('>') {
+      (from, some(to)) => graph.edges[(from, to)] = number
+      (label, none) => graph.shares[label] = number
+    }
+  }
+
+  :graph(graph)
 }
 
 // Decides with an allowance of 0.05, and writes out each step of the trace.
 pub fn traced(text: Str, procedure: Procedure) -> List<Text> {
-  manytests.decide(given(text), Fraction(1, 20), procedure).trace.map(step => {
+  manytests.decide(read_hypotheses(text), Fraction(1, 20), procedure).trace.map(step => {
     faced = if step.threshold is some(threshold) { "{threshold}" } else { "nothing" }
     "{step.label} {if step.is_rejected { "met" } else { "missed" }} {faced}, adjusted {step.adjusted}"
   })
@@ -30,7 +51,7 @@ pub fn traced(text: Str, procedure: Procedure) -> List<Text> {
 
 // Decides with an allowance of 0.05, and writes out what reached each stage.
 pub fn reached(text: Str, procedure: Procedure) -> Text {
-  report = manytests.decide(given(text), Fraction(1, 20), procedure)
+  report = manytests.decide(read_hypotheses(text), Fraction(1, 20), procedure)
   report.stage_allowances.map(amount => "{amount}").join(" ")
 }
 

@@ -1,12 +1,9 @@
 import manytests { Fraction, Procedure, Stage }
-import ./helpers { given, reached, traced }
+import ./helpers { reached, read_hypotheses, read_numbers, traced }
 
 // Reads "a=3 b=1" as weights.
 fn weighted(text: Str, truncation: Str) -> Stage {
-  Stage {
-    weights: given(text).map(entry => (entry.label, entry.p)),
-    truncation: Fraction.parse(truncation),
-  }
+  Stage { weights: read_numbers(text), truncation: Fraction.parse(truncation) }
 }
 
 fn trial(truncation: Fraction) -> Procedure {
@@ -111,7 +108,7 @@ test "empty stages at either end are listed, and pass on all that they get" {
 
 fn decide_in(first: Stage, second: Stage) -> manytests.Report {
   manytests.decide(
-    given("a=0.024 b=0.012 c=0.06"),
+    read_hypotheses("a=0.024 b=0.012 c=0.06"),
     Fraction(1, 20),
     :parallel_gates([first, second]),
   )
@@ -141,7 +138,7 @@ test "the stages must name each hypothesis once" {
 }
 
 fn decide_two(stages: List<Stage>) -> manytests.Report {
-  manytests.decide(given("a=0.01 b=0.02"), Fraction(1, 20), :parallel_gates(stages))
+  manytests.decide(read_hypotheses("a=0.01 b=0.02"), Fraction(1, 20), :parallel_gates(stages))
 }
 
 test "of several faults, the labels' come first, and then each stage's truncation and weights" {

@@ -1,16 +1,20 @@
-import manytests { Fraction, Graph, Procedure, Report, Stage }
-import ./helpers { expect_only_rounded, given }
+import manytests { Fraction, Procedure, Report, Stage }
+import ./helpers { expect_only_rounded, read_graph, read_hypotheses, read_numbers }
 
 // Decides with an allowance of 0.05, and checks that rounding changed no more than it should.
 fn decided(text: Str, procedure: Procedure, places: Int?) -> Report {
-  report = manytests.decide(given(text), Fraction(1, 20), procedure, places)
-  expect_only_rounded(report, manytests.decide(given(text), Fraction(1, 20), procedure), places)
+  report = manytests.decide(read_hypotheses(text), Fraction(1, 20), procedure, places)
+  expect_only_rounded(
+    report,
+    manytests.decide(read_hypotheses(text), Fraction(1, 20), procedure),
+    places,
+  )
   report
 }
 
 // Reads "a=0.01 b=1" as the adjusted values, both in the trace's order and by label.
 fn expect_adjusted(report: Report, text: Str) {
-  expected = given(text).map(entry => (entry.label, entry.p))
+  expected = read_numbers(text)
   expect report.trace.map(step => (step.label, step.adjusted)) == expected
   expect report.adjusted == Map.of_pairs(expected)
 }
@@ -72,11 +76,7 @@ test "parallel gates keep their thresholds and allowances exact" {
 }
 
 test "a graph keeps its thresholds exact" {
-  var graph = Graph {}
-  for share in given("a=3/4 b=1/4 c=0") { graph.shares[share.label] = share.p }
-  graph.edges[("a", "b")] = Fraction(1, 2)
-
-  report = decided("a=0.01 b=0.0777 c=0", :graph(graph), places: 3)
+  report = decided("a=0.01 b=0.0777 c=0", read_graph("a=3/4 b=1/4 c=0 a>b=1/2"), places: 3)
   expect_adjusted(report, "a=0.013 b=0.124 c=1")
   expect report.discoveries == ["a"] and thresholds(report) == "3/80 1/32 none"
 }
@@ -100,7 +100,7 @@ test "a discovery isn't rounded up past the allowance" {
 }
 
 test "values that were rounded up, away from the allowance, are listed" {
-  hypotheses = given("a=0.0168 b=0.02 c=0.3")
+  hypotheses = read_hypotheses("a=0.0168 b=0.02 c=0.3")
   report = manytests.decide(hypotheses, Fraction(1, 20), :holm, places: 3)
   expect_adjusted(report, "a=0.051 b=0.051 c=0.3")
   expect report.rounded_other_way == ["a", "b"] and report.discoveries.is_empty()
@@ -118,7 +118,7 @@ test "a value that's near the allowance isn't listed if it's the nearest number"
 }
 
 test "values that were rounded down are listed in the order of the trace" {
-  hypotheses = given("a=0.0166 z=0.0083")
+  hypotheses = read_hypotheses("a=0.0166 z=0.0083")
   report = manytests.decide(hypotheses, Fraction(1, 60), :benjamini_hochberg, places: 2)
   expect_adjusted(report, "z=0.01 a=0.01")
   expect report.discoveries == ["z", "a"] and report.rounded_other_way == ["z", "a"]
@@ -126,18 +126,15 @@ test "values that were rounded down are listed in the order of the trace" {
 
 test "with a tiny allowance, a value behind a closed gate is listed too" {
   gates = Procedure.gates([["g"], ["h"], ["k"]])
-  report = manytests.decide(given("g=1e-8 h=1e-7 k=0"), Fraction.parse("5e-8"), gates, places: 3)
+  report =
+    manytests.decide(read_hypotheses("g=1e-8 h=1e-7 k=0"), Fraction.parse("5e-8"), gates, places: 3)
   expect_adjusted(report, "g=0 h=0.001 k=0.001")
   expect report.discoveries == ["g"] and report.trace[2].threshold is none
   expect report.rounded_other_way == ["h", "k"]
 }
 
 test "in a graph, a value that no allowance reached can be rounded the other way" {
-  var graph = Graph {}
-  for share in given("a=3/4 c=0") { graph.shares[share.label] = share.p }
-  graph.edges[("a", "b")] = Fraction(1)
-
-  report = decided("a=0.0378 b=0.001 c=0", :graph(graph), places: 3)
+  report = decided("a=0.0378 b=0.001 c=0", read_graph("a=3/4 c=0 a>b=1"), places: 3)
   expect_adjusted(report, "a=0.051 b=0.051 c=1")
   expect thresholds(report) == "3/80 none none"
   expect report.discoveries.is_empty() and report.rounded_other_way == ["a", "b"]
@@ -156,12 +153,14 @@ test "in parallel gates, values in either stage can be rounded the other way" {
 
 test "a number of places that isn't from 1 to 15 is refused" {
   places = each(0, 16, -1, Int.min_value(), Int.max_value())
-  expect manytests.decide(given(each(trial, "")), Fraction(1, 20), :holm, places) fails problem
+  hypotheses = read_hypotheses(each(trial, ""))
+  expect manytests.decide(hypotheses, Fraction(1, 20), :holm, places) fails problem
     and problem == :places_out_of_range(places)
     and "{problem}" == "the number of places must be from 1 to 15, not {places}"
 }
 
 test "bad places are reported after a bad allowance, and before a bad p-value" {
-  expect manytests.decide(given("a=2"), Fraction(1), :holm, 0) fails :allowance_out_of_range(_)
-  expect manytests.decide(given("a=2"), Fraction(1, 20), :holm, 0) fails :places_out_of_range(0)
+  hypotheses = read_hypotheses("a=2")
+  expect manytests.decide(hypotheses, Fraction(1), :holm, 0) fails :allowance_out_of_range(_)
+  expect manytests.decide(hypotheses, Fraction(1, 20), :holm, 0) fails :places_out_of_range(0)
 }
