@@ -96,44 +96,82 @@ fn checked_at(
   procedure: Procedure,
   places: Int?,
 ) -> Report {
-  allowance = Fraction(sixtieths, 60)
-  report = manytests.decide(hypotheses, allowance, procedure, places)
+  request = Request { hypotheses, allowance: Fraction(sixtieths, 60), procedure, places }
+  report = request.decide()
+  expect_each_once(report, hypotheses)
+  expect_verdicts_agree(report, request.allowance)
+  expect_rising_to_one(report)
+  expect_no_overspending(report, request)
+  expect_only_gates_list_stages(report, procedure)
+  expect_same_in_any_order(report, request, seed: u64(sixtieths))
+  expect_more_allowance_loses_nothing(report, request)
+  report
+}
+
+data Request {
+  hypotheses: List<Hypothesis>,
+  allowance: Fraction,
+  procedure: Procedure,
+  places: Int?,
+}
+
+fn Request.decide(self) -> Report {
+  manytests.decide(@hypotheses, @allowance, @procedure, @places)
+}
+
+fn expect_each_once(report: Report, hypotheses: [Hypothesis]) {
   expect report.trace.size == hypotheses.size and report.adjusted.size == hypotheses.size
   for hypothesis in hypotheses {
     step = report.trace.first_where(step => step.label == hypothesis.label) else panic("no step")
     expect step.p == hypothesis.p and report.adjusted.get(step.label) == step.adjusted
-    expect not step.adjusted.is_above_one()
+  }
+}
+
+// The adjusted values, the thresholds and the discoveries all give the same verdicts.
+fn expect_verdicts_agree(report: Report, allowance: Fraction) {
+  for step in report.trace {
     expect step.is_rejected == step.adjusted.is_at_most(allowance)
     expect step.is_rejected == (step.threshold is some(faced) and step.p.is_at_most(faced))
     expect step.is_rejected == report.discoveries.has(step.label)
   }
 
   expect report.discoveries == report.trace[..report.discoveries.size].map(step => step.label)
-  for at in 1..report.trace.size {
-    expect report.trace[at - 1].adjusted.is_at_most(report.trace[at].adjusted)
-  }
+}
 
-  // Those that are kept hold their thresholds at one time, except in Benjamini-Hochberg.
+fn expect_rising_to_one(report: Report) {
+  for at, step in report.trace {
+    expect at == 0 or report.trace[at - 1].adjusted.is_at_most(step.adjusted)
+    expect not step.adjusted.is_above_one()
+  }
+}
+
+// Those that are kept hold their thresholds at one time, except in Benjamini-Hochberg.
+fn expect_no_overspending(report: Report, request: Request) {
   var held = Fraction(0)
   for step in report.trace {
     if not step.is_rejected and step.threshold is some(faced) { held = held.add(faced) }
   }
 
-  expect procedure is :benjamini_hochberg or held.is_at_most(allowance)
+  expect request.procedure is :benjamini_hochberg or held.is_at_most(request.allowance)
+}
 
+fn expect_only_gates_list_stages(report: Report, procedure: Procedure) {
   expect procedure is :gates(_) | :parallel_gates(_) or report.stage_allowances.is_empty()
+}
 
-  var shuffled = copy hypotheses, rng = random.new(u64(sixtieths))
+fn expect_same_in_any_order(report: Report, request: Request, seed: u64) {
+  var shuffled = copy request.hypotheses, rng = random.new(seed)
   rng.shuffle(edit shuffled)
-  expect manytests.decide(shuffled, allowance, procedure, places) == report
-  expect manytests.decide(hypotheses, allowance, written_backward(procedure), places) == report
+  expect Request { ..request, hypotheses: shuffled }.decide() == report
+  expect Request { ..request, procedure: written_backward(request.procedure) }.decide() == report
+}
 
-  raised = manytests.decide(hypotheses, allowance.add(Fraction(1, 61)), procedure, places)
+fn expect_more_allowance_loses_nothing(report: Report, request: Request) {
+  raised = Request { ..request, allowance: request.allowance.add(Fraction(1, 61)) }.decide()
   expect report.discoveries.all(label => raised.discoveries.has(label))
 
   // Only a rounded value can depend on the allowance.
-  expect places is not none or raised.adjusted == report.adjusted
-  report
+  expect request.places is not none or raised.adjusted == report.adjusted
 }
 
 // Returns the same procedure, with each stage's labels or the graph's entries in the other order.

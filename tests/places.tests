@@ -1,14 +1,12 @@
 import manytests { Fraction, Procedure, Report, Stage }
 import ./helpers { expect_only_rounded, read_graph, read_hypotheses, read_numbers }
 
-// Decides with an allowance of 0.05, and checks that rounding changed no more than it should.
-fn decided(text: Str, procedure: Procedure, places: Int?) -> Report {
-  report = manytests.decide(read_hypotheses(text), Fraction(1, 20), procedure, places)
-  expect_only_rounded(
-    report,
-    manytests.decide(read_hypotheses(text), Fraction(1, 20), procedure),
-    places,
-  )
+// Decides, and checks that rounding changed no more than it should.
+fn decided(text: Str, procedure: Procedure, places: Int?, allowance: Str = "0.05") -> Report {
+  hypotheses = read_hypotheses(text)
+  exact = manytests.decide(hypotheses, Fraction.parse(allowance), procedure)
+  report = manytests.decide(hypotheses, Fraction.parse(allowance), procedure, places)
+  expect_only_rounded(report, exact, places)
   report
 }
 
@@ -100,12 +98,12 @@ test "a discovery isn't rounded up past the allowance" {
 }
 
 test "values that were rounded up, away from the allowance, are listed" {
-  hypotheses = read_hypotheses("a=0.0168 b=0.02 c=0.3")
-  report = manytests.decide(hypotheses, Fraction(1, 20), :holm, places: 3)
+  p_values = "a=0.0168 b=0.02 c=0.3"
+  report = decided(p_values, :holm, places: 3)
   expect_adjusted(report, "a=0.051 b=0.051 c=0.3")
   expect report.rounded_other_way == ["a", "b"] and report.discoveries.is_empty()
 
-  finer = manytests.decide(hypotheses, Fraction(1, 20), :holm, places: each(some(4), none))
+  finer = decided(p_values, :holm, places: each(some(4), none))
   expect_adjusted(finer, "a=0.0504 b=0.0504 c=0.3")
   expect finer.rounded_other_way.is_empty()
 }
@@ -118,16 +116,14 @@ test "a value that's near the allowance isn't listed if it's the nearest number"
 }
 
 test "values that were rounded down are listed in the order of the trace" {
-  hypotheses = read_hypotheses("a=0.0166 z=0.0083")
-  report = manytests.decide(hypotheses, Fraction(1, 60), :benjamini_hochberg, places: 2)
+  report = decided("a=0.0166 z=0.0083", :benjamini_hochberg, places: 2, allowance: "1/60")
   expect_adjusted(report, "z=0.01 a=0.01")
   expect report.discoveries == ["z", "a"] and report.rounded_other_way == ["z", "a"]
 }
 
 test "with a tiny allowance, a value behind a closed gate is listed too" {
   gates = Procedure.gates([["g"], ["h"], ["k"]])
-  report =
-    manytests.decide(read_hypotheses("g=1e-8 h=1e-7 k=0"), Fraction.parse("5e-8"), gates, places: 3)
+  report = decided("g=1e-8 h=1e-7 k=0", gates, places: 3, allowance: "5e-8")
   expect_adjusted(report, "g=0 h=0.001 k=0.001")
   expect report.discoveries == ["g"] and report.trace[2].threshold is none
   expect report.rounded_other_way == ["h", "k"]
