@@ -253,8 +253,8 @@ With `places`, each adjusted value is rounded to the nearest number with that ma
 The thresholds, and the adjusted values before any rounding, are exactly those of each procedure's definition:
 - For Holm and Benjamini-Hochberg, the adjusted values are the published ones. The thresholds are those described above, so some differ from a textbook's.
 - With gates, those that are left in the open stage share the allowance equally, and the smallest p-value goes next. Later stages hold nothing.
-- With parallel gates, the shares follow the formulas above, as src/gatekeeping.stet writes them out, and the hypothesis that needs the least allowance goes next, with ties by label.
-- In a graph, the shares follow the formulas of Bretz and others, as src/bretz.stet writes them out, and the hypothesis that needs the least allowance goes next.
+- With parallel gates, the shares follow the formulas above, as src/definitions/parallel_gates.stet writes them out, and the hypothesis that needs the least allowance goes next, with ties by label.
+- In a graph, the shares follow the formulas of Bretz and others, as src/definitions/graph.stet writes them out, and the hypothesis that needs the least allowance goes next.
 
 The allowance that's listed for a stage of gates is all of it if everything in the earlier stages is rejected, and otherwise 0. For parallel gates, it's what the formulas pass on after the discoveries. The other procedures list none.
 

@@ -8,9 +8,9 @@ pub module
 
 must only panic explicitly
 
-import ./src/bretz
+import ./src/definitions/graph as graph_definition
+import ./src/definitions/parallel_gates as parallel_gates_definition
 import ./src/fraction { is_proper, within }
-import ./src/gatekeeping
 import ./src/gates
 import ./src/graph
 import ./src/hypothesis { are_valid, by_label }
@@ -129,14 +129,17 @@ pub fn decide(
   claim if succeeds { is_sound }
   claim if is_sound and procedure is :holm | :benjamini_hochberg { succeeds }
   claim if is_sound and procedure is :gates(stages) { succeeds == gates.fit(stages, hypotheses) }
-  claim if is_sound and procedure is :graph(weights) { succeeds == bretz.fits(weights, hypotheses) }
+  claim if is_sound and procedure is :graph(weights) {
+    succeeds == graph_definition.fits(weights, hypotheses)
+  }
+
   claim if is_sound and procedure is :parallel_gates(stages) {
-    succeeds == gatekeeping.fit(stages, hypotheses)
+    succeeds == parallel_gates_definition.fit(stages, hypotheses)
   }
 
   // If a graph is refused for adding up to more than 1, the excess is exactly the sum less 1.
   claim if procedure is :graph(weights) and fails problem {
-    bretz.gives_exact_excess(problem, weights, hypotheses)
+    graph_definition.gives_exact_excess(problem, weights, hypotheses)
   }
 
   // At 1, every adjusted value would be within the allowance, even behind a closed gate. At 0, a
@@ -146,12 +149,12 @@ pub fn decide(
 
   sorted = by_label(hypotheses)
   proof if procedure is :graph(weights) {
-    bretz.fits_in_any_order(weights, sorted, hypotheses)
-    bretz.excess_in_any_order(weights, sorted, hypotheses)
+    graph_definition.fits_in_any_order(weights, sorted, hypotheses)
+    graph_definition.excess_in_any_order(weights, sorted, hypotheses)
   }
 
   proof if procedure is :parallel_gates(stages) {
-    gatekeeping.fit_in_any_order(stages, sorted, hypotheses)
+    parallel_gates_definition.fit_in_any_order(stages, sorted, hypotheses)
   }
 
   var trace = Plan(sorted, procedure).trace(allowance)

@@ -1,16 +1,18 @@
 // Rules about `decide` that compare two calls, or hold for one procedure. This file is only here
 // for its proofs, and the package's users can't import it.
 import ./manytests { Fraction, Graph, Hypothesis, Procedure, Stage, Step, decide }
-import ./src/bretz
-import ./src/budget { stays_within, thresholds_fit }
-import ./src/definition { follows_its_turns, steps_down }
-import ./src/earlier_stages { differ_only_later, early_ones_fare_alike, fare_alike, is_run }
+import ./src/definitions/budget { stays_within, thresholds_fit }
+import ./src/definitions/earlier_stages {
+  differ_only_later, early_ones_fare_alike, fare_alike, is_run,
+}
+import ./src/definitions/graph as graph_definition
+import ./src/definitions/parallel_gates as parallel_gates_definition { is_early, labels, names }
+import ./src/definitions/ratio { ratio }
+import ./src/definitions/step_down as step_down_definition { follows_its_turns, steps_down }
 import ./src/fraction { is_proper, within }
-import ./src/gatekeeping { is_early, labels, names }
 import ./src/gates { keeps_stages }
 import ./src/hypothesis { by_label, is_rising }
 import ./src/plan { Plan }
-import ./src/ratio { ratio }
 import ./src/report { rejections, traced }
 import ./src/rounding {
   each_is_listed_once, is_nearest, is_rounded, keeps_order, keeps_the_discoveries, not_nearest,
@@ -363,10 +365,12 @@ pub proof fn parallel_gates_follow_their_definition(
     steps_down(
       report.trace,
       allowance,
-      (now, at) => gatekeeping.share_in(stages, traced(report.trace), now, at),
+      (now, at) => parallel_gates_definition.share_in(stages, traced(report.trace), now, at),
     )
-      and gatekeeping.is_in_order(stages, traced(report.trace))
-      and gatekeeping.are_allowances(report.stage_allowances, stages, report.discoveries, allowance)
+      and parallel_gates_definition.is_in_order(stages, traced(report.trace))
+      and parallel_gates_definition.are_allowances(
+        report.stage_allowances, stages, report.discoveries, allowance,
+      )
   }
 
   if decide(hypotheses, allowance, :parallel_gates(stages)) returns report
@@ -375,7 +379,7 @@ pub proof fn parallel_gates_follow_their_definition(
       report.trace,
       turns,
       allowance,
-      (now, at) => gatekeeping.share_in(stages, traced(report.trace), now, at),
+      (now, at) => parallel_gates_definition.share_in(stages, traced(report.trace), now, at),
     )
   }
 }
@@ -404,17 +408,17 @@ pub proof fn parallel_gates_open_in_order(
   if decide(hypotheses, allowance, :parallel_gates(stages)) returns report
       and every entry in stages[earlier].weights { not report.discoveries.has(entry.0) } {
     order = traced(report.trace)
-    prove gatekeeping.are_valid(stages) and is_proper(allowance)
+    prove parallel_gates_definition.are_valid(stages) and is_proper(allowance)
     prove every at, step in report.trace {
       if step.is_rejected { not names(stages[later], step.label) }
     } by {
       before = labels(order)[..at]
       prove every label in before { report.discoveries.has(label) }
       prove within(step.adjusted, allowance)
-      prove gatekeeping.share_in(stages, order, at, at).top > 0
-      gatekeeping.untouched_stage_shuts(stages, before, earlier, later)
+      prove parallel_gates_definition.share_in(stages, order, at, at).top > 0
+      parallel_gates_definition.untouched_stage_shuts(stages, before, earlier, later)
       if names(stages[later], step.label) {
-        gatekeeping.label_is_found(stages, before, later, step.label)
+        parallel_gates_definition.label_is_found(stages, before, later, step.label)
       }
     }
   }
@@ -493,7 +497,7 @@ proof fn parallel_trace_is_a_run(
   parallel_gates_follow_their_definition(hypotheses, allowance, stages)
   if decide(hypotheses, allowance, :parallel_gates(stages)) returns report
       and Plan(by_label(hypotheses), :parallel_gates(stages)) returns :step_down(turns) {
-    gatekeeping.fit_in_any_order(stages, traced(report.trace), hypotheses)
+    parallel_gates_definition.fit_in_any_order(stages, traced(report.trace), hypotheses)
     prove traced(report.trace).all_distinct(each => each.label)
     prove shows_shares(report.trace, turns, allowance) and is_proper(allowance)
   }
@@ -509,7 +513,7 @@ pub proof fn graphs_follow_their_definition(
     steps_down(
       report.trace,
       allowance,
-      (now, at) => bretz.share_in(graph, traced(report.trace), now, at),
+      (now, at) => graph_definition.share_in(graph, traced(report.trace), now, at),
     )
   }
 
@@ -519,7 +523,7 @@ pub proof fn graphs_follow_their_definition(
       report.trace,
       turns,
       allowance,
-      (now, at) => bretz.share_in(graph, traced(report.trace), now, at),
+      (now, at) => graph_definition.share_in(graph, traced(report.trace), now, at),
     )
   }
 }

@@ -1,8 +1,8 @@
 // The Benjamini-Hochberg procedure. Of m p-values in rising order, the kth holds k/m of the
 // allowance. The last one that meets its threshold is rejected, along with all those before it.
+import ./definitions/ratio { ratio }
 import ./fraction { Fraction, as_ratio, is_proper, within }
 import ./hypothesis { Hypothesis, is_rising }
-import ./ratio { ratio }
 import ./report { Step, goes_by_thresholds, rejections, rises_to_one, traced }
 import ./threshold {
   clears, equal_shares_face_alike, is_threshold, is_within_share, lowest_allowance, meets,

@@ -2,7 +2,7 @@
 // shares.
 import big { Nat }
 import decimal
-import ./ratio { Ratio }
+import ./definitions/ratio { Ratio }
 
 // A fraction is kept in lowest terms, so == compares values.
 pub type Fraction { pub readonly numerator: Nat, pub readonly denominator: Nat }

@@ -1,10 +1,10 @@
 // Ordered gates. Holm's procedure tests one stage at a time, and the whole allowance passes to the
 // next stage once every hypothesis in this one is rejected.
+import ./definitions/ratio { Ratio, ratio }
 import ./fraction { Fraction }
 import ./holm
 import ./hypothesis { Hypothesis, check_named }
 import ./problem { Problem }
-import ./ratio { Ratio, ratio }
 import ./report { Step, traced }
 import ./step_down { Turn, held, share_equally, tested }
 

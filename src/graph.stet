@@ -2,16 +2,16 @@
 // its share of the allowance along its edges, and the edges that led to it are joined to those.
 part proofs/graph
 
-import ./bretz
-import ./budget { held_by_label, held_during, listed_shares_fit, shares_fit }
-import ./fraction { Fraction, as_ratio, within }
-import ./hypothesis { Hypothesis, check_named, has_label }
-import ./problem { Problem }
-import ./ratio {
+import ./definitions/budget { held_by_label, held_during, listed_shares_fit, shares_fit }
+import ./definitions/graph as definition
+import ./definitions/ratio {
   equal_gains, equal_products, equal_quotients, equals_is_transitive, fit_in_one, nothing_is_lost,
   ratio,
 }
-import ./split { Split, has_no_loop, is_passed_on, some_parts_fit }
+import ./fraction { Fraction, as_ratio, within }
+import ./hypothesis { Hypothesis, check_named, has_label }
+import ./problem { Problem }
+import ./split { Split, is_passed_on, some_parts_fit }
 import ./step_down { Turn, easiest_go_first, held, listed_share, tested }
 import ./threshold {
   clears, equal_shares_clear_alike, equal_shares_need_alike, needed_allowance, needs_no_more,
@@ -28,8 +28,8 @@ pub data Graph {
 
 pub fn turns(hypotheses: [Hypothesis], graph: Graph) -> List<Turn> fails Problem {
   proved require hypotheses.all_distinct(each => each.label)
-  claim succeeds == bretz.fits(graph, hypotheses)
-  claim if fails problem { bretz.gives_exact_excess(problem, graph, hypotheses) }
+  claim succeeds == definition.fits(graph, hypotheses)
+  claim if fails problem { definition.gives_exact_excess(problem, graph, hypotheses) }
   claim if succeeds { easiest_go_first(result) and shares_fit(result) }
   claim if succeeds { is_permutation(tested(result), hypotheses) }
   claim if succeeds { are_turns(result, graph) }
@@ -121,7 +121,7 @@ pub fn turns(hypotheses: [Hypothesis], graph: Graph) -> List<Turn> fails Problem
 }
 
 fn check_labels(hypotheses: [Hypothesis], graph: Graph) fails Problem {
-  claim succeeds == bretz.names(graph, hypotheses)
+  claim succeeds == definition.names(graph, hypotheses)
   claim if fails problem { problem is not :shares_above_one(_) | :edges_above_one(_, _) }
 
   var named = graph.shares.keys()
@@ -136,8 +136,8 @@ fn check_labels(hypotheses: [Hypothesis], graph: Graph) fails Problem {
 }
 
 fn starting_shares(hypotheses: [Hypothesis], graph: Graph) -> Split fails Problem {
-  claim succeeds == bretz.shares_fit(graph, hypotheses)
-  claim if fails problem { bretz.gives_exact_excess(problem, graph, hypotheses) }
+  claim succeeds == definition.shares_fit(graph, hypotheses)
+  claim if fails problem { definition.gives_exact_excess(problem, graph, hypotheses) }
   claim if succeeds { are_shares(result, [], hypotheses, graph) }
   claim if succeeds {
     result.parts.size == hypotheses.size
@@ -146,13 +146,13 @@ fn starting_shares(hypotheses: [Hypothesis], graph: Graph) -> Split fails Proble
 
   shares = hypotheses.map(hypothesis => graph.shares.get(hypothesis.label) else Fraction(0))
   prove shares.map(share => as_ratio(share))
-    == hypotheses.map(to => bretz.given_share(graph, to.label))
+    == hypotheses.map(to => definition.given_share(graph, to.label))
   Split.of(shares) catch excess { fail :shares_above_one(excess.amount) }
 }
 
 fn starting_edges(hypotheses: [Hypothesis], graph: Graph) -> List<Split> fails Problem {
-  claim succeeds == every from in hypotheses { bretz.edges_fit(graph, from.label, hypotheses) }
-  claim if fails problem { bretz.gives_exact_excess(problem, graph, hypotheses) }
+  claim succeeds == every from in hypotheses { definition.edges_fit(graph, from.label, hypotheses) }
+  claim if fails problem { definition.gives_exact_excess(problem, graph, hypotheses) }
   claim if succeeds {
     result.size == hypotheses.size and every from, row in result {
       are_edges(row, from, [], hypotheses, graph)
@@ -164,11 +164,11 @@ fn starting_edges(hypotheses: [Hypothesis], graph: Graph) -> List<Split> fails P
 }
 
 fn edges_from(from: Text, hypotheses: [Hypothesis], graph: Graph) -> Split fails Problem {
-  claim succeeds == bretz.edges_fit(graph, from, hypotheses)
-  claim if fails problem { bretz.gives_exact_excess(problem, graph, hypotheses) }
+  claim succeeds == definition.edges_fit(graph, from, hypotheses)
+  claim if fails problem { definition.gives_exact_excess(problem, graph, hypotheses) }
   claim if succeeds {
     every at, to in hypotheses {
-      result.part(at).equals(bretz.given_edge(graph, from, to.label))
+      result.part(at).equals(definition.given_edge(graph, from, to.label))
     }
   }
 
@@ -179,7 +179,7 @@ fn edges_from(from: Text, hypotheses: [Hypothesis], graph: Graph) -> Split fails
 
   edges = hypotheses.map(to => graph.edges.get((from, to.label)) else Fraction(0))
   prove edges.map(edge => as_ratio(edge))
-    == hypotheses.map(to => bretz.given_edge(graph, from, to.label))
+    == hypotheses.map(to => definition.given_edge(graph, from, to.label))
   Split.of(edges) catch excess { fail :edges_above_one(from, excess.amount) }
 }
 
@@ -318,7 +318,7 @@ pub spec fn are_turns(turns: [Turn], graph: Graph) -> Bool {
   opaque
   every at in 0..turns.size {
     every now in 0..=at {
-      held(turns, now, at).equals(bretz.share_in(graph, tested(turns), now, at))
+      held(turns, now, at).equals(definition.share_in(graph, tested(turns), now, at))
     }
   }
 }

@@ -2,21 +2,23 @@
 // next stage, so several stages can be open at once.
 part proofs/parallel_gates
 
-import ./budget { held_at, shares_fit }
-import ./fraction { Fraction, as_ratio }
-import ./gatekeeping { fit, is_in_range, labels, left, names, truncation }
-import ./gates
-import ./hypothesis { Hypothesis }
-import ./need {
+import ./definitions/budget { held_at, shares_fit }
+import ./definitions/need {
   Need, equal_needs_go_alike, first_needs_no_more, goes_first, need_of, one_rate_keeps_order,
   precedes_is_transitive,
 }
-import ./problem { Problem }
-import ./queue { Member, Queue, goes_before, has_its_need, passes_all_once_empty }
-import ./ratio {
+import ./definitions/parallel_gates as definition {
+  fit, is_in_range, labels, left, names, truncation,
+}
+import ./definitions/ratio {
   Ratio, equal_product, equal_quotient, equal_terms_fit, equals_is_transitive, fit_in_one,
   minus_undoes_plus, ratio,
 }
+import ./fraction { Fraction, as_ratio }
+import ./gates
+import ./hypothesis { Hypothesis }
+import ./problem { Problem }
+import ./queue { Member, Queue, goes_before, has_its_need, passes_all_once_empty }
 import ./report { Step, rejected_labels }
 import ./stage { Balance, Stage, balance_is_exact }
 import ./step_down { Turn, Weighted, easiest_go_first, held, listed_rate, tested }
@@ -28,7 +30,7 @@ pub fn turns(hypotheses: [Hypothesis], stages: [Stage]) -> List<Turn> fails Prob
   claim if succeeds { is_permutation(tested(result), hypotheses) }
   claim if succeeds { easiest_go_first(result) and shares_fit(result) }
   claim if succeeds {
-    are_turns(result, stages) and gatekeeping.is_in_order(stages, tested(result))
+    are_turns(result, stages) and definition.is_in_order(stages, tested(result))
   }
 
   check_stages(hypotheses, stages)
@@ -59,27 +61,27 @@ pub fn turns(hypotheses: [Hypothesis], stages: [Stage]) -> List<Turn> fails Prob
 // Returns the allowance that had reached each stage when the testing in this trace stopped.
 pub fn allowances(stages: [Stage], trace: [Step], allowance: Fraction) -> List<Fraction> {
   proved require every stage in stages { is_in_range(stage) }
-  claim gatekeeping.are_allowances(result, stages, rejected_labels(trace), allowance)
+  claim definition.are_allowances(result, stages, rejected_labels(trace), allowance)
 
   discoveries = trace.filter(step => step.is_rejected).map(step => step.label)
   rejected = Set.of(discoveries)
   used = truncations(stages)
   var all = List<Fraction>(), reached = Fraction(1)
   for number, stage in stages {
-    invariant as_ratio(reached).equals(gatekeeping.reached(stages, discoveries, number))
+    invariant as_ratio(reached).equals(definition.reached(stages, discoveries, number))
     invariant all.size == number and every done, amount in all {
       as_ratio(amount)
-        .equals(gatekeeping.reached(stages, discoveries, done).times(as_ratio(allowance)))
+        .equals(definition.reached(stages, discoveries, done).times(as_ratio(allowance)))
     }
 
     spec before = as_ratio(reached)
-    spec exact = gatekeeping.reached(stages, discoveries, number)
+    spec exact = definition.reached(stages, discoveries, number)
     amount = reached.mul(allowance)
     proof equal_product(as_ratio(amount), before, as_ratio(allowance), exact, as_ratio(allowance))
     all.push(amount)
 
     balance = Balance.of(stage, used[number], rejected)
-    proof gatekeeping.same_is_left(stage, rejected.keys(), discoveries)
+    proof definition.same_is_left(stage, rejected.keys(), discoveries)
     proof balance_is_exact(
       balance,
       truncation(stages, number),
@@ -92,11 +94,7 @@ pub fn allowances(stages: [Stage], trace: [Step], allowance: Fraction) -> List<F
       before,
       as_ratio(balance.passed),
       exact,
-      gatekeeping.part_passed(
-        truncation(stages, number),
-        left(stage, []),
-        left(stage, discoveries),
-      ),
+      definition.part_passed(truncation(stages, number), left(stage, []), left(stage, discoveries)),
     )
   }
 
@@ -302,7 +300,7 @@ pub spec fn are_turns(turns: [Turn], stages: [Stage]) -> Bool {
   opaque
   every at in 0..turns.size {
     every now in 0..=at {
-      held(turns, now, at).equals(gatekeeping.share_in(stages, tested(turns), now, at))
+      held(turns, now, at).equals(definition.share_in(stages, tested(turns), now, at))
     }
   }
 }

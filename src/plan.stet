@@ -1,10 +1,10 @@
 // Turns a procedure into the order in which it takes the hypotheses. That's settled before the
 // allowance is looked at, which is why raising the allowance can't remove a discovery.
 import ./benjamini_hochberg { any_passes, shows_ranks }
-import ./bretz
-import ./budget
+import ./definitions/budget
+import ./definitions/graph as graph_definition
+import ./definitions/parallel_gates as parallel_gates_definition
 import ./fraction { Fraction, is_proper, within }
-import ./gatekeeping
 import ./gates
 import ./graph { Graph }
 import ./holm
@@ -37,7 +37,10 @@ pub fn stage_allowances(
   trace: [Step],
   allowance: Fraction,
 ) -> List<Fraction> {
-  proved require if procedure is :parallel_gates(stages) { gatekeeping.are_valid(stages) }
+  proved require if procedure is :parallel_gates(stages) {
+    parallel_gates_definition.are_valid(stages)
+  }
+
   claim are_stage_allowances(result, procedure, trace, allowance)
 
   match procedure {
@@ -58,12 +61,15 @@ pub fn Plan.new(hypotheses: [Hypothesis], procedure: Procedure) -> Plan fails Pr
   claim if succeeds and result is :step_down(turns) { budget.shares_fit(turns) }
   claim if procedure is :holm | :benjamini_hochberg { succeeds }
   claim if procedure is :gates(stages) { succeeds == gates.fit(stages, hypotheses) }
-  claim if procedure is :graph(weights) { succeeds == bretz.fits(weights, hypotheses) }
+  claim if procedure is :graph(weights) { succeeds == graph_definition.fits(weights, hypotheses) }
   claim if procedure is :graph(weights) and fails problem {
-    bretz.gives_exact_excess(problem, weights, hypotheses)
+    graph_definition.gives_exact_excess(problem, weights, hypotheses)
   }
 
-  claim if procedure is :parallel_gates(stages) { succeeds == gatekeeping.fit(stages, hypotheses) }
+  claim if procedure is :parallel_gates(stages) {
+    succeeds == parallel_gates_definition.fit(stages, hypotheses)
+  }
+
   claim if succeeds {
     match procedure {
       :holm => result is :step_down(turns) and holm.are_turns(turns)
@@ -76,7 +82,7 @@ pub fn Plan.new(hypotheses: [Hypothesis], procedure: Procedure) -> Plan fails Pr
         and graph.are_turns(turns, weights)
       :parallel_gates(stages) => result is :step_down(turns)
         and parallel_gates.are_turns(turns, stages)
-        and gatekeeping.is_in_order(stages, tested(turns))
+        and parallel_gates_definition.is_in_order(stages, tested(turns))
     }
   }
 
@@ -158,7 +164,7 @@ pub spec fn are_stage_allowances(
     :holm | :benjamini_hochberg | :graph(_) => amounts.is_empty()
     :gates(stages) => gates.are_allowances(amounts, stages, trace, allowance)
     :parallel_gates(stages) =>
-      gatekeeping.are_allowances(amounts, stages, rejected_labels(trace), allowance)
+      parallel_gates_definition.are_allowances(amounts, stages, rejected_labels(trace), allowance)
   }
 }
 

@@ -1,13 +1,13 @@
 // The hypotheses of one stage that wait for their turns. Each holds a share in proportion to its
 // weight, so their order is the same whatever has been rejected, and they're only sorted once.
-import ./fraction { Fraction, as_ratio }
-import ./gatekeeping { is_in_range, left }
-import ./hypothesis { Hypothesis }
-import ./need { Need }
-import ./ratio {
+import ./definitions/need { Need }
+import ./definitions/parallel_gates { is_in_range, left }
+import ./definitions/ratio {
   Ratio, equals_is_transitive, minus_undoes_plus, order_keeps_sum, part_of_sum, ratio, sum_of,
   zero_sum,
 }
+import ./fraction { Fraction, as_ratio }
+import ./hypothesis { Hypothesis }
 import ./stage { Balance, Stage }
 
 // `need` is the p-value for each unit of weight.

@@ -6,8 +6,10 @@
 part proofs/split
 
 import big { Nat }
+import ./definitions/ratio {
+  Ratio, exceed_one_by, excess_of_parts, fit_in_one, ratio, sum_of_parts,
+}
 import ./fraction { Fraction, as_ratio, divide_exactly }
-import ./ratio { Ratio, exceed_one_by, excess_of_parts, fit_in_one, ratio, sum_of_parts }
 
 pub type Split { pub readonly parts: List<Nat>, unused: Nat, pub readonly whole: Nat }
   // The parts never add up to more than the whole.

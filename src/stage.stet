@@ -1,10 +1,10 @@
 // A stage of parallel gates, and how it divides the allowance that it gets.
-import ./fraction { Fraction, as_ratio, within }
-import ./gatekeeping { part_passed, part_per_weight }
-import ./ratio {
+import ./definitions/parallel_gates as definition { part_passed, part_per_weight }
+import ./definitions/ratio {
   Ratio, difference_is_smaller, equal_difference, equal_product, equal_quotient, equal_sum,
   equals_compare_alike, ratio, sum_of,
 }
+import ./fraction { Fraction, as_ratio, within }
 
 pub data Stage {
   // Each label with its weight, which is above 0. Weights are relative within their stage.
@@ -26,9 +26,9 @@ pub fn Stage.new(labels: [Text], take truncation: Fraction) -> Stage {
 
 // Adds up the weights of the labels that aren't rejected.
 fn Stage.weight_left(self, rejected: Set<Text>) -> Fraction {
-  claim as_ratio(result).equals(gatekeeping.left(self, rejected.keys()))
+  claim as_ratio(result).equals(definition.left(self, rejected.keys()))
 
-  spec counted = gatekeeping.weights_left(self, rejected.keys())
+  spec counted = definition.weights_left(self, rejected.keys())
   var sum = Fraction(0)
   for at, (label, weight) in @weights {
     invariant as_ratio(sum).equals(sum_of(counted[..at]))
@@ -93,14 +93,14 @@ pub fn Balance.new(
 // Returns a stage's balance once these labels are rejected, if it uses this truncation.
 pub fn Balance.of(stage: Stage, truncation: Fraction, rejected: Set<Text>) -> Balance {
   proved require truncation.top() <= truncation.bottom()
-  spec all = gatekeeping.left(stage, [])
-  spec unrejected = gatekeeping.left(stage, rejected.keys())
+  spec all = definition.left(stage, [])
+  spec unrejected = definition.left(stage, rejected.keys())
   claim result.is_of(as_ratio(truncation), all, unrejected)
 
   nobody = Set<Text>()
   total = stage.weight_left(nobody)
   left = stage.weight_left(rejected)
-  proof gatekeeping.less_is_left(stage, [], rejected.keys())
+  proof definition.less_is_left(stage, [], rejected.keys())
   proof equals_compare_alike(as_ratio(left), as_ratio(total), unrejected, all)
   Balance(truncation, total, left)
 }

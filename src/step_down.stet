@@ -1,8 +1,8 @@
 // Tests hypotheses in turn, and stops at the first that misses its threshold. A procedure only has
 // to give the turns, which don't depend on the allowance.
+import ./definitions/ratio { Ratio, ratio }
 import ./fraction { Fraction, as_ratio, is_proper, within }
 import ./hypothesis { Hypothesis }
-import ./ratio { Ratio, ratio }
 import ./report { Step, goes_by_thresholds, rejections, rises_to_one, traced }
 import ./threshold {
   clears, equal_shares_face_alike, is_threshold, lowest_allowance, meets, meets_by_share,

@@ -1,7 +1,7 @@
 // The test of one hypothesis, which holds some share of the allowance. A procedure decides by
 // `threshold` and `meets`, and adjusts by `lowest_allowance`.
+import ./definitions/ratio { Ratio }
 import ./fraction { Fraction, as_ratio, compares_as, is_proper, within }
-import ./ratio { Ratio }
 
 // Returns the largest p-value that this share rejects. With no share there's no threshold at all,
 // since a threshold of 0 would let a p-value of 0 through a closed gate.

@@ -1,4 +1,4 @@
-// Why the splits that `turns` keeps are the shares and edges that bretz.stet defines.
+// Why the splits that `turns` keeps are the shares and edges that the paper defines.
 part of graph
 
 spec fn are_shares(
@@ -9,7 +9,7 @@ spec fn are_shares(
 ) -> Bool {
   opaque
   shares.parts.size == hypotheses.size and every at, to in hypotheses {
-    shares.part(at).equals(bretz.share(graph, rejected, to.label))
+    shares.part(at).equals(definition.share(graph, rejected, to.label))
   }
 }
 
@@ -22,7 +22,7 @@ spec fn are_edges(
 ) -> Bool {
   opaque
   0 <= from < hypotheses.size and row.parts.size == hypotheses.size and every at, to in hypotheses {
-    row.part(at).equals(bretz.edge(graph, rejected, hypotheses[from].label, to.label))
+    row.part(at).equals(definition.edge(graph, rejected, hypotheses[from].label, to.label))
   }
 }
 
@@ -52,7 +52,7 @@ spec fn is_turn(
   opaque
   every each in hypotheses {
     has_label(rejected, each.label)
-      or held_by_label(turn, each.label).equals(bretz.share(graph, rejected, each.label))
+      or held_by_label(turn, each.label).equals(definition.share(graph, rejected, each.label))
   }
 }
 
@@ -98,7 +98,7 @@ proof fn turns_are_exact(turns: [Turn], hypotheses: [Hypothesis], graph: Graph) 
   prove order.all_distinct(each => each.label)
   prove every at in 0..turns.size {
     every now in 0..=at {
-      held(turns, now, at).equals(bretz.share_in(graph, order, now, at))
+      held(turns, now, at).equals(definition.share_in(graph, order, now, at))
     }
   } by {
     prove held(turns, now, at) == held_by_label(turns[now], order[at].label)
@@ -112,7 +112,7 @@ proof fn no_edge_loops(
   hypotheses: [Hypothesis],
   graph: Graph,
 ) {
-  require bretz.names(graph, hypotheses), are_edges(row, from, rejected, hypotheses, graph)
+  require definition.names(graph, hypotheses), are_edges(row, from, rejected, hypotheses, graph)
 
   claim not row.holds(from)
 }
@@ -137,12 +137,12 @@ proof fn shares_stay_exact(
 
   last = hypotheses[next].label
   prove every at, to in hypotheses {
-    after.part(at).equals(bretz.share(graph, rejected + [hypotheses[next]], to.label))
+    after.part(at).equals(definition.share(graph, rejected + [hypotheses[next]], to.label))
   } by {
     if at != next {
-      own = bretz.share(graph, rejected, to.label)
-      passed = bretz.share(graph, rejected, last)
-      edge = bretz.edge(graph, rejected, last, to.label)
+      own = definition.share(graph, rejected, to.label)
+      passed = definition.share(graph, rejected, last)
+      edge = definition.edge(graph, rejected, last, to.label)
       gained = before.part(at).plus(before.part(next).times(onward.part(at)))
       nothing_is_lost(gained, before.part(next))
       equals_is_transitive(
@@ -178,17 +178,17 @@ proof fn edges_stay_exact(
 
   start = hypotheses[from].label
   last = hypotheses[next].label
-  through = bretz.edge(graph, rejected, start, last)
-  back = bretz.edge(graph, rejected, last, start)
+  through = definition.edge(graph, rejected, start, last)
+  back = definition.edge(graph, rejected, last, start)
   lost = before.part(next).times(onward.part(from))
   equal_products(before.part(next), onward.part(from), through, back)
 
   prove every at, to in hypotheses {
-    after.part(at).equals(bretz.edge(graph, rejected + [hypotheses[next]], start, to.label))
+    after.part(at).equals(definition.edge(graph, rejected + [hypotheses[next]], start, to.label))
   } by {
     if at != next and at != from {
-      own = bretz.edge(graph, rejected, start, to.label)
-      edge = bretz.edge(graph, rejected, last, to.label)
+      own = definition.edge(graph, rejected, start, to.label)
+      edge = definition.edge(graph, rejected, last, to.label)
       gained = before.part(at).plus(before.part(next).times(onward.part(at)))
       joined = own.plus(through.times(edge))
       equal_gains(before.part(at), before.part(next), onward.part(at), own, through, edge)

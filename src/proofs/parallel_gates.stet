@@ -1,4 +1,4 @@
-// Why the queues that `turns` keeps give the shares that gatekeeping.stet defines.
+// Why the queues that `turns` keeps give the shares of the definition.
 part of parallel_gates
 
 // These are about the queues alone.
@@ -177,7 +177,7 @@ spec fn is_queue(
       hypotheses.has(member.hypothesis)
         and not rejected.has(member.hypothesis.label)
         and names(stages[number], member.hypothesis.label)
-        and gatekeeping.weight(stages[number], member.hypothesis.label) == as_ratio(member.weight)
+        and definition.weight(stages[number], member.hypothesis.label) == as_ratio(member.weight)
     })
     and every entry in stages[number].weights {
       rejected.has(entry.0) or any member in queue.members { member.hypothesis.label == entry.0 }
@@ -203,18 +203,18 @@ spec fn is_turn(turn: Turn, rejected: [Text], hypotheses: [Hypothesis], stages: 
     and not rejected.has(label)
     and now.stage < stages.size
     and names(stages[now.stage], label)
-    and gatekeeping.weight(stages[now.stage], label) == as_ratio(now.weight)
-    and as_ratio(turn.share).equals(gatekeeping.share(stages, rejected, label))
+    and definition.weight(stages[now.stage], label) == as_ratio(now.weight)
+    and as_ratio(turn.share).equals(definition.share(stages, rejected, label))
     and (every number in 0..stages.size {
-      listed_rate(now.rates, number).equals(gatekeeping.rate(stages, rejected, number))
+      listed_rate(now.rates, number).equals(definition.rate(stages, rejected, number))
     })
     and every other in hypotheses {
       rejected.has(other.label)
         or goes_first(
           turn.hypothesis,
-          gatekeeping.share(stages, rejected, label),
+          definition.share(stages, rejected, label),
           other,
-          gatekeeping.share(stages, rejected, other.label),
+          definition.share(stages, rejected, other.label),
         )
     }
 }
@@ -232,11 +232,11 @@ proof fn fit_as_gates(named: [List<Text>], hypotheses: [Hypothesis], stages: [St
   require every number, stage in stages { named[number] == stage.weights.map(entry => entry.0) }
 
   claim gates.fit(named, hypotheses)
-    == (gatekeeping.have_no_repeats(stages) and gatekeeping.cover(stages, hypotheses))
+    == (definition.have_no_repeats(stages) and definition.cover(stages, hypotheses))
 }
 
 proof fn queue_starts(queue: Queue, number: Int, hypotheses: [Hypothesis], stages: [Stage]) {
-  require gatekeeping.have_no_repeats(stages), 0 <= number < stages.size
+  require definition.have_no_repeats(stages), 0 <= number < stages.size
   require queue.balance.is_of(
     truncation(stages, number),
     left(stages[number], []),
@@ -264,7 +264,7 @@ proof fn arriving_is_exact(
   require are_queues(queues, rejected, hypotheses, stages), 0 <= count <= queues.size
   decreases count
 
-  claim arriving(queues, count).equals(gatekeeping.reached(stages, rejected, count))
+  claim arriving(queues, count).equals(definition.reached(stages, rejected, count))
 
   last = count - 1
   if last >= 0 {
@@ -275,8 +275,8 @@ proof fn arriving_is_exact(
       arriving(queues, count),
       arriving(queues, last),
       as_ratio(queues[last].balance.passed),
-      gatekeeping.reached(stages, rejected, last),
-      gatekeeping.part_passed(t, w, l),
+      definition.reached(stages, rejected, last),
+      definition.part_passed(t, w, l),
     )
   }
 }
@@ -293,7 +293,7 @@ proof fn rate_is_exact(
     are_rates(rates, queues, queues.size),
     0 <= number < queues.size
 
-  claim listed_rate(rates, number).equals(gatekeeping.rate(stages, rejected, number))
+  claim listed_rate(rates, number).equals(definition.rate(stages, rejected, number))
 
   arriving_is_exact(number, queues, rejected, hypotheses, stages)
   (t, w, l) = (truncation(stages, number), left(stages[number], []), left(stages[number], rejected))
@@ -302,21 +302,21 @@ proof fn rate_is_exact(
     listed_rate(rates, number),
     arriving(queues, number),
     as_ratio(queues[number].balance.rate),
-    gatekeeping.reached(stages, rejected, number),
-    gatekeeping.part_per_weight(t, w, l),
+    definition.reached(stages, rejected, number),
+    definition.part_per_weight(t, w, l),
   )
 }
 
 proof fn share_is_exact(rate: Ratio, number: Int, label: Text, rejected: [Text], stages: [Stage]) {
-  require gatekeeping.have_no_repeats(stages),
+  require definition.have_no_repeats(stages),
     0 <= number < stages.size,
     names(stages[number], label)
-  require rate.equals(gatekeeping.rate(stages, rejected, number))
+  require rate.equals(definition.rate(stages, rejected, number))
 
-  claim rate.times(gatekeeping.weight(stages[number], label))
-    .equals(gatekeeping.share(stages, rejected, label))
+  claim rate.times(definition.weight(stages[number], label))
+    .equals(definition.share(stages, rejected, label))
 
-  gatekeeping.label_is_found(stages, rejected, number, label)
+  definition.label_is_found(stages, rejected, number, label)
 }
 
 // Each unrejected hypothesis waits in some queue.
@@ -327,7 +327,7 @@ proof fn is_waiting(
   hypotheses: [Hypothesis],
   stages: [Stage],
 ) {
-  require gatekeeping.cover(stages, hypotheses), hypotheses.all_distinct(each => each.label)
+  require definition.cover(stages, hypotheses), hypotheses.all_distinct(each => each.label)
   require are_queues(queues, rejected, hypotheses, stages),
     hypotheses.has(other),
     not rejected.has(other.label)
@@ -356,16 +356,16 @@ proof fn turn_is_exact(
 
   if turn.waiting is :weighted(now) {
     label = turn.hypothesis.label
-    share = gatekeeping.share(stages, rejected, label)
+    share = definition.share(stages, rejected, label)
     listed = listed_rate(now.rates, now.stage).times(as_ratio(now.weight))
     prove now.stage < stages.size
       and is_queue(before[now.stage], now.stage, rejected, hypotheses, stages)
     prove hypotheses.has(turn.hypothesis)
       and not rejected.has(label)
       and names(stages[now.stage], label)
-      and gatekeeping.weight(stages[now.stage], label) == as_ratio(now.weight)
+      and definition.weight(stages[now.stage], label) == as_ratio(now.weight)
     prove every number in 0..stages.size {
-      listed_rate(now.rates, number).equals(gatekeeping.rate(stages, rejected, number))
+      listed_rate(now.rates, number).equals(definition.rate(stages, rejected, number))
     } by {
       rate_is_exact(number, now.rates, before, rejected, hypotheses, stages)
     }
@@ -379,7 +379,7 @@ proof fn turn_is_exact(
           turn.hypothesis,
           share,
           member.hypothesis,
-          gatekeeping.share(stages, rejected, member.hypothesis.label),
+          definition.share(stages, rejected, member.hypothesis.label),
         )
       }
     } by {
@@ -396,7 +396,7 @@ proof fn turn_is_exact(
         number,
         at,
         share,
-        gatekeeping.share(stages, rejected, member.hypothesis.label),
+        definition.share(stages, rejected, member.hypothesis.label),
         before,
         now.rates,
       )
@@ -404,7 +404,7 @@ proof fn turn_is_exact(
 
     prove every other in hypotheses {
       if not rejected.has(other.label) {
-        goes_first(turn.hypothesis, share, other, gatekeeping.share(stages, rejected, other.label))
+        goes_first(turn.hypothesis, share, other, definition.share(stages, rejected, other.label))
       }
     } by {
       is_waiting(other, before, rejected, hypotheses, stages)
@@ -420,7 +420,7 @@ proof fn queues_stay_exact(
   hypotheses: [Hypothesis],
   stages: [Stage],
 ) {
-  require gatekeeping.have_no_repeats(stages),
+  require definition.have_no_repeats(stages),
     are_queues(before, rejected, hypotheses, stages),
     is_taken(turn, before, after)
 
@@ -433,7 +433,7 @@ proof fn queues_stay_exact(
       and is_queue(before[now.stage], now.stage, rejected, hypotheses, stages)
     prove not rejected.has(label)
       and names(stages[now.stage], label)
-      and gatekeeping.weight(stages[now.stage], label) == as_ratio(now.weight)
+      and definition.weight(stages[now.stage], label) == as_ratio(now.weight)
     prove every number, each in after {
       is_queue(each, number, rejected + [label], hypotheses, stages)
     } by {
@@ -454,8 +454,7 @@ proof fn own_queue_stays_exact(
   hypotheses: [Hypothesis],
   stages: [Stage],
 ) {
-  require gatekeeping.have_no_repeats(stages),
-    is_queue(before, number, rejected, hypotheses, stages)
+  require definition.have_no_repeats(stages), is_queue(before, number, rejected, hypotheses, stages)
   require before.members.size == after.members.size + 1
 
   spec member = before.members[after.members.size]
@@ -471,8 +470,8 @@ proof fn own_queue_stays_exact(
   label = member.hypothesis.label
   prove 0 <= number < stages.size
     and not rejected.has(label)
-    and gatekeeping.weight(stages[number], label) == as_ratio(member.weight)
-  gatekeeping.one_less_is_left(stages, number, rejected, label)
+    and definition.weight(stages[number], label) == as_ratio(member.weight)
+  definition.one_less_is_left(stages, number, rejected, label)
   rest = left(stages[number], rejected + [label])
   equals_is_transitive(
     as_ratio(before.balance.left),
@@ -498,12 +497,12 @@ proof fn other_queue_stays_exact(
   hypotheses: [Hypothesis],
   stages: [Stage],
 ) {
-  require gatekeeping.have_no_repeats(stages), is_queue(queue, number, rejected, hypotheses, stages)
+  require definition.have_no_repeats(stages), is_queue(queue, number, rejected, hypotheses, stages)
   require 0 <= number < stages.size, not names(stages[number], label), not rejected.has(label)
 
   claim is_queue(queue, number, rejected + [label], hypotheses, stages)
 
-  gatekeeping.one_less_is_left(stages, number, rejected, label)
+  definition.one_less_is_left(stages, number, rejected, label)
 }
 
 proof fn one_more_turn(before: [Turn], turn: Turn, hypotheses: [Hypothesis], stages: [Stage]) {
@@ -517,7 +516,7 @@ proof fn one_more_turn(before: [Turn], turn: Turn, hypotheses: [Hypothesis], sta
 }
 
 proof fn all_had_a_turn(turns: [Turn], queues: [Queue], hypotheses: [Hypothesis], stages: [Stage]) {
-  require gatekeeping.cover(stages, hypotheses), hypotheses.all_distinct(each => each.label)
+  require definition.cover(stages, hypotheses), hypotheses.all_distinct(each => each.label)
   require are_turns_so_far(turns, hypotheses, stages),
     are_queues(queues, labels(tested(turns)), hypotheses, stages)
   require every each in queues { each.members.is_empty() }
@@ -533,15 +532,15 @@ proof fn all_had_a_turn(turns: [Turn], queues: [Queue], hypotheses: [Hypothesis]
 }
 
 proof fn turns_are_exact(turns: [Turn], hypotheses: [Hypothesis], stages: [Stage]) {
-  require gatekeeping.have_no_repeats(stages), are_turns_so_far(turns, hypotheses, stages)
+  require definition.have_no_repeats(stages), are_turns_so_far(turns, hypotheses, stages)
 
   claim are_turns(turns, stages) and easiest_go_first(turns)
-  claim gatekeeping.is_in_order(stages, tested(turns))
+  claim definition.is_in_order(stages, tested(turns))
 
   order = tested(turns)
   prove every at in 0..turns.size {
     every now in 0..=at {
-      held(turns, now, at).equals(gatekeeping.share_in(stages, order, now, at))
+      held(turns, now, at).equals(definition.share_in(stages, order, now, at))
     }
   } by {
     prove is_turn(turns[now], labels(order)[..now], hypotheses, stages)
@@ -561,9 +560,9 @@ proof fn turns_are_exact(turns: [Turn], hypotheses: [Hypothesis], stages: [Stage
     every now in 0..=at {
       goes_first(
         order[now],
-        gatekeeping.share_in(stages, order, now, now),
+        definition.share_in(stages, order, now, now),
         order[at],
-        gatekeeping.share_in(stages, order, now, at),
+        definition.share_in(stages, order, now, at),
       )
     }
   } by {
@@ -584,17 +583,17 @@ proof fn turns_are_exact(turns: [Turn], hypotheses: [Hypothesis], stages: [Stage
   } by {
     first_needs_no_more(
       order[now],
-      gatekeeping.share_in(stages, order, now, now),
+      definition.share_in(stages, order, now, now),
       order[at],
-      gatekeeping.share_in(stages, order, now, at),
+      definition.share_in(stages, order, now, at),
     )
     equal_shares_need_alike(
       turn.hypothesis.p,
       held(turns, now, now),
       order[at].p,
       held(turns, now, at),
-      gatekeeping.share_in(stages, order, now, now),
-      gatekeeping.share_in(stages, order, now, at),
+      definition.share_in(stages, order, now, now),
+      definition.share_in(stages, order, now, at),
     )
   }
 }
@@ -606,13 +605,13 @@ proof fn turns_fit(turns: [Turn], hypotheses: [Hypothesis], stages: [Stage]) {
   claim shares_fit(turns)
 
   order = tested(turns)
-  gatekeeping.fit_in_any_order(stages, order, hypotheses)
+  definition.fit_in_any_order(stages, order, hypotheses)
   prove order.all_distinct(each => each.label)
   prove every now in 0..turns.size { fit_in_one(held_at(turns, now)) } by {
-    gatekeeping.shares_fit(stages, order, now)
+    definition.shares_fit(stages, order, now)
     equal_terms_fit(
       held_at(turns, now),
-      range_list(now, order.size).map(at => gatekeeping.share_in(stages, order, now, at)),
+      range_list(now, order.size).map(at => definition.share_in(stages, order, now, at)),
     )
   }
 }

@@ -1,5 +1,5 @@
 // What follows from the definition of parallel gates.
-part of gatekeeping
+part of parallel_gates
 
 // A label that comes just once is looked up where it's written.
 pub proof fn label_is_found(stages: [Stage], rejected: [Text], number: Int, label: Text) {

@@ -1,14 +1,16 @@
 // Why later stages of parallel gates can't affect earlier ones. This is only for claims, and rests
 // on the definition alone. Here a label is early if it's in one of the first `count` stages.
-import ./definition { has_thresholds, is_adjusted }
-import ./fraction { Fraction, as_ratio, is_proper, within }
-import ./gatekeeping { fit, is_early, is_in_order, labels, names, reached, share, share_in }
-import ./hypothesis { Hypothesis, has_label }
+import ../fraction { Fraction, as_ratio, is_proper, within }
+import ../hypothesis { Hypothesis, has_label }
+import ../report { Step, rejections, traced }
+import ../stage { Stage }
+import ../threshold { clears, is_threshold }
 import ./need { first_needs_no_more, goes_first, only_one_goes_first }
+import ./parallel_gates as definition {
+  fit, is_early, is_in_order, labels, names, reached, share, share_in,
+}
 import ./ratio { Ratio }
-import ./report { Step, rejections, traced }
-import ./stage { Stage }
-import ./threshold { clears, is_threshold }
+import ./step_down { has_thresholds, is_adjusted }
 
 // Whether the two lists give the same p-value to each early label.
 pub spec fn differ_only_later(
@@ -73,7 +75,7 @@ proof fn reach_alike(a: [Text], b: [Text], stages: [Stage], count: Int, number: 
   decreases number
 
   claim reached(stages, a, number) == reached(stages, b, number)
-  claim gatekeeping.left(stages[number], a) == gatekeeping.left(stages[number], b)
+  claim definition.left(stages[number], a) == definition.left(stages[number], b)
 
   prove every entry in stages[number].weights { is_early(stages, count, entry.0) }
 
@@ -115,7 +117,7 @@ proof fn next_goes_first(
 }
 
 proof fn early_is_present(order: [Hypothesis], stages: [Stage], count: Int, label: Text) {
-  require gatekeeping.cover(stages, order), is_early(stages, count, label)
+  require definition.cover(stages, order), is_early(stages, count, label)
 
   claim has_label(order, label)
 }

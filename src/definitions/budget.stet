@@ -1,14 +1,13 @@
 // What it means to hand out no more allowance than was given, and why a trace doesn't if its turns
 // don't. This is only for claims.
-import ./fraction { Fraction, as_ratio, within }
-import ./hypothesis { Hypothesis }
+import ../fraction { Fraction, as_ratio }
+import ../hypothesis { Hypothesis }
+import ../report { Step, rejections }
+import ../step_down { Turn, held, listed_share, share_equally, shows_shares, tested }
 import ./ratio {
-  Ratio, each_fits, fit_in_one, part_of, order_keeps_fit, ratio, rest_fit, scaled_sum, sum_of,
+  Ratio, each_fits, fit_in_one, order_keeps_fit, part_of, ratio, rest_fit, scaled_sum, sum_of,
   sum_of_parts,
 }
-import ./report { Step, rejections }
-import ./step_down { Turn, held, listed_share, share_equally, shows_shares, tested }
-import ./threshold { is_threshold }
 
 // Whether no threshold is above the allowance, and those of the steps that were kept, which are
 // all held at one time, add up to no more than it.

@@ -1,8 +1,8 @@
 // Which of two hypotheses goes first, ties included. This is only for claims.
-import ./fraction { Fraction, as_ratio }
-import ./hypothesis { Hypothesis }
+import ../fraction { Fraction, as_ratio }
+import ../hypothesis { Hypothesis }
+import ../threshold { clears, needs_no_more }
 import ./ratio { Ratio }
-import ./threshold { clears, needs_no_more }
 
 // The amount is a p-value over what it holds.
 pub spec data Need { amount: Ratio, label: Text }

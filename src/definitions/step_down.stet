@@ -1,14 +1,14 @@
 // What a report has to be, given a definition of who holds which share. This is only for claims.
-import ./budget { held_at, shares_fit }
-import ./fraction { Fraction, is_proper, within }
-import ./plan { Plan }
-import ./ratio { Ratio, equal_terms_fit, fit_in_one }
-import ./report { Step, rejections }
-import ./step_down { Turn, all_pass, easiest_go_first, held, shows_shares }
-import ./threshold {
+import ../fraction { Fraction, is_proper, within }
+import ../plan { Plan }
+import ../report { Step, rejections }
+import ../step_down { Turn, easiest_go_first, held, shows_shares }
+import ../threshold {
   clears, equal_shares_clear_alike, equal_shares_face_alike, equal_shares_need_alike, is_threshold,
   needs_no_more, passes,
 }
+import ./budget { held_at, shares_fit }
+import ./ratio { Ratio, equal_terms_fit, fit_in_one }
 
 // `share(now, at)` is the part of the allowance that trace[at] holds once the first `now` steps are
 // rejected. Apart from ties, only one trace meets all four of these.

@@ -1,9 +1,9 @@
 // The graphical procedure as Bretz, Maurer, Brannath and Posch (2009) define it. This is only for
-// claims, which hold graph.stet to it, so keep it apart from that code.
-import ./fraction { as_ratio }
-import ./graph { Graph }
-import ./hypothesis { Hypothesis, has_label }
-import ./problem { Problem }
+// claims, which hold src/graph.stet to it, so keep it apart from that code.
+import ../fraction { as_ratio }
+import ../graph { Graph }
+import ../hypothesis { Hypothesis, has_label }
+import ../problem { Problem }
 import ./ratio { Ratio, exceed_one_by, fit_in_one, order_keeps_excess, order_keeps_fit, ratio }
 
 pub spec fn given_share(graph: Graph, label: Text) -> Ratio {

@@ -1,16 +1,16 @@
 // Parallel gatekeeping with weighted, truncated Holm, as README.md defines it. This is only for
-// claims, which hold parallel_gates.stet to it, so keep it apart from that code.
-part proofs/gatekeeping
+// claims, which hold src/parallel_gates.stet to it, so keep it apart from that code.
+part proofs/parallel_gates
 
-import ./fraction { Fraction, as_ratio }
-import ./hypothesis { Hypothesis, has_label }
+import ../fraction { Fraction, as_ratio }
+import ../hypothesis { Hypothesis, has_label }
+import ../stage { Stage }
 import ./need { goes_first }
 import ./ratio {
   Ratio, equal_product, equal_sum, equals_is_transitive, fit_in_one, part_of_sum, plus_associates,
   plus_undoes_minus, ratio, smaller_sum, sum_of, sum_of_gains, sum_without, times_distributes,
   times_undoes_over, zero_sum,
 }
-import ./stage { Stage }
 
 // A hypothesis of weight w holds w times this part of what its stage gets: t/L + (1 - t)/W.
 pub spec fn part_per_weight(truncation: Ratio, total: Ratio, left: Ratio) -> Ratio {
