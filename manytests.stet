@@ -8,10 +8,10 @@ pub module
 
 must only panic explicitly
 
+import ./src/definitions/gates as gates_definition
 import ./src/definitions/graph as graph_definition
 import ./src/definitions/parallel_gates as parallel_gates_definition
 import ./src/fraction { is_proper, within }
-import ./src/gates
 import ./src/graph
 import ./src/hypothesis { are_valid, by_label }
 import ./src/plan { Plan, are_stage_allowances, stage_allowances }
@@ -128,7 +128,10 @@ pub fn decide(
     and if places is some(count) { 1 <= count <= 15 }
   claim if succeeds { is_sound }
   claim if is_sound and procedure is :holm | :benjamini_hochberg { succeeds }
-  claim if is_sound and procedure is :gates(stages) { succeeds == gates.fit(stages, hypotheses) }
+  claim if is_sound and procedure is :gates(stages) {
+    succeeds == gates_definition.fit(stages, hypotheses)
+  }
+
   claim if is_sound and procedure is :graph(weights) {
     succeeds == graph_definition.fits(weights, hypotheses)
   }

@@ -5,12 +5,12 @@ import ./src/definitions/budget { stays_within, thresholds_fit }
 import ./src/definitions/earlier_stages {
   differ_only_later, early_ones_fare_alike, fare_alike, is_run,
 }
+import ./src/definitions/gates as gates_definition { keeps_stages }
 import ./src/definitions/graph as graph_definition
 import ./src/definitions/parallel_gates as parallel_gates_definition { is_early, labels, names }
 import ./src/definitions/ratio { ratio }
 import ./src/definitions/step_down as step_down_definition { follows_its_turns, steps_down }
 import ./src/fraction { is_proper, within }
-import ./src/gates { keeps_stages }
 import ./src/hypothesis { by_label, is_rising }
 import ./src/plan { Plan }
 import ./src/report { rejections, traced }
@@ -274,7 +274,7 @@ pub proof fn gates_follow_their_definition(
       and steps_down(
         report.trace,
         allowance,
-        (now, at) => gates.share(stages, traced(report.trace), now, at),
+        (now, at) => gates_definition.share_in(stages, traced(report.trace), now, at),
       )
   }
 
@@ -284,7 +284,7 @@ pub proof fn gates_follow_their_definition(
       report.trace,
       turns,
       allowance,
-      (now, at) => gates.share(stages, traced(report.trace), now, at),
+      (now, at) => gates_definition.share_in(stages, traced(report.trace), now, at),
     )
   }
 }
@@ -337,7 +337,7 @@ pub proof fn gates_list_their_allowances(
   }
 
   if decide(hypotheses, allowance, :gates(stages)) returns report {
-    prove keeps_stages(traced(report.trace), stages) and gates.fit(stages, hypotheses)
+    prove keeps_stages(traced(report.trace), stages) and gates_definition.fit(stages, hypotheses)
     prove every step in report.trace {
       any stage in stages { stage.has(step.label) }
     }
@@ -348,7 +348,7 @@ pub proof fn gates_list_their_allowances(
       }
     }
 
-    gates.kept_one_shuts(
+    gates_definition.kept_one_shuts(
       report.stage_allowances, stages, report.trace, report.discoveries, allowance,
     )
   }

@@ -1,5 +1,6 @@
 // The Benjamini-Hochberg procedure. Of m p-values in rising order, the kth holds k/m of the
 // allowance. The last one that meets its threshold is rejected, along with all those before it.
+import ./definitions/benjamini_hochberg { any_passes, describes, shows_ranks }
 import ./definitions/ratio { ratio }
 import ./fraction { Fraction, as_ratio, is_proper, within }
 import ./hypothesis { Hypothesis, is_rising }
@@ -85,35 +86,4 @@ pub fn trace(sorted: [Hypothesis], allowance: Fraction) -> List<Step> {
 
   steps.reverse()
   steps
-}
-
-// Whether any hypothesis from this position on is within the threshold of its rank.
-pub spec fn any_passes(sorted: [Hypothesis], from: Int, allowance: Fraction) -> Bool {
-  from >= 0 and any at in from..sorted.size {
-    is_within_share(sorted[at].p, at + 1, sorted.size, allowance)
-  }
-}
-
-// Whether this is the step for sorted[at]. It's rejected if it or any after it passes, and its
-// adjusted value is within exactly those allowances at which one would.
-pub spec fn describes(step: Step, sorted: [Hypothesis], at: Int, allowance: Fraction) -> Bool {
-  0 <= at < sorted.size
-    and step.label == sorted[at].label
-    and step.p == sorted[at].p
-    and step.is_rejected == any_passes(sorted, at, allowance)
-    and every other: Fraction {
-      if is_proper(other) {
-        within(step.adjusted, other) == any_passes(sorted, at, other)
-      }
-    }
-}
-
-// Whether the rejected steps come first and face the threshold of the last of them, and each of the
-// rest faces that of its own rank.
-pub spec fn shows_ranks(trace: [Step], allowance: Fraction) -> Bool {
-  opaque
-  every at, step in trace {
-    step.is_rejected == (at < rejections(trace))
-      and is_threshold(step.threshold, ratio(max(at + 1, rejections(trace)), trace.size), allowance)
-  }
 }

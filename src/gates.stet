@@ -1,19 +1,21 @@
 // Ordered gates. Holm's procedure tests one stage at a time, and the whole allowance passes to the
 // next stage once every hypothesis in this one is rejected.
-import ./definitions/ratio { Ratio, ratio }
+part proofs/gates
+
+import ./definitions/gates as definition { are_together, fit, have_no_repeats }
 import ./fraction { Fraction }
 import ./holm
 import ./hypothesis { Hypothesis, check_named }
 import ./problem { Problem }
-import ./report { Step, traced }
+import ./report { Step }
 import ./step_down { Turn, held, share_equally, tested }
 
 pub fn turns(hypotheses: [Hypothesis], stages: [List<Text>]) -> List<Turn> fails Problem {
   claim succeeds == fit(stages, hypotheses)
   claim if succeeds { is_permutation(tested(result), hypotheses) }
   claim if succeeds { share_equally(result) }
-  claim if succeeds { are_turns(result, stages) }
-  claim if succeeds { keeps_stages(tested(result), stages) }
+  claim if succeeds { definition.are_turns(result, stages) }
+  claim if succeeds { definition.keeps_stages(tested(result), stages) }
 
   stage_of = check_stages(hypotheses, stages)
   sorted = hypotheses.sorted_by(hypothesis => stage_of[hypothesis.label])
@@ -66,7 +68,7 @@ pub fn turns(hypotheses: [Hypothesis], stages: [List<Text>]) -> List<Turn> fails
 // Returns the allowance that had reached each stage when the testing in this trace stopped. All of
 // it gets as far as the stage of the first hypothesis that was kept, and none gets further.
 pub fn allowances(stages: [List<Text>], trace: [Step], allowance: Fraction) -> List<Fraction> {
-  claim are_allowances(result, stages, trace, allowance)
+  claim definition.are_allowances(result, stages, trace, allowance)
 
   kept = trace.find_where(step => not step.is_rejected)
   var reached = List<Fraction>()
@@ -118,147 +120,4 @@ fn number_stages(stages: [List<Text>]) -> Map<Text, Size> fails Problem {
   }
 
   stage_of
-}
-
-// Whether the stages name each hypothesis once, and nothing else.
-pub spec fn fit(stages: [List<Text>], hypotheses: [Hypothesis]) -> Bool {
-  have_no_repeats(stages)
-    and (every hypothesis in hypotheses {
-      any stage in stages { stage.has(hypothesis.label) }
-    })
-    and every stage in stages {
-      every label in stage {
-        any hypothesis in hypotheses { hypothesis.label == label }
-      }
-    }
-}
-
-// Whether no label comes twice, either in one stage or in two.
-pub spec fn have_no_repeats(stages: [List<Text>]) -> Bool {
-  every number, stage in stages {
-    stage.all_distinct(label => label) and every earlier in 0..number {
-      every label in stage { not stages[earlier].has(label) }
-    }
-  }
-}
-
-// Whether each hypothesis in this order comes after all those that the earlier stages name.
-pub spec fn keeps_stages(order: [Hypothesis], stages: [List<Text>]) -> Bool {
-  every at, hypothesis in order {
-    every number, stage in stages {
-      if stage.has(hypothesis.label) {
-        every earlier in 0..number {
-          every label in stages[earlier] {
-            any before in 0..at { order[before].label == label }
-          }
-        }
-      }
-    }
-  }
-}
-
-pub spec fn are_together(stages: [List<Text>], a: Hypothesis, b: Hypothesis) -> Bool {
-  opaque
-  any stage in stages { stage.has(a.label) and stage.has(b.label) }
-}
-
-// The share that order[at] holds once the first `now` are rejected. The open stage is that of
-// order[now], and those that are left in it share the whole allowance equally.
-pub spec fn share(stages: [List<Text>], order: [Hypothesis], now: Int, at: Int) -> Ratio {
-  if not (0 <= now <= at < order.size and are_together(stages, order[now], order[at])) {
-    return ratio(0, 1)
-  }
-
-  next = order[now]
-  ratio(1, order[now..].count(other => are_together(stages, next, other)))
-}
-
-// Whether the turns have the shares that the stages define.
-pub spec fn are_turns(turns: [Turn], stages: [List<Text>]) -> Bool {
-  opaque
-  every at in 0..turns.size {
-    every now in 0..=at {
-      held(turns, now, at).equals(share(stages, tested(turns), now, at))
-    }
-  }
-}
-
-// Whether each stage has the allowance, unless the first that was kept is in an earlier one.
-pub spec fn are_allowances(
-  amounts: [Fraction],
-  stages: [List<Text>],
-  trace: [Step],
-  allowance: Fraction,
-) -> Bool {
-  opaque
-  amounts.size == stages.size and every number, amount in amounts {
-    is_shut = trace.find_where(step => not step.is_rejected) is some(at)
-      and any earlier in 0..number { stages[earlier].has(trace[at].label) }
-    if is_shut { amount.top() == 0 } else { amount == allowance }
-  }
-}
-
-// The stages go in order, so one is shut just when an earlier one has something that's kept.
-pub proof fn kept_one_shuts(
-  amounts: [Fraction],
-  stages: [List<Text>],
-  trace: [Step],
-  discoveries: [Text],
-  allowance: Fraction,
-) {
-  require are_allowances(amounts, stages, trace, allowance), keeps_stages(traced(trace), stages)
-  require every step in trace { discoveries.has(step.label) == step.is_rejected }
-  require every step in trace {
-    any stage in stages { stage.has(step.label) }
-  }
-
-  require every stage in stages {
-    every label in stage {
-      any step in trace { step.label == label }
-    }
-  }
-
-  claim amounts.size == stages.size and every number, amount in amounts {
-    is_open = every earlier in 0..number {
-      every label in stages[earlier] { discoveries.has(label) }
-    }
-
-    if is_open { amount == allowance } else { amount.top() == 0 }
-  }
-
-  if trace.find_where(step => not step.is_rejected) is some(at)
-      and stages.find_where(stage => stage.has(trace[at].label)) is some(open) {
-    prove every earlier in 0..open {
-      every label in stages[earlier] {
-        any before in 0..at { traced(trace)[before].label == label }
-      }
-    }
-  }
-}
-
-proof fn runs_are_stages(turns: [Turn], stages: [List<Text>]) {
-  require share_equally(turns)
-  require every now, turn in turns {
-    turn.waiting is :equal(count) and every at in now..turns.size {
-      are_together(stages, turn.hypothesis, turns[at].hypothesis) == (at <= now + count)
-    }
-  }
-
-  claim are_turns(turns, stages)
-
-  order = tested(turns)
-  prove every at in 0..turns.size {
-    every now in 0..=at { held(turns, now, at).equals(share(stages, order, now, at)) }
-  } by {
-    if turns[now].waiting is :equal(count) {
-      next = order[now]
-      count_of_run(order[now..], count + 1, other => are_together(stages, next, other))
-    }
-  }
-}
-
-proof fn count_of_run(order: [Hypothesis], run: Int, is_in: fn(Hypothesis) -> Bool) {
-  require 0 <= run <= order.size, every at, each in order { is_in(each) == (at < run) }
-
-  claim order.count(is_in) == run
 }

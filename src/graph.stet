@@ -3,7 +3,7 @@
 part proofs/graph
 
 import ./definitions/budget { held_by_label, held_during, listed_shares_fit, shares_fit }
-import ./definitions/graph as definition
+import ./definitions/graph as definition { holds_only_what_arrived, is_fed }
 import ./definitions/ratio {
   equal_gains, equal_products, equal_quotients, equals_is_transitive, fit_in_one, nothing_is_lost,
   ratio,
@@ -32,7 +32,7 @@ pub fn turns(hypotheses: [Hypothesis], graph: Graph) -> List<Turn> fails Problem
   claim if fails problem { definition.gives_exact_excess(problem, graph, hypotheses) }
   claim if succeeds { easiest_go_first(result) and shares_fit(result) }
   claim if succeeds { is_permutation(tested(result), hypotheses) }
-  claim if succeeds { are_turns(result, graph) }
+  claim if succeeds { definition.are_turns(result, graph) }
   claim if succeeds { holds_only_what_arrived(result, graph) }
 
   check_labels(hypotheses, graph)
@@ -297,55 +297,4 @@ pub spec fn Graph.starts_at(self, label: Text) -> Bool {
 
 pub spec fn Graph.has_edge(self, from: Text, to: Text) -> Bool {
   @edges.get((from, to)) is some(edge) and edge.top() > 0
-}
-
-// Whether one of these turns has an edge to the label.
-pub spec fn is_fed(taken: [Turn], label: Text, graph: Graph) -> Bool {
-  any turn in taken { graph.has_edge(turn.hypothesis.label, label) }
-}
-
-// Whether each turn that has a share either started with one, or is fed by an earlier turn.
-pub spec fn holds_only_what_arrived(turns: [Turn], graph: Graph) -> Bool {
-  every at, turn in turns {
-    if turn.share.top() > 0 {
-      graph.starts_at(turn.hypothesis.label) or is_fed(turns[..at], turn.hypothesis.label, graph)
-    }
-  }
-}
-
-// Whether the turns have the shares that the paper defines.
-pub spec fn are_turns(turns: [Turn], graph: Graph) -> Bool {
-  opaque
-  every at in 0..turns.size {
-    every now in 0..=at {
-      held(turns, now, at).equals(definition.share_in(graph, tested(turns), now, at))
-    }
-  }
-}
-
-// Whether each place in this row of edges is one that `from` or a turn that's been taken leads to.
-spec fn leads_only_along_edges(
-  row: Split,
-  from: Text,
-  hypotheses: [Hypothesis],
-  taken: [Turn],
-  graph: Graph,
-) -> Bool {
-  row.parts.size == hypotheses.size and every at, to in hypotheses {
-    if row.holds(at) {
-      graph.has_edge(from, to.label) or is_fed(taken, to.label, graph)
-    }
-  }
-}
-
-// Whether no hypothesis that waits during this turn needs less allowance than the turn's own.
-spec fn is_easiest(turn: Turn, hypotheses: [Hypothesis]) -> Bool {
-  turn.waiting is :listed(shares) and every other in hypotheses {
-    needs_no_more(
-      turn.hypothesis.p,
-      as_ratio(turn.share),
-      other.p,
-      listed_share(shares, other.label),
-    )
-  }
 }

@@ -3,6 +3,7 @@
 part proofs/parallel_gates
 
 import ./definitions/budget { held_at, shares_fit }
+import ./definitions/gates as gates_definition
 import ./definitions/need {
   Need, equal_needs_go_alike, first_needs_no_more, goes_first, need_of, one_rate_keeps_order,
   precedes_is_transitive,
@@ -30,7 +31,7 @@ pub fn turns(hypotheses: [Hypothesis], stages: [Stage]) -> List<Turn> fails Prob
   claim if succeeds { is_permutation(tested(result), hypotheses) }
   claim if succeeds { easiest_go_first(result) and shares_fit(result) }
   claim if succeeds {
-    are_turns(result, stages) and definition.is_in_order(stages, tested(result))
+    definition.are_turns(result, stages) and definition.is_in_order(stages, tested(result))
   }
 
   check_stages(hypotheses, stages)
@@ -293,14 +294,4 @@ fn first_to_meet(queues: [Queue], rates: Map<Size, Fraction>) -> Size {
 
   if least is none { panic("no stage is open") }
   first
-}
-
-// Whether the turns have the shares that the stages define.
-pub spec fn are_turns(turns: [Turn], stages: [Stage]) -> Bool {
-  opaque
-  every at in 0..turns.size {
-    every now in 0..=at {
-      held(turns, now, at).equals(definition.share_in(stages, tested(turns), now, at))
-    }
-  }
 }

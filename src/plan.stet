@@ -1,8 +1,11 @@
 // Turns a procedure into the order in which it takes the hypotheses. That's settled before the
 // allowance is looked at, which is why raising the allowance can't remove a discovery.
-import ./benjamini_hochberg { any_passes, shows_ranks }
+import ./benjamini_hochberg
+import ./definitions/benjamini_hochberg as benjamini_hochberg_definition { any_passes, shows_ranks }
 import ./definitions/budget
+import ./definitions/gates as gates_definition
 import ./definitions/graph as graph_definition
+import ./definitions/holm as holm_definition
 import ./definitions/parallel_gates as parallel_gates_definition
 import ./fraction { Fraction, is_proper, within }
 import ./gates
@@ -60,7 +63,7 @@ pub fn Plan.new(hypotheses: [Hypothesis], procedure: Procedure) -> Plan fails Pr
 
   claim if succeeds and result is :step_down(turns) { budget.shares_fit(turns) }
   claim if procedure is :holm | :benjamini_hochberg { succeeds }
-  claim if procedure is :gates(stages) { succeeds == gates.fit(stages, hypotheses) }
+  claim if procedure is :gates(stages) { succeeds == gates_definition.fit(stages, hypotheses) }
   claim if procedure is :graph(weights) { succeeds == graph_definition.fits(weights, hypotheses) }
   claim if procedure is :graph(weights) and fails problem {
     graph_definition.gives_exact_excess(problem, weights, hypotheses)
@@ -72,16 +75,16 @@ pub fn Plan.new(hypotheses: [Hypothesis], procedure: Procedure) -> Plan fails Pr
 
   claim if succeeds {
     match procedure {
-      :holm => result is :step_down(turns) and holm.are_turns(turns)
+      :holm => result is :step_down(turns) and holm_definition.are_turns(turns)
       :benjamini_hochberg => result is :step_up(sorted) and is_rising(sorted)
       :gates(stages) => result is :step_down(turns)
-        and gates.keeps_stages(tested(turns), stages)
-        and gates.are_turns(turns, stages)
+        and gates_definition.keeps_stages(tested(turns), stages)
+        and gates_definition.are_turns(turns, stages)
       :graph(weights) => result is :step_down(turns)
-        and graph.holds_only_what_arrived(turns, weights)
-        and graph.are_turns(turns, weights)
+        and graph_definition.holds_only_what_arrived(turns, weights)
+        and graph_definition.are_turns(turns, weights)
       :parallel_gates(stages) => result is :step_down(turns)
-        and parallel_gates.are_turns(turns, stages)
+        and parallel_gates_definition.are_turns(turns, stages)
         and parallel_gates_definition.is_in_order(stages, tested(turns))
     }
   }
@@ -162,7 +165,7 @@ pub spec fn are_stage_allowances(
 ) -> Bool {
   match procedure {
     :holm | :benjamini_hochberg | :graph(_) => amounts.is_empty()
-    :gates(stages) => gates.are_allowances(amounts, stages, trace, allowance)
+    :gates(stages) => gates_definition.are_allowances(amounts, stages, trace, allowance)
     :parallel_gates(stages) =>
       parallel_gates_definition.are_allowances(amounts, stages, rejected_labels(trace), allowance)
   }

@@ -1,9 +1,12 @@
 // The graphical procedure as Bretz, Maurer, Brannath and Posch (2009) define it. This is only for
 // claims, which hold src/graph.stet to it, so keep it apart from that code.
+part proofs/graph
+
 import ../fraction { as_ratio }
 import ../graph { Graph }
 import ../hypothesis { Hypothesis, has_label }
 import ../problem { Problem }
+import ../step_down { Turn, held, tested }
 import ./ratio { Ratio, exceed_one_by, fit_in_one, order_keeps_excess, order_keeps_fit, ratio }
 
 pub spec fn given_share(graph: Graph, label: Text) -> Ratio {
@@ -47,6 +50,30 @@ pub spec fn share_in(graph: Graph, order: [Hypothesis], now: Int, at: Int) -> Ra
   }
 }
 
+// Whether the turns have the shares that the paper defines.
+pub spec fn are_turns(turns: [Turn], graph: Graph) -> Bool {
+  opaque
+  every at in 0..turns.size {
+    every now in 0..=at {
+      held(turns, now, at).equals(share_in(graph, tested(turns), now, at))
+    }
+  }
+}
+
+// Whether one of these turns has an edge to the label.
+pub spec fn is_fed(taken: [Turn], label: Text, graph: Graph) -> Bool {
+  any turn in taken { graph.has_edge(turn.hypothesis.label, label) }
+}
+
+// Whether each turn that has a share either started with one, or is fed by an earlier turn.
+pub spec fn holds_only_what_arrived(turns: [Turn], graph: Graph) -> Bool {
+  every at, turn in turns {
+    if turn.share.top() > 0 {
+      graph.starts_at(turn.hypothesis.label) or is_fed(turns[..at], turn.hypothesis.label, graph)
+    }
+  }
+}
+
 // Whether this is a valid graph of these hypotheses.
 pub spec fn fits(graph: Graph, hypotheses: [Hypothesis]) -> Bool {
   opaque
@@ -84,50 +111,5 @@ pub spec fn gives_exact_excess(problem: Problem, graph: Graph, hypotheses: [Hypo
     :edges_above_one(from, excess) =>
       exceed_one_by(hypotheses.map(to => given_edge(graph, from, to.label)), as_ratio(excess))
     else => true
-  }
-}
-
-pub proof fn fits_in_any_order(graph: Graph, a: [Hypothesis], b: [Hypothesis]) {
-  require is_permutation(a, b)
-
-  claim fits(graph, a) == fits(graph, b)
-
-  prove names(graph, a) == names(graph, b)
-
-  order_keeps_fit(
-    a.map(to => given_share(graph, to.label)),
-    b.map(to => given_share(graph, to.label)),
-  )
-  prove every from in a {
-    edges_fit(graph, from.label, a) == edges_fit(graph, from.label, b)
-  } by {
-    order_keeps_fit(
-      a.map(to => given_edge(graph, from.label, to.label)),
-      b.map(to => given_edge(graph, from.label, to.label)),
-    )
-  }
-}
-
-pub proof fn excess_in_any_order(graph: Graph, a: [Hypothesis], b: [Hypothesis]) {
-  require is_permutation(a, b)
-
-  claim every problem: Problem {
-    if gives_exact_excess(problem, graph, a) { gives_exact_excess(problem, graph, b) }
-  } by {
-    if problem is :shares_above_one(excess) {
-      order_keeps_excess(
-        a.map(to => given_share(graph, to.label)),
-        b.map(to => given_share(graph, to.label)),
-        as_ratio(excess),
-      )
-    }
-
-    if problem is :edges_above_one(from, excess) {
-      order_keeps_excess(
-        a.map(to => given_edge(graph, from, to.label)),
-        b.map(to => given_edge(graph, from, to.label)),
-        as_ratio(excess),
-      )
-    }
   }
 }

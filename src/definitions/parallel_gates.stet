@@ -5,6 +5,7 @@ part proofs/parallel_gates
 import ../fraction { Fraction, as_ratio }
 import ../hypothesis { Hypothesis, has_label }
 import ../stage { Stage }
+import ../step_down { Turn, held, tested }
 import ./need { goes_first }
 import ./ratio {
   Ratio, equal_product, equal_sum, equals_is_transitive, fit_in_one, part_of_sum, plus_associates,
@@ -78,6 +79,16 @@ pub spec fn share_in(stages: [Stage], order: [Hypothesis], now: Int, at: Int) ->
     share(stages, labels(order)[..now], order[at].label)
   } else {
     ratio(0, 1)
+  }
+}
+
+// Whether the turns have the shares that the stages define.
+pub spec fn are_turns(turns: [Turn], stages: [Stage]) -> Bool {
+  opaque
+  every at in 0..turns.size {
+    every now in 0..=at {
+      held(turns, now, at).equals(share_in(stages, tested(turns), now, at))
+    }
   }
 }
 

@@ -56,6 +56,33 @@ spec fn is_turn(
   }
 }
 
+// Whether each place in this row of edges is one that `from` or a turn that's been taken leads to.
+spec fn leads_only_along_edges(
+  row: Split,
+  from: Text,
+  hypotheses: [Hypothesis],
+  taken: [Turn],
+  graph: Graph,
+) -> Bool {
+  row.parts.size == hypotheses.size and every at, to in hypotheses {
+    if row.holds(at) {
+      graph.has_edge(from, to.label) or is_fed(taken, to.label, graph)
+    }
+  }
+}
+
+// Whether no hypothesis that waits during this turn needs less allowance than the turn's own.
+spec fn is_easiest(turn: Turn, hypotheses: [Hypothesis]) -> Bool {
+  turn.waiting is :listed(shares) and every other in hypotheses {
+    needs_no_more(
+      turn.hypothesis.p,
+      as_ratio(turn.share),
+      other.p,
+      listed_share(shares, other.label),
+    )
+  }
+}
+
 proof fn turn_is_exact(
   turn: Turn,
   next: Size,
@@ -92,7 +119,7 @@ proof fn turns_are_exact(turns: [Turn], hypotheses: [Hypothesis], graph: Graph) 
     turn.waiting is :listed(_) and is_turn(turn, tested(turns)[..now], hypotheses, graph)
   }
 
-  claim are_turns(turns, graph)
+  claim definition.are_turns(turns, graph)
 
   order = tested(turns)
   prove order.all_distinct(each => each.label)

@@ -231,7 +231,7 @@ proof fn fit_as_gates(named: [List<Text>], hypotheses: [Hypothesis], stages: [St
   require named.size == stages.size
   require every number, stage in stages { named[number] == stage.weights.map(entry => entry.0) }
 
-  claim gates.fit(named, hypotheses)
+  claim gates_definition.fit(named, hypotheses)
     == (definition.have_no_repeats(stages) and definition.cover(stages, hypotheses))
 }
 
@@ -534,7 +534,7 @@ proof fn all_had_a_turn(turns: [Turn], queues: [Queue], hypotheses: [Hypothesis]
 proof fn turns_are_exact(turns: [Turn], hypotheses: [Hypothesis], stages: [Stage]) {
   require definition.have_no_repeats(stages), are_turns_so_far(turns, hypotheses, stages)
 
-  claim are_turns(turns, stages) and easiest_go_first(turns)
+  claim definition.are_turns(turns, stages) and easiest_go_first(turns)
   claim definition.is_in_order(stages, tested(turns))
 
   order = tested(turns)
@@ -600,7 +600,7 @@ proof fn turns_are_exact(turns: [Turn], hypotheses: [Hypothesis], stages: [Stage
 
 proof fn turns_fit(turns: [Turn], hypotheses: [Hypothesis], stages: [Stage]) {
   require fit(stages, hypotheses), hypotheses.all_distinct(each => each.label)
-  require is_permutation(tested(turns), hypotheses), are_turns(turns, stages)
+  require is_permutation(tested(turns), hypotheses), definition.are_turns(turns, stages)
 
   claim shares_fit(turns)
 
