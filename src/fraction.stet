@@ -1,5 +1,7 @@
 // Exact fractions of any size. They're never negative, since they stand for probabilities and
 // shares.
+part proofs/fraction
+
 import big { Nat }
 import decimal
 import ./definitions/ratio { Ratio }
@@ -205,17 +207,4 @@ pub spec fn is_proper(fraction: Fraction) -> Bool { fraction.top() < fraction.bo
 pub spec fn within(a: Fraction, b: Fraction) -> Bool {
   opaque
   a.top() * b.bottom() <= b.top() * a.bottom()
-}
-
-pub proof fn within_is_transitive(a: Fraction, b: Fraction, c: Fraction) {
-  about within(a, b), within(b, c)
-  claim if within(a, b) and within(b, c) { within(a, c) }
-}
-
-// A fraction that equals top / bottom compares with any other as that ratio does.
-pub proof fn compares_as(value: Fraction, top: Int, bottom: Int, other: Fraction) {
-  require bottom > 0, value.top() * bottom == top * value.bottom()
-
-  claim within(value, other) == (top * other.bottom() <= other.top() * bottom)
-  claim within(other, value) == (other.top() * bottom <= top * other.bottom())
 }

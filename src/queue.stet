@@ -1,5 +1,7 @@
 // The hypotheses of one stage that wait for their turns. Each holds a share in proportion to its
 // weight, so their order is the same whatever has been rejected, and they're only sorted once.
+part proofs/queue
+
 import ./definitions/need { Need }
 import ./definitions/parallel_gates { is_in_range, left }
 import ./definitions/ratio {
@@ -118,12 +120,4 @@ pub spec fn has_its_need(member: Member) -> Bool {
 
 pub spec fn weight_of(members: [Member]) -> Ratio {
   sum_of(members.map(member => as_ratio(member.weight)))
-}
-
-// Every weight is above 0, so a stage has none left just when it's wholly rejected.
-pub proof fn passes_all_once_empty(queue: Queue) {
-  claim (queue.balance.rate.top() == 0) == queue.members.is_empty()
-  claim if queue.members.is_empty() { as_ratio(queue.balance.passed).equals(ratio(1, 1)) }
-
-  zero_sum(queue.members.map(member => as_ratio(member.weight)))
 }

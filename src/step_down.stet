@@ -1,5 +1,7 @@
 // Tests hypotheses in turn, and stops at the first that misses its threshold. A procedure only has
 // to give the turns, which don't depend on the allowance.
+part proofs/step_down
+
 import ./definitions/ratio { Ratio, ratio }
 import ./fraction { Fraction, as_ratio, is_proper, within }
 import ./hypothesis { Hypothesis }
@@ -183,12 +185,6 @@ pub spec fn share_equally(turns: [Turn]) -> Bool {
       and turn.share.top() * (count + 1) == turn.share.bottom()
       and every at in now + 1..=now + count { within(turn.hypothesis.p, turns[at].hypothesis.p) }
   }
-}
-
-pub proof fn equal_shares_are_in_order(turns: [Turn]) {
-  require share_equally(turns)
-
-  claim easiest_go_first(turns)
 }
 
 // Whether the rejected steps come first, each with the share of its own turn, and the rest have

@@ -1,5 +1,7 @@
 // The test of one hypothesis, which holds some share of the allowance. A procedure decides by
 // `threshold` and `meets`, and adjusts by `lowest_allowance`.
+part proofs/threshold
+
 import ./definitions/ratio { Ratio }
 import ./fraction { Fraction, as_ratio, compares_as, is_proper, within }
 
@@ -59,13 +61,6 @@ pub spec fn passes(p: Fraction, share: Fraction, allowance: Fraction) -> Bool {
   share.top() > 0 and is_within_share(p, share.top(), share.bottom(), allowance)
 }
 
-// It makes no difference whether a share is in lowest terms.
-pub proof fn passes_as(p: Fraction, share: Fraction, top: Int, bottom: Int, allowance: Fraction) {
-  require top > 0, bottom > 0, share.top() * bottom == top * share.bottom()
-
-  claim passes(p, share, allowance) == is_within_share(p, top, bottom, allowance)
-}
-
 // Whether the threshold is exactly this share of the allowance, and is none if there's no share.
 pub spec fn is_threshold(threshold: Fraction?, share: Ratio, allowance: Fraction) -> Bool {
   opaque
@@ -78,60 +73,10 @@ pub spec fn clears(p: Fraction, share: Ratio, allowance: Fraction) -> Bool {
   share.top > 0 and is_within_share(p, share.top, share.bottom, allowance)
 }
 
-pub proof fn equal_shares_face_alike(
-  threshold: Fraction?,
-  a: Ratio,
-  b: Ratio,
-  allowance: Fraction,
-) {
-  require a.equals(b)
-
-  claim is_threshold(threshold, a, allowance) == is_threshold(threshold, b, allowance)
-}
-
-pub proof fn equal_shares_clear_alike(p: Fraction, a: Ratio, b: Ratio, allowance: Fraction) {
-  require a.equals(b)
-
-  claim clears(p, a, allowance) == clears(p, b, allowance)
-}
-
 // Whether p meets its share at every allowance at which q meets the other.
 pub spec fn needs_no_more(p: Fraction, share: Ratio, q: Fraction, other: Ratio) -> Bool {
   opaque
   every allowance: Fraction {
     if clears(q, other, allowance) { clears(p, share, allowance) }
-  }
-}
-
-// Comparing p with a threshold is the same as comparing it with that share of the allowance.
-pub proof fn meets_by_share(p: Fraction, threshold: Fraction?, share: Ratio, allowance: Fraction) {
-  require is_threshold(threshold, share, allowance)
-
-  claim (threshold is some(limit) and within(p, limit)) == clears(p, share, allowance)
-
-  if threshold is some(limit) {
-    compares_as(limit, share.top * allowance.top(), share.bottom * allowance.bottom(), p)
-  }
-}
-
-pub proof fn equal_shares_need_alike(
-  p: Fraction,
-  share: Ratio,
-  q: Fraction,
-  other: Ratio,
-  a: Ratio,
-  b: Ratio,
-) {
-  require share.equals(a), other.equals(b)
-
-  claim needs_no_more(p, share, q, other) == needs_no_more(p, a, q, b)
-
-  prove every allowance: Fraction {
-    clears(p, share, allowance) == clears(p, a, allowance)
-      and clears(q, other, allowance) == clears(q, b, allowance)
-  } by {
-    // The same reason holds on both sides.
-    equal_shares_clear_alike(p, share, a, allowance)
-    equal_shares_clear_alike(q, other, b, allowance)
   }
 }
