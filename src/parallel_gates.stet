@@ -22,7 +22,7 @@ import ./problem { Problem }
 import ./queue { Member, Queue, goes_before, has_its_need, passes_all_once_empty }
 import ./report { Step, rejected_labels }
 import ./stage { Balance, Stage, balance_is_exact }
-import ./step_down { Turn, Weighted, easiest_go_first, held, listed_rate, tested }
+import ./step_down { Turn, Weighting, easiest_go_first, held, listed_rate, tested }
 import ./threshold { equal_shares_need_alike, needs_no_more }
 
 pub fn turns(hypotheses: [Hypothesis], stages: [Stage]) -> List<Turn> fails Problem {
@@ -190,8 +190,8 @@ fn take_turn(edit queues: List<Queue>, edit unfinished: List<Size>) -> Turn {
   }
 
   share = rates[stage].mul(member.weight)
-  waiting = Box.of(Weighted { stage, weight: member.weight, rates })
-  Turn { hypothesis: member.hypothesis, share, waiting: :weighted(waiting) }
+  weighting = Box.of(Weighting { stage, weight: member.weight })
+  Turn { hypothesis: member.hypothesis, share, weighting, waiting: :rates(rates) }
 }
 
 // Returns the share of the whole allowance that a unit of weight holds in each open stage. A

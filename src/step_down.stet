@@ -11,9 +11,17 @@ import ./threshold {
   needs_no_more, passes, threshold,
 }
 
-// The share is the part of the allowance that the hypothesis holds once all the turns before this
-// one have been rejected.
-pub data Turn { hypothesis: Hypothesis, share: Fraction, waiting: Waiting }
+pub data Turn {
+  hypothesis: Hypothesis,
+  // The part of the allowance that it holds once all the turns before this one have been rejected.
+  share: Fraction,
+  // Only parallel gates give a hypothesis one. The box keeps the other procedures' turns small.
+  weighting: Box<Weighting>? = none,
+  waiting: Waiting,
+}
+
+// The stage that a hypothesis is in, and its weight there.
+pub data Weighting { stage: Size, weight: Fraction }
 
 // What the later hypotheses hold during a turn.
 pub type Waiting =
@@ -21,12 +29,9 @@ pub type Waiting =
   | equal(Size)
   // The shares of those that hold any, by label.
   | listed(Map<Text, Fraction>)
-  // Each holds its stage's rate times its weight. The box keeps the other kinds of turn small.
-  | weighted(Box<Weighted>)
-
-// The stage and the weight of a turn's own hypothesis, and the share that a unit of weight holds in
-// each stage that's open during the turn.
-pub data Weighted { stage: Size, weight: Fraction, rates: Map<Size, Fraction> }
+  // The share that a unit of weight holds in each open stage. Those with no weight in any of these
+  // hold nothing.
+  | rates(Map<Size, Fraction>)
 
 // Once testing has stopped, no more allowance moves. So each hypothesis that's left faces the share
 // that it held at that point, and not the one that its own turn would have brought.
@@ -106,10 +111,10 @@ fn share_during(turns: [Turn], now: Size, at: Size) -> Fraction {
   match turns[now].waiting {
     :equal(count) => if at - now <= count { turns[now].share } else { Fraction(0) }
     :listed(shares) => shares.get(turns[at].hypothesis.label) else Fraction(0)
-    :weighted(current) => {
-      :weighted(later) = turns[at].waiting else panic("only some turns are weighted")
-      rate = current.rates.get(later.stage) else return Fraction(0)
-      rate.mul(later.weight)
+    :rates(rates) => if turns[at].weighting is some(own) and rates.get(own.stage) is some(rate) {
+      rate.mul(own.weight)
+    } else {
+      Fraction(0)
     }
   }
 }
@@ -142,13 +147,13 @@ pub spec fn held(turns: [Turn], now: Int, at: Int) -> Ratio {
   match turns[now].waiting {
     :equal(count) => if at - now <= count { as_ratio(turns[now].share) } else { ratio(0, 1) }
     :listed(shares) => listed_share(shares, turns[at].hypothesis.label)
-    :weighted(current) => weighted_share(current.rates, turns[at])
+    :rates(rates) => weighted_share(rates, turns[at])
   }
 }
 
 pub spec fn weighted_share(rates: Map<Size, Fraction>, turn: Turn) -> Ratio {
   opaque
-  :weighted(own) = turn.waiting else return ratio(0, 1)
+  own = turn.weighting else return ratio(0, 1)
   listed_rate(rates, own.stage).times(as_ratio(own.weight))
 }
 

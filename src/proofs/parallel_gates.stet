@@ -56,22 +56,23 @@ spec fn is_easiest(first: Int, queues: [Queue], rates: Map<Size, Fraction>) -> B
 // Whether the turn is that of the easiest open queue's next member, and only that has been removed.
 spec fn is_taken(turn: Turn, before: [Queue], after: [Queue]) -> Bool {
   opaque
-  :weighted(now) = turn.waiting else return false
-  if not (now.stage < before.size and after.size == before.size) { return false }
+  own = turn.weighting else return false
+  :rates(rates) = turn.waiting else return false
+  if not (own.stage < before.size and after.size == before.size) { return false }
 
-  (was, is_now) = (before[now.stage], after[now.stage])
-  are_rates(now.rates, before, before.size)
-    and listed_rate(now.rates, now.stage).top > 0
-    and is_easiest(now.stage, before, now.rates)
+  (was, is_now) = (before[own.stage], after[own.stage])
+  are_rates(rates, before, before.size)
+    and listed_rate(rates, own.stage).top > 0
+    and is_easiest(own.stage, before, rates)
     and was.members.last() is some(member)
     and was.members == is_now.members + [member]
     and member.hypothesis == turn.hypothesis
-    and member.weight == now.weight
-    and as_ratio(turn.share).equals(listed_rate(now.rates, now.stage).times(as_ratio(now.weight)))
+    and member.weight == own.weight
+    and as_ratio(turn.share).equals(listed_rate(rates, own.stage).times(as_ratio(own.weight)))
     and is_now.balance.truncation == was.balance.truncation
     and is_now.balance.total == was.balance.total
-    and as_ratio(is_now.balance.left).equals(as_ratio(was.balance.left).minus(as_ratio(now.weight)))
-    and every number, each in after { number == now.stage or identical(each, before[number]) }
+    and as_ratio(is_now.balance.left).equals(as_ratio(was.balance.left).minus(as_ratio(own.weight)))
+    and every number, each in after { number == own.stage or identical(each, before[number]) }
 }
 
 proof fn finished_are_skipped(rates: Map<Size, Fraction>, queues: [Queue], from: Int, to: Int) {
@@ -197,16 +198,17 @@ spec fn are_queues(
 // Whether the turn has the definition's shares, and goes before each unrejected hypothesis.
 spec fn is_turn(turn: Turn, rejected: [Text], hypotheses: [Hypothesis], stages: [Stage]) -> Bool {
   opaque
-  :weighted(now) = turn.waiting else return false
+  own = turn.weighting else return false
+  :rates(rates) = turn.waiting else return false
   label = turn.hypothesis.label
   hypotheses.has(turn.hypothesis)
     and not rejected.has(label)
-    and now.stage < stages.size
-    and names(stages[now.stage], label)
-    and definition.weight(stages[now.stage], label) == as_ratio(now.weight)
+    and own.stage < stages.size
+    and names(stages[own.stage], label)
+    and definition.weight(stages[own.stage], label) == as_ratio(own.weight)
     and as_ratio(turn.share).equals(definition.share(stages, rejected, label))
     and (every number in 0..stages.size {
-      listed_rate(now.rates, number).equals(definition.rate(stages, rejected, number))
+      listed_rate(rates, number).equals(definition.rate(stages, rejected, number))
     })
     and every other in hypotheses {
       rejected.has(other.label)
@@ -354,23 +356,23 @@ proof fn turn_is_exact(
 
   claim is_turn(turn, rejected, hypotheses, stages)
 
-  if turn.waiting is :weighted(now) {
+  if turn.weighting is some(own) and turn.waiting is :rates(rates) {
     label = turn.hypothesis.label
     share = definition.share(stages, rejected, label)
-    listed = listed_rate(now.rates, now.stage).times(as_ratio(now.weight))
-    prove now.stage < stages.size
-      and is_queue(before[now.stage], now.stage, rejected, hypotheses, stages)
+    listed = listed_rate(rates, own.stage).times(as_ratio(own.weight))
+    prove own.stage < stages.size
+      and is_queue(before[own.stage], own.stage, rejected, hypotheses, stages)
     prove hypotheses.has(turn.hypothesis)
       and not rejected.has(label)
-      and names(stages[now.stage], label)
-      and definition.weight(stages[now.stage], label) == as_ratio(now.weight)
+      and names(stages[own.stage], label)
+      and definition.weight(stages[own.stage], label) == as_ratio(own.weight)
     prove every number in 0..stages.size {
-      listed_rate(now.rates, number).equals(definition.rate(stages, rejected, number))
+      listed_rate(rates, number).equals(definition.rate(stages, rejected, number))
     } by {
-      rate_is_exact(number, now.rates, before, rejected, hypotheses, stages)
+      rate_is_exact(number, rates, before, rejected, hypotheses, stages)
     }
 
-    share_is_exact(listed_rate(now.rates, now.stage), now.stage, label, rejected, stages)
+    share_is_exact(listed_rate(rates, own.stage), own.stage, label, rejected, stages)
     equals_is_transitive(as_ratio(turn.share), listed, share)
 
     prove every number, each in before {
@@ -384,21 +386,15 @@ proof fn turn_is_exact(
       }
     } by {
       prove is_queue(each, number, rejected, hypotheses, stages)
-      share_is_exact(
-        listed_rate(now.rates, number),
-        number,
-        member.hypothesis.label,
-        rejected,
-        stages,
-      )
+      share_is_exact(listed_rate(rates, number), number, member.hypothesis.label, rejected, stages)
       none_is_easier(
-        now.stage,
+        own.stage,
         number,
         at,
         share,
         definition.share(stages, rejected, member.hypothesis.label),
         before,
-        now.rates,
+        rates,
       )
     }
 
@@ -426,18 +422,18 @@ proof fn queues_stay_exact(
 
   claim are_queues(after, rejected + [turn.hypothesis.label], hypotheses, stages)
 
-  if turn.waiting is :weighted(now) {
+  if turn.weighting is some(own) {
     label = turn.hypothesis.label
-    prove now.stage < stages.size
+    prove own.stage < stages.size
       and after.size == stages.size
-      and is_queue(before[now.stage], now.stage, rejected, hypotheses, stages)
+      and is_queue(before[own.stage], own.stage, rejected, hypotheses, stages)
     prove not rejected.has(label)
-      and names(stages[now.stage], label)
-      and definition.weight(stages[now.stage], label) == as_ratio(now.weight)
+      and names(stages[own.stage], label)
+      and definition.weight(stages[own.stage], label) == as_ratio(own.weight)
     prove every number, each in after {
       is_queue(each, number, rejected + [label], hypotheses, stages)
     } by {
-      if number == now.stage {
+      if number == own.stage {
         own_queue_stays_exact(before[number], each, number, rejected, hypotheses, stages)
       } else {
         other_queue_stays_exact(before[number], label, number, rejected, hypotheses, stages)
@@ -545,9 +541,9 @@ proof fn turns_are_exact(turns: [Turn], hypotheses: [Hypothesis], stages: [Stage
   } by {
     prove is_turn(turns[now], labels(order)[..now], hypotheses, stages)
     prove is_turn(turns[at], labels(order)[..at], hypotheses, stages)
-    if turns[now].waiting is :weighted(current) and turns[at].waiting is :weighted(later) {
+    if turns[now].waiting is :rates(rates) and turns[at].weighting is some(later) {
       share_is_exact(
-        listed_rate(current.rates, later.stage),
+        listed_rate(rates, later.stage),
         later.stage,
         order[at].label,
         labels(order)[..now],
