@@ -46,11 +46,9 @@ pub fn Queue.new(stage: Stage, truncation: Fraction, p_values: Map<Text, Fractio
 
   spec given = unsorted
   members = easiest_last(unsorted)
-  nobody = Set<Text>()
-  balance = Balance.of(stage, truncation, nobody)
+  balance = Balance.at_start(stage, truncation)
 
   prove given.map(member => (member.hypothesis.label, member.weight)) == stage.weights
-  prove nobody.keys() == []
   prove weight_of(given) == left(stage, [])
   proof order_keeps_sum(
     given.map(member => as_ratio(member.weight)),

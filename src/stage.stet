@@ -26,6 +26,22 @@ pub fn Stage.new(labels: [Text], take truncation: Fraction) -> Stage {
   Stage { weights: labels.map(label => (label, Fraction(1))), truncation }
 }
 
+fn Stage.total_weight(self) -> Fraction {
+  claim as_ratio(result).equals(definition.left(self, []))
+
+  spec counted = definition.weights_left(self, [])
+  var sum = Fraction(0)
+  for at, (_, weight) in @weights {
+    invariant as_ratio(sum).equals(sum_of(counted[..at]))
+
+    spec before = as_ratio(sum)
+    sum = sum.add(weight)
+    proof equal_sum(as_ratio(sum), before, counted[at], sum_of(counted[..at]), counted[at])
+  }
+
+  sum
+}
+
 // Adds up the weights of the labels that aren't rejected.
 fn Stage.weight_left(self, rejected: Set<Text>) -> Fraction {
   claim as_ratio(result).equals(definition.left(self, rejected.keys()))
@@ -92,6 +108,16 @@ pub fn Balance.new(
   Balance { truncation, total, left, rate, passed }
 }
 
+// Returns a stage's balance before any rejection, if it uses this truncation.
+pub fn Balance.at_start(stage: Stage, truncation: Fraction) -> Balance {
+  proved require truncation.top() <= truncation.bottom()
+  spec all = definition.left(stage, [])
+  claim result.is_of(as_ratio(truncation), all, all)
+
+  total = stage.total_weight()
+  Balance(truncation, total, total)
+}
+
 // Returns a stage's balance once these labels are rejected, if it uses this truncation.
 pub fn Balance.of(stage: Stage, truncation: Fraction, rejected: Set<Text>) -> Balance {
   proved require truncation.top() <= truncation.bottom()
@@ -99,8 +125,7 @@ pub fn Balance.of(stage: Stage, truncation: Fraction, rejected: Set<Text>) -> Ba
   spec unrejected = definition.left(stage, rejected.keys())
   claim result.is_of(as_ratio(truncation), all, unrejected)
 
-  nobody = Set<Text>()
-  total = stage.weight_left(nobody)
+  total = stage.total_weight()
   left = stage.weight_left(rejected)
   proof definition.less_is_left(stage, [], rejected.keys())
   proof equals_compare_alike(as_ratio(left), as_ratio(total), unrejected, all)

@@ -12,6 +12,14 @@ test "a stage passes on more with each rejection, and everything after the last"
   expect partly.without(Fraction(2)).passed == Fraction(1)
 }
 
+test "a stage starts with all of its weight, and loses that of the labels that are rejected" {
+  half = Fraction(1, 2)
+  stage = Stage { weights: [("a", Fraction(1)), ("b", Fraction(2))], truncation: Fraction(0) }
+  expect Balance.at_start(stage, half) == Balance(half, Fraction(3), Fraction(3))
+  expect Balance.of(stage, half, Set.of(stage.weights[..1].map(entry => entry.0)))
+    == Balance(half, Fraction(3), Fraction(2))
+}
+
 test "an empty stage passes on everything" {
   expect Balance(Fraction(each(0..=2), 2), Fraction(0), Fraction(0)).passed == Fraction(1)
 }
