@@ -82,9 +82,10 @@ pub fn allowances(stages: [List<Text>], trace: [Step], allowance: Fraction) -> L
 }
 
 // Checks that the stages name each hypothesis once, and returns the position of each label's stage.
-pub inline fn check_stages(hypotheses: [Hypothesis], stages: [List<Text>]) -> Map<Text, Size>
+pub fn check_stages(hypotheses: [Hypothesis], stages: [List<Text>]) -> Map<Text, Size>
     fails Problem {
   claim succeeds == fit(stages, hypotheses)
+  claim if succeeds { are_stage_numbers(result, stages) }
 
   stage_of = number_stages(stages)
   check_named(hypotheses, stage_of.keys())
@@ -94,17 +95,7 @@ pub inline fn check_stages(hypotheses: [Hypothesis], stages: [List<Text>]) -> Ma
 // Returns the position of each label's stage.
 fn number_stages(stages: [List<Text>]) -> Map<Text, Size> fails Problem {
   claim succeeds == have_no_repeats(stages)
-  claim if succeeds {
-    every number, stage in stages {
-      every label in stage { result.get(label) == number }
-    }
-  }
-
-  claim if succeeds {
-    every label, _ in result {
-      any stage in stages { stage.has(label) }
-    }
-  }
+  claim if succeeds { are_stage_numbers(result, stages) }
 
   var stage_of = Map<Text, Size>()
   for number, stage in stages {
@@ -120,4 +111,14 @@ fn number_stages(stages: [List<Text>]) -> Map<Text, Size> fails Problem {
   }
 
   stage_of
+}
+
+// Whether the map gives the position of each label's stage, and has no other labels.
+pub spec fn are_stage_numbers(stage_of: Map<Text, Size>, stages: [List<Text>]) -> Bool {
+  (every number, stage in stages {
+    every label in stage { stage_of.get(label) == number }
+  })
+    and every label, _ in stage_of {
+      any stage in stages { stage.has(label) }
+    }
 }
