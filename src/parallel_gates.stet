@@ -4,12 +4,12 @@ part proofs/parallel_gates
 
 import ./definitions/budget { held_at, shares_fit }
 import ./definitions/gates as gates_definition
-import ./definitions/need {
-  Need, equal_needs_go_alike, first_needs_no_more, goes_first, need_of, one_rate_keeps_order,
-  precedes_is_transitive,
-}
 import ./definitions/parallel_gates as definition {
   fit, is_in_range, labels, left, names, truncation,
+}
+import ./definitions/priority as priority_definition {
+  SpecPriority, equal_priorities_go_alike, first_needs_no_more, goes_first, one_rate_keeps_order,
+  precedes_is_transitive, priority_of,
 }
 import ./definitions/ratio {
   Ratio, equal_product, equal_quotient, equal_terms_fit, equals_is_transitive, fit_in_one,
@@ -18,8 +18,9 @@ import ./definitions/ratio {
 import ./fraction { Fraction, as_ratio }
 import ./gates
 import ./hypothesis { Hypothesis }
+import ./priority { Priority }
 import ./problem { Problem }
-import ./queue { Member, Queue, goes_before, has_its_need, passes_all_once_empty }
+import ./queue { Member, Queue, has_its_priority, passes_all_once_empty }
 import ./report { Step, rejected_labels }
 import ./stage { Balance, Stage, balance_is_exact }
 import ./step_down { Turn, Weighting, easiest_go_first, held, listed_rate, tested }
@@ -252,44 +253,32 @@ fn first_to_meet(queues: [Queue], rates: Map<Size, Fraction>) -> Size {
   claim rates.has(result) and result < queues.size and not queues[result].members.is_empty()
   claim is_easiest(result, queues, rates)
 
-  var first: Size = 0, least: (Fraction, Text)? = none
+  var first: Size = 0, least: Priority? = none
   for number, rate in rates {
-    invariant if least is some((so_far, by)) {
-      rates.has(first)
-        and Need { amount: as_ratio(so_far), label: by }.equals(next_need(first, queues, rates))
+    invariant if least is some(so_far) {
+      rates.has(first) and so_far.as_spec().equals(next_priority(first, queues, rates))
     }
 
     invariant every done, _ in rates {
       _rest.has(done)
         or (least is not none
-          and next_need(first, queues, rates).precedes(next_need(done, queues, rates)))
+          and next_priority(first, queues, rates).precedes(next_priority(done, queues, rates)))
     }
 
     next = queues[number].members.last() else panic("an open stage is empty")
-    need = next.need.div(rate)
-    label = next.hypothesis.label
-    spec own = Need { amount: as_ratio(need), label }
-    prove own.equals(next_need(number, queues, rates))
-    prove next_need(number, queues, rates).precedes(next_need(number, queues, rates))
-    proof if least is some((so_far, by)) {
-      best = Need { amount: as_ratio(so_far), label: by }
-      equal_needs_go_alike(
-        best,
-        own,
-        next_need(first, queues, rates),
-        next_need(number, queues, rates),
-      )
-      equal_needs_go_alike(
-        own,
-        best,
-        next_need(number, queues, rates),
-        next_need(first, queues, rates),
-      )
+    own = next.priority.over(rate)
+    spec exact = next_priority(number, queues, rates)
+    prove own.as_spec().equals(exact)
+    prove exact.precedes(exact)
+    proof if least is some(so_far) {
+      best = next_priority(first, queues, rates)
+      equal_priorities_go_alike(so_far.as_spec(), own.as_spec(), best, exact)
+      equal_priorities_go_alike(own.as_spec(), so_far.as_spec(), exact, best)
     }
 
-    if least is some((so_far, by)) and goes_before(so_far, by, need, label) { continue }
+    if least is some(so_far) and so_far.goes_before(own) { continue }
     first = number
-    least = (need, label)
+    least = own
   }
 
   if least is none { panic("no stage is open") }

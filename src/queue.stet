@@ -2,28 +2,23 @@
 // weight, so their order is the same whatever has been rejected, and they're only sorted once.
 part proofs/queue
 
-import ./definitions/need { Need }
 import ./definitions/parallel_gates { is_in_range, left }
+import ./definitions/priority as priority_definition { priority_of }
 import ./definitions/ratio {
   Ratio, equals_is_transitive, minus_undoes_plus, order_keeps_sum, part_of_sum, ratio, sum_of,
   zero_sum,
 }
 import ./fraction { Fraction, as_ratio }
 import ./hypothesis { Hypothesis }
+import ./priority { Priority }
 import ./stage { Balance, Stage }
 
-// `need` is the p-value for each unit of weight.
-pub data Member { hypothesis: Hypothesis, weight: Fraction, need: Fraction }
-
-fn Member.is_easier_than(self, other: Member) -> Bool {
-  claim result or other.as_need().precedes(@as_need())
-
-  goes_before(@need, @hypothesis.label, other.need, other.hypothesis.label)
-}
+// The priority is the one within the stage, and so goes by the p-value for each unit of weight.
+pub data Member { hypothesis: Hypothesis, weight: Fraction, priority: Priority }
 
 // The last member goes first.
 pub type Queue { pub readonly members: List<Member>, pub readonly balance: Balance }
-  claim every member in @members { has_its_need(member) }
+  claim every member in @members { has_its_priority(member) }
   claim end_with_easiest(@members)
   claim as_ratio(@balance.left).equals(weight_of(@members))
 
@@ -41,7 +36,8 @@ pub fn Queue.new(stage: Stage, truncation: Fraction, p_values: Map<Text, Fractio
 
   unsorted = stage.weights.map(((label, weight)) => {
     p = p_values[label]
-    Member { hypothesis: Hypothesis { label, p }, weight, need: p.div(weight) }
+    priority = Priority { amount: p.div(weight), label }
+    Member { hypothesis: Hypothesis { label, p }, weight, priority }
   })
 
   spec given = unsorted
@@ -62,11 +58,13 @@ fn easiest_last(take members: List<Member>) -> List<Member> {
   claim is_permutation(result, old members)
   claim end_with_easiest(result)
 
-  members.sort_with((a, b) => b.is_easier_than(a))
+  members.sort_with((a, b) => b.priority.goes_before(a.priority))
 
   // The prover can't follow a sort whose comparison allocates, so the order is checked instead.
   for at in 1..members.size {
-    if members[at - 1].is_easier_than(members[at]) { panic("a stage isn't in order") }
+    if members[at - 1].priority.goes_before(members[at].priority) {
+      panic("a stage isn't in order")
+    }
   }
 
   members
@@ -92,28 +90,17 @@ pub fn Queue.reject_next(edit self) -> Member {
   member
 }
 
-// The lower need goes first, and ties go by label.
-pub fn goes_before(need: Fraction, label: Text, other_need: Fraction, other_label: Text) -> Bool {
-  spec own = Need { amount: as_ratio(need), label }
-  spec other = Need { amount: as_ratio(other_need), label: other_label }
-  claim if result { own.precedes(other) } else { other.precedes(own) }
-
-  if label < other_label { need.is_at_most(other_need) } else { not other_need.is_at_most(need) }
-}
-
-pub spec fn Member.as_need(self) -> Need {
-  Need { amount: as_ratio(@need), label: @hypothesis.label }
-}
-
 pub spec fn end_with_easiest(members: [Member]) -> Bool {
   every at, member in members {
-    every before in 0..at { member.as_need().precedes(members[before].as_need()) }
+    every before in 0..at {
+      member.priority.as_spec().precedes(members[before].priority.as_spec())
+    }
   }
 }
 
-pub spec fn has_its_need(member: Member) -> Bool {
+pub spec fn has_its_priority(member: Member) -> Bool {
   member.weight.top() > 0
-    and as_ratio(member.need).equals(as_ratio(member.hypothesis.p).over(as_ratio(member.weight)))
+    and member.priority.as_spec().equals(priority_of(member.hypothesis, as_ratio(member.weight)))
 }
 
 pub spec fn weight_of(members: [Member]) -> Ratio {

@@ -6,7 +6,7 @@ import ../fraction { Fraction, as_ratio }
 import ../hypothesis { Hypothesis, has_label }
 import ../stage { Stage }
 import ../step_down { Turn, held, tested }
-import ./need { goes_first }
+import ./priority { goes_first }
 import ./ratio {
   Ratio, equal_product, equal_sum, equals_is_transitive, fit_in_one, part_of_sum, plus_associates,
   plus_undoes_minus, ratio, smaller_sum, sum_of, sum_of_gains, sum_without, times_distributes,

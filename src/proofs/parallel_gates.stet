@@ -38,18 +38,18 @@ spec fn are_rates(rates: Map<Size, Fraction>, queues: [Queue], count: Int) -> Bo
   }
 }
 
-// What the next hypothesis of an open stage needs.
-spec fn next_need(number: Int, queues: [Queue], rates: Map<Size, Fraction>) -> Need {
+// The priority of an open stage's next hypothesis, among all the stages.
+spec fn next_priority(number: Int, queues: [Queue], rates: Map<Size, Fraction>) -> SpecPriority {
   if 0 <= number < queues.size and queues[number].members.last() is some(next) {
-    next.as_need().over(listed_rate(rates, number))
+    next.priority.as_spec().over(listed_rate(rates, number))
   } else {
-    Need { amount: ratio(0, 1), label: "" }
+    SpecPriority { amount: ratio(0, 1), label: "" }
   }
 }
 
 spec fn is_easiest(first: Int, queues: [Queue], rates: Map<Size, Fraction>) -> Bool {
   every number, _ in rates {
-    next_need(first, queues, rates).precedes(next_need(number, queues, rates))
+    next_priority(first, queues, rates).precedes(next_priority(number, queues, rates))
   }
 }
 
@@ -101,15 +101,18 @@ proof fn the_rest_are_shut(rates: Map<Size, Fraction>, queues: [Queue], from: In
 }
 
 // It makes no difference whether a p-value is divided by its weight or by its rate first.
-proof fn need_is_exact(member: Member, rate: Ratio, share: Ratio) {
-  require has_its_need(member), rate.times(as_ratio(member.weight)).equals(share)
+proof fn priority_is_exact(member: Member, rate: Ratio, share: Ratio) {
+  require has_its_priority(member), rate.times(as_ratio(member.weight)).equals(share)
 
-  claim member.as_need().over(rate).equals(need_of(member.hypothesis, share))
+  claim member.priority.as_spec().over(rate).equals(priority_of(member.hypothesis, share))
   claim (share.top == 0) == (rate.top == 0)
 
-  (p, weight, amount) =
-    (as_ratio(member.hypothesis.p), as_ratio(member.weight), as_ratio(member.need).over(rate))
-  equal_quotient(amount, as_ratio(member.need), rate, p.over(weight), rate)
+  (p, weight, amount) = (
+    as_ratio(member.hypothesis.p),
+    as_ratio(member.weight),
+    as_ratio(member.priority.amount).over(rate),
+  )
+  equal_quotient(amount, as_ratio(member.priority.amount), rate, p.over(weight), rate)
   prove p.over(weight).over(rate) == p.over(rate.times(weight))
   equal_quotient(amount, p, rate.times(weight), p, share)
 }
@@ -137,21 +140,21 @@ proof fn none_is_easier(
   claim goes_first(next.hypothesis, share, other.hypothesis, other_share)
 
   rate = listed_rate(rates, number)
-  need_is_exact(next, listed_rate(rates, first), share)
-  need_is_exact(other, rate, other_share)
+  priority_is_exact(next, listed_rate(rates, first), share)
+  priority_is_exact(other, rate, other_share)
   if rate.top > 0 {
     head = queues[number].members[queues[number].members.size - 1]
-    one_rate_keeps_order(head.as_need(), other.as_need(), rate)
+    one_rate_keeps_order(head.priority.as_spec(), other.priority.as_spec(), rate)
     precedes_is_transitive(
-      next_need(first, queues, rates),
-      next_need(number, queues, rates),
-      other.as_need().over(rate),
+      next_priority(first, queues, rates),
+      next_priority(number, queues, rates),
+      other.priority.as_spec().over(rate),
     )
-    equal_needs_go_alike(
-      next_need(first, queues, rates),
-      other.as_need().over(rate),
-      need_of(next.hypothesis, share),
-      need_of(other.hypothesis, other_share),
+    equal_priorities_go_alike(
+      next_priority(first, queues, rates),
+      other.priority.as_spec().over(rate),
+      priority_of(next.hypothesis, share),
+      priority_of(other.hypothesis, other_share),
     )
   }
 }

@@ -1,18 +1,23 @@
-// Why the order of needs is consistent, and puts first whichever needs the least allowance.
-part of need
+// Why the order of priorities is consistent, and puts first whichever needs the least allowance.
+part of priority
 
-pub proof fn precedes_is_transitive(a: Need, b: Need, c: Need) {
+pub proof fn precedes_is_transitive(a: SpecPriority, b: SpecPriority, c: SpecPriority) {
   about a.precedes(b), b.precedes(c)
   claim if a.precedes(b) and b.precedes(c) { a.precedes(c) }
 }
 
-pub proof fn equal_needs_go_alike(a: Need, b: Need, same_a: Need, same_b: Need) {
+pub proof fn equal_priorities_go_alike(
+  a: SpecPriority,
+  b: SpecPriority,
+  same_a: SpecPriority,
+  same_b: SpecPriority,
+) {
   require a.equals(same_a), b.equals(same_b)
 
   claim a.precedes(b) == same_a.precedes(same_b)
 }
 
-pub proof fn one_rate_keeps_order(a: Need, b: Need, rate: Ratio) {
+pub proof fn one_rate_keeps_order(a: SpecPriority, b: SpecPriority, rate: Ratio) {
   require rate.top > 0, a.precedes(b)
 
   claim a.over(rate).precedes(b.over(rate))
