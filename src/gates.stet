@@ -99,6 +99,9 @@ fn number_stages(stages: [List<Text>]) -> Map<Text, Size> fails Problem {
 
   var stage_of = Map<Text, Size>()
   for number, stage in stages {
+    // This spares the prover a long search.
+    invariant have_no_repeats(stages[..number])
+
     for at, label in stage {
       invariant every seen, _ in stage_of {
         (any before in 0..at { stage[before] == seen })

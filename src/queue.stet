@@ -41,6 +41,9 @@ pub fn Queue.new(stage: Stage, truncation: Fraction, p_values: Map<Text, Fractio
   })
 
   spec given = unsorted
+
+  // This spares the prover a long search.
+  prove every member in given { has_its_priority(member) }
   members = easiest_last(unsorted)
   balance = Balance.at_start(stage, truncation)
 

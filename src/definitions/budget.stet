@@ -6,8 +6,8 @@ import ../hypothesis { Hypothesis }
 import ../report { Step, rejections }
 import ../step_down { Turn, held, listed_share, share_equally, shows_shares, tested }
 import ./ratio {
-  Ratio, each_fits, fit_in_one, order_keeps_fit, part_of, ratio, rest_fit, scaled_sum, sum_of,
-  sum_of_parts,
+  Ratio, each_fits, equal_terms_fit, fit_in_one, order_keeps_fit, part_of, ratio, rest_fit,
+  scaled_sum, sum_of, sum_of_parts,
 }
 
 // Whether no threshold is above the allowance, and those of the steps that were kept, which are

@@ -9,8 +9,8 @@ import ../threshold {
   clears, equal_shares_clear_alike, equal_shares_face_alike, equal_shares_need_alike, is_threshold,
   needs_no_more, passes,
 }
-import ./budget { held_at, shares_fit }
-import ./ratio { Ratio, equal_terms_fit, fit_in_one }
+import ./budget { equal_shares_fit_alike, shares_fit }
+import ./ratio { Ratio, fit_in_one }
 
 // `share(now, at)` is the part of the allowance that trace[at] holds once the first `now` steps are
 // rejected. Apart from ties, only one trace meets all four of these.

@@ -40,6 +40,15 @@ pub proof fn listed_shares_fit(turns: [Turn], hypotheses: [Hypothesis]) {
   }
 }
 
+pub proof fn equal_shares_fit_alike(turns: [Turn], now: Int, shares: [Ratio]) {
+  require 0 <= now <= turns.size, shares.size == turns.size - now
+  require every at in now..turns.size { held(turns, now, at).equals(shares[at - now]) }
+
+  claim fit_in_one(held_at(turns, now)) == fit_in_one(shares)
+
+  equal_terms_fit(held_at(turns, now), shares)
+}
+
 pub proof fn thresholds_fit(trace: [Step], turns: [Turn], allowance: Fraction) {
   require trace.size == turns.size, shares_fit(turns), shows_shares(trace, turns, allowance)
 

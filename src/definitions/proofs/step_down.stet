@@ -57,6 +57,6 @@ pub proof fn follows_its_turns(
   prove every now in 0..trace.size {
     fit_in_one(range_list(now, trace.size).map(at => share(now, at)))
   } by {
-    equal_terms_fit(held_at(turns, now), range_list(now, trace.size).map(at => share(now, at)))
+    equal_shares_fit_alike(turns, now, range_list(now, trace.size).map(at => share(now, at)))
   }
 }
