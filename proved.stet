@@ -10,7 +10,7 @@ import ./src/definitions/graph as graph_definition
 import ./src/definitions/parallel_gates as parallel_gates_definition { is_early, labels, names }
 import ./src/definitions/ratio { ratio }
 import ./src/definitions/step_down as step_down_definition { follows_its_turns, steps_down }
-import ./src/fraction { is_proper, within }
+import ./src/fraction { as_ratio, is_proper, within }
 import ./src/hypothesis { by_label, is_rising }
 import ./src/plan { Plan }
 import ./src/report { rejections, traced }
@@ -18,8 +18,8 @@ import ./src/rounding {
   each_is_listed_once, is_nearest, is_rounded, keeps_order, keeps_the_discoveries, not_nearest,
   rounds_to,
 }
-import ./src/step_down { all_pass, held, shows_shares, tested }
-import ./src/threshold { equal_shares_face_alike, is_threshold, is_within_share, passes, passes_as }
+import ./src/step_down { all_clear, held, shows_shares, tested }
+import ./src/threshold { clears, clears_as, equal_shares_face_alike, is_threshold, is_within_share }
 
 // Giving a number of places rounds each adjusted value, and changes nothing else in the report but
 // its list of those that went the other way. So what the rules below say of discoveries, thresholds
@@ -167,15 +167,15 @@ pub proof fn holm_follows_its_definition(
     // The trace is in the plan's order. Saying so spares the prover a long search.
     prove traced(report.trace) == tested(turns) and is_rising(tested(turns))
     prove every at, step in report.trace {
-      within(step.adjusted, level) == all_pass(turns, at + 1, level)
+      within(step.adjusted, level) == all_clear(turns, at + 1, level)
     }
 
     prove every k, turn in turns { report.trace[k].p == turn.hypothesis.p }
     prove every k, turn in turns {
-      passes(turn.hypothesis.p, turn.share, level)
+      clears(turn.hypothesis.p, as_ratio(turn.share), level)
         == is_within_share(turn.hypothesis.p, 1, turns.size - k, level)
     } by {
-      passes_as(turn.hypothesis.p, turn.share, 1, turns.size - k, level)
+      clears_as(turn.hypothesis.p, turn.share, 1, turns.size - k, level)
     }
   }
 }

@@ -1,13 +1,13 @@
 // The Benjamini-Hochberg procedure. Of m p-values in rising order, the kth holds k/m of the
 // allowance. The last one that meets its threshold is rejected, along with all those before it.
-import ./definitions/benjamini_hochberg { any_passes, describes, shows_ranks }
+import ./definitions/benjamini_hochberg { any_clears, describes, shows_ranks }
 import ./definitions/ratio { ratio }
 import ./fraction { Fraction, as_ratio, is_proper, within }
 import ./hypothesis { Hypothesis, is_rising }
 import ./report { Step, goes_by_thresholds, rejections, rises_to_one, traced }
 import ./threshold {
-  clears, equal_shares_face_alike, is_threshold, is_within_share, lowest_allowance, meets,
-  meets_by_share, passes, passes_as, threshold,
+  clears, clears_as, equal_shares_face_alike, is_threshold, is_within_share, lowest_allowance,
+  meets, meets_by_share, threshold,
 }
 
 // The hypotheses come in rising order of p. The search runs down from the largest, and the first
@@ -22,9 +22,9 @@ pub fn trace(sorted: [Hypothesis], allowance: Fraction) -> List<Step> {
   var steps = List<Step>(), rejected: Size = 0, adjusted = Fraction(1)
   for at, hypothesis in reverse sorted {
     invariant steps.size == sorted.size - at and rejected <= sorted.size
-    invariant (rejected > 0) == any_passes(sorted, at, allowance)
+    invariant (rejected > 0) == any_clears(sorted, at, allowance)
     invariant every other: Fraction {
-      if is_proper(other) { within(adjusted, other) == any_passes(sorted, at, other) }
+      if is_proper(other) { within(adjusted, other) == any_clears(sorted, at, other) }
     }
 
     invariant every done, step in steps {
@@ -60,9 +60,9 @@ pub fn trace(sorted: [Hypothesis], allowance: Fraction) -> List<Step> {
     rank = at + 1
     share = Fraction(rank, sorted.size)
     prove every other: Fraction {
-      passes(p, share, other) == is_within_share(p, rank, sorted.size, other)
+      clears(p, as_ratio(share), other) == is_within_share(p, rank, sorted.size, other)
     } by {
-      passes_as(p, share, rank, sorted.size, other)
+      clears_as(p, share, rank, sorted.size, other)
     }
 
     adjusted = adjusted.min(lowest_allowance(p, share))

@@ -1,7 +1,7 @@
 // Turns a procedure into the order in which it takes the hypotheses. That's settled before the
 // allowance is looked at, which is why raising the allowance can't remove a discovery.
 import ./benjamini_hochberg
-import ./definitions/benjamini_hochberg as benjamini_hochberg_definition { any_passes, shows_ranks }
+import ./definitions/benjamini_hochberg as benjamini_hochberg_definition { any_clears, shows_ranks }
 import ./definitions/budget
 import ./definitions/gates as gates_definition
 import ./definitions/graph as graph_definition
@@ -16,7 +16,7 @@ import ./parallel_gates
 import ./problem { Problem }
 import ./report { Step, goes_by_thresholds, rejected_labels, rises_to_one, traced }
 import ./stage { Stage }
-import ./step_down { Turn, all_pass, easiest_go_first, shows_shares, tested }
+import ./step_down { Turn, all_clear, easiest_go_first, shows_shares, tested }
 
 pub type Procedure =
   // Keeps the chance of even one false discovery within the allowance.
@@ -134,8 +134,8 @@ pub spec fn Plan.is_in_order(self) -> Bool {
 // Whether the hypothesis at this position in the order is rejected.
 pub spec fn Plan.rejects(self, at: Int, allowance: Fraction) -> Bool {
   match self {
-    :step_down(turns) => all_pass(turns, at + 1, allowance)
-    :step_up(sorted) => any_passes(sorted, at, allowance)
+    :step_down(turns) => all_clear(turns, at + 1, allowance)
+    :step_up(sorted) => any_clears(sorted, at, allowance)
   }
 }
 

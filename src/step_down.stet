@@ -8,7 +8,7 @@ import ./hypothesis { Hypothesis }
 import ./report { Step, goes_by_thresholds, rejections, rises_to_one, traced }
 import ./threshold {
   clears, equal_shares_face_alike, is_threshold, lowest_allowance, meets, meets_by_share,
-  needs_no_more, passes, threshold,
+  needs_no_more, threshold,
 }
 
 pub data Turn {
@@ -45,18 +45,18 @@ pub fn trace(turns: [Turn], allowance: Fraction) -> List<Step> {
   var steps = List<Step>(), rejected: Size = 0, adjusted = Fraction(0)
   for at, turn in turns {
     invariant steps.size == at and rejected <= at
-    invariant (rejected == at) == all_pass(turns, at, allowance)
+    invariant (rejected == at) == all_clear(turns, at, allowance)
     invariant every other: Fraction {
-      if is_proper(other) { within(adjusted, other) == all_pass(turns, at, other) }
+      if is_proper(other) { within(adjusted, other) == all_clear(turns, at, other) }
     }
 
     invariant every done, step in steps { describes(step, turns, done, allowance) }
     invariant rises_to_one(steps) and adjusted.top() <= adjusted.bottom()
     invariant at == 0 or steps[at - 1].adjusted == adjusted
     invariant rejected == rejections(steps)
-    invariant all_pass(turns, rejected, allowance)
+    invariant all_clear(turns, rejected, allowance)
     invariant rejected == at
-      or not passes(turns[rejected].hypothesis.p, turns[rejected].share, allowance)
+      or not clears(turns[rejected].hypothesis.p, as_ratio(turns[rejected].share), allowance)
     invariant every done, step in steps {
       step.is_rejected == (done < rejected)
         and is_threshold(step.threshold, held(turns, min(done, rejected), done), allowance)
@@ -121,21 +121,22 @@ fn share_during(turns: [Turn], now: Size, at: Size) -> Fraction {
 
 pub spec fn tested(turns: [Turn]) -> [Hypothesis] { turns.map(turn => turn.hypothesis) }
 
-// Whether each of the first `count` turns meets its own threshold.
-pub spec fn all_pass(turns: [Turn], count: Int, allowance: Fraction) -> Bool {
-  count <= turns.size
-    and every at in 0..count { passes(turns[at].hypothesis.p, turns[at].share, allowance) }
+// Whether each of the first `count` turns clears its own share.
+pub spec fn all_clear(turns: [Turn], count: Int, allowance: Fraction) -> Bool {
+  count <= turns.size and every at in 0..count {
+    clears(turns[at].hypothesis.p, as_ratio(turns[at].share), allowance)
+  }
 }
 
-// Whether this is the step for turns[at]. It's rejected if it and all before it pass, and its
-// adjusted value is within exactly those allowances at which they would.
+// Whether this is the step for turns[at]. It's rejected if it and all before it clear their
+// shares, and its adjusted value is within exactly those allowances at which they would.
 pub spec fn describes(step: Step, turns: [Turn], at: Int, allowance: Fraction) -> Bool {
   0 <= at < turns.size
     and Hypothesis { label: step.label, p: step.p } == turns[at].hypothesis
-    and step.is_rejected == all_pass(turns, at + 1, allowance)
+    and step.is_rejected == all_clear(turns, at + 1, allowance)
     and every other: Fraction {
       if is_proper(other) {
-        within(step.adjusted, other) == all_pass(turns, at + 1, other)
+        within(step.adjusted, other) == all_clear(turns, at + 1, other)
       }
     }
 }

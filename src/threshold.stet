@@ -11,12 +11,12 @@ pub fn threshold(share: Fraction, allowance: Fraction) -> Fraction? {
   claim is_threshold(result, as_ratio(share), allowance)
   claim (result is none) == (share.top() == 0)
   claim if result is some(limit) {
-    every p: Fraction { within(p, limit) == passes(p, share, allowance) }
+    every p: Fraction { within(p, limit) == clears(p, as_ratio(share), allowance) }
   }
 
   if share.is_zero() { return none }
   limit = share.mul(allowance)
-  prove every p: Fraction { within(p, limit) == passes(p, share, allowance) } by {
+  prove every p: Fraction { within(p, limit) == clears(p, as_ratio(share), allowance) } by {
     compares_as(limit, share.top() * allowance.top(), share.bottom() * allowance.bottom(), p)
   }
 
@@ -31,7 +31,9 @@ pub fn meets(p: Fraction, threshold: Fraction?) -> Bool {
 pub fn lowest_allowance(p: Fraction, share: Fraction) -> Fraction {
   claim result.top() <= result.bottom()
   claim every allowance: Fraction {
-    if is_proper(allowance) { within(result, allowance) == passes(p, share, allowance) }
+    if is_proper(allowance) {
+      within(result, allowance) == clears(p, as_ratio(share), allowance)
+    }
   }
 
   if share.is_at_most(p) { Fraction(1) } else { needed_allowance(p, share) }
@@ -40,10 +42,14 @@ pub fn lowest_allowance(p: Fraction, share: Fraction) -> Fraction {
 // Returns the allowance at which p just meets this share's threshold, even if that's above 1.
 pub fn needed_allowance(p: Fraction, share: Fraction) -> Fraction {
   require not share.is_zero()
-  claim every allowance: Fraction { within(result, allowance) == passes(p, share, allowance) }
+  claim every allowance: Fraction {
+    within(result, allowance) == clears(p, as_ratio(share), allowance)
+  }
 
   needed = p.div(share)
-  prove every allowance: Fraction { within(needed, allowance) == passes(p, share, allowance) } by {
+  prove every allowance: Fraction {
+    within(needed, allowance) == clears(p, as_ratio(share), allowance)
+  } by {
     compares_as(needed, p.top() * share.bottom(), p.bottom() * share.top(), allowance)
   }
 
@@ -57,8 +63,8 @@ pub spec fn is_within_share(p: Fraction, top: Int, bottom: Int, allowance: Fract
 }
 
 // Whether there's a share, and p is at most that share of the allowance.
-pub spec fn passes(p: Fraction, share: Fraction, allowance: Fraction) -> Bool {
-  share.top() > 0 and is_within_share(p, share.top(), share.bottom(), allowance)
+pub spec fn clears(p: Fraction, share: Ratio, allowance: Fraction) -> Bool {
+  share.top > 0 and is_within_share(p, share.top, share.bottom, allowance)
 }
 
 // Whether the threshold is exactly this share of the allowance, and is none if there's no share.
@@ -66,11 +72,6 @@ pub spec fn is_threshold(threshold: Fraction?, share: Ratio, allowance: Fraction
   opaque
   limit = threshold else return share.top == 0
   share.top > 0 and as_ratio(limit).equals(share.times(as_ratio(allowance)))
-}
-
-// `passes`, for a share that a definition gives.
-pub spec fn clears(p: Fraction, share: Ratio, allowance: Fraction) -> Bool {
-  share.top > 0 and is_within_share(p, share.top, share.bottom, allowance)
 }
 
 // Whether p meets its share at every allowance at which q meets the other.

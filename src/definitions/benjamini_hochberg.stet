@@ -7,23 +7,23 @@ import ../report { Step, rejections }
 import ../threshold { is_threshold, is_within_share }
 import ./ratio { ratio }
 
-// Whether any hypothesis from this position on is within the threshold of its rank.
-pub spec fn any_passes(sorted: [Hypothesis], from: Int, allowance: Fraction) -> Bool {
+// Whether any hypothesis from this position on clears the share of its rank.
+pub spec fn any_clears(sorted: [Hypothesis], from: Int, allowance: Fraction) -> Bool {
   from >= 0 and any at in from..sorted.size {
     is_within_share(sorted[at].p, at + 1, sorted.size, allowance)
   }
 }
 
-// Whether this is the step for sorted[at]. It's rejected if it or any after it passes, and its
-// adjusted value is within exactly those allowances at which one would.
+// Whether this is the step for sorted[at]. It's rejected if it or any after it clears its share,
+// and its adjusted value is within exactly those allowances at which one would.
 pub spec fn describes(step: Step, sorted: [Hypothesis], at: Int, allowance: Fraction) -> Bool {
   0 <= at < sorted.size
     and step.label == sorted[at].label
     and step.p == sorted[at].p
-    and step.is_rejected == any_passes(sorted, at, allowance)
+    and step.is_rejected == any_clears(sorted, at, allowance)
     and every other: Fraction {
       if is_proper(other) {
-        within(step.adjusted, other) == any_passes(sorted, at, other)
+        within(step.adjusted, other) == any_clears(sorted, at, other)
       }
     }
 }

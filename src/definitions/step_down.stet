@@ -1,13 +1,13 @@
 // What a report has to be, given a definition of who holds which share. This is only for claims.
 part proofs/step_down
 
-import ../fraction { Fraction, is_proper, within }
+import ../fraction { Fraction, as_ratio, is_proper, within }
 import ../plan { Plan }
 import ../report { Step, rejections }
 import ../step_down { Turn, easiest_go_first, held, shows_shares }
 import ../threshold {
   clears, equal_shares_clear_alike, equal_shares_face_alike, equal_shares_need_alike, is_threshold,
-  needs_no_more, passes,
+  needs_no_more,
 }
 import ./budget { equal_shares_fit_alike, shares_fit }
 import ./ratio { Ratio, fit_in_one }

@@ -2,10 +2,10 @@
 part of threshold
 
 // It makes no difference whether a share is in lowest terms.
-pub proof fn passes_as(p: Fraction, share: Fraction, top: Int, bottom: Int, allowance: Fraction) {
+pub proof fn clears_as(p: Fraction, share: Fraction, top: Int, bottom: Int, allowance: Fraction) {
   require top > 0, bottom > 0, share.top() * bottom == top * share.bottom()
 
-  claim passes(p, share, allowance) == is_within_share(p, top, bottom, allowance)
+  claim clears(p, as_ratio(share), allowance) == is_within_share(p, top, bottom, allowance)
 }
 
 pub proof fn equal_shares_face_alike(

@@ -14,7 +14,8 @@ spec fn agree(a: [Text], b: [Text], stages: [Stage], count: Int) -> Bool {
   }
 }
 
-spec fn passes(order: [Hypothesis], at: Int, stages: [Stage], level: Fraction) -> Bool {
+// Whether order[at] clears the share that it holds at its own turn.
+spec fn clears_its_turn(order: [Hypothesis], at: Int, stages: [Stage], level: Fraction) -> Bool {
   0 <= at < order.size and clears(order[at].p, share_in(stages, order, at, at), level)
 }
 
@@ -129,9 +130,9 @@ proof fn turns_alike(
   share_alike(labels(a)[..at], labels(b)[..same], stages, count, a[at].label)
 }
 
-// A later hypothesis only goes ahead of an early one if it needs no more. So it passes if that
-// does.
-proof fn later_ones_pass(
+// A later hypothesis only goes ahead of an early one if it needs no more. So it clears its
+// share if that does.
+proof fn later_ones_clear(
   order: [Hypothesis],
   now: Int,
   next: Int,
@@ -143,12 +144,12 @@ proof fn later_ones_pass(
     0 <= now <= next < order.size,
     is_early(stages, count, order[next].label)
   require every k in 0..=next {
-    if is_early(stages, count, order[k].label) { passes(order, k, stages, level) }
+    if is_early(stages, count, order[k].label) { clears_its_turn(order, k, stages, level) }
   }
 
   require every k in now..next { not is_early(stages, count, order[k].label) }
 
-  claim passes(order, now, stages, level)
+  claim clears_its_turn(order, now, stages, level)
 
   all = labels(order)
   share_alike(all[..now], all[..next], stages, count, order[next].label)
@@ -160,7 +161,7 @@ proof fn later_ones_pass(
   )
 }
 
-proof fn pass_alike(
+proof fn clear_alike(
   a: [Hypothesis],
   b: [Hypothesis],
   at: Int,
@@ -171,13 +172,13 @@ proof fn pass_alike(
 ) {
   require are_pair(a, b, stages, count), 0 <= at < a.size, 0 <= same < b.size
   require a[at].label == b[same].label, is_early(stages, count, a[at].label)
-  require every k in 0..=at { passes(a, k, stages, level) }
+  require every k in 0..=at { clears_its_turn(a, k, stages, level) }
 
-  claim every k in 0..=same { passes(b, k, stages, level) }
+  claim every k in 0..=same { clears_its_turn(b, k, stages, level) }
 
   turns_alike(a, b, at, same, stages, count)
   prove every k in 0..=same {
-    if is_early(stages, count, b[k].label) { passes(b, k, stages, level) }
+    if is_early(stages, count, b[k].label) { clears_its_turn(b, k, stages, level) }
   } by {
     if k < same {
       prove labels(b)[..same][k] == b[k].label
@@ -187,9 +188,9 @@ proof fn pass_alike(
     }
   }
 
-  prove every k in 0..=same { passes(b, k, stages, level) } by {
+  prove every k in 0..=same { clears_its_turn(b, k, stages, level) } by {
     if b[k..=same].find_where(each => is_early(stages, count, each.label)) is some(gap) {
-      later_ones_pass(b, k, k + gap, stages, count, level)
+      later_ones_clear(b, k, k + gap, stages, count, level)
     }
   }
 }
@@ -213,8 +214,8 @@ proof fn adjust_alike(
   claim within(a[at].adjusted, level) == within(b[same].adjusted, level)
 
   (first, second) = (traced(a), traced(b))
-  if within(a[at].adjusted, level) { pass_alike(first, second, at, same, stages, count, level) }
-  if within(b[same].adjusted, level) { pass_alike(second, first, same, at, stages, count, level) }
+  if within(a[at].adjusted, level) { clear_alike(first, second, at, same, stages, count, level) }
+  if within(b[same].adjusted, level) { clear_alike(second, first, same, at, stages, count, level) }
 }
 
 proof fn discovered_alike(

@@ -34,7 +34,8 @@ pub proof fn follows_its_turns(
 
   prove every level: Fraction {
     every k, turn in turns {
-      passes(turn.hypothesis.p, turn.share, level) == clears(trace[k].p, share(k, k), level)
+      clears(turn.hypothesis.p, as_ratio(turn.share), level)
+        == clears(trace[k].p, share(k, k), level)
     }
   } by {
     equal_shares_clear_alike(trace[k].p, held(turns, k, k), share(k, k), level)
