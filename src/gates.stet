@@ -5,7 +5,7 @@ part proofs/gates
 import ./definitions/gates as definition { are_together, fit, have_no_repeats }
 import ./fraction { Fraction }
 import ./holm
-import ./hypothesis { Hypothesis, check_named }
+import ./hypothesis { Hypothesis, check_named, has_label }
 import ./problem { Problem }
 import ./report { Step }
 import ./step_down { Turn, held, share_equally, tested }
@@ -50,9 +50,7 @@ pub fn turns(hypotheses: [Hypothesis], stages: [List<Text>]) -> List<Turn> fails
     }
   }
 
-  prove every label, _ in stage_of {
-    any hypothesis in tested(all) { hypothesis.label == label }
-  }
+  prove every label, _ in stage_of { has_label(tested(all), label) }
 
   prove every a in 0..all.size {
     every b in 0..all.size {

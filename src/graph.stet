@@ -2,10 +2,10 @@
 // its share of the allowance along its edges, and the edges that led to it are joined to those.
 part proofs/graph
 
-import ./definitions/budget { held_by_label, held_during, listed_shares_fit, shares_fit }
+import ./definitions/budget { held_by_label, held_during, held_shares_fit, listed_shares_fit }
 import ./definitions/graph as definition { holds_only_what_arrived, is_fed }
 import ./definitions/ratio {
-  equal_gains, equal_products, equal_quotients, equals_is_transitive, fit_in_one, nothing_is_lost,
+  equal_gains, equal_over_rest, equal_product, equals_is_transitive, fit_in_one, nothing_is_lost,
   ratio,
 }
 import ./fraction { Fraction, as_ratio, within }
@@ -30,7 +30,7 @@ pub fn turns(hypotheses: [Hypothesis], graph: Graph) -> List<Turn> fails Problem
   proved require hypotheses.all_distinct(each => each.label)
   claim succeeds == definition.fits(graph, hypotheses)
   claim if fails problem { definition.gives_exact_excess(problem, graph, hypotheses) }
-  claim if succeeds { easiest_go_first(result) and shares_fit(result) }
+  claim if succeeds { easiest_go_first(result) and held_shares_fit(result) }
   claim if succeeds { is_permutation(tested(result), hypotheses) }
   claim if succeeds { definition.are_turns(result, graph) }
   claim if succeeds { holds_only_what_arrived(result, graph) }
@@ -136,7 +136,7 @@ fn check_labels(hypotheses: [Hypothesis], graph: Graph) fails Problem {
 }
 
 fn starting_shares(hypotheses: [Hypothesis], graph: Graph) -> Split fails Problem {
-  claim succeeds == definition.shares_fit(graph, hypotheses)
+  claim succeeds == definition.starting_shares_fit(graph, hypotheses)
   claim if fails problem { definition.gives_exact_excess(problem, graph, hypotheses) }
   claim if succeeds { are_shares(result, [], hypotheses, graph) }
   claim if succeeds {

@@ -34,9 +34,8 @@ pub fn by_label(hypotheses: [Hypothesis]) -> List<Hypothesis> fails Problem {
 // likely misspelled, and would otherwise lose allowance or never be tested, without a word.
 pub fn check_named(hypotheses: [Hypothesis], named: [Text]) fails Problem {
   claim succeeds
-    == ((every label in named {
-      any hypothesis in hypotheses { hypothesis.label == label }
-    }) and every hypothesis in hypotheses { named.has(hypothesis.label) })
+    == ((every label in named { has_label(hypotheses, label) })
+      and every hypothesis in hypotheses { named.has(hypothesis.label) })
 
   labels = Set.of(hypotheses.map(hypothesis => hypothesis.label))
   if named.first_where(label => not labels.has(label)) is some(label) { fail :unknown_label(label) }

@@ -2,7 +2,7 @@
 // next stage, so several stages can be open at once.
 part proofs/parallel_gates
 
-import ./definitions/budget { held_at, shares_fit }
+import ./definitions/budget { held_at, held_shares_fit }
 import ./definitions/gates as gates_definition
 import ./definitions/parallel_gates as definition {
   fit, is_in_range, labels, left, names, truncation,
@@ -30,7 +30,7 @@ pub fn turns(hypotheses: [Hypothesis], stages: [Stage]) -> List<Turn> fails Prob
   proved require hypotheses.all_distinct(each => each.label)
   claim succeeds == fit(stages, hypotheses)
   claim if succeeds { is_permutation(tested(result), hypotheses) }
-  claim if succeeds { easiest_go_first(result) and shares_fit(result) }
+  claim if succeeds { easiest_go_first(result) and held_shares_fit(result) }
   claim if succeeds {
     definition.are_turns(result, stages) and definition.is_in_order(stages, tested(result))
   }

@@ -61,7 +61,7 @@ pub fn Plan.new(hypotheses: [Hypothesis], procedure: Procedure) -> Plan fails Pr
     is_permutation(result.order(), hypotheses) and result.is_in_order()
   }
 
-  claim if succeeds and result is :step_down(turns) { budget.shares_fit(turns) }
+  claim if succeeds and result is :step_down(turns) { budget.held_shares_fit(turns) }
   claim if procedure is :holm | :benjamini_hochberg { succeeds }
   claim if procedure is :gates(stages) { succeeds == gates_definition.fit(stages, hypotheses) }
   claim if procedure is :graph(weights) { succeeds == graph_definition.fits(weights, hypotheses) }

@@ -24,7 +24,7 @@ pub spec fn faced(step: Step) -> Ratio {
 }
 
 // Whether at each turn, the shares of all that are left add up to at most 1.
-pub spec fn shares_fit(turns: [Turn]) -> Bool {
+pub spec fn held_shares_fit(turns: [Turn]) -> Bool {
   opaque
   every now in 0..turns.size { fit_in_one(held_at(turns, now)) }
 }

@@ -3,7 +3,7 @@
 part proofs/gates
 
 import ../fraction { Fraction }
-import ../hypothesis { Hypothesis }
+import ../hypothesis { Hypothesis, has_label }
 import ../report { Step, traced }
 import ../step_down { Turn, held, tested }
 import ./ratio { Ratio, ratio }
@@ -15,9 +15,7 @@ pub spec fn fit(stages: [List<Text>], hypotheses: [Hypothesis]) -> Bool {
       any stage in stages { stage.has(hypothesis.label) }
     })
     and every stage in stages {
-      every label in stage {
-        any hypothesis in hypotheses { hypothesis.label == label }
-      }
+      every label in stage { has_label(hypotheses, label) }
     }
 }
 

@@ -78,7 +78,7 @@ pub spec fn holds_only_what_arrived(turns: [Turn], graph: Graph) -> Bool {
 pub spec fn fits(graph: Graph, hypotheses: [Hypothesis]) -> Bool {
   opaque
   names(graph, hypotheses)
-    and shares_fit(graph, hypotheses)
+    and starting_shares_fit(graph, hypotheses)
     and every from in hypotheses { edges_fit(graph, from.label, hypotheses) }
 }
 
@@ -95,7 +95,7 @@ pub spec fn names(graph: Graph, hypotheses: [Hypothesis]) -> Bool {
     }
 }
 
-pub spec fn shares_fit(graph: Graph, hypotheses: [Hypothesis]) -> Bool {
+pub spec fn starting_shares_fit(graph: Graph, hypotheses: [Hypothesis]) -> Bool {
   fit_in_one(hypotheses.map(to => given_share(graph, to.label)))
 }
 

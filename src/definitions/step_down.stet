@@ -9,7 +9,7 @@ import ../threshold {
   clears, equal_shares_clear_alike, equal_shares_face_alike, equal_shares_need_alike, is_threshold,
   needs_no_more,
 }
-import ./budget { equal_shares_fit_alike, shares_fit }
+import ./budget { equal_shares_fit_alike, held_shares_fit }
 import ./ratio { Ratio, fit_in_one }
 
 // `share(now, at)` is the part of the allowance that trace[at] holds once the first `now` steps are

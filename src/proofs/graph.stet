@@ -208,7 +208,7 @@ proof fn edges_stay_exact(
   through = definition.edge(graph, rejected, start, last)
   back = definition.edge(graph, rejected, last, start)
   lost = before.part(next).times(onward.part(from))
-  equal_products(before.part(next), onward.part(from), through, back)
+  equal_product(lost, before.part(next), onward.part(from), through, back)
 
   prove every at, to in hypotheses {
     after.part(at).equals(definition.edge(graph, rejected + [hypotheses[next]], start, to.label))
@@ -219,12 +219,7 @@ proof fn edges_stay_exact(
       gained = before.part(at).plus(before.part(next).times(onward.part(at)))
       joined = own.plus(through.times(edge))
       equal_gains(before.part(at), before.part(next), onward.part(at), own, through, edge)
-      equal_quotients(gained, lost, joined, through.times(back))
-      equals_is_transitive(
-        after.part(at),
-        gained.over_rest(lost),
-        joined.over_rest(through.times(back)),
-      )
+      equal_over_rest(after.part(at), gained, lost, joined, through.times(back))
     }
   }
 }

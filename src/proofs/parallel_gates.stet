@@ -601,13 +601,13 @@ proof fn turns_fit(turns: [Turn], hypotheses: [Hypothesis], stages: [Stage]) {
   require fit(stages, hypotheses), hypotheses.all_distinct(each => each.label)
   require is_permutation(tested(turns), hypotheses), definition.are_turns(turns, stages)
 
-  claim shares_fit(turns)
+  claim held_shares_fit(turns)
 
   order = tested(turns)
   definition.fit_in_any_order(stages, order, hypotheses)
   prove order.all_distinct(each => each.label)
   prove every now in 0..turns.size { fit_in_one(held_at(turns, now)) } by {
-    definition.shares_fit(stages, order, now)
+    definition.the_rest_fit_in_one(stages, order, now)
     equal_terms_fit(
       held_at(turns, now),
       range_list(now, order.size).map(at => definition.share_in(stages, order, now, at)),

@@ -4,7 +4,7 @@ part of budget
 pub proof fn equal_shares_fit(turns: [Turn]) {
   require share_equally(turns)
 
-  claim shares_fit(turns)
+  claim held_shares_fit(turns)
 
   prove every now in 0..turns.size { fit_in_one(held_at(turns, now)) } by {
     if turns[now].waiting is :equal(count) { one_run_fits(held_at(turns, now), count + 1) }
@@ -29,7 +29,7 @@ pub proof fn listed_shares_fit(turns: [Turn], hypotheses: [Hypothesis]) {
     turn.waiting is :listed(_) and fit_in_one(held_during(turn, hypotheses))
   }
 
-  claim shares_fit(turns)
+  claim held_shares_fit(turns)
 
   prove tested(turns).all_distinct(each => each.label)
   prove every now in 0..turns.size { fit_in_one(held_at(turns, now)) } by {
@@ -50,7 +50,7 @@ pub proof fn equal_shares_fit_alike(turns: [Turn], now: Int, shares: [Ratio]) {
 }
 
 pub proof fn thresholds_fit(trace: [Step], turns: [Turn], allowance: Fraction) {
-  require trace.size == turns.size, shares_fit(turns), shows_shares(trace, turns, allowance)
+  require trace.size == turns.size, held_shares_fit(turns), shows_shares(trace, turns, allowance)
 
   claim stays_within(trace, allowance)
 

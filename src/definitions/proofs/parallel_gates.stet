@@ -225,7 +225,7 @@ proof fn total_is_kept(
 }
 
 // However many are rejected, the shares of the rest add up to at most 1.
-pub proof fn shares_fit(stages: [Stage], order: [Hypothesis], now: Int) {
+pub proof fn the_rest_fit_in_one(stages: [Stage], order: [Hypothesis], now: Int) {
   require fit(stages, order), order.all_distinct(each => each.label), 0 <= now <= order.size
 
   claim fit_in_one(range_list(now, order.size).map(at => share_in(stages, order, now, at)))

@@ -249,14 +249,6 @@ pub proof fn equal_gains(
   claim own.plus(passed.times(onward)).equals(same_own.plus(same_passed.times(same_onward)))
 }
 
-pub proof fn equal_products(a: Ratio, b: Ratio, same_a: Ratio, same_b: Ratio) {
-  claim if a.equals(same_a) and b.equals(same_b) { a.times(b).equals(same_a.times(same_b)) }
-}
-
-pub proof fn equal_quotients(a: Ratio, b: Ratio, same_a: Ratio, same_b: Ratio) {
-  claim if a.equals(same_a) and b.equals(same_b) { a.over_rest(b).equals(same_a.over_rest(same_b)) }
-}
-
 pub proof fn equals_compare_alike(a: Ratio, b: Ratio, same_a: Ratio, same_b: Ratio) {
   require a.equals(same_a), b.equals(same_b)
 
@@ -285,6 +277,12 @@ pub proof fn equal_quotient(quotient: Ratio, a: Ratio, b: Ratio, same_a: Ratio, 
   require quotient.equals(a.over(b)), a.equals(same_a), b.equals(same_b)
 
   claim quotient.equals(same_a.over(same_b))
+}
+
+pub proof fn equal_over_rest(spread: Ratio, a: Ratio, b: Ratio, same_a: Ratio, same_b: Ratio) {
+  require spread.equals(a.over_rest(b)), a.equals(same_a), b.equals(same_b)
+
+  claim spread.equals(same_a.over_rest(same_b))
 }
 
 // Dividing by 1 - 0 changes nothing.

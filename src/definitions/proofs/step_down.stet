@@ -9,7 +9,7 @@ pub proof fn follows_its_turns(
   share: fn(Int, Int) -> Ratio,
 ) {
   require Plan.step_down(turns).is_followed(trace, allowance), shows_shares(trace, turns, allowance)
-  require easiest_go_first(turns), shares_fit(turns)
+  require easiest_go_first(turns), held_shares_fit(turns)
   require every at in 0..turns.size {
     every now in 0..=at { held(turns, now, at).equals(share(now, at)) }
   }
