@@ -8,14 +8,16 @@ pub module
 
 must only panic explicitly
 
+import ./src/allowances { are_stage_allowances, stage_allowances }
 import ./src/definitions/gates as gates_definition
 import ./src/definitions/graph as graph_definition
 import ./src/definitions/parallel_gates as parallel_gates_definition
 import ./src/fraction { is_proper, within }
 import ./src/graph
 import ./src/hypothesis { are_valid, by_label }
-import ./src/plan { Plan, are_stage_allowances, stage_allowances }
+import ./src/plan { Plan }
 import ./src/problem
+import ./src/procedure
 import ./src/report {
   goes_by_thresholds, rejected_labels, rises_to_one, summarize, sums_up_its_trace, traced,
 }
@@ -48,7 +50,7 @@ pub type Step = report.Step
 pub type Problem = problem.Problem
 
 // One of :holm, :benjamini_hochberg, :gates(stages), :parallel_gates(stages) and :graph(graph).
-pub type Procedure = plan.Procedure
+pub type Procedure = procedure.Procedure
 
 // Tests the hypotheses, whose labels must all differ, with an allowance above 0 and below 1.
 //
@@ -173,7 +175,7 @@ pub fn decide(
     other_way = round_adjusted(edit trace, count, allowance)
     proof rounding.keeps_the_rules(exact, trace, count, allowance)
     proof rounding.keeps_the_discoveries(exact, trace, count, allowance)
-    proof plan.verdicts_settle_allowances(reached, procedure, exact, trace, allowance)
+    proof allowances.verdicts_settle_allowances(reached, procedure, exact, trace, allowance)
   }
 
   summarize(trace, reached, other_way)

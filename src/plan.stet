@@ -9,50 +9,17 @@ import ./definitions/holm as holm_definition
 import ./definitions/parallel_gates as parallel_gates_definition
 import ./fraction { Fraction, is_proper, within }
 import ./gates
-import ./graph { Graph }
+import ./graph
 import ./holm
 import ./hypothesis { Hypothesis, by_p, is_rising }
 import ./parallel_gates
 import ./problem { Problem }
-import ./report { Step, goes_by_thresholds, rejected_labels, rises_to_one, traced }
-import ./stage { Stage }
+import ./procedure { Procedure }
+import ./report { Step, goes_by_thresholds, rises_to_one, traced }
 import ./step_down { Turn, all_clear, easiest_go_first, shows_shares, tested }
 
-pub type Procedure =
-  // Keeps the chance of even one false discovery within the allowance.
-  | holm
-  // Keeps the expected share of false discoveries within the allowance, if the tests are
-  // independent or positively dependent.
-  | benjamini_hochberg
-  // Stages of labels, in order. Each is tested by Holm with the whole allowance, but only once all
-  // the earlier ones are rejected in full. With one label in each, this is a fixed sequence.
-  | gates(List<List<Text>>)
-  // Each hypothesis is tested with its own share of the allowance, and passes that along its edges
-  // when it's rejected.
-  | graph(Graph)
-  // Stages of weighted labels, in order. Each is tested by truncated Holm, and passes some of its
-  // allowance to the next with each rejection.
-  | parallel_gates(List<Stage>)
-
-// Returns the allowance that had reached each stage when the testing in this trace stopped.
-pub fn stage_allowances(
-  procedure: Procedure,
-  trace: [Step],
-  allowance: Fraction,
-) -> List<Fraction> {
-  proved require if procedure is :parallel_gates(stages) {
-    parallel_gates_definition.are_valid(stages)
-  }
-
-  claim are_stage_allowances(result, procedure, trace, allowance)
-
-  match procedure {
-    :holm | :benjamini_hochberg | :graph(_) => []
-    :gates(stages) => gates.allowances(stages, trace, allowance)
-    :parallel_gates(stages) => parallel_gates.allowances(stages, trace, allowance)
-  }
-}
-
+// A step-down plan stops at the first miss. A step-up plan rejects up to the last p-value that
+// meets its threshold, and so only needs them in rising order.
 pub type Plan = step_down(List<Turn>) | step_up(List<Hypothesis>)
 
 pub fn Plan.new(hypotheses: [Hypothesis], procedure: Procedure) -> Plan fails Problem {
@@ -155,35 +122,4 @@ pub spec fn Plan.is_shown(self, trace: [Step], allowance: Fraction) -> Bool {
     :step_down(turns) => shows_shares(trace, turns, allowance)
     :step_up(_) => shows_ranks(trace, allowance)
   }
-}
-
-pub spec fn are_stage_allowances(
-  amounts: [Fraction],
-  procedure: Procedure,
-  trace: [Step],
-  allowance: Fraction,
-) -> Bool {
-  match procedure {
-    :holm | :benjamini_hochberg | :graph(_) => amounts.is_empty()
-    :gates(stages) => gates_definition.are_allowances(amounts, stages, trace, allowance)
-    :parallel_gates(stages) =>
-      parallel_gates_definition.are_allowances(amounts, stages, rejected_labels(trace), allowance)
-  }
-}
-
-// What reached each stage depends only on the labels and the verdicts in the trace.
-pub proof fn verdicts_settle_allowances(
-  amounts: [Fraction],
-  procedure: Procedure,
-  a: [Step],
-  b: [Step],
-  allowance: Fraction,
-) {
-  require are_stage_allowances(amounts, procedure, a, allowance)
-  require a.size == b.size, rejected_labels(a) == rejected_labels(b)
-  require every at, step in b {
-    step.label == a[at].label and step.is_rejected == a[at].is_rejected
-  }
-
-  claim are_stage_allowances(amounts, procedure, b, allowance)
 }
