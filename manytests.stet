@@ -9,12 +9,11 @@ pub module
 must only panic explicitly
 
 import ./src/allowances { are_stage_allowances, stage_allowances }
-import ./src/definitions/gates as gates_definition
 import ./src/definitions/graph as graph_definition
-import ./src/definitions/parallel_gates as parallel_gates_definition
-import ./src/fraction { is_proper, within }
+import ./src/definitions/request { is_valid_request, valid_in_any_order }
+import ./src/fraction { within }
 import ./src/graph
-import ./src/hypothesis { are_valid, by_label }
+import ./src/hypothesis { by_label }
 import ./src/plan { Plan }
 import ./src/problem
 import ./src/procedure
@@ -124,23 +123,7 @@ pub fn decide(
   }
 
   // A request is refused exactly when it isn't valid.
-  spec is_sound = allowance.top() > 0
-    and is_proper(allowance)
-    and are_valid(hypotheses)
-    and if places is some(count) { 1 <= count <= 15 }
-  claim if succeeds { is_sound }
-  claim if is_sound and procedure is :holm | :benjamini_hochberg { succeeds }
-  claim if is_sound and procedure is :gates(stages) {
-    succeeds == gates_definition.fit(stages, hypotheses)
-  }
-
-  claim if is_sound and procedure is :graph(weights) {
-    succeeds == graph_definition.fits(weights, hypotheses)
-  }
-
-  claim if is_sound and procedure is :parallel_gates(stages) {
-    succeeds == parallel_gates_definition.fit(stages, hypotheses)
-  }
+  claim succeeds == is_valid_request(hypotheses, allowance, procedure, places)
 
   // If a graph is refused for adding up to more than 1, the excess is exactly the sum less 1.
   claim if procedure is :graph(weights) and fails problem {
@@ -153,13 +136,9 @@ pub fn decide(
   if places is some(count) and Places.of(count) is none { fail :places_out_of_range(count) }
 
   sorted = by_label(hypotheses)
+  proof valid_in_any_order(procedure, sorted, hypotheses)
   proof if procedure is :graph(weights) {
-    graph_definition.fits_in_any_order(weights, sorted, hypotheses)
     graph_definition.excess_in_any_order(weights, sorted, hypotheses)
-  }
-
-  proof if procedure is :parallel_gates(stages) {
-    parallel_gates_definition.fit_in_any_order(stages, sorted, hypotheses)
   }
 
   var trace = Plan(sorted, procedure).trace(allowance)

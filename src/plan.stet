@@ -7,6 +7,7 @@ import ./definitions/gates as gates_definition
 import ./definitions/graph as graph_definition
 import ./definitions/holm as holm_definition
 import ./definitions/parallel_gates as parallel_gates_definition
+import ./definitions/request { is_valid_procedure }
 import ./fraction { Fraction, is_proper, within }
 import ./gates
 import ./graph
@@ -24,20 +25,14 @@ pub type Plan = step_down(List<Turn>) | step_up(List<Hypothesis>)
 
 pub fn Plan.new(hypotheses: [Hypothesis], procedure: Procedure) -> Plan fails Problem {
   proved require hypotheses.all_distinct(hypothesis => hypothesis.label)
+  claim succeeds == is_valid_procedure(procedure, hypotheses)
   claim if succeeds {
     is_permutation(result.order(), hypotheses) and result.is_in_order()
   }
 
   claim if succeeds and result is :step_down(turns) { budget.held_shares_fit(turns) }
-  claim if procedure is :holm | :benjamini_hochberg { succeeds }
-  claim if procedure is :gates(stages) { succeeds == gates_definition.fit(stages, hypotheses) }
-  claim if procedure is :graph(weights) { succeeds == graph_definition.fits(weights, hypotheses) }
   claim if procedure is :graph(weights) and fails problem {
     graph_definition.gives_exact_excess(problem, weights, hypotheses)
-  }
-
-  claim if procedure is :parallel_gates(stages) {
-    succeeds == parallel_gates_definition.fit(stages, hypotheses)
   }
 
   claim if succeeds {
