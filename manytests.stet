@@ -9,18 +9,19 @@ pub module
 must only panic explicitly
 
 import ./src/allowances { are_stage_allowances, stage_allowances }
-import ./src/definitions/graph as graph_definition
-import ./src/definitions/request { is_valid_request, valid_in_any_order }
-import ./src/fraction { within }
+import ./src/definitions/graph as graph_definition { gives_exact_excess }
+import ./src/definitions/request { is_valid_request }
+import ./src/fraction
 import ./src/graph
-import ./src/hypothesis { by_label }
-import ./src/plan { Plan }
+import ./src/hypothesis
+import ./src/plan { exact_trace }
 import ./src/problem
 import ./src/procedure
 import ./src/report {
-  goes_by_thresholds, rejected_labels, rises_to_one, summarize, sums_up_its_trace, traced,
+  goes_by_adjusted_values, goes_by_thresholds, rejected_labels, rises_to_one, summarize,
+  sums_up_its_trace, traced,
 }
-import ./src/rounding { Places, is_rounded, not_nearest, round_adjusted }
+import ./src/rounding { Places, is_rounded_as_asked, round_adjusted }
 import ./src/stage
 
 // An exact fraction of any size, which is never negative.
@@ -62,16 +63,22 @@ pub fn decide(
   procedure: Procedure,
   places: Int? = none,
 ) -> Report fails Problem {
+  // A request is refused exactly when it isn't valid.
+  claim succeeds == is_valid_request(hypotheses, allowance, procedure, places)
+
+  // If a graph is refused for adding up to more than 1, the excess is exactly the sum less 1.
+  claim if procedure is :graph(weights) and fails problem {
+    gives_exact_excess(problem, weights, hypotheses)
+  }
+
   // Each hypothesis is in the trace once.
   claim if succeeds { is_permutation(traced(result.trace), hypotheses) }
 
+  // The trace goes from the lowest adjusted value to the highest, and none is above 1.
+  claim if succeeds { rises_to_one(result.trace) }
+
   // A hypothesis is rejected exactly when its adjusted value is within the allowance.
-  claim if succeeds {
-    every given in hypotheses {
-      result.adjusted.get(given.label) is some(adjusted)
-        and result.discoveries.has(given.label) == within(adjusted, allowance)
-    }
-  }
+  claim if succeeds { goes_by_adjusted_values(result, hypotheses, allowance) }
 
   // It's also rejected exactly when its p-value is within the threshold that it faced.
   claim if succeeds { goes_by_thresholds(result.trace) }
@@ -83,51 +90,17 @@ pub fn decide(
   claim if succeeds { result.discoveries == rejected_labels(result.trace) }
   claim if succeeds { result.discoveries.all_distinct(label => label) }
 
-  // The trace goes from the lowest adjusted value to the highest, and none is above 1.
-  claim if succeeds { rises_to_one(result.trace) }
-
-  // The trace is the exact one, except that any places round its adjusted values.
-  claim if succeeds {
-    exact = Plan(by_label(hypotheses), procedure).trace(allowance)
-    result.stage_allowances == stage_allowances(procedure, exact, allowance)
-      and if places is some(count) {
-        is_rounded(exact, result.trace, count, allowance)
-      } else {
-        result.trace == exact
-      }
-  }
-
-  // The report lists the labels whose rounded value isn't the nearest number to the exact one.
-  claim if succeeds {
-    exact = Plan(by_label(hypotheses), procedure).trace(allowance)
-    if places is some(count) {
-      result.rounded_other_way == not_nearest(exact, result.trace, count)
-    } else {
-      result.rounded_other_way.is_empty()
-    }
-  }
-
-  // The exact trace follows a plan that's the same for every allowance. proved.stet builds on this.
-  claim if succeeds and places is none {
-    Plan(by_label(hypotheses), procedure).is_followed(result.trace, allowance)
-  }
-
-  // Its thresholds are that plan's shares of the allowance.
-  claim if succeeds and places is none {
-    Plan(by_label(hypotheses), procedure).is_shown(result.trace, allowance)
-  }
-
   // Both kinds of gates list the allowance that reached each stage, and the others list none.
   claim if succeeds {
     are_stage_allowances(result.stage_allowances, procedure, result.trace, allowance)
   }
 
-  // A request is refused exactly when it isn't valid.
-  claim succeeds == is_valid_request(hypotheses, allowance, procedure, places)
-
-  // If a graph is refused for adding up to more than 1, the excess is exactly the sum less 1.
-  claim if procedure is :graph(weights) and fails problem {
-    graph_definition.gives_exact_excess(problem, weights, hypotheses)
+  // The report is the exact one, except that any places round its adjusted values, and list those
+  // that aren't the nearest. proved.stet says what the exact one is for each procedure.
+  claim if succeeds {
+    exact = exact_trace(hypotheses, allowance, procedure)
+    result.stage_allowances == stage_allowances(procedure, exact, allowance)
+      and is_rounded_as_asked(result, exact, places, allowance)
   }
 
   // At 1, every adjusted value would be within the allowance, even behind a closed gate. At 0, a
@@ -135,13 +108,7 @@ pub fn decide(
   if allowance.is_zero() or not allowance.is_below_one() { fail :allowance_out_of_range(allowance) }
   if places is some(count) and Places.of(count) is none { fail :places_out_of_range(count) }
 
-  sorted = by_label(hypotheses)
-  proof valid_in_any_order(procedure, sorted, hypotheses)
-  proof if procedure is :graph(weights) {
-    graph_definition.excess_in_any_order(weights, sorted, hypotheses)
-  }
-
-  var trace = Plan(sorted, procedure).trace(allowance)
+  var trace = exact_trace(hypotheses, allowance, procedure)
   prove traced(trace).all_distinct(each => each.label)
   prove every given in hypotheses {
     any step in trace { step.label == given.label }

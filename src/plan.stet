@@ -1,5 +1,6 @@
-// Turns a procedure into the order in which it takes the hypotheses. That's settled before the
-// allowance is looked at, which is why raising the allowance can't remove a discovery.
+// Works out the exact trace, from a plan of the order in which a procedure takes the hypotheses.
+// The plan is settled before the allowance is looked at, which is why raising the allowance can't
+// remove a discovery.
 import ./benjamini_hochberg
 import ./definitions/benjamini_hochberg as benjamini_hochberg_definition { any_clears, shows_ranks }
 import ./definitions/budget
@@ -7,17 +8,49 @@ import ./definitions/gates as gates_definition
 import ./definitions/graph as graph_definition
 import ./definitions/holm as holm_definition
 import ./definitions/parallel_gates as parallel_gates_definition
-import ./definitions/request { is_valid_procedure }
+import ./definitions/request { is_valid_procedure, valid_in_any_order }
 import ./fraction { Fraction, is_proper, within }
 import ./gates
 import ./graph
 import ./holm
-import ./hypothesis { Hypothesis, by_p, is_rising }
+import ./hypothesis { Hypothesis, are_valid, by_label, by_p, is_rising }
 import ./parallel_gates
 import ./problem { Problem }
 import ./procedure { Procedure }
 import ./report { Step, goes_by_thresholds, rises_to_one, traced }
 import ./step_down { Turn, all_clear, easiest_go_first, shows_shares, tested }
+
+// Checks the hypotheses and the procedure, and returns the trace with nothing rounded.
+pub fn exact_trace(
+  hypotheses: [Hypothesis],
+  allowance: Fraction,
+  procedure: Procedure,
+) -> List<Step> fails Problem {
+  claim succeeds == (are_valid(hypotheses) and is_valid_procedure(procedure, hypotheses))
+  claim if procedure is :graph(weights) and fails problem {
+    graph_definition.gives_exact_excess(problem, weights, hypotheses)
+  }
+
+  claim if succeeds { is_permutation(traced(result), hypotheses) }
+  claim if succeeds { rises_to_one(result) and goes_by_thresholds(result) }
+
+  // The trace follows a plan that's the same for every allowance, and its thresholds are that
+  // plan's shares of the allowance. proved.stet builds on this.
+  claim if succeeds {
+    plan = Plan(by_label(hypotheses), procedure)
+    result == plan.trace(allowance)
+      and plan.is_followed(result, allowance)
+      and plan.is_shown(result, allowance)
+  }
+
+  sorted = by_label(hypotheses)
+  proof valid_in_any_order(procedure, sorted, hypotheses)
+  proof if procedure is :graph(weights) {
+    graph_definition.excess_in_any_order(weights, sorted, hypotheses)
+  }
+
+  Plan(sorted, procedure).trace(allowance)
+}
 
 // A step-down plan stops at the first miss. A step-up plan rejects up to the last p-value that
 // meets its threshold, and so only needs them in rising order.

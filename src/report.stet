@@ -67,6 +67,18 @@ pub spec fn goes_by_thresholds(trace: [Step]) -> Bool {
   }
 }
 
+// Whether each hypothesis is a discovery exactly when its adjusted value is within the allowance.
+pub spec fn goes_by_adjusted_values(
+  report: Report,
+  hypotheses: [Hypothesis],
+  allowance: Fraction,
+) -> Bool {
+  every given in hypotheses {
+    report.adjusted.get(given.label) is some(adjusted)
+      and report.discoveries.has(given.label) == within(adjusted, allowance)
+  }
+}
+
 // Whether the adjusted values never fall, and stop at 1.
 pub spec fn rises_to_one(trace: [Step]) -> Bool {
   (every step in trace { step.adjusted.top() <= step.adjusted.bottom() })

@@ -3,7 +3,7 @@ part proofs/rounding
 
 import big { Nat }
 import ./fraction { Fraction, is_proper, within }
-import ./report { Step, goes_by_thresholds, rejected_labels, rises_to_one, traced }
+import ./report { Report, Step, goes_by_thresholds, rejected_labels, rises_to_one, traced }
 
 pub type Places = Int where 1 <= it <= 15
 
@@ -49,6 +49,19 @@ fn round(value: Fraction, places: Places, allowance: Fraction) -> Rounded {
   }
 
   Rounded { value: Fraction.of(if goes_up { down } else { up }, scale), is_nearest: false }
+}
+
+// Whether the report has the exact trace, but rounded to any places, and lists the values that
+// aren't the nearest.
+pub spec fn is_rounded_as_asked(
+  report: Report,
+  exact: [Step],
+  places: Int?,
+  allowance: Fraction,
+) -> Bool {
+  count = places else return report.trace == exact and report.rounded_other_way.is_empty()
+  is_rounded(exact, report.trace, count, allowance)
+    and report.rounded_other_way == not_nearest(exact, report.trace, count)
 }
 
 // Whether each adjusted value is rounded, and nothing else has changed.
