@@ -18,8 +18,7 @@ import ./src/plan { exact_trace }
 import ./src/problem
 import ./src/procedure
 import ./src/report {
-  goes_by_adjusted_values, goes_by_thresholds, rejected_labels, rises_to_one, summarize,
-  sums_up_its_trace, traced,
+  goes_by_adjusted_values, goes_by_thresholds, rises_to_one, summarize, sums_up_its_trace, traced,
 }
 import ./src/rounding { Places, is_rounded_as_asked, round_adjusted }
 import ./src/stage
@@ -83,12 +82,8 @@ pub fn decide(
   // It's also rejected exactly when its p-value is within the threshold that it faced.
   claim if succeeds { goes_by_thresholds(result.trace) }
 
-  // The discoveries and the adjusted values are those in the trace.
+  // The adjusted values are the trace's, and the discoveries are its rejected labels, in order.
   claim if succeeds { sums_up_its_trace(result) }
-
-  // The discoveries are in the order of the trace, and none is listed twice.
-  claim if succeeds { result.discoveries == rejected_labels(result.trace) }
-  claim if succeeds { result.discoveries.all_distinct(label => label) }
 
   // Both kinds of gates list the allowance that reached each stage, and the others list none.
   claim if succeeds {

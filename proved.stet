@@ -1,5 +1,5 @@
-// Rules about `decide` that compare two calls, or hold for one procedure. This file is only here
-// for its proofs, and the package's users can't import it.
+// Rules about `decide` that follow from its claims, compare two calls or hold for one procedure.
+// This file is only here for its proofs, and the package's users can't import it.
 import ./manytests { Fraction, Graph, Hypothesis, Procedure, Stage, Step, decide }
 import ./src/definitions/budget { stays_within, thresholds_fit }
 import ./src/definitions/earlier_stages {
@@ -20,6 +20,27 @@ import ./src/rounding {
 }
 import ./src/step_down { all_clear, held, shows_shares, tested }
 import ./src/threshold { clears, clears_as, equal_shares_face_alike, is_threshold, is_within_share }
+
+// The discoveries are the labels of the rejected steps and no others, and none is listed twice.
+pub proof fn each_discovery_is_listed_once(
+  hypotheses: [Hypothesis],
+  allowance: Fraction,
+  procedure: Procedure,
+  places: Int?,
+) {
+  claim if decide(hypotheses, allowance, procedure, places) returns report {
+    report.discoveries.all_distinct(label => label)
+      and (every step in report.trace { report.discoveries.has(step.label) == step.is_rejected })
+      and every label in report.discoveries {
+        any step in report.trace { step.label == label }
+      }
+  }
+
+  if decide(hypotheses, allowance, procedure, places) returns report {
+    prove traced(report.trace).all_distinct(each => each.label)
+    prove report.trace.all_distinct(step => step.label)
+  }
+}
 
 // Giving a number of places rounds each adjusted value, and changes nothing else in the report but
 // its list of those that went the other way. So what the rules below say of discoveries, thresholds
@@ -112,6 +133,8 @@ pub proof fn more_allowance_keeps_discoveries(
 
   if decide(hypotheses, low, procedure) returns few
       and decide(hypotheses, high, procedure) returns more {
+    each_discovery_is_listed_once(hypotheses, low, procedure, none)
+    each_discovery_is_listed_once(hypotheses, high, procedure, none)
     prove few.trace.size == more.trace.size
     prove every at, step in few.trace { more.trace[at].label == step.label }
 

@@ -36,10 +36,10 @@ pub fn summarize(
 ) -> Report {
   claim result.trace == old trace and result.stage_allowances == old stage_allowances
   claim result.rounded_other_way == old rounded_other_way
-  claim if (old trace).all_distinct(step => step.label) { sums_up_its_trace(result) }
   claim result.discoveries == rejected_labels(old trace)
+  claim if (old trace).all_distinct(step => step.label) { sums_up_its_trace(result) }
   claim if (old trace).all_distinct(step => step.label) {
-    result.discoveries.all_distinct(label => label)
+    every step in result.trace { result.discoveries.has(step.label) == step.is_rejected }
   }
 
   adjusted = Map.of(trace, step => (step.label, step.adjusted))
@@ -87,12 +87,7 @@ pub spec fn rises_to_one(trace: [Step]) -> Bool {
 
 // Whether the adjusted values and the discoveries say what the trace does, and no more.
 pub spec fn sums_up_its_trace(report: Report) -> Bool {
-  report.adjusted.size == report.trace.size
-    and (every step in report.trace {
-      report.adjusted.get(step.label) == some(step.adjusted)
-        and report.discoveries.has(step.label) == step.is_rejected
-    })
-    and every label in report.discoveries {
-      any step in report.trace { step.label == label }
-    }
+  report.discoveries == rejected_labels(report.trace)
+    and report.adjusted.size == report.trace.size
+    and every step in report.trace { report.adjusted.get(step.label) == some(step.adjusted) }
 }
