@@ -45,7 +45,7 @@ pub proof fn each_discovery_is_listed_once(
 // Giving a number of places rounds each adjusted value, and changes nothing else in the report but
 // its list of those that went the other way. So what the rules below say of discoveries, thresholds
 // and allowances holds with places too.
-pub proof fn places_change_only_adjusted_values(
+pub proof fn places_round_values_and_keep_verdicts(
   hypotheses: [Hypothesis],
   allowance: Fraction,
   procedure: Procedure,
