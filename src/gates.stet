@@ -97,10 +97,15 @@ fn number_stages(stages: [List<Text>]) -> Map<Text, Size> fails Problem {
 
   var stage_of = Map<Text, Size>()
   for number, stage in stages {
-    // This spares the prover a long search.
-    invariant have_no_repeats(stages[..number])
+    // This and the inner loop's first two spare the prover a long search.
+    invariant every done in 0..number {
+      stages[done].all_distinct(label => label)
+        and every label in stages[done] { stage_of.get(label) == done }
+    }
 
     for at, label in stage {
+      invariant every before in 0..at { stage_of.get(stage[before]) == number }
+      invariant stage[..at].all_distinct(each => each)
       invariant every seen, _ in stage_of {
         (any before in 0..at { stage[before] == seen })
           or any earlier in 0..number { stages[earlier].has(seen) }

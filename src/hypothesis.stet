@@ -36,6 +36,7 @@ pub fn check_named(hypotheses: [Hypothesis], named: [Text]) fails Problem {
   claim succeeds
     == ((every label in named { has_label(hypotheses, label) })
       and every hypothesis in hypotheses { named.has(hypothesis.label) })
+  claim if fails problem { problem is :unknown_label(_) | :left_out(_) }
 
   labels = Set.of(hypotheses.map(hypothesis => hypothesis.label))
   if named.first_where(label => not labels.has(label)) is some(label) { fail :unknown_label(label) }

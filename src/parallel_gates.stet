@@ -268,12 +268,10 @@ fn first_to_meet(queues: [Queue], rates: Map<Size, Fraction>) -> Size {
     next = queues[number].members.last() else panic("an open stage is empty")
     own = next.priority.over(rate)
     spec exact = next_priority(number, queues, rates)
-    prove own.as_spec().equals(exact)
     prove exact.precedes(exact)
     proof if least is some(so_far) {
       best = next_priority(first, queues, rates)
       equal_priorities_go_alike(so_far.as_spec(), own.as_spec(), best, exact)
-      equal_priorities_go_alike(own.as_spec(), so_far.as_spec(), exact, best)
     }
 
     if least is some(so_far) and so_far.goes_before(own) { continue }

@@ -48,7 +48,6 @@ pub fn Queue.new(stage: Stage, truncation: Fraction, p_values: Map<Text, Fractio
   balance = Balance.at_start(stage, truncation)
 
   prove given.map(member => (member.hypothesis.label, member.weight)) == stage.weights
-  prove weight_of(given) == left(stage, [])
   proof order_keeps_sum(
     given.map(member => as_ratio(member.weight)),
     members.map(member => as_ratio(member.weight)),

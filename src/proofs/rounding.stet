@@ -14,8 +14,6 @@ pub proof fn keeps_the_rules(exact: [Step], rounded: [Step], places: Int, allowa
   // No value crosses the allowance, so each still agrees with its verdict.
   prove every at, step in rounded {
     within(step.adjusted, allowance) == within(exact[at].adjusted, allowance)
-  } by {
-    keeps_its_side(exact[at].adjusted, step.adjusted, places, allowance)
   }
 
   prove every at, step in rounded { step.adjusted.top() <= step.adjusted.bottom() } by {
@@ -65,15 +63,6 @@ pub proof fn each_is_listed_once(exact: [Step], rounded: [Step], places: Int) {
 
   last = exact.size - 1
   if last >= 0 { each_is_listed_once(exact[..last], rounded[..last], places) }
-}
-
-proof fn keeps_its_side(exact: Fraction, rounded: Fraction, places: Int, allowance: Fraction) {
-  require rounds_to(exact, rounded, places, allowance)
-
-  claim within(rounded, allowance) == within(exact, allowance)
-
-  scale = 10.power(places)
-  units_are_within(rounded, rounded_units(exact, scale, allowance), scale, allowance)
 }
 
 proof fn stops_at_one(exact: Fraction, rounded: Fraction, places: Int, allowance: Fraction) {

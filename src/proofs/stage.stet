@@ -33,8 +33,4 @@ proof fn something_is_held(rate: Ratio, t: Ratio, w: Ratio, l: Ratio) {
   require w.top > 0, l.top > 0, rate.equals(t.over(l).plus(ratio(1, 1).minus(t).over(w)))
 
   claim rate.top > 0
-
-  (moving, fixed) = (t.over(l), ratio(1, 1).minus(t).over(w))
-  prove moving.top > 0 or fixed.top > 0
-  prove moving.plus(fixed).top > 0
 }

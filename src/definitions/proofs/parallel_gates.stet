@@ -53,7 +53,6 @@ proof fn nothing_is_made_up(t: Ratio, w: Ratio, l: Ratio) {
     free = ratio(1, 1).minus(t)
     (moving, fixed, spent) = (t.over(l), free.over(w), w.minus(l))
     times_undoes_over(free, w)
-    plus_undoes_minus(w, l)
     plus_undoes_minus(ratio(1, 1), t)
     parts_regroup(moving, fixed, l, spent)
 

@@ -7,7 +7,4 @@ pub proof fn valid_in_any_order(procedure: Procedure, a: [Hypothesis], b: [Hypot
   claim is_valid_procedure(procedure, a) == is_valid_procedure(procedure, b)
 
   if procedure is :graph(weights) { graph_definition.fits_in_any_order(weights, a, b) }
-  if procedure is :parallel_gates(stages) {
-    parallel_gates_definition.fit_in_any_order(stages, a, b)
-  }
 }
