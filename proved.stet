@@ -221,12 +221,6 @@ pub proof fn holm_shows_its_thresholds(hypotheses: [Hypothesis], allowance: Frac
     found = report.discoveries.size
     prove found == rejections(report.trace) and turns.size == report.trace.size
 
-    // The trace shows the turns' shares, which are equal. Saying so spares the prover a long
-    // search.
-    prove shows_shares(report.trace, turns, allowance) and every at in 0..turns.size {
-      every now in 0..=at { held(turns, now, at).equals(ratio(1, turns.size - now)) }
-    }
-
     prove every at, step in report.trace {
       is_threshold(step.threshold, ratio(1, turns.size - min(at, found)), allowance)
     } by {

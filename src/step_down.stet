@@ -81,7 +81,6 @@ pub fn trace(turns: [Turn], allowance: Fraction) -> List<Step> {
   }
 
   // The one that stopped the testing needed the least allowance, so all the rest miss too.
-  prove every at, step in steps { step.p == turns[at].hypothesis.p }
   prove if easiest_go_first(turns) {
     every at in rejected + 1..turns.size {
       needs_no_more(

@@ -10,7 +10,7 @@ import ../threshold { clears, is_threshold }
 import ./parallel_gates as definition {
   fit, is_early, is_in_order, labels, names, reached, share, share_in,
 }
-import ./priority { first_needs_no_more, goes_first, only_one_goes_first }
+import ./priority { first_needs_no_more, goes_first }
 import ./ratio { Ratio }
 import ./step_down { has_thresholds, is_adjusted }
 

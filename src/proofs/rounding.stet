@@ -7,12 +7,9 @@ pub proof fn keeps_the_rules(exact: [Step], rounded: [Step], places: Int, allowa
 
   claim traced(rounded) == traced(exact)
   claim goes_by_thresholds(rounded) and rises_to_one(rounded)
-  claim every at, step in rounded {
-    within(step.adjusted, allowance) == within(exact[at].adjusted, allowance)
-  }
 
   // No value crosses the allowance, so each still agrees with its verdict.
-  prove every at, step in rounded {
+  claim every at, step in rounded {
     within(step.adjusted, allowance) == within(exact[at].adjusted, allowance)
   }
 

@@ -107,7 +107,6 @@ proof fn stay_in_step(
     next_goes_first(b, a, j, i, stages, count)
 
     // Each goes before the other, so they're the same hypothesis.
-    only_one_goes_first(a[i], share_in(stages, a, i, i), b[j], share_in(stages, b, j, j))
     if i < at { stay_in_step(a, b, i + 1, j + 1, at, same, stages, count) }
   }
 }

@@ -25,12 +25,6 @@ pub proof fn one_rate_keeps_order(a: SpecPriority, b: SpecPriority, rate: Ratio)
   prove a.amount.over(rate).is_at_most(b.amount.over(rate)) == a.amount.is_at_most(b.amount)
 }
 
-pub proof fn only_one_goes_first(a: Hypothesis, share: Ratio, b: Hypothesis, other: Ratio) {
-  require goes_first(a, share, b, other), goes_first(b, other, a, share)
-
-  claim a.label == b.label
-}
-
 pub proof fn first_needs_no_more(a: Hypothesis, share: Ratio, b: Hypothesis, other: Ratio) {
   require goes_first(a, share, b, other)
 

@@ -32,13 +32,11 @@ pub proof fn order_keeps_fit(a: [Ratio], b: [Ratio]) {
 
   claim fit_in_one(a) == fit_in_one(b)
 
+  // Over one denominator, these are sums of whole numbers, which can be put in any order.
   whole = sum_of(a).bottom
   bottoms_divide(a)
   sum_over(a, whole)
   sum_over(b, whole)
-
-  // Over one denominator, these are sums of whole numbers, which can be put in any order.
-  permutation_sum(a, b, each => each.top * (whole / each.bottom))
 }
 
 pub proof fn order_keeps_sum(a: [Ratio], b: [Ratio]) {
