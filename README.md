@@ -2,7 +2,11 @@
 
 Run a hundred statistical tests, and a few will look significant by luck alone. This Stet package decides which hypotheses to reject while controlling false discoveries. It works in exact fractions, so a p-value that's exactly on its threshold is rejected, and one that's a hair above isn't.
 
-Add it to your project with `stet add PATH/TO/THIS/FOLDER stats/manytests`, and then:
+You give it labeled p-values, a procedure and an **allowance**, which is the error rate that you accept for all the tests together. That's often called alpha, and is often 0.05. Each hypothesis gets an **adjusted value**, which is the lowest allowance that would reject it, or 1 if none below 1 would. Those whose adjusted value is within your allowance are rejected, and are called the **discoveries**.
+
+## A first example
+
+Add the package to your project with `stet add PATH/TO/THIS/FOLDER stats/manytests`. Then save this as src/main.stet, and run it with `stet run src/main.stet`:
 
 ```stet
 import stats/manytests { Fraction, Hypothesis }
@@ -25,64 +29,31 @@ sleep faced 1/40, and adjusts to 0.06
 mood faced 1/40, and adjusts to 0.2
 ```
 
-`stet run demo/main.stet` puts a small trial through all five procedures.
+In this folder, `stet run demo/main.stet` puts a small trial through all five procedures.
 
-## Procedures
+## Which procedure to pick
 
-| Procedure | What it does | What stays within the allowance |
+| Procedure | When to pick it | What it does |
 |-|-|-|
-| `:holm` | Those that are left share the allowance equally, and the smallest p-value goes next. | The chance of any false discovery |
-| `:benjamini_hochberg` | Finds the last rank k of m whose p-value is within k/m of the allowance, and rejects up to there. | The expected share of false discoveries, if the tests are independent or positively dependent |
-| `:gates([["pain"], ["sleep", "mood"]])` | Tests each stage by Holm. The whole allowance passes on once all of a stage is rejected. | The chance of any false discovery |
-| `:parallel_gates(stages)` | Tests each stage by weighted, truncated Holm. Each rejection passes some allowance on, so a later stage can open though an earlier one isn't all rejected. | The chance of any false discovery |
-| `:graph(graph)` | Each hypothesis holds a share of the allowance, and passes it along its edges when it's rejected (Bretz, Maurer, Brannath and Posch, 2009). | The chance of any false discovery |
+| `:holm` | The hypotheses matter equally, and any false discovery is costly. | Those that are left share the allowance equally, and the smallest p-value goes next. |
+| `:benjamini_hochberg` | You're screening many, and can accept a few false discoveries. | It finds the last rank k of m whose p-value is within k/m of the allowance, and rejects up to there. |
+| `:gates([["pain"], ["sleep", "mood"]])` | A later stage only counts if all of the earlier ones succeed. | It tests each stage by Holm, and passes the whole allowance on once all of a stage is rejected. |
+| `:parallel_gates(stages)` | One success in a stage should be enough to open the next. | It tests each stage by weighted, truncated Holm, and each rejection passes some allowance on. |
+| `:graph(graph)` | You want to say exactly where the allowance flows. | Each hypothesis holds a share, and passes it along its edges when it's rejected (Bretz, Maurer, Brannath and Posch, 2009). |
 
-For a graph, import `Graph` too. Here pain starts with all of the allowance, and passes three quarters to sleep and the rest to mood:
+Benjamini-Hochberg keeps the expected share of false discoveries within the allowance, if the tests are independent or positively dependent. The other four keep the chance of any false discovery within it.
 
-```stet
-var graph = Graph {}
-graph.shares["pain"] = Fraction(1)
-graph.edges[("pain", "sleep")] = Fraction(3, 4)
-graph.edges[("pain", "mood")] = Fraction(1, 4)
-report = manytests.decide(hypotheses, Fraction(1, 20), :graph(graph))  // Rejects pain and sleep.
-```
+## What a report holds
 
-### Shares that add up to exactly 1
+- `discoveries` lists the rejected labels.
+- `adjusted` maps each label to its adjusted value.
+- `trace` has a `Step` for each hypothesis, with its `label`, `p`, `threshold`, `adjusted` and `is_rejected`.
+- `stage_allowances` lists the allowance that had reached each stage of either kind of gates when testing stopped. It includes empty stages, and gives 0 for a shut one. For the other procedures it's empty.
+- `rounded_other_way` is empty unless you ask for [rounding](#rounding-for-a-paper).
 
-**Shares and edges that you work out in floats can be refused, or fall short.** A float is taken as the decimal that it prints as, and the package never guesses what it was meant to be.
-- Eleven shares of the float 1/11 add up to a hair more than 1, and are refused: "the graph's starting shares add up to more than 1, by 1/100000000000000000". So are about half of all sets of five random floats, each divided by their sum.
-- The float 1 − 0.8 is 0.19999999999999996. That's accepted without a word, but as a share of 0.05 it misses a p-value of 0.01, which a fifth would reject.
+A step's threshold is the one that settled it, and is none if no allowance reached it. So some differ from a textbook's thresholds by rank. All of Benjamini-Hochberg's discoveries face the threshold of the last one. Once any other procedure stops, those that are left face the shares that they held at that point.
 
-So do that arithmetic in Fractions, for edges as well as shares. Subtract to get the rest, and divide weights by their sum:
-
-```stet
-import stats/manytests { Fraction, Graph, Hypothesis }
-
-fn main() {
-  // Pain starts with 0.8 of the allowance, and sleep with the rest.
-  var graph = Graph {}
-  most = Fraction.from_float(0.8)
-  graph.shares["pain"] = most
-  graph.shares["sleep"] = Fraction(1).sub(most)
-
-  hypotheses = [Hypothesis("pain", "0.5"), Hypothesis("sleep", "0.01")]
-  report = manytests.decide(hypotheses, Fraction(1, 20), :graph(graph))
-  Console.print("discoveries: {report.discoveries.join(", ")}")
-
-  // Any weights will do, even floats, so long as they aren't all 0.
-  weights = [0.1, 0.2, 0.4].map(weight => Fraction.from_float(weight))
-  var total = Fraction(0)
-  for weight in weights { total = total.add(weight) }
-  shares = weights.map(weight => weight.div(total))
-  Console.print("shares: {shares.map(share => "{share}").join(", ")}")
-}
-```
-```
-discoveries: sleep
-shares: 1/7, 2/7, 4/7
-```
-
-### Parallel gates
+## Parallel gates
 
 This trial has two primary outcomes and two secondary ones. Function misses, so `:gates` would claim pain alone. Parallel gates claim sleep too:
 
@@ -111,14 +82,7 @@ stage 1 got 1/20
 stage 2 got 1/80
 ```
 
-Labels alone have equal weights. Otherwise give each a weight above 0. They're relative within their stage, so 3 and 1 mean the same as 0.75 and 0.25:
-
-```stet
-primary = Stage {
-  weights: [("pain", Fraction.parse("2.5")), ("function", Fraction(1))],
-  truncation: Fraction(1, 2),
-}
-```
+Labels alone have equal weights. To give your own, which are relative within their stage, write `Stage { weights: [("pain", Fraction(3)), ("function", Fraction(1))], truncation: Fraction(1, 2) }`.
 
 The first stage gets all of the allowance. Say that a stage gets A and has a truncation t, from 0 to 1, that its weights add up to W, and that those not yet rejected add up to L.
 - An unrejected hypothesis of weight w holds A × (t × w/L + (1 − t) × w/W).
@@ -127,9 +91,36 @@ The first stage gets all of the allowance. Say that a stage gets A and has a tru
 
 Of those that hold something, in any stage, the one with the lowest p-value for what it holds goes next, with ties by label.
 
+## Graphs
+
+Here pain starts with 0.8 of the allowance, and sleep with the rest. If sleep is rejected, it passes all of its share to mood:
+
+```stet
+import stats/manytests { Fraction, Graph, Hypothesis }
+
+fn main() {
+  var graph = Graph {}
+  most = Fraction.parse("0.8")
+  graph.shares["pain"] = most
+  graph.shares["sleep"] = Fraction(1).sub(most)
+  graph.edges[("sleep", "mood")] = Fraction(1)
+
+  hypotheses = [Hypothesis("pain", "0.5"), Hypothesis("sleep", "0.01"), Hypothesis("mood", "0.004")]
+  report = manytests.decide(hypotheses, Fraction(1, 20), :graph(graph))
+  Console.print("discoveries: {report.discoveries.join(", ")}")
+}
+```
+```
+discoveries: sleep, mood
+```
+
+**Shares and edges that you work out in floats can be refused, or fall short.** A float is taken as the decimal that it prints as. So eleven shares of the float 1/11 add up to a hair more than 1, and are refused. The float 1 − 0.8 is 0.19999999999999996, which is accepted without a word, but would lose both discoveries above.
+
+Do that arithmetic in Fractions instead. Use `sub` to get the rest. To turn any weights into shares, make each a Fraction, `add` them up, and `div` each by the sum.
+
 ## Rounding for a paper
 
-With any procedure, give `places`, from 1 to 15, to round the adjusted values. With the first example's hypotheses:
+With any procedure, give `places` to round the adjusted values. With the first example's hypotheses:
 
 ```stet
 report = manytests.decide(hypotheses, Fraction(1, 20), :holm, places: 2)
@@ -141,46 +132,17 @@ sleep 0.06
 mood 0.20
 ```
 
-Each adjusted value, by label and in the trace, is rounded once from its exact value to the nearest number with that many places, and a half goes up. It's still a Fraction, and may become 0 or 1. Nothing else in the report changes, except the list `rounded_other_way`. Without `places`, nothing is rounded, and that list is empty.
+Each adjusted value is rounded once to the nearest number with that many places, and a half goes up. It's still a Fraction, and may become 0 or 1.
 
-**A value is never rounded across the allowance,** since your table would then contradict your discoveries. Where the nearest number is on the wrong side, the value is rounded the other way:
+**A value is never rounded across the allowance,** since your table would then contradict your discoveries. It's rounded the other way, and `rounded_other_way` lists its label, so you know that it needs a footnote. At an allowance of 0.05 and three places, 0.0504 becomes 0.051. At 0.025 and two places, 0.025 becomes 0.02. This protects only the allowance that you gave, so use the exact values to compare with another.
 
-| Allowance | Places | Exact value | Rejected | Nearest | You get |
-|-|-|-|-|-|-|
-| 0.05 | 3 | 0.0496 | Yes | 0.050 | 0.050 |
-| 0.05 | 3 | 0.0504 | No | 0.050 | 0.051 |
-| 0.025 | 2 | 0.025 | Yes | 0.03 | 0.02 |
-| 5e-8 | 3 | 1e-7 | No | 0.000 | 0.001 |
-
-`report.rounded_other_way` lists the labels of those values, once each and in the order of the trace, so you know which need a footnote:
-
-```stet
-close = [Hypothesis("a", "0.0168"), Hypothesis("b", "0.02"), Hypothesis("c", "0.3")]
-report = manytests.decide(close, Fraction(1, 20), :holm, places: 3)
-for step in report.trace {
-  mark = if report.rounded_other_way.has(step.label) { "*" } else { "" }
-  Console.print("{step.label} {step.adjusted.to_float().to_fixed(3)}{mark}")
-}
-```
-```
-a 0.051*
-b 0.051*
-c 0.300
-```
-
-Rounding protects only the allowance that you gave. To compare adjusted values with another, use the exact ones.
-
-## What goes in and comes out
+## Fractions
 
 Make a `Fraction` with `Fraction(1, 20)`, `Fraction.parse("5e-8")` or `Fraction.from_float(0.05)`, which takes the decimal that an F64 or an F32 prints as. If you have a p-value as a Fraction, write `Hypothesis { label, p }`.
 
 `add`, `sub`, `mul` and `div` are exact. A Fraction is never negative, so `a.sub(b)` fails with the `BadNumber` `:negative` if b is larger than a. Handle that with `catch`, as in `a.sub(b) catch e { … }`.
 
-A `Report` has `adjusted`, a Map from each label to its adjusted p-value, `discoveries`, the rejected labels, `trace`, `stage_allowances` and `rounded_other_way`. Each `Step` of the trace has a `label`, `p`, `threshold`, `adjusted` and `is_rejected`. The threshold is the one that settled the hypothesis, and is none if no allowance reached it. So some differ from a textbook's column of thresholds by rank:
-- Once Holm, either kind of gates or a graph stop, those that are left face the shares that they held at that point.
-- All of Benjamini-Hochberg's discoveries face the threshold of the last one.
-
-`stage_allowances` lists the allowance that had reached each stage when testing stopped, for both kinds of gates. It has one amount for each stage as written, empty ones too, and 0 for a shut one. For the other procedures it's empty.
+## Refusals
 
 `decide` fails with a `Problem` if:
 - the allowance isn't above 0 and below 1, a p-value is above 1, or a label is used twice;
@@ -193,49 +155,9 @@ The refusals for adding up to more than 1 are `:shares_above_one(excess)` and `:
 
 ## Time and memory
 
-A million hypotheses take a few seconds and about 1 GB with Holm, Benjamini-Hochberg or gates, with or without `places`.
+A million hypotheses take a few seconds and about 1 GB with Holm, Benjamini-Hochberg or gates. 100,000 in three stages of parallel gates take 1 to 3 seconds. Graphs are meant for hundreds.
 
-To find every adjusted value, `decide` carries on past where testing stops, and takes each hypothesis in turn as though it were rejected. So with parallel gates and graphs, **the cost is that of rejecting everything,** however small the allowance is and however little the report shows was reached.
-
-### Parallel gates
-
-100,000 hypotheses in three stages take about a second and 150 MB, or 2 to 3 seconds if the weights have 17 digits. Beyond that, the cost is the number of hypotheses, times the number of stages that are open at once during those turns, times the work on each fraction. Fractions get longer with each open stage that they pass, and much longer with weights of many digits.
-
-**A stage that's reported shut can cost as much as an open one.** Many stages are open at once when their truncations are below 1 and each has a p-value so small that it goes ahead of what's left in the earlier ones. A p-value of 0 always does. In each of these studies, a stage with one p-value of 0.9 comes first, so all the rest are reported shut. Each of those has one small p-value, and its others are 0.5:
-
-| Stages | Weights | Truncation | The small p-value | Time | Memory |
-|-|-|-|-|-|-|
-| 50 of 50 | 17 digits | 1/2 | 0 | 2 seconds | 30 MB |
-| 100 of 50 | 17 digits | 1/2 | 0 | 14 seconds | 170 MB |
-| 200 of 50 | 17 digits | 1/2 | 0 | Over 2 minutes | 1.2 GB |
-| 200 of 50 | 17 digits | 1/2 | 1e-100 | 20 seconds | 240 MB |
-| 200 of 50 | 17 digits | 1/2 | 1e-10 | Half a second | 25 MB |
-| 200 of 50 | 17 digits | 1 | 0 | 0.1 seconds | 15 MB |
-| 200 of 50 | Equal | 1/2 | 0 | About a second | 230 MB |
-| 100 of 1,000 | Equal | 1/2 | 0 | 6 seconds | 1.2 GB |
-
-Weights with thousands of different denominators, such as 1/k for the kth, make every threshold a very long fraction, so round those to decimals.
-
-### Graphs
-
-Graphs are meant for hundreds of hypotheses. Even with no edges, their time and memory grow with the square of their size.
-
-**Having few edges doesn't make a graph quick.** Each turn joins the edges into a hypothesis to those out of it, so the cost depends on how many edges that makes, and how long their fractions get. A chain never gains an edge. But a few edges each to others at random soon join nearly every pair, and then the time grows faster than the cube of the size. Weights with many digits make any graph much slower:
-
-| Graph | Short weights, such as 1/4 | Weights of 17 digits, as floats have |
-|-|-|-|
-| Every possible edge, 100 hypotheses | Under half a second | 2 seconds |
-| Every possible edge, 300 hypotheses | 2 to 40 seconds | 6 minutes |
-| Three random edges each, 100 hypotheses | | Under a second |
-| Three random edges each, 300 hypotheses | | 70 seconds |
-| Four random edges each, 300 hypotheses | 2 seconds | |
-| Four random edges each, 900 hypotheses | 2 minutes | |
-| A chain of 1,000 | About a second | Up to 15 seconds |
-| 1,000 that pass to and from one hub | 40 seconds | |
-| A chain of 5,000 | 20 seconds and 4 GB | |
-| 10,000 with no edges | A minute and 15 GB | |
-
-Times vary with the machine, and from run to run. slow/costs.stet measures the shut stages and the random edges on yours.
+To find every adjusted value, `decide` takes each hypothesis in turn as though it were rejected. So with parallel gates and graphs, **the cost is that of rejecting everything,** however little the report shows was reached. A stage that's reported shut can cost as much as an open one, and having few edges doesn't make a graph quick. With weights of many digits, as floats have, 200 stages or a graph of 300 can take minutes. [COSTS.md](COSTS.md) has the measured times, and says what decides them.
 
 ## What's proved
 
@@ -288,3 +210,15 @@ If a check failed, the call would panic. It also panics if you call `Fraction(a,
 - That the formulas of a graph or of parallel gates give the same answers as testing every set of hypotheses. That's compared with slow models, on graphs of five and on parallel gates of up to eight.
 
 That these procedures control error rates is the published theory, and isn't proved here.
+
+## The project's layout
+
+- manytests.stet has all that callers can use, and the promises of `decide`. proved.stet proves the rules that follow from those, compare two calls or hold for one procedure.
+- The files directly in src/ are the code that runs. Each procedure has one of its own name.
+- src/definitions/ says what that code has to do, and never runs. Each procedure has a file of the same name there.
+- src/proofs/ and src/definitions/proofs/ hold the lemmas for the file of the same name in the folder above.
+- tests/ calls the package as a user would, and has the slow models. manytests.stet and a few modules also have tests beside them.
+- test/large.stet runs large inputs, and slow/costs.stet times slow ones.
+- proofs/found/ saves the prover some long searches, and NOTES.md lists the rules that must always hold.
+
+To check a change, run `stet prove --thorough`, and then `stet test --thorough --scripts`.

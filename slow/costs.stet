@@ -1,4 +1,4 @@
-// Times the studies whose cost is hard to guess from their size, for README.md's tables.
+// Times the studies whose cost is hard to guess from their size, for COSTS.md's tables.
 //
 //     stet build slow/costs.stet -o tmp/costs && tmp/costs
 //
